@@ -1,0 +1,37 @@
+// The ten digits of a phone, split into those with a fixed meaning and those that menus may use.
+import ./prompt { Prompt }
+
+pub type Digit = Int where 0 <= it <= 9
+
+// A digit that does the same in every menu, such as 0 for an agent.
+pub data Reserved { digit: Digit, prompt: Prompt }
+
+// A menu's first choice gets the first free digit, and so on.
+pub type Keypad { pub readonly reserved: List<Reserved>, pub readonly free: List<Digit> }
+  // With fewer, no amount of nesting could reach two reasons.
+  claim @free.size >= 2
+
+pub type KeypadError = reserved_twice(Digit) | too_few_free
+
+KeypadError is Shown {
+  fn text(self) -> Text {
+    match self {
+      :reserved_twice(digit) => "digit {digit} is reserved twice"
+      :too_few_free => "at least two digits have to stay free"
+    }
+  }
+}
+
+const spoken_order: [Digit; 10] = [1, 2, 3, 4, 5, 6, 7, 8, 9, 0]
+
+pub fn Keypad.new(reserved: [Reserved]) -> Keypad {
+  var free = List<Digit>()
+  for digit in spoken_order {
+    meanings = reserved.count(each => each.digit == digit)
+    if meanings > 1 { fail KeypadError.reserved_twice(digit) }
+    if meanings == 0 { free.push(digit) }
+  }
+
+  if free.size < 2 { fail KeypadError.too_few_free }
+  Keypad { reserved, free }
+}

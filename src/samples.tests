@@ -1,0 +1,50 @@
+// Menus for the other tests.
+import ./keypad { Digit, Keypad, Reserved }
+import ./menu { Menu }
+import ./prompt { Length, Prompt }
+import ./tree { Calls, Choice }
+
+pub fn prompt_for(name: Str, length: Length) -> Prompt { Prompt { words: "For {name}", length } }
+
+pub fn reason(name: Str, length: Length, calls: Calls) -> Choice {
+  Choice { name, prompt: prompt_for(name, length), target: :reason(calls) }
+}
+
+pub fn submenu(name: Str, length: Length, choices: [Choice]) -> Choice {
+  Choice { name, prompt: prompt_for(name, length), target: :submenu(choices) }
+}
+
+// The free digits are 1, 3, 4 and 5.
+pub fn four_free() -> Keypad {
+  digits: List<Digit> = [2, 6, 7, 8, 9, 0]
+  Keypad.new(digits.map(digit => Reserved {
+    digit,
+    prompt: prompt_for("desk {digit}", 20),
+  })) catch _ {
+    panic("those digits differ")
+  }
+}
+
+// The greeting takes 10 seconds.
+pub fn menu_of(choices: [Choice]) -> Menu {
+  Menu.of(four_free(), Prompt { words: "Welcome.", length: 100 }, choices)
+    else panic("the choices don't fit")
+}
+
+pub fn carrier() -> Menu {
+  menu_of([
+    reason("sales", 50, 10),
+    submenu("billing", 30, [reason("refunds", 40, 20), reason("payments", 25, 300)]),
+    reason("outages", 20, 100),
+  ])
+}
+
+// Writes a menu as in "a b(c d)".
+pub fn sketch(choices: [Choice]) -> Text {
+  choices
+    .map(choice => match choice.target {
+      :reason(_) => choice.name
+      :submenu(inner) => "{choice.name}({sketch(inner)})"
+    })
+    .join(" ")
+}
