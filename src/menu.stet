@@ -1,7 +1,8 @@
-// A whole phone menu.
+// A whole phone menu, and every way to change it. A change returns a new menu, so one that's
+// refused leaves nothing half done.
 import ./keypad { Keypad }
 import ./prompt { Prompt }
-import ./tree { Choice }
+import ./tree { Calls, Choice, Place }
 
 pub type Menu {
   pub readonly keypad: Keypad,
@@ -17,3 +18,41 @@ pub fn Menu.of(take keypad: Keypad, take greeting: Prompt?, take choices: List<C
 
 // Returns how long everyone listens before the first choice.
 pub fn Menu.greeting_length(self) -> Int { @greeting?.length else 0 }
+
+// `to` is the place that the choice has afterward.
+pub data Move { from: Place, to: Place }
+
+pub fn Menu.moved(self, move: Move) -> Menu {
+  var choices = @choices
+  choice = tree.take_out(edit choices, move.from)
+  tree.splice(edit choices, move.to, 0, [choice], @keypad.free.size)
+  Menu { ..self, choices }
+}
+
+// Puts a new submenu where a choice is, with that choice inside it.
+pub fn Menu.nested(self, place: [Size], name: Str, prompt: Prompt) -> Menu {
+  choice = tree.choice_at(@choices, place)
+  @spliced(place, 1, [Choice { name, prompt, target: :submenu([choice]) }])
+}
+
+// Puts a submenu's choices where the submenu is.
+pub fn Menu.dissolved(self, place: [Size]) -> Menu {
+  :submenu(inner) = tree.choice_at(@choices, place).target else panic("that isn't a submenu")
+  @spliced(place, 1, inner)
+}
+
+pub fn Menu.with_prompt(self, place: [Size], prompt: Prompt) -> Menu {
+  @spliced(place, 1, [Choice { ..tree.choice_at(@choices, place), prompt }])
+}
+
+pub fn Menu.with_calls(self, place: [Size], calls: Calls) -> Menu {
+  choice = tree.choice_at(@choices, place)
+  if choice.target is :submenu(_) { panic("a submenu has no calls of its own") }
+  @spliced(place, 1, [Choice { ..choice, target: :reason(calls) }])
+}
+
+fn Menu.spliced(self, place: [Size], count: Size, added: [Choice]) -> Menu {
+  var choices = @choices
+  tree.splice(edit choices, place, count, added, @keypad.free.size)
+  Menu { ..self, choices }
+}

@@ -29,3 +29,40 @@ pub fn fits(choices: [Choice], room: Size) -> Bool {
 
   true
 }
+
+// Returns the choices of the submenu at `place`. The empty place stands for the main menu.
+pub fn menu_at(choices: [Choice], place: [Size]) -> [Choice] {
+  [position, ..] = place else return choices
+  :submenu(inner) = choices[position].target else panic("a place only passes through submenus")
+  menu_at(inner, place[1..])
+}
+
+pub fn choice_at(choices: [Choice], place: [Size]) -> Choice {
+  menu_at(choices, place[..place.size - 1])[place[place.size - 1]]
+}
+
+// Removes a choice. A submenu that's left empty would be a dead end, so that goes too.
+pub fn take_out(edit choices: List<Choice>, place: [Size]) -> Choice {
+  position = place[0]
+  if place.size == 1 { return choices.remove(position) }
+
+  :submenu(inner) = edit choices[position].target else panic("a place only passes through submenus")
+  taken = take_out(edit inner, place[1..])
+  if inner.is_empty() { choices.remove(position) }
+  taken
+}
+
+pub data NoFreeDigit {}
+
+// Replaces `count` choices, starting at `place`, with the `added` ones.
+pub fn splice(edit choices: List<Choice>, place: [Size], count: Size, added: [Choice], room: Size) {
+  position = place[0]
+  if place.size == 1 {
+    if choices.size - count + added.size > room { fail NoFreeDigit {} }
+    choices = choices[..position] + added + choices[position + count..]
+    return
+  }
+
+  :submenu(inner) = edit choices[position].target else panic("a place only passes through submenus")
+  splice(edit inner, place[1..], count, added, room)
+}
