@@ -2,6 +2,7 @@
 import ./keypad { Digit, Keypad, Reserved }
 import ./menu { Menu }
 import ./prompt { Length, Prompt }
+import ./timing
 import ./tree { Calls, Choice }
 
 pub fn prompt_for(name: Str, length: Length) -> Prompt { Prompt { words: "For {name}", length } }
@@ -47,4 +48,38 @@ pub fn sketch(choices: [Choice]) -> Text {
       :submenu(inner) => "{choice.name}({sketch(inner)})"
     })
     .join(" ")
+}
+
+pub type Pick = Int where 0 <= it <= 30
+pub type Short = Int where 1 <= it <= 9
+pub type Few = Int where 0 <= it <= 20
+
+// A step in growing a menu. Small numbers make ties common.
+pub type Growth = add(Pick, Short, Few) | add_large(Pick, Length, Calls) | nest(Pick, Short)
+
+// Builds a menu from generated steps. One that would overfill a menu is left out.
+pub fn grown(steps: [Growth]) -> Menu {
+  var menu = menu_of([reason("first", 5, 5)])
+  for number, step in steps.first_items(20) {
+    menu = match step {
+      :add(pick, length, calls) => with_added(menu, pick, reason("r{number}", length, calls))
+      :add_large(pick, length, calls) => with_added(menu, pick, reason("r{number}", length, calls))
+      :nest(pick, length) => {
+        menu.nested(picked(menu, pick), "m{number}", prompt_for("m{number}", length))
+      }
+    }
+  }
+
+  menu
+}
+
+fn picked(menu: Menu, pick: Pick) -> tree.Place {
+  rows = timing.outline(menu)
+  rows[pick % rows.size].place
+}
+
+fn with_added(menu: Menu, pick: Pick, choice: Choice) -> Menu {
+  var choices = menu.choices
+  tree.splice(edit choices, picked(menu, pick), 0, [choice], 4) catch _ { return menu }
+  menu_of(choices)
 }

@@ -1,0 +1,108 @@
+import ./samples { Growth, Pick, carrier, grown, menu_of, reason, sketch, submenu }
+
+test "the busiest reason comes out of its submenu, to the front" {
+  // Its 300 callers save 12 s each, and the other 130 hear 2.5 s more.
+  expect suggestions(carrier())[0]
+    == Suggestion { move: Move { from: [1, 1], to: [0] }, saving: 300 * 120 - 130 * 25 }
+}
+
+test "a short prompt can beat a busier one" {
+  menu = menu_of([reason("busy", 100, 50), reason("short", 10, 20)])
+  expect sketch(menu.moved(suggestions(menu)[0].move).choices) == "short busy"
+}
+
+test "nothing is suggested when no move saves time" {
+  expect suggestions(menu_of([reason("a", 10, 5), reason("b", 10, 5)])).is_empty()
+  expect suggestions(menu_of([reason("a", 10, 0), reason("b", 90, 0)])).is_empty()
+  expect suggestions(menu_of([reason("a", 10, 5)])).is_empty()
+}
+
+test "the saving includes the prompt of a submenu that's left empty" {
+  menu = menu_of([submenu("m", 30, [reason("a", 10, 7)]), reason("b", 10, 2)])
+
+  // Nobody hears m any more, but b's callers now hear a.
+  expect suggestions(menu)[0]
+    == Suggestion { move: Move { from: [0, 0], to: [0] }, saving: 9 * 30 - 2 * 10 }
+}
+
+test "a choice can go to any menu with a free digit, but not into itself" {
+  expect destinations(carrier(), [2]).map(each => each.move.to) == [[0], [1, 0]]
+  expect destinations(carrier(), [1]).map(each => each.move.to) == [[0]]
+}
+
+// The model lists every prompt that each caller hears, and tries every move.
+
+fn calls_heard(choices: [Choice], before: [Int]) -> List<(Int, List<Int>)> {
+  var callers = List<(Int, List<Int>)>()
+  for position, choice in choices {
+    heard = before + choices[..position + 1].map(each => Int(each.prompt.length))
+    match choice.target {
+      :reason(calls) => callers.push((calls, heard))
+      :submenu(inner) => callers.append(calls_heard(inner, heard))
+    }
+  }
+
+  callers
+}
+
+fn model_total(menu: Menu) -> i128 {
+  var total: i128 = 0
+  for (calls, heard) in calls_heard(menu.choices, [100]) { total += i128(calls) * heard.sum() }
+  total
+}
+
+// Lists the place of every choice, and with `ends`, the place after each menu's last one.
+fn places(choices: [Choice], ends: Bool) -> List<Place> {
+  var found = List<Place>()
+  for position, choice in choices {
+    found.push([position])
+    if choice.target is :submenu(inner) {
+      for below in places(inner, ends) { found.push([position] + below) }
+    }
+  }
+
+  if ends { found.push([choices.size]) }
+  found
+}
+
+fn every_move(menu: Menu) -> List<Suggestion> {
+  var found = List<Suggestion>()
+  for from in places(menu.choices, false) {
+    var rest = menu.choices
+    _ = tree.take_out(edit rest, from)
+    for to in places(rest, true) {
+      move = Move { from, to }
+      moved = menu.moved(move) catch _ { continue }
+      found.push(Suggestion { move, saving: model_total(menu) - model_total(moved) })
+    }
+  }
+
+  found
+}
+
+test "suggestions agree with trying every move" (steps: List<Growth>) {
+  menu = grown(steps)
+  all = every_move(menu)
+  suggested = suggestions(menu)
+  expect timing.total(menu) == model_total(menu)
+  expect suggested.all(each => all.has(each) and each.saving > 0)
+  expect all.all(each => each.saving <= (suggested.first()?.saving else 0))
+  for other in all.filter(each => each.saving > 0) {
+    expect suggested.any(each => each.move.from == other.move.from and each.saving >= other.saving)
+  }
+}
+
+test "destinations agree with trying every move" (steps: List<Growth>, pick: Pick) {
+  menu = grown(steps)
+  sources = places(menu.choices, false)
+  from = sources[pick % sources.size]
+  all = every_move(menu).filter(each => each.move.from == from)
+  listed = destinations(menu, from)
+  expect listed.all(each => all.has(each))
+  for other in all {
+    above = other.move.to[..other.move.to.size - 1]
+    expect listed.count(each => {
+      each.move.to[..each.move.to.size - 1] == above and each.saving >= other.saving
+    }) == 1
+  }
+}
