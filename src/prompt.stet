@@ -6,3 +6,15 @@ pub type Length = Int where 1 <= it <= 864_000
 
 // The length is that of the whole spoken line, including its "press 1".
 pub data Prompt { words: Text, length: Length }
+
+// Returns the whole line, as the voice artist says it.
+pub fn Prompt.spoken_with(self, digit: Int) -> Text { "{@words}, press {digit}." }
+
+// Writes a time exactly, as in "1,234.5".
+pub fn seconds(tenths: i128) -> Text {
+  sign = if tenths < 0 { "-" } else { "" }
+  whole = tenths.abs() / 10
+  "{sign}{whole.text().with_commas()}.{tenths.abs() % 10}"
+}
+
+expect seconds(0) == "0.0" and seconds(12_345) == "1,234.5" and seconds(-5) == "-0.5"

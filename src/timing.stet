@@ -24,6 +24,8 @@ fn total_after(choices: [Choice], heard: Int) -> i128 {
 // One choice, as its callers meet it.
 pub data Row {
   place: Place,
+  // The menu that offers it.
+  menu_title: Text,
   name: Text,
   prompt: Prompt,
   is_reason: Bool,
@@ -34,28 +36,30 @@ pub data Row {
   wait: Int,
 }
 
+pub fn Row.spoken(self) -> Text { @prompt.spoken_with(@digits[@digits.size - 1]) }
+
+pub const main_title = "Main menu"
+
+// How a caller gets to the start of a menu.
+data Route { title: Text, place: Place, digits: List<Digit>, heard: Int }
+
 // Lists every choice in the order that it's spoken, with a submenu's choices just below it.
 pub fn outline(menu: Menu) -> List<Row> {
   var rows = List<Row>()
-  add_rows(edit rows, menu.choices, menu.keypad.free, [], [], menu.greeting_length())
+  start = Route { title: main_title, place: [], digits: [], heard: menu.greeting_length() }
+  add_rows(edit rows, menu.choices, menu.keypad.free, start)
   rows
 }
 
-fn add_rows(
-  edit rows: List<Row>,
-  choices: [Choice],
-  free: [Digit],
-  above: [Size],
-  pressed: [Digit],
-  heard: Int,
-) {
-  var wait = heard
+fn add_rows(edit rows: List<Row>, choices: [Choice], free: [Digit], route: Route) {
+  var wait = route.heard
   for position, choice in choices {
     wait += choice.prompt.length
-    place = above + [position]
-    digits = pressed + [free[position]]
+    place = route.place + [position]
+    digits = route.digits + [free[position]]
     rows.push(Row {
       place,
+      menu_title: route.title,
       name: choice.name,
       prompt: choice.prompt,
       is_reason: choice.target is :reason(_),
@@ -64,7 +68,9 @@ fn add_rows(
       wait,
     })
 
-    if choice.target is :submenu(inner) { add_rows(edit rows, inner, free, place, digits, wait) }
+    if choice.target is :submenu(inner) {
+      add_rows(edit rows, inner, free, Route { title: choice.name, place, digits, heard: wait })
+    }
   }
 }
 

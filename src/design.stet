@@ -1,0 +1,61 @@
+// A menu with its recordings, and the script for the lines that it still lacks.
+import ./menu { Menu }
+import ./prompt { Length }
+import ./timing
+
+// A recording is known by what it says, digit included, so it can be used in any menu. Old ones are
+// kept, in case a choice moves back.
+pub data Design { menu: Menu, recorded: Set<Text> }
+
+// `purpose` tells the voice artist where callers hear it.
+pub data Line { text: Text, length: Length, purpose: Text }
+
+// Lists all that callers can hear. Each menu ends with the reserved digits.
+pub fn spoken_lines(menu: Menu) -> List<Line> {
+  var lines = List<Line>()
+  if menu.greeting is some(greeting) {
+    lines.push(Line { text: greeting.words, length: greeting.length, purpose: "Greeting" })
+  }
+
+  for row in timing.outline(menu) {
+    lines.push(Line { text: row.spoken(), length: row.prompt.length, purpose: row.menu_title })
+  }
+
+  for each in menu.keypad.reserved {
+    text = each.prompt.spoken_with(each.digit)
+    lines.push(Line { text, length: each.prompt.length, purpose: "End of every menu" })
+  }
+
+  lines
+}
+
+// Lists the lines that need recording, each once.
+pub fn Design.to_record(self) -> List<Line> {
+  var lines = List<Line>(), listed = Set<Text>()
+  for line in spoken_lines(@menu) {
+    if @recorded.has(line.text) or listed.has(line.text) { continue }
+    listed.add(line.text)
+    lines.push(line)
+  }
+
+  lines
+}
+
+pub fn Design.with_all_recorded(self) -> Design {
+  var recorded = @recorded
+  for line in spoken_lines(@menu) { recorded.add(line.text) }
+  Design { menu: @menu, recorded }
+}
+
+pub fn Design.script(self) -> Text {
+  lines = @to_record()
+  if lines.is_empty() { return "RECORDING SCRIPT\nNothing needs recording.\n" }
+
+  var script = "RECORDING SCRIPT\n{lines.size.with_noun("line", "lines")} to record.\n"
+  for index, line in lines {
+    script.add("\n{index + 1}. {line.purpose} (aim for {prompt.seconds(line.length)} s)\n")
+    script.add("   {line.text}\n")
+  }
+
+  script
+}

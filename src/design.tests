@@ -1,0 +1,60 @@
+import ./menu { Move }
+import ./prompt { Prompt }
+import ./samples { carrier, menu_of, reason, submenu }
+
+fn recorded_carrier() -> Design {
+  Design { menu: carrier(), recorded: Set() }.with_all_recorded()
+}
+
+fn lines_for(menu: Menu) -> List<Text> {
+  Design { ..recorded_carrier(), menu }.to_record().map(line => line.text)
+}
+
+test "a new menu needs its greeting, its choices and its reserved digits" {
+  design = Design { menu: menu_of([reason("a", 10, 1)]), recorded: Set() }
+  expect design.to_record().map(line => line.text).first_items(3)
+    == ["Welcome.", "For a, press 1.", "For desk 2, press 2."]
+  expect design.to_record().size == 8
+}
+
+test "only the choices whose digit changed are recorded again" {
+  expect lines_for(carrier()).is_empty()
+  expect lines_for(carrier().moved(Move { from: [1], to: [0] }))
+    == ["For billing, press 1.", "For sales, press 3."]
+}
+
+test "a choice that keeps its digit in another menu keeps its recording" {
+  expect lines_for(carrier().moved(Move { from: [2], to: [1, 2] })).is_empty()
+}
+
+test "new words need recording, but a corrected length doesn't" {
+  expect lines_for(carrier().with_prompt([0], Prompt { words: "To buy", length: 50 }))
+    == ["To buy, press 1."]
+  expect lines_for(carrier().with_prompt([0], Prompt { words: "For sales", length: 9 })).is_empty()
+}
+
+test "a line that two menus share is recorded once" {
+  menu = menu_of([submenu("more", 10, [submenu("more", 10, [reason("sales", 50, 1)])])])
+  expect lines_for(menu) == ["For more, press 1."]
+}
+
+test "moving back uses the old recordings" {
+  swapped = Design { ..recorded_carrier(), menu: carrier().moved(Move { from: [1], to: [0] }) }
+  expect Design { ..swapped.with_all_recorded(), menu: carrier() }.to_record().is_empty()
+}
+
+test "the script says where each line is heard, and how long it should take" {
+  design = Design { ..recorded_carrier(), menu: carrier().moved(Move { from: [1, 1], to: [1, 0] }) }
+  expect design.script() == """
+    RECORDING SCRIPT
+    2 lines to record.
+
+    1. billing (aim for 2.5 s)
+       For payments, press 1.
+
+    2. billing (aim for 4.0 s)
+       For refunds, press 3.
+
+    """
+  expect recorded_carrier().script() == "RECORDING SCRIPT\nNothing needs recording.\n"
+}
