@@ -4,6 +4,20 @@ import ./prompt { Prompt }
 // How many people call in a month.
 pub type Calls = Int where 0 <= it <= 1_000_000_000
 
+pub const calls_rule = "calls must be a whole number from 0 to 1,000,000,000"
+
+// Commas are allowed only between thousands, since 1,5 may mean one and a half.
+pub fn parse_calls(text: Str) -> Calls? {
+  written = text.trim()
+  number = try written.replace(",", "").parse_digits(10)
+  calls = try Calls.of(number)
+  if written.has(',') and written != calls.with_commas() { return none }
+  calls
+}
+
+expect parse_calls("0") == 0 and parse_calls("12,000") == 12_000
+expect parse_calls(each("1,5", "-1", "2.5", "1000000001", "")) is none
+
 pub data Choice { name: Text, prompt: Prompt, target: Target }
 
 // Where pressing a choice's digit leads.

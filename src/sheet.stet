@@ -1,0 +1,154 @@
+// Reads the manager's CSV file of reasons for calling. README.md describes its columns.
+import csv
+import unicode
+import ./keypad { Digit }
+import ./prompt { Length, Prompt }
+import ./tree { Calls }
+
+pub type Kind = reason(Calls) | submenu | greeting | reserved(Digit)
+
+// One row of the file.
+pub data Entry {
+  line: Size,
+  kind: Kind,
+  name: Text,
+  words: Text?,
+  length: Length,
+  // The position in the file of the submenu that offers it, or none for the main menu.
+  parent: Size?,
+  // The digit that today's recording says, if the file gives it.
+  digit: Digit?,
+  is_recorded: Bool,
+}
+
+pub fn Entry.is_choice(self) -> Bool { @kind is :reason(_) | :submenu }
+
+pub fn Entry.prompt(self) -> Prompt {
+  usual = if @kind is :greeting { copy @name } else { prompt.default_words(@name) }
+  Prompt { words: @words else usual, length: @length }
+}
+
+pub data Mistake { line: Size?, message: Text }
+
+Mistake is Shown {
+  fn text(self) -> Text {
+    if @line is some(line) { "line {line}: {@message}" } else { @message }
+  }
+}
+
+// There's at least one reason in the result, and every submenu comes before its choices and has
+// some.
+pub fn parse(text: Str) -> List<Entry> fails Mistake {
+  entries = read_entries(text) catch csv.ParseError(e) {
+    fail Mistake { line: e.line, message: "{e.kind.message()}" }
+  }
+
+  parents = Set.of(entries.filter_map(entry => entry.parent))
+  for position, entry in entries {
+    if entry.kind is :submenu and not parents.has(position) {
+      fail Mistake { line: entry.line, message: "no row is in the menu \"{entry.name}\"" }
+    }
+  }
+
+  if entries.filter(entry => entry.kind is :greeting).get(1) is some(second) {
+    fail Mistake { line: second.line, message: "there's already a greeting" }
+  }
+
+  if not entries.any(entry => entry.kind is :reason(_)) {
+    fail Mistake { line: none, message: "there are no reasons for calling" }
+  }
+
+  entries
+}
+
+fn read_entries(text: Str) -> List<Entry> {
+  var reader = csv.named_reader(text, ',')
+  reader.rename_columns(name => name.trim().lower_ascii())
+  for column in ["name", "calls", "seconds"] {
+    if not reader.names.has(column) { fail mistake(reader, "there's no column \"{column}\"") }
+  }
+
+  var entries = List<Entry>(), positions = Map<Text, Size>()
+  while reader.next() {
+    // A spreadsheet saves a blank row as a line of commas.
+    if reader.row.all(each => each.is_blank()) { continue }
+
+    entry = read_entry(reader, parent_of(reader, entries, positions))
+    if entry.is_choice() {
+      key = unicode.name_key(entry.name)
+      if positions.get(key) is some(earlier) {
+        fail mistake(reader, "\"{entry.name}\" is already on line {entries[earlier].line}")
+      }
+
+      positions[key] = entries.size
+    }
+
+    entries.push(entry)
+  }
+
+  entries
+}
+
+fn parent_of(reader: csv.Reader, entries: [Entry], positions: Map<Text, Size>) -> Size? {
+  name = try cell(reader, "menu")
+  if positions.get(unicode.name_key(name)) is some(at) and entries[at].kind is :submenu {
+    return at
+  }
+
+  fail mistake(reader, "no menu called \"{name}\" comes before this row")
+}
+
+fn read_entry(reader: csv.Reader, parent: Size?) -> Entry {
+  digit = read_digit(reader)
+  entry = Entry {
+    line: reader.line,
+    name: cell(reader, "name") else fail mistake(reader, "the name is blank"),
+    kind: read_kind(reader, digit),
+    words: cell(reader, "words"),
+    length: prompt.parse_length(cell(reader, "seconds") else "")
+      else fail mistake(reader, prompt.length_rule),
+    parent,
+    digit,
+    is_recorded: match (cell(reader, "recorded") else "yes").lower_ascii() {
+      "yes" => true
+      "no" => false
+      else => fail mistake(reader, "recorded must be yes or no")
+    },
+  }
+
+  if entry.kind is not :reason(_) and cell(reader, "calls") is not none {
+    fail mistake(reader, "only a reason has calls")
+  }
+
+  if not entry.is_choice() and parent is not none {
+    fail mistake(reader, "only a reason or a menu can be in a menu")
+  }
+
+  entry
+}
+
+fn read_kind(reader: csv.Reader, digit: Digit?) -> Kind {
+  match (cell(reader, "kind") else "reason").lower_ascii() {
+    "reason" => :reason(
+      tree.parse_calls(cell(reader, "calls") else "") else fail mistake(reader, tree.calls_rule)
+    )
+    "menu" => :submenu
+    "greeting" => :greeting
+    "reserved" => :reserved(digit else fail mistake(reader, "a reserved row needs a digit"))
+    else => fail mistake(reader, "kind must be reason, menu, greeting or reserved")
+  }
+}
+
+fn read_digit(reader: csv.Reader) -> Digit? {
+  text = try cell(reader, "digit")
+  if text.parse_digits(10) is some(number) and Digit.of(number) is some(digit) { return digit }
+  fail mistake(reader, "digit must be from 0 to 9")
+}
+
+// Returns none if the cell is blank, or the file has no such column.
+fn cell(reader: csv.Reader, column: Str) -> Text? {
+  text = prompt.tidied(try reader.get(column))
+  if text.is_empty() { none } else { text }
+}
+
+fn mistake(reader: csv.Reader, message: Str) -> Mistake { Mistake { line: reader.line, message } }

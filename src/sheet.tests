@@ -1,0 +1,50 @@
+const header = "kind,name,calls,seconds,menu,digit,recorded\n"
+
+fn complaint(text: Str) -> Text {
+  _ = parse(text) catch e { return "{e}" }
+  "accepted"
+}
+
+test "three columns are enough, in any order and as a spreadsheet writes them" {
+  entries =
+    parse("\u{feff}Seconds, Name ,Notes,CALLS\r\n3.5,\"lost\n phones\",x,\"1,200\"\r\n,,,\r\n")
+  expect entries.size == 1 and entries[0].kind == :reason(1200)
+  expect entries[0].prompt() == Prompt { words: "For lost phones", length: 35 }
+}
+
+test "a row names the menu that it's in, in any case" {
+  entries = parse(header + "greeting,Hello.,,5,,,\nmenu,Billing,,2,,,\n,refunds,4,3,billing,7,No\n")
+  expect entries.map(entry => entry.parent) == [none, none, 1]
+  expect entries[0].prompt().words == "Hello."
+  expect entries[2].digit == 7 and not entries[2].is_recorded
+}
+
+test "a mistake is reported with its line" {
+  (row, message) = each(
+    (",,1,2,,,", "the name is blank"),
+    (",A,1,2,,,", `"A" is already on line 2`),
+    (",b,,2,,,", "calls must be a whole number from 0 to 1,000,000,000"),
+    (",b,1,0,,,", "seconds must be from 0.1 to 86400, with one decimal place at most"),
+    (",b,1,2,a,,", `no menu called "a" comes before this row`),
+    ("menu,b,,2,b,,", `no menu called "b" comes before this row`),
+    ("menu,b,,2,,,", `no row is in the menu "b"`),
+    ("menu,b,5,2,,,", "only a reason has calls"),
+    ("reserved,b,,2,,,", "a reserved row needs a digit"),
+    ("reserved,b,,2,,10,", "digit must be from 0 to 9"),
+    ("topic,b,1,2,,,", "kind must be reason, menu, greeting or reserved"),
+    (",b,1,2,,,maybe", "recorded must be yes or no"),
+  )
+  expect complaint("{header},a,1,2,,,\n{row}\n") == "line 3: {message}"
+}
+
+test "a file that can't be a menu is refused" {
+  expect complaint("name,calls\na,1\n") == `line 1: there's no column "seconds"`
+  expect complaint(header) == "there are no reasons for calling"
+  expect complaint(header + "greeting,a,,2,,,\ngreeting,b,,2,,,\n")
+    == "line 3: there's already a greeting"
+  expect complaint(header + "menu,m,,2,,,\nreserved,b,,2,m,0,\n")
+    == "line 3: only a reason or a menu can be in a menu"
+  expect complaint(header + ",a,1\n").starts_with("line 2: ")
+}
+
+test "no text makes the reader panic" (rows: Text) { _ = complaint(header + rows) }
