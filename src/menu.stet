@@ -32,27 +32,41 @@ pub fn Menu.moved(self, move: Move) -> Menu {
 // Puts a new submenu where a choice is, with that choice inside it.
 pub fn Menu.nested(self, place: [Size], name: Str, prompt: Prompt) -> Menu {
   choice = tree.choice_at(@choices, place)
-  @spliced(place, 1, [Choice { name, prompt, target: :submenu([choice]) }])
+  @replaced(place, Choice { name, prompt, target: :submenu([choice]) })
 }
 
 // Puts a submenu's choices where the submenu is.
 pub fn Menu.dissolved(self, place: [Size]) -> Menu {
   :submenu(inner) = tree.choice_at(@choices, place).target else panic("that isn't a submenu")
-  @spliced(place, 1, inner)
+  var choices = @choices
+  tree.splice(edit choices, place, 1, inner, @keypad.free.size)
+  Menu { ..self, choices }
 }
 
 pub fn Menu.with_prompt(self, place: [Size], prompt: Prompt) -> Menu {
-  @spliced(place, 1, [Choice { ..tree.choice_at(@choices, place), prompt }])
+  @replaced(place, Choice { ..tree.choice_at(@choices, place), prompt })
 }
 
 pub fn Menu.with_calls(self, place: [Size], calls: Calls) -> Menu {
   choice = tree.choice_at(@choices, place)
   if choice.target is :submenu(_) { panic("a submenu has no calls of its own") }
-  @spliced(place, 1, [Choice { ..choice, target: :reason(calls) }])
+  @replaced(place, Choice { ..choice, target: :reason(calls) })
 }
 
-fn Menu.spliced(self, place: [Size], count: Size, added: [Choice]) -> Menu {
+// Adds a choice at the end of the menu at `place`, or under "more options" if that's full.
+pub fn Menu.with_added(self, place: [Size], choice: Choice) -> Menu {
   var choices = @choices
-  tree.splice(edit choices, place, count, added, @keypad.free.size)
+  tree.append(edit choices, place, choice, @keypad.free.size)
+  Menu { ..self, choices }
+}
+
+pub fn Menu.with_greeting(self, greeting: Prompt) -> Menu { Menu { ..self, greeting } }
+
+fn Menu.replaced(self, place: [Size], choice: Choice) -> Menu {
+  var choices = @choices
+  tree.splice(edit choices, place, 1, [choice], @keypad.free.size) catch _ {
+    panic("swapping one choice for another takes no more digits")
+  }
+
   Menu { ..self, choices }
 }

@@ -80,3 +80,29 @@ pub fn splice(edit choices: List<Choice>, place: [Size], count: Size, added: [Ch
   :submenu(inner) = edit choices[position].target else panic("a place only passes through submenus")
   splice(edit inner, place[1..], count, added, room)
 }
+
+const overflow_name = "more options"
+
+// The length is a guess, for the manager to correct.
+fn overflow_menu(choices: [Choice]) -> Choice {
+  words = prompt.default_words(overflow_name)
+  Choice { name: overflow_name, prompt: Prompt { words, length: 25 }, target: :submenu(choices) }
+}
+
+// Adds a choice at the end of the menu at `place`. If that's full, its last digit leads on to more
+// options.
+pub fn append(edit choices: List<Choice>, place: [Size], choice: Choice, room: Size) {
+  if place is [position, ..] {
+    :submenu(inner) =
+      edit choices[position].target else panic("a place only passes through submenus")
+    return append(edit inner, place[1..], choice, room)
+  }
+
+  if choices.size < room { return choices.push(choice) }
+  edit last = choices[choices.size - 1]
+  if last.name == overflow_name and edit last.target is :submenu(inner) {
+    return append(edit inner, [], choice, room)
+  }
+
+  last = overflow_menu([last, choice])
+}

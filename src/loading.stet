@@ -1,0 +1,136 @@
+// Makes a design from the rows of a CSV file, or brings one up to date with them.
+import unicode
+import ./design { Design }
+import ./keypad { Keypad, Reserved }
+import ./menu { Menu }
+import ./prompt { Prompt }
+import ./sheet { Entry, Mistake }
+import ./timing
+import ./tree { Choice, Place }
+
+// The first file describes the menu that callers hear today.
+pub fn first_design(entries: [Entry]) -> Design fails Mistake {
+  reserved = entries.filter_map(entry => {
+    :reserved(digit) = entry.kind else return none
+    Reserved { digit, prompt: entry.prompt() }
+  })
+
+  keys = Keypad.new(reserved) catch e { fail Mistake { line: none, message: "{e}" } }
+  greeting = entries.first_where(entry => entry.kind is :greeting).map(entry => entry.prompt())
+  menu = Menu.of(keys, greeting, choices_under(entries, none, keys.free.size))
+    else panic("a sheet has no empty menu, and `append` overfills none")
+  Design { menu, recorded: todays_recordings(entries, keys) }
+}
+
+fn choices_under(entries: [Entry], parent: Size?, room: Size) -> List<Choice> {
+  var choices = List<Choice>()
+  for position, entry in entries {
+    if entry.parent != parent { continue }
+    target: tree.Target = match entry.kind {
+      :reason(calls) => :reason(calls)
+      :submenu => :submenu(choices_under(entries, position, room))
+      :greeting | :reserved(_) => continue
+    }
+
+    tree.append(edit choices, [], choice_for(entry, target), room)
+  }
+
+  choices
+}
+
+fn choice_for(entry: Entry, take target: tree.Target) -> Choice {
+  Choice { name: entry.name, prompt: entry.prompt(), target }
+}
+
+fn todays_recordings(entries: [Entry], keys: Keypad) -> Set<Text> {
+  var lines = Set<Text>(), menus = Map<Size?, List<Entry>>()
+  for entry in entries.filter(each => each.is_recorded) {
+    match entry.kind {
+      :greeting => lines.add(entry.prompt().words)
+      :reserved(digit) => lines.add(entry.prompt().spoken_with(digit))
+      :reason(_) | :submenu => menus.get_or_insert(entry.parent, []).push(entry)
+    }
+  }
+
+  for _, offered in menus {
+    // If there are too many, this isn't a menu that anyone hears, so its order implies no digits.
+    is_possible = offered.size <= keys.free.size
+    for position, entry in offered {
+      implied = if is_possible { some(keys.free[position]) } else { none }
+      if (entry.digit else implied) is some(digit) { lines.add(entry.prompt().spoken_with(digit)) }
+    }
+  }
+
+  lines
+}
+
+// `unlisted` counts the reasons that the file left out, which stay as they were.
+pub data Update { design: Design, added: Size, unlisted: Size }
+
+// A later file changes counts and prompts, and adds reasons. It doesn't rearrange anything.
+pub fn update(design: Design, entries: [Entry]) -> Update fails Mistake {
+  var menu = design.menu, listed = Map<Text, Entry>()
+  for entry in entries {
+    match entry.kind {
+      :greeting => menu = menu.with_greeting(entry.prompt())
+      :reserved(digit) => check_unchanged(menu.keypad, entry, digit)
+      :reason(_) | :submenu => listed[unicode.name_key(entry.name)] = entry
+    }
+  }
+
+  var known = Set<Text>(), unlisted: Size = 0
+  for row in timing.outline(design.menu) {
+    key = unicode.name_key(row.name)
+    if row.is_reason { known.add(key) }
+    if listed.get(key) is some(entry) and (entry.kind is :reason(_)) == row.is_reason {
+      menu = revised(menu, row, entry)
+    } else if row.is_reason {
+      unlisted += 1
+    }
+  }
+
+  var added: Size = 0
+  for entry in entries {
+    if entry.kind is :reason(calls) and not known.has(unicode.name_key(entry.name)) {
+      menu = placed(menu, choice_for(entry, :reason(calls)), entry.parent, entries)
+      added += 1
+    }
+  }
+
+  Update { design: Design { menu, recorded: design.recorded }, added, unlisted }
+}
+
+fn check_unchanged(keys: Keypad, entry: Entry, digit: keypad.Digit) {
+  if keys.reserved.any(each => each.digit == digit and each.prompt.words == entry.prompt().words) {
+    return
+  }
+
+  message = "digit {digit} isn't reserved for that, and reserved digits never change"
+  fail Mistake { line: entry.line, message }
+}
+
+fn revised(menu: Menu, row: timing.Row, entry: Entry) -> Menu {
+  prompt = Prompt { words: entry.words else row.prompt.words, length: entry.length }
+  reworded = menu.with_prompt(row.place, prompt)
+  if entry.kind is :reason(calls) { reworded.with_calls(row.place, calls) } else { reworded }
+}
+
+// Adds a choice to the submenu that the file puts it in, and makes that if the design has none.
+fn placed(menu: Menu, choice: Choice, parent: Size?, entries: [Entry]) -> Menu {
+  entry = entries[parent else return menu.with_added([], choice)]
+  if find_submenu(menu.choices, unicode.name_key(entry.name)) is some(place) {
+    return menu.with_added(place, choice)
+  }
+
+  placed(menu, choice_for(entry, :submenu([choice])), entry.parent, entries)
+}
+
+fn find_submenu(choices: [Choice], key: Str) -> Place? {
+  for position, choice in choices {
+    :submenu(inner) = choice.target else continue
+    if unicode.name_key(choice.name) == key { return [position] }
+    if find_submenu(inner, key) is some(below) { return [position] + below }
+  }
+
+  none
+}

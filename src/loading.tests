@@ -1,0 +1,89 @@
+import ./menu { Move }
+import ./samples { sketch }
+
+const header = "kind,name,calls,seconds,menu,digit,recorded,words\n"
+
+const today = """
+  greeting,Hello.,,8,,,,
+  reserved,an agent,,2,,0,,
+  ,sales,10,5,,,,
+  menu,billing,,3,,,,
+  ,outages,100,2,,,,To report an outage
+  ,refunds,20,4,billing,,,
+  ,payments,300,2.5,billing,,,
+
+  """
+
+fn load(rows: Str) -> Design { first_design(sheet.parse(header + rows)) }
+fn reload(design: Design, rows: Str) -> Update { update(design, sheet.parse(header + rows)) }
+fn lines_to_record(design: Design) -> List<Text> { design.to_record().map(line => line.text) }
+
+// This leaves 1, 2 and 3 free.
+fn seven_reserved() -> Text {
+  [4, 5, 6, 7, 8, 9, 0].map(digit => "reserved,desk {digit},,2,,{digit},,\n").join("")
+}
+
+fn reasons(count: Size) -> Text { List.filled_by(count, i => ",r{i},1,2,,,,\n").join("") }
+
+test "the first file is today's menu, so it needs no recording" {
+  design = load(today)
+  expect sketch(design.menu.choices) == "sales billing(refunds payments) outages"
+  expect timing.total(design.menu) == 10 * 130 + 20 * 200 + 300 * 225 + 100 * 180
+  expect lines_to_record(design).is_empty()
+}
+
+test "a file can say which digit today's recording has, or that there's none" {
+  expect lines_to_record(load(",a,1,2,,1,,\n,b,1,2,,4,,\n")) == ["For b, press 2."]
+  expect lines_to_record(load(",a,1,2,,,no,\n,b,1,2,,,,\n"))
+    == ["For a, press 1.", "For b, press 2."]
+}
+
+test "reasons that don't fit go under more options, and need recording" {
+  design = load(seven_reserved() + reasons(6))
+  expect sketch(design.menu.choices) == "r0 r1 more options(r2 r3 more options(r4 r5))"
+  expect lines_to_record(design).size == 7
+}
+
+test "however many reasons there are, all are kept, in order" {
+  count = each(1..30)
+  rows = timing.outline(load(seven_reserved() + reasons(count)).menu)
+  expect rows.filter(row => row.is_reason).map(row => row.name)
+    == List.filled_by(count, i => "r{i}")
+}
+
+test "a digit that's reserved twice is refused" {
+  expect load(today + "reserved,x,,2,,0,,\n") fails Mistake {
+    message: "digit 0 is reserved twice",
+    ..,
+  }
+}
+
+test "next month's counts go to the reasons wherever they've been moved" {
+  first = load(today)
+  moved = Design { ..first, menu: first.menu.moved(Move { from: [1, 1], to: [0] }) }
+  next = reload(moved, today.replace("payments,300,2.5", "Payments,500,3"))
+  expect sketch(next.design.menu.choices) == "payments sales billing(refunds) outages"
+  expect next.design.menu.choices[0] == samples.reason("payments", 30, 500)
+  expect next.added == 0 and next.unlisted == 0
+}
+
+test "a later file keeps the reasons and the words that it leaves out" {
+  next = reload(load(today), ",outages,7,2,,,,\n")
+  expect sketch(next.design.menu.choices) == "sales billing(refunds payments) outages"
+  expect next.unlisted == 3 and lines_to_record(next.design).is_empty()
+}
+
+test "new reasons go at the end of their menus, and need recording" {
+  next = reload(
+    load(today),
+    today + ",fees,1,2,billing,,,\nmenu,travel,,2,,,,\n,sims,1,2,travel,,,\n,rates,1,2,travel,,,\n",
+  )
+  expect sketch(next.design.menu.choices)
+    == "sales billing(refunds payments fees) outages travel(sims rates)"
+  expect next.added == 3 and lines_to_record(next.design).size == 4
+}
+
+test "a later file can't change what a digit is reserved for, or reserve another" {
+  row = each("reserved,Spanish,,2,,0,,\n", "reserved,an agent,,2,,9,,\n")
+  expect reload(load(today), row + ",sales,1,2,,,,\n") fails Mistake { line: 2, .. }
+}
