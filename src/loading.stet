@@ -109,14 +109,14 @@ fn check_unchanged(keys: Keypad, entry: Entry, digit: keypad.Digit) {
   fail Mistake { line: entry.line, message }
 }
 
-fn revised(menu: Menu, row: timing.Row, entry: Entry) -> Menu {
+fn revised(take menu: Menu, row: timing.Row, entry: Entry) -> Menu {
   prompt = Prompt { words: entry.words else row.prompt.words, length: entry.length }
   reworded = menu.with_prompt(row.place, prompt)
   if entry.kind is :reason(calls) { reworded.with_calls(row.place, calls) } else { reworded }
 }
 
 // Adds a choice to the submenu that the file puts it in, and makes that if the design has none.
-fn placed(menu: Menu, choice: Choice, parent: Size?, entries: [Entry]) -> Menu {
+fn placed(take menu: Menu, take choice: Choice, parent: Size?, entries: [Entry]) -> Menu {
   entry = entries[parent else return menu.with_added([], choice)]
   if find_submenu(menu.choices, unicode.name_key(entry.name)) is some(place) {
     return menu.with_added(place, choice)

@@ -43,30 +43,28 @@ pub fn Menu.dissolved(self, place: [Size]) -> Menu {
   Menu { ..self, choices }
 }
 
-pub fn Menu.with_prompt(self, place: [Size], prompt: Prompt) -> Menu {
+pub fn Menu.with_prompt(take self, place: [Size], prompt: Prompt) -> Menu {
   @replaced(place, Choice { ..tree.choice_at(@choices, place), prompt })
 }
 
-pub fn Menu.with_calls(self, place: [Size], calls: Calls) -> Menu {
+pub fn Menu.with_calls(take self, place: [Size], calls: Calls) -> Menu {
   choice = tree.choice_at(@choices, place)
   if choice.target is :submenu(_) { panic("a submenu has no calls of its own") }
   @replaced(place, Choice { ..choice, target: :reason(calls) })
 }
 
 // Adds a choice at the end of the menu at `place`, or under "more options" if that's full.
-pub fn Menu.with_added(self, place: [Size], choice: Choice) -> Menu {
-  var choices = @choices
-  tree.append(edit choices, place, choice, @keypad.free.size)
-  Menu { ..self, choices }
+pub fn Menu.with_added(take self, place: [Size], take choice: Choice) -> Menu {
+  tree.append(edit @choices, place, choice, @keypad.free.size)
+  self
 }
 
-pub fn Menu.with_greeting(self, greeting: Prompt) -> Menu { Menu { ..self, greeting } }
+pub fn Menu.with_greeting(take self, greeting: Prompt) -> Menu { Menu { ..self, greeting } }
 
-fn Menu.replaced(self, place: [Size], choice: Choice) -> Menu {
-  var choices = @choices
-  tree.splice(edit choices, place, 1, [choice], @keypad.free.size) catch _ {
+fn Menu.replaced(take self, place: [Size], take choice: Choice) -> Menu {
+  tree.splice(edit @choices, place, 1, [choice], @keypad.free.size) catch _ {
     panic("swapping one choice for another takes no more digits")
   }
 
-  Menu { ..self, choices }
+  self
 }

@@ -36,7 +36,8 @@ pub data Row {
   wait: Int,
 }
 
-pub fn Row.spoken(self) -> Text { @prompt.spoken_with(@digits[@digits.size - 1]) }
+pub fn Row.digit(self) -> Digit { @digits[@digits.size - 1] }
+pub fn Row.spoken(self) -> Text { @prompt.spoken_with(@digit()) }
 
 pub const main_title = "Main menu"
 

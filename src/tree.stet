@@ -91,7 +91,7 @@ fn overflow_menu(choices: [Choice]) -> Choice {
 
 // Adds a choice at the end of the menu at `place`. If that's full, its last digit leads on to more
 // options.
-pub fn append(edit choices: List<Choice>, place: [Size], choice: Choice, room: Size) {
+pub fn append(edit choices: List<Choice>, place: [Size], take choice: Choice, room: Size) {
   if place is [position, ..] {
     :submenu(inner) =
       edit choices[position].target else panic("a place only passes through submenus")

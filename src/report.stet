@@ -1,0 +1,22 @@
+// A design, with all that the screen says about it. It's worked out once for each change.
+import ./design { Design }
+import ./timing { Row }
+
+pub type Report {
+  pub readonly design: Design,
+  pub readonly rows: List<Row>,
+  pub readonly longest_waits: List<Row>,
+  pub readonly calls: Int,
+  pub readonly total: i128,
+}
+
+pub fn Report.new(take design: Design) -> Report {
+  rows = timing.outline(design.menu)
+  Report {
+    longest_waits: timing.longest_waits(rows),
+    calls: design.menu.choices.sum(choice => choice.calls()),
+    total: timing.total(design.menu),
+    rows,
+    design,
+  }
+}
