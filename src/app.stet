@@ -1,7 +1,14 @@
 // The state of the interface, and what the manager can do to it. It knows nothing of the screen or
 // of files.
 import ./design { Design }
+import ./menu { Menu, Move }
+import ./prompt
 import ./report { Report }
+import ./timing { Row }
+import ./tree { Place }
+
+// A menu to go back or forward to, and the row that was selected in it.
+pub data Version { menu: Frozen<Menu>, selected: Size }
 
 pub data App {
   // The state is copied for every key, so the large parts are shared.
@@ -10,6 +17,97 @@ pub data App {
   selected: Size = 0,
   // What the last key did, or why it did nothing.
   notice: Text = "",
+  // The total listening time when the design was opened.
+  opening_total: i128,
+  // This goes up whenever the design changes.
+  revision: Int = 0,
+  past: List<Version> = [],
+  future: List<Version> = [],
 }
 
-pub fn App.new(take design: Design) -> App { App { report: Frozen.of(Report.new(design)) } }
+pub fn App.new(take design: Design) -> App {
+  report = Report.new(design)
+  App { opening_total: report.total, report: Frozen.of(report) }
+}
+
+pub fn App.selected_row(self) -> read Row { @report.rows[@selected] }
+
+fn App.menu(self) -> read Menu { @report.design.menu }
+
+fn App.set_design(edit self, take design: Design) {
+  @report = Frozen.of(Report.new(design))
+  @revision += 1
+}
+
+fn App.version(self) -> Version { Version { menu: Frozen.of(@menu()), selected: @selected } }
+
+// Every change to the menu comes through here. It selects the choice at `place` in the new menu.
+fn App.change_menu(edit self, take menu: Menu, place: Place, action: Str) {
+  before = @report.total
+  @past.push(@version())
+  @future.clear()
+  @set_design(Design { ..@report.design, menu })
+  @selected = @report.rows.find_where(row => row.place == place) else panic("a choice is there")
+  @notice = "{action}, which {effect(before - @report.total)}."
+}
+
+pub fn effect(saving: i128) -> Text {
+  if saving == 0 { return "saves no time" }
+  "{if saving > 0 { "saves" } else { "adds" }} {prompt.seconds(saving.abs())} s a month"
+}
+
+fn App.make_move(edit self, move: Move) {
+  name = tree.choice_at(@menu().choices, move.from).name
+  moved = @menu().moved(move) catch _ { panic("only a menu with a free digit is offered") }
+  @change_menu(moved, move.to, "Moved {name}")
+}
+
+pub type Direction = earlier | later
+
+// Swaps the selected choice with its neighbor.
+pub fn App.shift(edit self, direction: Direction) {
+  row = @selected_row()
+  above = row.place[..row.place.size - 1]
+  position = row.place[above.size] + if direction is :earlier { -1 } else { 1 }
+  if position < 0 or position >= tree.menu_at(@menu().choices, above).size {
+    @notice = "That's already {if position < 0 { "first" } else { "last" }} in its menu."
+    return
+  }
+
+  @make_move(Move { from: row.place, to: above + [position] })
+}
+
+pub fn App.dissolve(edit self) {
+  row = @selected_row()
+  if row.is_reason {
+    @notice = "Only a submenu can be dissolved."
+    return
+  }
+
+  dissolved = @menu().dissolved(row.place) catch _ {
+    @notice = "There aren't enough free digits for its choices in {row.menu_title}."
+    return
+  }
+
+  @change_menu(dissolved, row.place, "Dissolved {row.name}")
+}
+
+pub fn App.undo(edit self) {
+  @notice = if @past.is_empty() { "There's nothing to undo." } else { "Undone." }
+  earlier = @past.pop() else return
+  @future.push(@version())
+  @restore(earlier)
+}
+
+pub fn App.redo(edit self) {
+  @notice = if @future.is_empty() { "There's nothing to redo." } else { "Redone." }
+  later = @future.pop() else return
+  @past.push(@version())
+  @restore(later)
+}
+
+// Recordings exist whatever is undone, so only the menu goes back.
+fn App.restore(edit self, version: Version) {
+  @set_design(Design { ..@report.design, menu: version.menu.value })
+  @selected = version.selected
+}

@@ -15,6 +15,7 @@ const wide_screen = 110
 // This runs again after every key or timer, so change the state only inside a handler.
 pub fn show(edit app: App) {
   headline(app)
+  progress_line(app)
   ui.with_size((columns, _) => if columns >= wide_screen {
     ui.row(height: :fill, () => {
       menu_panel(edit app)
@@ -25,9 +26,18 @@ pub fn show(edit app: App) {
     ui.row(height: :fixed(6), () => waits_panel(app.report))
   })
 
-  if ui.is_pressed(:char('q'), help: "quit") { ui.quit() }
-  ui.label(app.notice, style: Style { color: :yellow })
+  ui.label(" {app.notice}", style: Style { color: :yellow })
   ui.key_help()
+  shortcuts(edit app)
+}
+
+fn shortcuts(edit app: App) {
+  if ui.is_pressed(:char('['), help: "earlier") { app.shift(:earlier) }
+  if ui.is_pressed(:char(']'), help: "later") { app.shift(:later) }
+  if ui.is_pressed(:char('x')) { app.dissolve() }
+  if ui.is_pressed(:char('u'), help: "undo") { app.undo() }
+  if ui.is_pressed(:char('r')) { app.redo() }
+  if ui.is_pressed(:char('q'), help: "quit") { ui.quit() }
 }
 
 fn headline(app: App) {
@@ -41,6 +51,19 @@ fn headline(app: App) {
     ],
     wraps: false,
   )
+}
+
+fn progress_line(app: App) {
+  saving = app.opening_total - app.report.total
+  change = if saving == 0 {
+    Run { text: "the same", style: faint }
+  } else if saving > 0 {
+    Run { text: "{seconds(saving)} s less", style: Style { color: :green, bold: true } }
+  } else {
+    Run { text: "{seconds(-saving)} s more", style: Style { color: :red, bold: true } }
+  }
+
+  ui.styled_text([Run { text: " Since opening: " }, change], wraps: false)
 }
 
 fn per_call(report: Report) -> i128 {

@@ -1,6 +1,8 @@
 // A Session runs the view with no terminal.
 import ./design { Design }
-import ./samples { carrier, menu_of, reason }
+import ./samples { carrier, menu_of, reason, sketch, submenu }
+
+const down = "\x1b[B"
 
 fn carrier_app() -> App {
   App.new(Design { menu: carrier(), recorded: Set() }.with_all_recorded())
@@ -38,4 +40,42 @@ test "a month with no calls has no average" {
 test "a screen of any size can be drawn" (columns: u8, rows: u8) {
   var app = carrier_app(), session = ui.Session.new((Int(columns), Int(rows)))
   _ = render(edit session, edit app)
+}
+
+fn menu_after(keys: Str) -> Text {
+  var app = carrier_app()
+  _ = type_into(edit app, keys)
+  sketch(app.report.design.menu.choices)
+}
+
+test "the brackets move a choice within its menu, and the selection follows it" {
+  expect menu_after("]") == "billing(refunds payments) sales outages"
+  expect menu_after("]]") == "billing(refunds payments) outages sales"
+  expect menu_after("{down}{down}{down}[") == "sales billing(payments refunds) outages"
+  expect screen_after("]").contains("Moved sales, which saves 1,570.0 s a month.")
+  expect screen_after("]").contains("Since opening: 1,570.0 s less")
+  expect screen_after("][").contains("Moved sales, which adds 1,570.0 s a month.")
+}
+
+test "a choice stops at the ends of its menu" {
+  expect screen_after("[").contains("already first")
+  expect screen_after("{down}{down}]]").contains("already last")
+}
+
+test "x dissolves a submenu, if its choices fit" {
+  expect menu_after("{down}x") == "sales refunds payments outages"
+  expect screen_after("x").contains("Only a submenu")
+
+  four = ["a", "b", "c", "d"].map(name => reason(name, 10, 1))
+  menu = menu_of([submenu("m", 10, four), reason("e", 10, 1)])
+  var app = App.new(Design { ..carrier_app().report.design, menu })
+  expect type_into(edit app, "x").contains("There aren't enough free digits")
+  expect app.report.design.menu == menu
+}
+
+test "changes can be undone and redone, until there's another" {
+  expect menu_after("]]uu") == menu_after("")
+  expect menu_after("]]uur") == menu_after("]")
+  expect screen_after("]u{down}xr").contains("nothing to redo")
+  expect screen_after("u").contains("nothing to undo")
 }
