@@ -17,6 +17,8 @@ pub data App {
   selected: Size = 0,
   // What the last key did, or why it did nothing.
   notice: Text = "",
+  // Why the latest save failed.
+  save_problem: Text? = none,
   // The total listening time when the design was opened.
   opening_total: i128,
   // This goes up whenever the design changes.

@@ -1,6 +1,6 @@
 // phonemenu DESIGN [--load CSV]
 //
-// Shows a phone menu on the terminal, with how long its callers listen.
+// Designs a phone menu on the terminal. Each change is saved in DESIGN as it's made.
 import cli
 import io
 import screen_io { ScreenIo }
@@ -9,6 +9,7 @@ import terminal
 import extra/term_ui as ui
 import ./app { App }
 import ./design { Design }
+import ./design_file { DesignFile }
 import ./loading
 import ./saved
 import ./sheet
@@ -27,16 +28,10 @@ const time_to_stop = 5s
 
 type Failure { message: Text }
 
-fn read_design(path: Path) -> Design? {
-  bytes = io.read(path) catch e {
-    if e.reason is :missing { return none }
-    fail Failure { message: "can't read the design: {e}" }
-  }
+const save_delay = 250ms
 
-  saved.decode(bytes) catch e {
-    fail Failure { message: "{path.display()} isn't a design: {e.reason}" }
-  }
-}
+// `saved_revision` is the app's revision that the file holds.
+type State { app: App, file: DesignFile, saved_revision: Int? }
 
 fn open_app(existing: Design?, csv_path: Path?) -> App {
   path = csv_path else return App.new(existing
@@ -53,11 +48,32 @@ fn app_with_sheet(existing: Design?, text: Str) -> App {
   App { ..App.new(update.design), notice }
 }
 
-fn run(options: Options) -> ui.Ending {
-  var app = open_app(read_design(options.design.path()), options.load?.path())
+fn State.has_unsaved_changes(self) -> Bool { @saved_revision != some(@app.revision) }
+
+fn State.save(edit self, path: Path) {
+  @file.save(path, @app.report.design)
+  @saved_revision = @app.revision
+}
+
+// After a failure the work goes on, and the save is tried again.
+fn autosave(edit state: State, path: Path) {
+  if state.has_unsaved_changes() and ui.every("save", save_delay) {
+    state.app.save_problem = none
+    state.save(path) catch e { state.app.save_problem = e.message }
+  }
+}
+
+fn run(options: Options) -> ui.Ending fails Failure {
+  path = options.design.path()
+  (file, existing) = design_file.open(path) catch e { fail Failure { message: e.message } }
+  app = open_app(existing, options.load?.path())
+  saved_revision = if options.load is none { some(app.revision) } else { none }
+  var state = State { app, file, saved_revision }
+
   (ending, received) = terminal.full_screen(time_to_stop, screen => with ScreenIo = screen.io() {
-    ui.run(edit app, (edit draft, edit provider) => with ui.View = edit provider {
-      view.show(edit draft)
+    ui.run(edit state, (edit draft, edit provider) => with ui.View = edit provider {
+      view.show(edit draft.app)
+      autosave(edit draft, path)
     })
   }) catch e {
     fail Failure { message: "can't use the terminal: {e}" }
@@ -65,6 +81,14 @@ fn run(options: Options) -> ui.Ending {
 
   // If a signal stopped the program, it exits by that signal once main has returned.
   if received is some(signal) { Signals.exit_with_signal(signal) }
+
+  if state.has_unsaved_changes() {
+    state.save(path) catch e {
+      Console.print(saved.encode(state.app.report.design))
+      fail Failure { message: "can't save the design, so it's printed above: {e.message}" }
+    }
+  }
+
   ending
 }
 

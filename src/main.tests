@@ -2,6 +2,7 @@
 import sockets { FakeSignals }
 import system { FakeDisk, FakeEnv, FakeLog, FakeStdin, FakeStdout }
 import unix { FakeTerminal }
+import ./samples { sketch }
 
 const reasons = "name,calls,seconds\nsales,10,5\noutages,100,2\n"
 
@@ -21,6 +22,8 @@ with Env = FakeEnv { vars: Map(), arguments: ["menu.json", "--load", "reasons.cs
 
 fn has_logged(text: Str) -> Bool { Log.lines.any(line => line.contains(text)) }
 
+fn saved_menu() -> Text { sketch(saved.decode(io.read("menu.json")).menu.choices) }
+
 test "q quits, and the terminal is put back" {
   // If the q were lost, the program would rightly keep running.
   run_as_written()
@@ -29,17 +32,19 @@ test "q quits, and the terminal is put back" {
   expect Stdout.out.contains("750.0 s")
 }
 
-test "Ctrl-C isn't a success" {
+test "Ctrl-C isn't a success, but the last change is saved" {
   run_as_written()
-  Stdin.after(1s, "\x03")
-  expect main() == 130
+  Stdin.after(1s, "]\x03")
+  expect main() == 130 and saved_menu() == "outages sales"
 }
 
-test "the terminal is put back after SIGTERM" {
+test "after SIGTERM, the terminal is put back and the last change is saved" {
   run_as_written()  // If the signal were lost, the program would rightly keep running.
+  Stdin.after(990ms, "]")
   Signals.after(1s, :term)
   _ = main()
   expect Terminal.mode is :normal and Signals.exit_signal == :term
+  expect saved_menu() == "outages sales"
 }
 
 test "it says so if there's no terminal" {
@@ -64,4 +69,26 @@ test "a file that isn't a design is left alone" {
   Fs.files["menu.json"] = copy "shopping list".bytes
   expect main() == 1 and has_logged("menu.json isn't a design")
   expect Fs.files["menu.json"] == "shopping list"
+}
+
+test "a design is opened again, and a later file is loaded into it" {
+  run_as_written()
+  Stdin.after(1s, "]q")
+  expect main() == 0
+
+  Fs.files["reasons.csv"] = concat([reasons, "fees,1,2\n"])
+  Stdin.after(1s, "q")
+  expect main() == 0 and saved_menu() == "outages sales fees"
+
+  Env.arguments = ["menu.json"]
+  Stdin.after(1s, "]q")
+  expect main() == 0 and saved_menu() == "sales outages fees"
+}
+
+test "a design that can't be saved is printed at the end" {
+  run_as_written()
+  Fs.free_bytes = 0
+  Stdin.after(2s, "q")
+  expect main() == 1 and has_logged("can't save the design")
+  expect Stdout.out.contains("Not saved") and Stdout.out.contains(`"name": "outages"`)
 }

@@ -26,6 +26,10 @@ pub fn show(edit app: App) {
     ui.row(height: :fixed(6), () => waits_panel(app.report))
   })
 
+  if app.save_problem is some(problem) {
+    ui.label(" Not saved: {problem}", style: Style { color: :red, bold: true })
+  }
+
   ui.label(" {app.notice}", style: Style { color: :yellow })
   ui.key_help()
   shortcuts(edit app)

@@ -1,0 +1,49 @@
+// These tests run whole copies of the program on a simulated machine.
+import sim
+import server/scenarios { read_file, start_command, wait, write_file }
+import ./main as program
+import ./samples { sketch }
+
+fn menu_on_disk() -> Text {
+  sketch(saved.decode(read_file("menu.json") else panic("it's gone")).menu.choices)
+}
+
+fn create_design() {
+  write_file("reasons.csv", "name,calls,seconds\nsales,10,5\noutages,100,2\nfees,1,2\n")
+  first = start_command("menu.json --load reasons.csv", has_terminal: true)
+  wait(1s)
+  first.type_text("q")
+  expect first.wait_for_exit(5s) == 0
+}
+
+test "if two copies change a design at once, one saves and the other fails" with scenarios {
+  scenarios.run(program.main, autostart: false, () => {
+    create_design()
+    one = start_command("menu.json", has_terminal: true)
+    other = start_command("menu.json", has_terminal: true)
+    wait(1s)
+    one.type_text("]q")
+    other.type_text("]]q")
+    codes = (one.wait_for_exit(10s), other.wait_for_exit(10s))
+    expect codes == (0, 1) or codes == (1, 0)
+    expect menu_on_disk() == if codes.0 == 0 { "outages sales fees" } else { "outages fees sales" }
+  })
+}
+
+test "a crash, a power cut or a bad disk leaves the old design or the new one" with scenarios {
+  scenarios.run(program.main, autostart: false, () => {
+    create_design()
+    var is_saved = false
+    simulate(() => {
+      editor = start_command("menu.json", has_terminal: true)
+      wait(1s)
+      editor.type_text("]")
+      wait(1s)
+      editor.type_text("q")
+      is_saved = editor.wait_for_exit(1m) == 0
+    })
+
+    expect menu_on_disk() == "outages sales fees"
+      or (not is_saved and menu_on_disk() == "sales outages fees")
+  })
+}
