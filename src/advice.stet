@@ -81,7 +81,8 @@ pub fn destinations(menu: Menu, from: Place) -> List<Suggestion> {
   for above in menu_places(rest, []) {
     size = tree.menu_at(rest, above).size
     if size >= menu.keypad.free.size { continue }
-    options = List.filled_by(size + 1, at => measure(menu, Move { from, to: above + [at] }))
+    options =
+      List.filled_by(size + 1, at => measure(menu, Move { from: copy from, to: copy above + [at] }))
     found.push(options.max_by(each => each.saving) else panic("a menu has an end"))
   }
 
@@ -92,8 +93,19 @@ pub fn destinations(menu: Menu, from: Place) -> List<Suggestion> {
 fn menu_places(choices: [Choice], above: Place) -> List<Place> {
   var places: List<Place> = [above]
   for position, choice in choices {
-    if choice.target is :submenu(inner) { places.append(menu_places(inner, above + [position])) }
+    if choice.target is :submenu(inner) {
+      places.append(menu_places(inner, copy above + [position]))
+    }
   }
 
   places
+}
+
+// Says what a move does, as in "refunds to key 2 of billing".
+pub fn describe(menu: Menu, move: Move) -> Text {
+  var rest = menu.choices
+  choice = tree.take_out(edit rest, move.from)
+  above = move.to[..move.to.size - 1]
+  title = if above.is_empty() { "the main menu" } else { tree.choice_at(rest, above).name }
+  "{choice.name} to key {menu.keypad.free[move.to[above.size]]} of {title}"
 }

@@ -30,6 +30,11 @@ test "a choice can go to any menu with a free digit, but not into itself" {
   expect destinations(carrier(), [1]).map(each => each.move.to) == [[0]]
 }
 
+test "a move is described by where the choice ends up" {
+  expect describe(carrier(), Move { from: [0], to: [0, 1] }) == "sales to key 3 of billing"
+  expect describe(carrier(), Move { from: [1, 1], to: [0] }) == "payments to key 1 of the main menu"
+}
+
 // The model lists every prompt that each caller hears, and tries every move.
 
 fn calls_heard(choices: [Choice], before: [Int]) -> List<(Int, List<Int>)> {

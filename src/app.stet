@@ -1,5 +1,6 @@
 // The state of the interface, and what the manager can do to it. It knows nothing of the screen or
 // of files.
+import ./advice { Suggestion }
 import ./design { Design }
 import ./menu { Menu, Move }
 import ./prompt
@@ -10,11 +11,17 @@ import ./tree { Place }
 // A menu to go back or forward to, and the row that was selected in it.
 pub data Version { menu: Frozen<Menu>, selected: Size }
 
+// A list of moves, of which the manager may make one.
+pub data Picker { title: Text, options: Frozen<List<Suggestion>>, selected: Size = 0 }
+
+pub type Dialog = moves(Picker)
+
 pub data App {
   // The state is copied for every key, so the large parts are shared.
   report: Frozen<Report>,
   // A row of the report.
   selected: Size = 0,
+  dialog: Dialog? = none,
   // What the last key did, or why it did nothing.
   notice: Text = "",
   // Why the latest save failed.
@@ -34,7 +41,7 @@ pub fn App.new(take design: Design) -> App {
 
 pub fn App.selected_row(self) -> read Row { @report.rows[@selected] }
 
-fn App.menu(self) -> read Menu { @report.design.menu }
+pub fn App.menu(self) -> read Menu { @report.design.menu }
 
 fn App.set_design(edit self, take design: Design) {
   @report = Frozen.of(Report.new(design))
@@ -48,6 +55,7 @@ fn App.change_menu(edit self, take menu: Menu, place: Place, action: Str) {
   before = @report.total
   @past.push(@version())
   @future.clear()
+  @dialog = none
   @set_design(Design { ..@report.design, menu })
   @selected = @report.rows.find_where(row => row.place == place) else panic("a choice is there")
   @notice = "{action}, which {effect(before - @report.total)}."
@@ -58,10 +66,35 @@ pub fn effect(saving: i128) -> Text {
   "{if saving > 0 { "saves" } else { "adds" }} {prompt.seconds(saving.abs())} s a month"
 }
 
-fn App.make_move(edit self, move: Move) {
+pub fn App.make_move(edit self, move: Move) {
   name = tree.choice_at(@menu().choices, move.from).name
   moved = @menu().moved(move) catch _ { panic("only a menu with a free digit is offered") }
   @change_menu(moved, move.to, "Moved {name}")
+}
+
+pub const nothing_to_suggest = "No single move saves any time."
+
+pub fn App.make_best_move(edit self) {
+  if @report.suggestions.first() is some(best) {
+    @make_move(copy best.move)
+  } else {
+    @notice = nothing_to_suggest
+  }
+}
+
+pub fn App.offer_suggestions(edit self) {
+  if @report.suggestions.is_empty() {
+    @notice = nothing_to_suggest
+  } else {
+    @dialog =
+      :moves(Picker { title: "Moves that save time", options: Frozen.of(@report.suggestions) })
+  }
+}
+
+pub fn App.offer_destinations(edit self) {
+  row = @selected_row()
+  options = Frozen.of(advice.destinations(@menu(), row.place))
+  @dialog = :moves(Picker { title: "Move {row.name} to its best place in a menu", options })
 }
 
 pub type Direction = earlier | later

@@ -1,4 +1,5 @@
 // A design, with all that the screen says about it. It's worked out once for each change.
+import ./advice { Suggestion }
 import ./design { Design }
 import ./timing { Row }
 
@@ -8,6 +9,7 @@ pub type Report {
   pub readonly longest_waits: List<Row>,
   pub readonly calls: Int,
   pub readonly total: i128,
+  pub readonly suggestions: List<Suggestion>,
 }
 
 pub fn Report.new(take design: Design) -> Report {
@@ -16,6 +18,7 @@ pub fn Report.new(take design: Design) -> Report {
     longest_waits: timing.longest_waits(rows),
     calls: design.menu.choices.sum(choice => choice.calls()),
     total: timing.total(design.menu),
+    suggestions: advice.suggestions(design.menu),
     rows,
     design,
   }

@@ -1,7 +1,9 @@
 // What the screen shows, and what each key does.
 import extra/term_ui as ui
 import extra/tui { Run, Style }
-import ./app { App }
+import ./advice
+import ./app { App, nothing_to_suggest }
+import ./dialogs
 import ./prompt { seconds }
 import ./report { Report }
 import ./timing { Row }
@@ -19,11 +21,17 @@ pub fn show(edit app: App) {
   ui.with_size((columns, _) => if columns >= wide_screen {
     ui.row(height: :fill, () => {
       menu_panel(edit app)
-      ui.column(width: :fixed(40), () => waits_panel(app.report))
+      ui.column(width: :fixed(42), () => {
+        advice_panel(app.report)
+        waits_panel(app.report)
+      })
     })
   } else {
     menu_panel(edit app)
-    ui.row(height: :fixed(6), () => waits_panel(app.report))
+    ui.row(height: :fixed(6), () => {
+      waits_panel(app.report)
+      advice_panel(app.report)
+    })
   })
 
   if app.save_problem is some(problem) {
@@ -33,9 +41,13 @@ pub fn show(edit app: App) {
   ui.label(" {app.notice}", style: Style { color: :yellow })
   ui.key_help()
   shortcuts(edit app)
+  dialogs.show(edit app)
 }
 
 fn shortcuts(edit app: App) {
+  if ui.is_pressed(:char('b'), help: "best move") { app.make_best_move() }
+  if ui.is_pressed(:char('s')) { app.offer_suggestions() }
+  if ui.is_pressed(:char('m'), help: "move") { app.offer_destinations() }
   if ui.is_pressed(:char('['), help: "earlier") { app.shift(:earlier) }
   if ui.is_pressed(:char(']'), help: "later") { app.shift(:later) }
   if ui.is_pressed(:char('x')) { app.dissolve() }
@@ -141,4 +153,14 @@ fn waits_panel(report: Report) {
       })
     }
   }))
+}
+
+fn advice_panel(report: Report) {
+  ui.panel("Best move", width: :fill, height: :fixed(6), () => {
+    best = report.suggestions.first() else return ui.text(nothing_to_suggest)
+    ui.label("Saves {seconds(best.saving)} s a month", style: Style { color: :green, bold: true })
+    ui.text("Move {advice.describe(report.design.menu, best.move)}.")
+    ui.spacer()
+    ui.label("b makes it, s lists others", style: faint)
+  })
 }

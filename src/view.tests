@@ -79,3 +79,27 @@ test "changes can be undone and redone, until there's another" {
   expect screen_after("]u{down}xr").contains("nothing to redo")
   expect screen_after("u").contains("nothing to undo")
 }
+
+test "b makes the best move, which saves what was shown" {
+  expect screen_after("").contains("Saves 3,275.0 s a month")
+  expect screen_after("").contains("Move payments to key 1 of the main")
+  expect menu_after("b") == "payments sales billing(refunds) outages"
+  expect screen_after("b").contains("listen for 6,665.0 s")
+}
+
+test "the best moves run out" {
+  expect menu_after("bbbbbb") == "payments outages refunds sales"
+  expect screen_after("bbbbbbs").contains("No single move saves any time.")
+}
+
+test "s lists the best move of each choice" {
+  expect screen_after("s").contains("outages to key 1 of the main menu 140.0")
+  expect menu_after("s{down}\r") == "billing(refunds payments) outages sales"
+  expect menu_after("s\x1b") == menu_after("")
+}
+
+test "m moves a choice to another menu, even at a cost" {
+  keys = "{down.repeat(4)}m"
+  expect screen_after(keys).contains("outages to key 1 of billing -640.0")
+  expect menu_after("{keys}{down}\r") == "sales billing(outages refunds payments)"
+}
