@@ -2,6 +2,7 @@
 // of files.
 import ./advice { Suggestion }
 import ./design { Design }
+import ./form { Form }
 import ./menu { Menu, Move }
 import ./prompt
 import ./report { Report }
@@ -14,7 +15,7 @@ pub data Version { menu: Frozen<Menu>, selected: Size }
 // A list of moves, of which the manager may make one.
 pub data Picker { title: Text, options: Frozen<List<Suggestion>>, selected: Size = 0 }
 
-pub type Dialog = moves(Picker)
+pub type Dialog = moves(Picker) | form(Form) | script | confirm_recorded
 
 pub data App {
   // The state is copied for every key, so the large parts are shared.
@@ -125,6 +126,42 @@ pub fn App.dissolve(edit self) {
   }
 
   @change_menu(dissolved, row.place, "Dissolved {row.name}")
+}
+
+pub fn App.start_nesting(edit self) { @dialog = :form(Form { purpose: :new_submenu }) }
+pub fn App.start_revising(edit self) { @dialog = :form(Form.revising(@selected_row())) }
+
+// A form that's refused stays open, to be corrected.
+pub fn App.submit(edit self, form: Form) {
+  row = @selected_row()
+  menu = filled_in(@menu(), row.place, form) catch e {
+    @dialog = :form(Form { ..form, problem: e.message })
+    return
+  }
+
+  action = if form.purpose is :new_submenu { "Nested" } else { "Changed" }
+  @change_menu(menu, copy row.place, "{action} {row.name}")
+}
+
+fn filled_in(menu: Menu, place: Place, form: Form) -> Menu {
+  match form.purpose {
+    :new_submenu => menu.nested(place, form.read_name(), form.read_prompt())
+    :revise_submenu => menu.with_prompt(place, form.read_prompt())
+    :revise_reason =>
+      menu.with_prompt(place, form.read_prompt()).with_calls(place, form.read_calls())
+  }
+}
+
+pub fn App.note_script_written(edit self, file_name: Str) {
+  @set_design(@report.design.with_script_ordered())
+  @dialog = none
+  @notice = "Wrote {@report.to_record.size.with_noun("line", "lines")} to {file_name}."
+}
+
+pub fn App.mark_recorded(edit self) {
+  @notice = "Marked {@report.design.ordered.size.with_noun("line", "lines")} as recorded."
+  @set_design(@report.design.with_script_recorded())
+  @dialog = none
 }
 
 pub fn App.undo(edit self) {

@@ -5,7 +5,8 @@ import ./timing
 
 // A recording is known by what it says, digit included, so it can be used in any menu. Old ones are
 // kept, in case a choice moves back.
-pub data Design { menu: Menu, recorded: Set<Text> }
+// `ordered` has the lines of the last script that was written, until they're marked as recorded.
+pub data Design { menu: Menu, recorded: Set<Text>, ordered: List<Text> = [] }
 
 // `purpose` tells the voice artist where callers hear it.
 pub data Line { text: Text, length: Length, purpose: Text }
@@ -41,9 +42,14 @@ pub fn Design.to_record(self) -> List<Line> {
   lines
 }
 
-pub fn Design.with_all_recorded(self) -> Design {
+pub fn Design.with_script_ordered(self) -> Design {
+  Design { ..self, ordered: @to_record().map(line => line.text) }
+}
+
+// The menu may have changed while the voice artist worked, so only the script's lines count.
+pub fn Design.with_script_recorded(self) -> Design {
   var recorded = @recorded
-  for line in spoken_lines(@menu) { recorded.add(line.text) }
+  recorded.extend(@ordered)
   Design { menu: @menu, recorded }
 }
 

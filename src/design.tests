@@ -3,7 +3,7 @@ import ./prompt { Prompt }
 import ./samples { carrier, menu_of, reason, submenu }
 
 fn recorded_carrier() -> Design {
-  Design { menu: carrier(), recorded: Set() }.with_all_recorded()
+  Design { menu: carrier(), recorded: Set() }.with_script_ordered().with_script_recorded()
 }
 
 fn lines_for(menu: Menu) -> List<Text> {
@@ -40,7 +40,18 @@ test "a line that two menus share is recorded once" {
 
 test "moving back uses the old recordings" {
   swapped = Design { ..recorded_carrier(), menu: carrier().moved(Move { from: [1], to: [0] }) }
-  expect Design { ..swapped.with_all_recorded(), menu: carrier() }.to_record().is_empty()
+  expect Design {
+    ..swapped.with_script_ordered().with_script_recorded(),
+    menu: carrier(),
+  }.to_record().is_empty()
+}
+
+test "a change after the script was written still needs recording" {
+  swapped = Design { ..recorded_carrier(), menu: carrier().moved(Move { from: [1], to: [0] }) }
+  later = swapped.menu.moved(Move { from: [1], to: [2] })
+  design = Design { ..swapped.with_script_ordered(), menu: later }.with_script_recorded()
+  expect design.to_record().map(line => line.text)
+    == ["For outages, press 3.", "For sales, press 4."]
 }
 
 test "the script says where each line is heard, and how long it should take" {

@@ -1,13 +1,18 @@
 // The dialogs that open over the menu. Escape closes any of them.
 import extra/term_ui as ui
+import extra/tui { Style }
 import ./advice
 import ./app { App, Picker }
+import ./form { Form }
 import ./prompt { seconds }
 
-pub fn show(edit app: App) {
+pub fn show(edit app: App, write_script: fn(edit App)) {
   dialog = app.dialog else return
   match dialog {
     :moves(picker) => moves_dialog(edit app, picker)
+    :form(form) => form_dialog(edit app, form)
+    :script => script_dialog(edit app, write_script)
+    :confirm_recorded => confirm_dialog(edit app)
   }
 }
 
@@ -44,5 +49,67 @@ fn moves_dialog(edit app: App, picker: Picker) {
 
     state.dialog = :moves(Picker { ..picker, selected })
     if ui.is_pressed(:enter, help: "make this move") { state.make_move(options[selected].move) }
+  })
+}
+
+fn form_dialog(edit app: App, form: Form) {
+  is_new = form.purpose is :new_submenu
+  name = app.selected_row().name
+  title = if is_new { "Put {name} in a new submenu" } else { "Change {name}" }
+  frame(edit app, "form", title, state => {
+    var typed = form, is_done = false
+    if is_new and field("Name", edit typed.name, "") { is_done = true }
+    if field("Words", edit typed.words, prompt.default_words(typed.name)) { is_done = true }
+    if field("Seconds", edit typed.seconds, "including the \"press 1\"") { is_done = true }
+    if form.purpose is :revise_reason and field("Calls", edit typed.calls, "") { is_done = true }
+
+    if typed.problem.is_empty() {
+      ui.label("Tab goes to the next field, and Enter finishes.", style: Style { dim: true })
+    } else {
+      ui.label(typed.problem, style: Style { color: :red })
+    }
+
+    if is_done { state.submit(typed) } else { state.dialog = :form(typed) }
+  })
+}
+
+// Returns true at Enter.
+fn field(title: Str, edit value: Text, placeholder: Str) -> Bool {
+  var is_entered = false
+  ui.row(() => {
+    ui.label(title, width: :fixed(9))
+    is_entered = ui.text_input(title, edit value, placeholder)
+  })
+
+  is_entered
+}
+
+fn script_dialog(edit app: App, write_script: fn(edit App)) {
+  report = copy app.report
+  lines = report.to_record
+  frame(edit app, "script", "Script for the voice artist", state => {
+    if lines.is_empty() {
+      ui.label("Nothing needs recording.")
+    } else {
+      height: ui.Length = :fixed(min(lines.size, 12))
+      ui.scroll_list("lines", lines.size, height: height, at => ui.text(lines[at].text))
+    }
+
+    if ui.is_pressed(:char('w'), help: "write the script") { write_script(edit state) }
+    if not report.design.ordered.is_empty()
+        and ui.is_pressed(:char('r'), help: "the last script is recorded") {
+      state.dialog = :confirm_recorded
+    }
+  })
+}
+
+fn confirm_dialog(edit app: App) {
+  count = app.report.design.ordered.size.with_noun("line", "lines")
+  frame(edit app, "confirm", "Mark as recorded?", state => {
+    ui.text(
+      "The last script that you wrote has {count}. Once marked as recorded, a line is left "
+        + "out of later scripts. This can't be undone."
+    )
+    if ui.is_pressed(:char('y'), help: "mark as recorded") { state.mark_recorded() }
   })
 }

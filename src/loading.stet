@@ -97,7 +97,7 @@ pub fn update(design: Design, entries: [Entry]) -> Update fails Mistake {
     }
   }
 
-  Update { design: Design { menu, recorded: design.recorded }, added, unlisted }
+  Update { design: Design { ..design, menu }, added, unlisted }
 }
 
 fn check_unchanged(keys: Keypad, entry: Entry, digit: keypad.Digit) {

@@ -1,4 +1,4 @@
-// phonemenu DESIGN [--load CSV]
+// phonemenu DESIGN [--load CSV] [--script FILE]
 //
 // Designs a phone menu on the terminal. Each change is saved in DESIGN as it's made.
 import cli
@@ -18,10 +18,13 @@ import ./view
 // Designs a spoken phone menu, which is kept in the file DESIGN.
 data Options {
   design: cli.File,
-  load: cli.File?,  // read reasons, monthly calls and prompt lengths from this file
+  load: cli.File?,    // read reasons, monthly calls and prompt lengths from this file
+  script: cli.File?,  // write the voice artist's script here, and not to script.txt
 }
 
-Options is cli.Cli { design as "DESIGN", load as "--load CSV" }
+Options is cli.Cli {
+  design as "DESIGN", load as "--load CSV", script as "--script FILE"
+}
 
 // How long the program has to finish after a signal such as SIGTERM.
 const time_to_stop = 5s
@@ -63,6 +66,33 @@ fn autosave(edit state: State, path: Path) {
   }
 }
 
+fn Options.script_path(self) -> Path { @script?.path() else "script.txt" }
+
+fn save_script(design: Design, options: Options) {
+  path = options.script_path()
+  is_input = io.is_same_file(path, options.design.path())
+    or (options.load is some(reasons) and io.is_same_file(path, reasons.path()))
+  if is_input {
+    fail Failure { message: "that would overwrite the design or the reasons" }
+  }
+
+  io.save(path, design.script())
+}
+
+fn write_script(edit app: App, options: Options) {
+  save_script(app.report.design, options) catch e {
+    app.dialog = none
+    app.notice = match e {
+      Failure(failure) => "Can't write the script: {failure.message}"
+      io.Error(error) => "Can't write the script: {error}"
+    }
+
+    return
+  }
+
+  app.note_script_written(options.script_path().display())
+}
+
 fn run(options: Options) -> ui.Ending fails Failure {
   path = options.design.path()
   (file, existing) = design_file.open(path) catch e { fail Failure { message: e.message } }
@@ -72,7 +102,7 @@ fn run(options: Options) -> ui.Ending fails Failure {
 
   (ending, received) = terminal.full_screen(time_to_stop, screen => with ScreenIo = screen.io() {
     ui.run(edit state, (edit draft, edit provider) => with ui.View = edit provider {
-      view.show(edit draft.app)
+      view.show(edit draft.app, current => write_script(edit current, options))
       autosave(edit draft, path)
     })
   }) catch e {

@@ -1,6 +1,6 @@
 // A design, with all that the screen says about it. It's worked out once for each change.
 import ./advice { Suggestion }
-import ./design { Design }
+import ./design { Design, Line }
 import ./timing { Row }
 
 pub type Report {
@@ -10,6 +10,7 @@ pub type Report {
   pub readonly calls: Int,
   pub readonly total: i128,
   pub readonly suggestions: List<Suggestion>,
+  pub readonly to_record: List<Line>,
 }
 
 pub fn Report.new(take design: Design) -> Report {
@@ -19,6 +20,7 @@ pub fn Report.new(take design: Design) -> Report {
     calls: design.menu.choices.sum(choice => choice.calls()),
     total: timing.total(design.menu),
     suggestions: advice.suggestions(design.menu),
+    to_record: design.to_record(),
     rows,
     design,
   }

@@ -12,6 +12,7 @@ data SavedDesign {
   reserved: List<Reserved>,
   choices: List<SavedChoice>,
   recorded: List<Text>,
+  ordered: List<Text>,
 }
 
 // A submenu has no calls, and its choices follow it, one level deeper.
@@ -32,6 +33,7 @@ pub fn encode(design: Design) -> Text {
     reserved: design.menu.keypad.reserved,
     choices,
     recorded: design.recorded.keys(),
+    ordered: design.ordered,
   })) + "\n"
 }
 
@@ -51,7 +53,7 @@ pub fn decode(bytes: [u8]) -> Design fails Damaged {
 
   menu = Menu.of(keys, saved.greeting, choices)
     else fail Damaged { reason: "a menu is empty, or has more choices than free digits" }
-  Design { menu, recorded: Set.of(saved.recorded) }
+  Design { menu, recorded: Set.of(saved.recorded), ordered: saved.ordered }
 }
 
 fn read_level(saved: [SavedChoice], edit next: Size, level: Size) -> List<Choice> {

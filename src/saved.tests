@@ -2,8 +2,12 @@ import ./samples { Growth, carrier, grown }
 
 fn carrier_json() -> Text { encode(Design { menu: carrier(), recorded: Set() }) }
 
-test "a design reads back as it was" (steps: List<Growth>, recorded: List<Text>) {
-  design = Design { menu: grown(steps), recorded: Set.of(recorded) }
+test "a design reads back as it was" (
+  steps: List<Growth>,
+  recorded: List<Text>,
+  ordered: List<Text>,
+) {
+  design = Design { menu: grown(steps), recorded: Set.of(recorded), ordered }
   expect decode(encode(design)) == design
 }
 

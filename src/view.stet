@@ -15,7 +15,7 @@ const strong = Style { bold: true }
 const wide_screen = 110
 
 // This runs again after every key or timer, so change the state only inside a handler.
-pub fn show(edit app: App) {
+pub fn show(edit app: App, write_script: fn(edit App)) {
   headline(app)
   progress_line(app)
   ui.with_size((columns, _) => if columns >= wide_screen {
@@ -41,7 +41,7 @@ pub fn show(edit app: App) {
   ui.label(" {app.notice}", style: Style { color: :yellow })
   ui.key_help()
   shortcuts(edit app)
-  dialogs.show(edit app)
+  dialogs.show(edit app, write_script)
 }
 
 fn shortcuts(edit app: App) {
@@ -50,7 +50,10 @@ fn shortcuts(edit app: App) {
   if ui.is_pressed(:char('m'), help: "move") { app.offer_destinations() }
   if ui.is_pressed(:char('['), help: "earlier") { app.shift(:earlier) }
   if ui.is_pressed(:char(']'), help: "later") { app.shift(:later) }
+  if ui.is_pressed(:char('n'), help: "nest") { app.start_nesting() }
+  if ui.is_pressed(:char('e')) { app.start_revising() }
   if ui.is_pressed(:char('x')) { app.dissolve() }
+  if ui.is_pressed(:char('v'), help: "script") { app.dialog = :script }
   if ui.is_pressed(:char('u'), help: "undo") { app.undo() }
   if ui.is_pressed(:char('r')) { app.redo() }
   if ui.is_pressed(:char('q'), help: "quit") { ui.quit() }
@@ -79,7 +82,8 @@ fn progress_line(app: App) {
     Run { text: "{seconds(-saving)} s more", style: Style { color: :red, bold: true } }
   }
 
-  ui.styled_text([Run { text: " Since opening: " }, change], wraps: false)
+  to_record = Run { text: " · {app.report.to_record.size.with_noun("line", "lines")} to record" }
+  ui.styled_text([Run { text: " Since opening: " }, change, to_record], wraps: false)
 }
 
 fn per_call(report: Report) -> i128 {

@@ -3,13 +3,16 @@ import ./design { Design }
 import ./samples { carrier, menu_of, reason, sketch, submenu }
 
 const down = "\x1b[B"
+const clear_field = "\x15"
 
 fn carrier_app() -> App {
-  App.new(Design { menu: carrier(), recorded: Set() }.with_all_recorded())
+  App.new(Design { menu: carrier(), recorded: Set() }.with_script_ordered().with_script_recorded())
 }
 
 fn render(edit session: ui.Session, edit app: App) -> tui.Frame {
-  session.render((edit provider) => with ui.View = edit provider { show(edit app) })
+  session.render((edit provider) => with ui.View = edit provider {
+    show(edit app, current => current.note_script_written("script.txt"))
+  })
 }
 
 // Types the keys, and returns the screen with each run of spaces as one.
@@ -102,4 +105,61 @@ test "m moves a choice to another menu, even at a cost" {
   keys = "{down.repeat(4)}m"
   expect screen_after(keys).contains("outages to key 1 of billing -640.0")
   expect menu_after("{keys}{down}\r") == "sales billing(outages refunds payments)"
+}
+
+test "n puts a choice in a new submenu, which others can then join" {
+  expect menu_after("nshop\t\t2.5\r") == "shop(sales) billing(refunds payments) outages"
+
+  // The other 420 callers hear 2.5 s less, and its own 10 hear 2.5 s more.
+  expect screen_after("nshop\t\t2.5\r").contains("Nested sales, which saves 1,025.0 s")
+  expect menu_after("nshop\t\t2.5\r{down.repeat(5)}m\r")
+    == "shop(outages sales) billing(refunds payments)"
+}
+
+test "a form that's refused stays open, and changes nothing" {
+  expect screen_after("n\r").contains("a submenu needs a name")
+  expect screen_after("nshop\t\t0\r").contains("seconds must be")
+  expect screen_after("e\t\tx\r").contains("calls must be")
+  expect menu_after("nshop\r\t\t3\r") == "shop(sales) billing(refunds payments) outages"
+  expect menu_after("nshop\t\t3\x1b") == menu_after("")
+}
+
+test "e changes a reason's words, length and calls" {
+  var app = carrier_app()
+  _ = type_into(edit app, "e{clear_field}To buy\t{clear_field}1.5\t0\r")
+  expect app.selected_row().prompt == prompt.Prompt { words: "To buy", length: 15 }
+  expect app.selected_row().calls == 100
+}
+
+test "no keys lose a reason, overfill a menu or touch a reserved digit" (choices: List<u8>) {
+  var app = carrier_app(), session = ui.Session.new((80, 24))
+  _ = render(edit session, edit app)
+  for choice in choices.first_items(60) {
+    events = session.active_events()
+    if choice % 8 == 0 {
+      session.send_keys("nm\t\t1\r")
+    } else {
+      session.send_event(events[choice % events.size])
+    }
+
+    _ = render(edit session, edit app)
+    rows = app.report.rows
+    expect rows.filter(row => row.is_reason).map(row => row.name).sorted()
+      == ["outages", "payments", "refunds", "sales"]
+    expect rows.all(row => row.digits.all(digit => digit is 1 | 3 | 4 | 5))
+    expect Set.of(rows.map(row => row.digits)).size == rows.size
+    expect app.menu().keypad == samples.four_free()
+  }
+}
+
+test "v shows the lines to record, which are marked only after a script is written" {
+  expect screen_after("v").contains("Nothing needs recording.")
+  expect screen_after("]v").contains("For billing, press 1.")
+  expect screen_after("]vry").contains("· 2 lines to record")
+  expect screen_after("]vwvr\x1b").contains("· 2 lines to record")
+  expect screen_after("]vwvry").contains("· 0 lines to record")
+}
+
+test "undoing a move doesn't undo its recordings" {
+  expect screen_after("]vwvryu]").contains("· 0 lines to record")
 }

@@ -1,0 +1,46 @@
+// What the manager types to describe a choice.
+import ./prompt { Prompt }
+import ./timing { Row }
+import ./tree { Calls }
+
+pub type Purpose = new_submenu | revise_submenu | revise_reason
+
+pub data Form {
+  purpose: Purpose,
+  name: Text = "",
+  words: Text = "",
+  seconds: Text = "",
+  calls: Text = "",
+  // Why the form was last refused.
+  problem: Text = "",
+}
+
+pub data BadField { message: Text }
+
+pub fn Form.revising(row: Row) -> Form {
+  Form {
+    purpose: if row.is_reason { :revise_reason } else { :revise_submenu },
+    name: row.name,
+    words: row.prompt.words,
+    seconds: prompt.seconds(row.prompt.length).replace(",", ""),
+    calls: "{row.calls}",
+  }
+}
+
+pub fn Form.read_name(self) -> Text {
+  name = prompt.tidied(@name)
+  if name.is_empty() { fail BadField { message: "a submenu needs a name" } }
+  name
+}
+
+pub fn Form.read_prompt(self) -> Prompt {
+  words = prompt.tidied(@words)
+  Prompt {
+    words: if words.is_empty() { prompt.default_words(@read_name()) } else { words },
+    length: prompt.parse_length(@seconds) else fail BadField { message: prompt.length_rule },
+  }
+}
+
+pub fn Form.read_calls(self) -> Calls {
+  tree.parse_calls(@calls) else fail BadField { message: tree.calls_rule }
+}
