@@ -15,7 +15,7 @@ pub data Version { menu: Frozen<Menu>, selected: Size }
 // A list of moves, of which the manager may make one.
 pub data Picker { title: Text, options: Frozen<List<Suggestion>>, selected: Size = 0 }
 
-pub type Dialog = moves(Picker) | form(Form) | script | confirm_recorded
+pub type Dialog = moves(Picker) | form(Form) | script | confirm_recorded | help
 
 pub data App {
   // The state is copied for every key, so the large parts are shared.

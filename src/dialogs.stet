@@ -13,6 +13,7 @@ pub fn show(edit app: App, write_script: fn(edit App)) {
     :form(form) => form_dialog(edit app, form)
     :script => script_dialog(edit app, write_script)
     :confirm_recorded => confirm_dialog(edit app)
+    :help => help_dialog(edit app)
   }
 }
 
@@ -112,4 +113,32 @@ fn confirm_dialog(edit app: App) {
     )
     if ui.is_pressed(:char('y'), help: "mark as recorded") { state.mark_recorded() }
   })
+}
+
+const key_guide: List<(Text, Text)> = [
+  ("↑ ↓", "select a choice"),
+  ("b", "make the single move that saves most"),
+  ("s", "list the best move for each choice"),
+  ("[ ]", "have this choice spoken earlier or later"),
+  ("m", "move this choice to another menu"),
+  ("n", "nest this choice in a new submenu"),
+  ("x", "dissolve this submenu into the menu above it"),
+  ("e", "change this choice's words, length or calls"),
+  ("u r", "undo or redo a change to the menu"),
+  ("v", "see the voice artist's script, write it, or mark it as recorded"),
+  ("q", "quit (changes are saved as you go)"),
+]
+
+fn help_dialog(edit app: App) {
+  frame(
+    edit app,
+    "help",
+    "Keys",
+    _ => for (keys, meaning) in key_guide {
+      ui.row(() => {
+        ui.label(keys, style: Style { bold: true }, width: :fixed(5))
+        ui.label(meaning)
+      })
+    },
+  )
 }

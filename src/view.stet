@@ -39,23 +39,24 @@ pub fn show(edit app: App, write_script: fn(edit App)) {
   }
 
   ui.label(" {app.notice}", style: Style { color: :yellow })
-  ui.key_help()
+  if app.dialog is none { ui.key_help() } else { ui.label("") }
   shortcuts(edit app)
   dialogs.show(edit app, write_script)
 }
 
 fn shortcuts(edit app: App) {
-  if ui.is_pressed(:char('b'), help: "best move") { app.make_best_move() }
+  if ui.is_pressed(:char('b'), help: "best") { app.make_best_move() }
   if ui.is_pressed(:char('s')) { app.offer_suggestions() }
   if ui.is_pressed(:char('m'), help: "move") { app.offer_destinations() }
-  if ui.is_pressed(:char('['), help: "earlier") { app.shift(:earlier) }
-  if ui.is_pressed(:char(']'), help: "later") { app.shift(:later) }
+  if ui.is_pressed(:char('['), help: "up") { app.shift(:earlier) }
+  if ui.is_pressed(:char(']'), help: "down") { app.shift(:later) }
   if ui.is_pressed(:char('n'), help: "nest") { app.start_nesting() }
   if ui.is_pressed(:char('e')) { app.start_revising() }
   if ui.is_pressed(:char('x')) { app.dissolve() }
   if ui.is_pressed(:char('v'), help: "script") { app.dialog = :script }
   if ui.is_pressed(:char('u'), help: "undo") { app.undo() }
   if ui.is_pressed(:char('r')) { app.redo() }
+  if ui.is_pressed(:char('?'), help: "help") { app.dialog = :help }
   if ui.is_pressed(:char('q'), help: "quit") { ui.quit() }
 }
 

@@ -163,3 +163,8 @@ test "v shows the lines to record, which are marked only after a script is writt
 test "undoing a move doesn't undo its recordings" {
   expect screen_after("]vwvryu]").contains("· 0 lines to record")
 }
+
+test "? lists the keys, and the usual ones fit on the last line" {
+  expect screen_after("?").contains("x dissolve this submenu")
+  expect screen_after("").contains("? help q quit")
+}
