@@ -1,0 +1,36 @@
+#!/usr/bin/env python3
+"""Runs far more reasons than a real menu has, with the largest counts and lengths allowed."""
+import os
+import time
+from terminal import Program
+
+count = int(os.environ.get("REASONS", 1000))
+steps = [("", "Saves"), ("b", "Moved"), ("m", "Seconds saved"), ("\ru", "Undone."), ("vw", "Wrote")]
+
+
+def try_menu(name, rows):
+    with open(f"{name}.csv", "w") as file:
+        file.write("kind,name,calls,seconds,menu\n" + "".join(f"{row}\n" for row in rows))
+
+    began = time.monotonic()
+    program = Program(f"{name}.json", "--load", f"{name}.csv")
+    for keys, expected in steps:
+        program.press(keys, expected)
+        print(f"{name}: {keys!r} at {time.monotonic() - began:.2f} s")
+    program.quit()
+
+    program = Program(f"{name}.json", "--load", f"{name}.csv")
+    program.press("", "New reasons: 0.")
+    program.quit()
+    print(f"{name}: loaded again at {time.monotonic() - began:.2f} s")
+
+
+def reason(number, menu):
+    return f"reason,r{number},{1_000_000_000 - number * 7919 % 1000},{86400 - number % 50},{menu}"
+
+
+# With no menus given, the reasons make one long chain of "more options".
+try_menu("flat", [reason(number, "") for number in range(count)])
+
+menus = [f"menu,m{number},,3,{f'm{number // 8 - 1}' if number >= 8 else ''}" for number in range(count // 5)]
+try_menu("nested", menus + [reason(number, f"m{number % len(menus)}") for number in range(count)])
