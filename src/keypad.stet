@@ -10,6 +10,12 @@ pub data Reserved { digit: Digit, prompt: Prompt }
 pub type Keypad { pub readonly reserved: List<Reserved>, pub readonly free: List<Digit> }
   // With fewer, no amount of nesting could reach two reasons.
   claim @free.size >= 2
+  // No two choices in a menu share a digit.
+  claim every i in 0..@free.size {
+    every j in 0..i { @free[i] != @free[j] }
+  }
+  // No choice is ever given a reserved digit.
+  claim every each in @reserved { not @free.has(each.digit) }
 
 pub type KeypadError = reserved_twice(Digit) | too_few_free
 
@@ -25,8 +31,17 @@ KeypadError is Shown {
 const spoken_order: [Digit; 10] = [1, 2, 3, 4, 5, 6, 7, 8, 9, 0]
 
 pub fn Keypad.new(reserved: [Reserved]) -> Keypad {
+  claim if succeeds { result.reserved == reserved }
+
   var free = List<Digit>()
-  for digit in spoken_order {
+  for at, digit in spoken_order {
+    invariant every each in free { spoken_order[..at].has(each) }
+    invariant every i in 0..free.size {
+      every j in 0..i { free[i] != free[j] }
+    }
+
+    invariant every each in reserved { not free.has(each.digit) }
+
     meanings = reserved.count(each => each.digit == digit)
     if meanings > 1 { fail KeypadError.reserved_twice(digit) }
     if meanings == 0 { free.push(digit) }

@@ -18,17 +18,24 @@ pub fn first_design(entries: [Entry]) -> Design fails Mistake {
   keys = Keypad.new(reserved) catch e { fail Mistake { line: none, message: "{e}" } }
   greeting = entries.first_where(entry => entry.kind is :greeting).map(entry => entry.prompt())
   menu = Menu.of(keys, greeting, choices_under(entries, none, keys.free.size))
-    else panic("a sheet has no empty menu, and `append` overfills none")
+    else panic("a sheet has a reason")
   Design { menu, recorded: todays_recordings(entries, keys) }
 }
 
 fn choices_under(entries: [Entry], parent: Size?, room: Size) -> List<Choice> {
+  proved require room >= 2
+  claim result.is_empty() or tree.menu_fits(result, room)
+
   var choices = List<Choice>()
   for position, entry in entries {
     if entry.parent != parent { continue }
     target: tree.Target = match entry.kind {
       :reason(calls) => :reason(calls)
-      :submenu => :submenu(choices_under(entries, position, room))
+      :submenu => {
+        inner = choices_under(entries, position, room)
+        if inner.is_empty() { panic("a sheet has no empty menu") }
+        :submenu(inner)
+      }
       :greeting | :reserved(_) => continue
     }
 
@@ -117,6 +124,8 @@ fn revised(take menu: Menu, row: timing.Row, entry: Entry) -> Menu {
 
 // Adds a choice to the submenu that the file puts it in, and makes that if the design has none.
 fn placed(take menu: Menu, take choice: Choice, parent: Size?, entries: [Entry]) -> Menu {
+  proved require tree.choice_fits(choice, menu.keypad.free.size)
+
   entry = entries[parent else return menu.with_added([], choice)]
   if find_submenu(menu.choices, unicode.name_key(entry.name)) is some(place) {
     return menu.with_added(place, choice)

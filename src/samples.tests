@@ -80,6 +80,6 @@ fn picked(menu: Menu, pick: Pick) -> tree.Place {
 
 fn with_added(menu: Menu, pick: Pick, choice: Choice) -> Menu {
   var choices = menu.choices
-  tree.splice(edit choices, picked(menu, pick), 0, [choice], 4) catch _ { return menu }
+  tree.put_in(edit choices, picked(menu, pick), choice, 4) catch _ { return menu }
   menu_of(choices)
 }

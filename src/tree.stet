@@ -26,6 +26,28 @@ pub type Target = reason(Calls) | submenu(List<Choice>)
 // Where a choice is: its position in the main menu, then in the submenu below that, and so on.
 pub type Place = List<Size>
 
+// Whether this menu and all those under it have from 1 to `room` choices.
+pub spec fn menu_fits(choices: [Choice], room: Int) -> Bool {
+  1 <= choices.size <= room and every choice in choices { choice_fits(choice, room) }
+}
+
+pub spec fn choice_fits(choice: Choice, room: Int) -> Bool {
+  :submenu(inner) = choice.target else return true
+  1 <= inner.size <= room and every each in inner { choice_fits(each, room) }
+}
+
+// How many of the reasons in this menu, or under it, have this name.
+pub spec fn times_in_menu(choices: [Choice], name: Text) -> Int {
+  choices.sum(choice => times_in(choice, name))
+}
+
+pub spec fn times_in(choice: Choice, name: Text) -> Int {
+  match choice.target {
+    :reason(_) => if choice.name == name { 1 } else { 0 }
+    :submenu(inner) => inner.sum(each => times_in(each, name))
+  }
+}
+
 // Returns the calls for this choice, including those for everything under it.
 pub fn Choice.calls(self) -> Int {
   match @target {
@@ -34,8 +56,9 @@ pub fn Choice.calls(self) -> Int {
   }
 }
 
-// Returns true if this menu and all those under it have from 1 to `room` choices.
 pub fn fits(choices: [Choice], room: Size) -> Bool {
+  claim result == menu_fits(choices, room)
+
   if choices.is_empty() or choices.size > room { return false }
   for choice in choices {
     if choice.target is :submenu(inner) and not fits(inner, room) { return false }
@@ -51,12 +74,37 @@ pub fn menu_at(choices: [Choice], place: [Size]) -> [Choice] {
   menu_at(inner, place[1..])
 }
 
+pub spec fn lookup(choices: [Choice], place: [Size]) -> Choice? {
+  choice = try choices.get(try place.first())
+  if place.size == 1 { return choice }
+  :submenu(inner) = choice.target else return none
+  lookup(inner, place[1..])
+}
+
 pub fn choice_at(choices: [Choice], place: [Size]) -> Choice {
-  menu_at(choices, place[..place.size - 1])[place[place.size - 1]]
+  claim lookup(choices, place) == some(result)
+  claim every room: Size {
+    if menu_fits(choices, room) { choice_fits(result, room) }
+  }
+
+  choice = choices[place[0]]
+  if place.size == 1 { return choice }
+  :submenu(inner) = choice.target else panic("a place only passes through submenus")
+  choice_at(inner, place[1..])
 }
 
 // Removes a choice. A submenu that's left empty would be a dead end, so that goes too.
 pub fn take_out(edit choices: List<Choice>, place: [Size]) -> Choice {
+  claim every room: Size {
+    if menu_fits(old choices, room) {
+      choice_fits(result, room) and (choices.is_empty() or menu_fits(choices, room))
+    }
+  }
+
+  claim every name: Text {
+    times_in_menu(choices, name) + times_in(result, name) == times_in_menu(old choices, name)
+  }
+
   position = place[0]
   if place.size == 1 { return choices.remove(position) }
 
@@ -68,17 +116,46 @@ pub fn take_out(edit choices: List<Choice>, place: [Size]) -> Choice {
 
 pub data NoFreeDigit {}
 
-// Replaces `count` choices, starting at `place`, with the `added` ones.
-pub fn splice(edit choices: List<Choice>, place: [Size], count: Size, added: [Choice], room: Size) {
+// Inserts a choice, so that it's at `place`.
+pub fn put_in(edit choices: List<Choice>, place: [Size], take choice: Choice, room: Size) {
+  proved require (choices.is_empty() or menu_fits(choices, room)) and choice_fits(choice, room)
+  claim if succeeds { menu_fits(choices, room) }
+  claim if succeeds {
+    every name: Text {
+      times_in_menu(choices, name) == times_in_menu(old choices, name) + times_in(choice, name)
+    }
+  }
+
   position = place[0]
   if place.size == 1 {
-    if choices.size - count + added.size > room { fail NoFreeDigit {} }
-    choices = choices[..position] + added + choices[position + count..]
+    if choices.size >= room { fail NoFreeDigit {} }
+    return choices.insert(position, choice)
+  }
+
+  :submenu(inner) = edit choices[position].target else panic("a place only passes through submenus")
+  put_in(edit inner, place[1..], choice, room)
+}
+
+// Replaces the choice at `place` with one or more others.
+pub fn replace_at(edit choices: List<Choice>, place: [Size], added: [Choice], room: Size) {
+  proved require menu_fits(choices, room) and menu_fits(added, room)
+  claim if succeeds { menu_fits(choices, room) }
+  claim if succeeds and lookup(old choices, place) is some(gone) {
+    every name: Text {
+      times_in_menu(choices, name) + times_in(gone, name)
+        == times_in_menu(old choices, name) + times_in_menu(added, name)
+    }
+  }
+
+  position = place[0]
+  if place.size == 1 {
+    if choices.size - 1 + added.size > room { fail NoFreeDigit {} }
+    choices = choices[..position] + added + choices[position + 1..]
     return
   }
 
   :submenu(inner) = edit choices[position].target else panic("a place only passes through submenus")
-  splice(edit inner, place[1..], count, added, room)
+  replace_at(edit inner, place[1..], added, room)
 }
 
 const overflow_name = "more options"
@@ -92,6 +169,13 @@ fn overflow_menu(choices: [Choice]) -> Choice {
 // Adds a choice at the end of the menu at `place`. If that's full, its last digit leads on to more
 // options.
 pub fn append(edit choices: List<Choice>, place: [Size], take choice: Choice, room: Size) {
+  proved require room >= 2 and choice_fits(choice, room)
+  proved require choices.is_empty() or menu_fits(choices, room)
+  claim menu_fits(choices, room)
+  claim every name: Text {
+    times_in_menu(choices, name) == times_in_menu(old choices, name) + times_in(choice, name)
+  }
+
   if place is [position, ..] {
     :submenu(inner) =
       edit choices[position].target else panic("a place only passes through submenus")
