@@ -30,16 +30,28 @@ pub fn spoken_lines(menu: Menu) -> List<Line> {
   lines
 }
 
-// Lists the lines that need recording, each once.
-pub fn Design.to_record(self) -> List<Line> {
-  var lines = List<Line>(), listed = Set<Text>()
-  for line in spoken_lines(@menu) {
-    if @recorded.has(line.text) or listed.has(line.text) { continue }
-    listed.add(line.text)
-    lines.push(line)
+pub fn Design.to_record(self) -> List<Line> { unrecorded(spoken_lines(@menu), @recorded) }
+
+// Lists the lines that have no recording, each once.
+fn unrecorded(spoken: [Line], recorded: Set<Text>) -> List<Line> {
+  claim every line in result { spoken.has(line) and not recorded.has(line.text) }
+  claim every line in spoken { recorded.has(line.text) or says(result, line.text) }
+  claim every i in 0..result.size {
+    every j in 0..i { result[i].text != result[j].text }
+  }
+
+  var lines = List<Line>()
+  for line in spoken {
+    if not recorded.has(line.text) and not lines.any(each => each.text == line.text) {
+      lines.push(line)
+    }
   }
 
   lines
+}
+
+spec fn says(lines: [Line], text: Text) -> Bool {
+  any line in lines { line.text == text }
 }
 
 pub fn Design.with_script_ordered(self) -> Design {

@@ -4,13 +4,38 @@ import ./menu { Menu }
 import ./prompt { Prompt }
 import ./tree { Choice, Place }
 
+// The time that everyone who calls for these choices listens, if they've already listened for
+// `heard`. Each caller hears the prompts up to the end of their own.
+pub spec fn listening(choices: [Choice], heard: Int) -> Int {
+  if choices.is_empty() { return 0 }
+  wait = heard + choices[0].prompt.length
+  own = match choices[0].target {
+    :reason(calls) => calls * wait
+    :submenu(inner) => listening(inner, wait)
+  }
+
+  own + listening(choices[1..], wait)
+}
+
+pub spec fn all_listening(menu: Menu) -> Int {
+  listening(menu.choices, menu.greeting?.length else 0)
+}
+
 // Returns the time that all of a month's callers listen, added up.
-pub fn total(menu: Menu) -> i128 { total_after(menu.choices, menu.greeting_length()) }
+pub fn total(menu: Menu) -> i128 {
+  claim result == all_listening(menu)
+
+  total_after(menu.choices, menu.greeting_length())
+}
 
 // `heard` is how long these callers have listened before the first of the choices.
 fn total_after(choices: [Choice], heard: Int) -> i128 {
+  claim result == listening(choices, heard)
+
   var sum: i128 = 0, wait = heard
-  for choice in choices {
+  for at, choice in choices {
+    invariant sum + listening(choices[at..], wait) == listening(choices, heard)
+
     wait += choice.prompt.length
     sum += match choice.target {
       :reason(calls) => i128(calls) * wait
@@ -41,20 +66,83 @@ pub fn Row.spoken(self) -> Text { @prompt.spoken_with(@digit()) }
 
 pub const main_title = "Main menu"
 
+pub spec fn length_of(choices: [Choice]) -> Int { choices.sum(choice => choice.prompt.length) }
+
+// Whether a caller who presses these digits gets to the row's choice, after the row's wait.
+pub spec fn leads_to(
+  choices: [Choice],
+  free: [Digit],
+  digits: [Digit],
+  heard: Int,
+  row: Row,
+) -> Bool {
+  decreases digits.size
+
+  if digits.is_empty() { return false }
+  position = free.find(digits[0]) else return false
+  choice = choices.get(position) else return false
+  wait = heard + length_of(choices[..position + 1])
+  if digits.size == 1 {
+    return choice.name == row.name
+      and (choice.target is :reason(_)) == row.is_reason
+      and wait == row.wait
+  }
+
+  :submenu(inner) = choice.target else return false
+  leads_to(inner, free, digits[1..], wait, row)
+}
+
+pub spec fn times_listed(rows: [Row], name: Text) -> Int {
+  rows.count(row => row.is_reason and row.name == name)
+}
+
 // How a caller gets to the start of a menu.
 data Route { title: Text, place: Place, digits: List<Digit>, heard: Int }
 
 // Lists every choice in the order that it's spoken, with a submenu's choices just below it.
 pub fn outline(menu: Menu) -> List<Row> {
+  claim every name: Text {
+    times_listed(result, name) == tree.times_in_menu(menu.choices, name)
+  }
+
+  claim every row in result {
+    leads_to(menu.choices, menu.keypad.free, row.digits, menu.greeting?.length else 0, row)
+  }
+
   var rows = List<Row>()
   start = Route { title: main_title, place: [], digits: [], heard: menu.greeting_length() }
   add_rows(edit rows, menu.choices, menu.keypad.free, start)
   rows
 }
 
+spec fn is_below(row: Row, choices: [Choice], free: [Digit], route: Route) -> Bool {
+  route.digits.is_prefix_of(row.digits)
+    and leads_to(choices, free, row.digits[route.digits.size..], route.heard, row)
+}
+
 fn add_rows(edit rows: List<Row>, choices: [Choice], free: [Digit], route: Route) {
+  proved require every i in 0..free.size {
+    every j in 0..i { free[i] != free[j] }
+  }
+
+  claim (old rows).is_prefix_of(rows)
+  claim every name: Text {
+    times_listed(rows, name) == times_listed(old rows, name) + tree.times_in_menu(choices, name)
+  }
+
+  claim every i in (old rows).size..rows.size { is_below(rows[i], choices, free, route) }
+
   var wait = route.heard
   for position, choice in choices {
+    invariant wait == route.heard + length_of(choices[..position])
+    invariant (old rows).is_prefix_of(rows)
+    invariant every name: Text {
+      times_listed(rows, name)
+        == times_listed(old rows, name) + tree.times_in_menu(choices[..position], name)
+    }
+
+    invariant every i in (old rows).size..rows.size { is_below(rows[i], choices, free, route) }
+
     wait += choice.prompt.length
     place = route.place + [position]
     digits = route.digits + [free[position]]
