@@ -1,4 +1,6 @@
 // Finds the moves that save listening time.
+part proofs/advice
+
 import ./menu { Menu, Move }
 import ./timing
 import ./tree { Choice, Place }
@@ -7,17 +9,39 @@ import ./tree { Choice, Place }
 // makes them listen longer.
 pub data Suggestion { move: Move, saving: i128 }
 
+pub spec fn saved(before: Menu, after: Menu) -> Int {
+  timing.all_listening(before) - timing.all_listening(after)
+}
+
 // The search only chooses a move. Its saving always comes from making it and timing the result.
 fn measure(menu: Menu, move: Move) -> Suggestion {
+  claim result.move == move
+  claim menu.moved(move) returns after and result.saving == saved(menu, after)
+
   moved = menu.moved(move) catch _ { panic("only a menu with a free digit is chosen") }
   Suggestion { move, saving: timing.total(menu) - timing.total(moved) }
 }
 
 // Lists the best move for each choice that has one which saves time. The first saves most.
 pub fn suggestions(menu: Menu) -> List<Suggestion> {
+  claim every each in result {
+    each.saving > 0 and menu.moved(each.move) returns after and each.saving == saved(menu, after)
+  }
+
+  claim every move: Move {
+    if menu.moved(move) returns after { saved(menu, after) <= (result.first()?.saving else 0) }
+  }
+
   var found = List<Suggestion>()
-  for row in timing.outline(menu) {
-    best = best_move_of(menu, row.place)
+  sources = tree.places(menu.choices)
+  for at, from in sources {
+    invariant every move: Move {
+      if sources[..at].has(move.from) and menu.moved(move) returns after {
+        saved(menu, after) <= 0 or any each in found { saved(menu, after) <= each.saving }
+      }
+    }
+
+    best = best_move_of(menu, from)
     if best.saving > 0 { found.push(best) }
   }
 
@@ -25,11 +49,24 @@ pub fn suggestions(menu: Menu) -> List<Suggestion> {
 }
 
 fn best_move_of(menu: Menu, from: Place) -> Suggestion {
-  var rest = menu.choices
-  choice = tree.take_out(edit rest, from)
-  found = search(rest, choice.calls(), choice.prompt.length, menu.keypad.free.size)
+  claim menu.moved(result.move) returns after and result.saving == saved(menu, after)
+  claim every move: Move {
+    if move.from == from and menu.moved(move) returns after { saved(menu, after) <= result.saving }
+  }
+
+  split = tree.split_at(menu.choices, from)
+  found =
+    search(split.rest, split.choice.calls(), split.choice.prompt.length, menu.keypad.free.size)
   cheapest = found.cheapest else panic("taking the choice out freed a digit")
-  measure(menu, Move { from, to: cheapest.place })
+  best = measure(menu, Move { from, to: cheapest.place })
+  prove every move: Move {
+    if move.from == from and menu.moved(move) returns after { saved(menu, after) <= best.saving }
+  } by {
+    if menu.moved(best.move) returns after { move_adds_cost(menu, best.move, split, after) }
+    if menu.moved(move) returns after { move_adds_cost(menu, move, split, after) }
+  }
+
+  best
 }
 
 // A place where a choice could go. The cost is the time that its callers would spend on earlier
@@ -41,10 +78,16 @@ data Search { calls: Int, cheapest: Opening? }
 // Finds the cheapest opening for a choice with these calls and this length. It works back from the
 // end of the menu, so that it knows how many callers are still listening at each point.
 fn search(choices: [Choice], calls: Int, length: Int, room: Size) -> Search {
+  claim result.calls == calls_of(choices)
+  claim is_cheapest(result.cheapest, choices, 0, calls, length, room)
+
   has_room = choices.size < room
   var later_calls = 0
   var cheapest: Opening? = if has_room { Opening { place: [choices.size], cost: 0 } } else { none }
   for position, choice in reverse choices {
+    invariant later_calls == calls_of(choices[position..])
+    invariant is_cheapest(cheapest, choices, position, calls, length, room)
+
     match choice.target {
       :reason(own) => later_calls += own
       :submenu(inner) => {
@@ -63,6 +106,23 @@ fn search(choices: [Choice], calls: Int, length: Int, room: Size) -> Search {
     if has_room and is_cheaper(cost_here, cheapest) {
       cheapest = Opening { place: [position], cost: cost_here }
     }
+
+    prove if cheapest is some(opening) {
+      cost_of(choices, position, opening.place, calls, length, room) is some(cost)
+        and cost == opening.cost
+    } by {
+      if cheapest is some(opening) {
+        step_back(choices, position, opening.place, calls, length, room)
+      }
+    }
+
+    prove every place: Place {
+      if cost_of(choices, position, place, calls, length, room) is some(cost) {
+        cheapest is some(opening) and opening.cost <= cost
+      }
+    } by {
+      step_back(choices, position, place, calls, length, room)
+    }
   }
 
   Search { calls: later_calls, cheapest }
@@ -74,9 +134,11 @@ fn is_cheaper(cost: i128, other: Opening?) -> Bool {
 
 // Lists the best move of one choice into each menu that has a digit for it, best first.
 pub fn destinations(menu: Menu, from: Place) -> List<Suggestion> {
-  var rest = menu.choices
-  _ = tree.take_out(edit rest, from)
+  claim every each in result {
+    menu.moved(each.move) returns after and each.saving == saved(menu, after)
+  }
 
+  rest = tree.split_at(menu.choices, from).rest
   var found = List<Suggestion>()
   for above in menu_places(rest, []) {
     size = tree.menu_at(rest, above).size
@@ -103,8 +165,7 @@ fn menu_places(choices: [Choice], above: Place) -> List<Place> {
 
 // Says what a move does, as in "refunds to key 2 of billing".
 pub fn describe(menu: Menu, move: Move) -> Text {
-  var rest = menu.choices
-  choice = tree.take_out(edit rest, move.from)
+  tree.Split { choice, rest } = tree.split_at(menu.choices, move.from)
   above = move.to[..move.to.size - 1]
   title = if above.is_empty() { "the main menu" } else { tree.choice_at(rest, above).name }
   "{choice.name} to key {menu.keypad.free[move.to[above.size]]} of {title}"

@@ -73,9 +73,7 @@ fn places(choices: [Choice], ends: Bool) -> List<Place> {
 fn every_move(menu: Menu) -> List<Suggestion> {
   var found = List<Suggestion>()
   for from in places(menu.choices, false) {
-    var rest = menu.choices
-    _ = tree.take_out(edit rest, from)
-    for to in places(rest, true) {
+    for to in places(tree.split_at(menu.choices, from).rest, true) {
       move = Move { from, to }
       moved = menu.moved(move) catch _ { continue }
       found.push(Suggestion { move, saving: model_total(menu) - model_total(moved) })

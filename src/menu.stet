@@ -36,8 +36,8 @@ pub data Move { from: Place, to: Place }
 pub fn Menu.moved(self, move: Move) -> Menu {
   claim if succeeds { is_rearranged(self, result) }
 
-  var choices = @choices
-  choice = tree.take_out(edit choices, move.from)
+  tree.Split { choice, rest } = take tree.split_at(@choices, move.from)
+  var choices = rest
   tree.put_in(edit choices, move.to, choice, @keypad.free.size)
   Menu { ..self, choices }
 }

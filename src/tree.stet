@@ -48,8 +48,17 @@ pub spec fn times_in(choice: Choice, name: Text) -> Int {
   }
 }
 
+pub spec fn calls_for(choice: Choice) -> Int {
+  match choice.target {
+    :reason(calls) => calls
+    :submenu(inner) => inner.sum(each => calls_for(each))
+  }
+}
+
 // Returns the calls for this choice, including those for everything under it.
 pub fn Choice.calls(self) -> Int {
+  claim result == calls_for(self)
+
   match @target {
     :reason(calls) => calls
     :submenu(inner) => inner.sum(choice => choice.calls())
@@ -81,6 +90,27 @@ pub spec fn lookup(choices: [Choice], place: [Size]) -> Choice? {
   lookup(inner, place[1..])
 }
 
+// Lists the place of every choice, in the order that they're spoken.
+pub fn places(choices: [Choice]) -> List<Place> {
+  claim every place: Place {
+    if lookup(choices, place) is not none { result.has(place) }
+  }
+
+  var found = List<Place>()
+  for position, choice in choices {
+    invariant every place: Place {
+      if lookup(choices, place) is not none and place[0] < position { found.has(place) }
+    }
+
+    found.push([position])
+    if choice.target is :submenu(inner) {
+      found.append(places(inner).map(below => [position] + below))
+    }
+  }
+
+  found
+}
+
 pub fn choice_at(choices: [Choice], place: [Size]) -> Choice {
   claim lookup(choices, place) == some(result)
   claim every room: Size {
@@ -93,8 +123,18 @@ pub fn choice_at(choices: [Choice], place: [Size]) -> Choice {
   choice_at(inner, place[1..])
 }
 
-// Removes a choice. A submenu that's left empty would be a dead end, so that goes too.
-pub fn take_out(edit choices: List<Choice>, place: [Size]) -> Choice {
+pub data Split { choice: Choice, rest: List<Choice> }
+
+// Separates a choice from the rest. A submenu that's left empty would be a dead end, so that goes
+// too.
+pub fn split_at(choices: [Choice], place: [Size]) -> Split {
+  var rest = copy choices
+  choice = take_out(edit rest, place)
+  Split { choice, rest }
+}
+
+fn take_out(edit choices: List<Choice>, place: [Size]) -> Choice {
+  claim lookup(old choices, place) is not none
   claim every room: Size {
     if menu_fits(old choices, room) {
       choice_fits(result, room) and (choices.is_empty() or menu_fits(choices, room))
@@ -116,10 +156,38 @@ pub fn take_out(edit choices: List<Choice>, place: [Size]) -> Choice {
 
 pub data NoFreeDigit {}
 
+// Whether `after` is `before` with the choice at `place`, in a menu that had a digit for it.
+pub spec fn is_inserted(
+  before: [Choice],
+  place: [Size],
+  choice: Choice,
+  room: Int,
+  after: [Choice],
+) -> Bool {
+  decreases place.size
+
+  at = place.first() else return false
+  if place.size == 1 {
+    return at <= before.size < room and after == before[..at] + [choice] + before[at..]
+  }
+
+  at < before.size
+    and after.size == before.size
+    and after[..at] == before[..at]
+    and after[at + 1..] == before[at + 1..]
+    and after[at].prompt == before[at].prompt
+    and before[at].target is :submenu(inner)
+    and after[at].target is :submenu(grown)
+    and is_inserted(inner, place[1..], choice, room, grown)
+}
+
 // Inserts a choice, so that it's at `place`.
 pub fn put_in(edit choices: List<Choice>, place: [Size], take choice: Choice, room: Size) {
   proved require (choices.is_empty() or menu_fits(choices, room)) and choice_fits(choice, room)
-  claim if succeeds { menu_fits(choices, room) }
+  claim if succeeds {
+    menu_fits(choices, room) and is_inserted(old choices, place, choice, room, choices)
+  }
+
   claim if succeeds {
     every name: Text {
       times_in_menu(choices, name) == times_in_menu(old choices, name) + times_in(choice, name)

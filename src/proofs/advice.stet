@@ -1,0 +1,166 @@
+// Why the search finds the move that saves most.
+part of advice
+
+spec fn calls_of(choices: [Choice]) -> Int { choices.sum(choice => tree.calls_for(choice)) }
+
+// The cost of the opening at `place`, counted from the choice at `start`. It's none if there's no
+// such opening from there on.
+spec fn cost_of(
+  choices: [Choice],
+  start: Int,
+  place: [Size],
+  calls: Int,
+  length: Int,
+  room: Int,
+) -> Int? {
+  decreases place.size
+
+  at = try place.first()
+  if not (0 <= start <= at <= choices.size) { return none }
+  if place.size == 1 {
+    if choices.size >= room { return none }
+    return calls * timing.length_of(choices[start..at]) + calls_of(choices[at..]) * length
+  }
+
+  :submenu(inner) = (try choices.get(at)).target else return none
+  calls * timing.length_of(choices[start..at + 1])
+    + (try cost_of(inner, 0, place[1..], calls, length, room))
+}
+
+spec fn is_cheapest(
+  found: Opening?,
+  choices: [Choice],
+  start: Int,
+  calls: Int,
+  length: Int,
+  room: Int,
+) -> Bool {
+  (if found is some(opening) {
+    cost_of(choices, start, opening.place, calls, length, room) is some(cost)
+      and cost == opening.cost
+  } else {
+    true
+  })
+    and every place: Place {
+      if cost_of(choices, start, place, calls, length, room) is some(cost) {
+        found is some(opening) and opening.cost <= cost
+      }
+    }
+}
+
+// A longer wait before a menu is heard once by each of its callers.
+proof fn delay_costs_each_caller(choices: [Choice], heard: Int, delay: Int) {
+  claim timing.listening(choices, heard + delay)
+    == timing.listening(choices, heard) + calls_of(choices) * delay
+
+  if not choices.is_empty() {
+    wait = heard + choices[0].prompt.length
+    if choices[0].target is :submenu(inner) { delay_costs_each_caller(inner, wait, delay) }
+    delay_costs_each_caller(choices[1..], wait, delay)
+  }
+}
+
+proof fn listening_splits(first: [Choice], second: [Choice], heard: Int) {
+  claim timing.listening(first + second, heard)
+    == timing.listening(first, heard) + timing.listening(second, heard + timing.length_of(first))
+
+  if not first.is_empty() {
+    listening_splits(first[1..], second, heard + first[0].prompt.length)
+  }
+}
+
+// Inserting a choice adds the opening's cost, and an amount that's the same for every opening.
+proof fn insertion_adds_cost(
+  before: [Choice],
+  place: [Size],
+  choice: Choice,
+  room: Int,
+  after: [Choice],
+  heard: Int,
+) {
+  require tree.is_inserted(before, place, choice, room, after)
+  decreases place.size
+  claim cost_of(before, 0, place, tree.calls_for(choice), choice.prompt.length, room) is some(cost)
+    and timing.listening(after, heard)
+      == timing.listening(before, heard) + timing.listening([choice], heard) + cost
+
+  at = place[0]
+  earlier = timing.length_of(before[..at])
+  if place.size == 1 {
+    listening_splits(before[..at], before[at..], heard)
+    listening_splits(before[..at], [choice] + before[at..], heard)
+    listening_splits([choice], before[at..], heard + earlier)
+    delay_costs_each_caller(before[at..], heard + earlier, choice.prompt.length)
+    delay_costs_each_caller([choice], heard, earlier)
+  } else if before[at].target is :submenu(inner) and after[at].target is :submenu(grown) {
+    through = earlier + before[at].prompt.length
+    listening_splits(before[..at], before[at..], heard)
+    listening_splits(before[..at], after[at..], heard)
+    insertion_adds_cost(inner, place[1..], choice, room, grown, heard + through)
+    delay_costs_each_caller([choice], heard, through)
+  }
+}
+
+// How the costs change when the search takes in one more choice.
+proof fn step_back(choices: [Choice], at: Int, place: [Size], calls: Int, length: Int, room: Int) {
+  require 0 <= at < choices.size
+
+  spec cost = cost_of(choices, at, place, calls, length, room)
+  spec passing = calls * choices[at].prompt.length
+  claim if place.is_empty() or place[0] < at { cost is none }
+  claim if place.size > 0 and place[0] > at {
+    is_more_by(cost, cost_of(choices, at + 1, place, calls, length, room), passing)
+  }
+
+  claim if place.size == 1 and place[0] == at {
+    if choices.size < room {
+      cost is some(n) and n == calls_of(choices[at..]) * length
+    } else {
+      cost is none
+    }
+  }
+
+  claim if place.size > 1 and place[0] == at {
+    if choices[at].target is :submenu(inner) {
+      is_more_by(cost, cost_of(inner, 0, place[1..], calls, length, room), passing)
+    } else {
+      cost is none
+    }
+  }
+
+  if place.size > 0 and at < place[0] <= choices.size {
+    prove timing.length_of(choices[at..place[0]])
+      == choices[at].prompt.length + timing.length_of(choices[at + 1..place[0]])
+  }
+
+  if place.size > 0 and at < place[0] < choices.size {
+    prove timing.length_of(choices[at..place[0] + 1])
+      == choices[at].prompt.length + timing.length_of(choices[at + 1..place[0] + 1])
+  }
+}
+
+spec fn is_more_by(cost: Int?, other: Int?, extra: Int) -> Bool {
+  if other is some(less) { cost is some(more) and more == less + extra } else { cost is none }
+}
+
+// A move's result takes the same time as any other move of that choice, but for its opening's cost.
+proof fn move_adds_cost(menu: Menu, move: Move, split: tree.Split, after: Menu) {
+  require tree.split_at(menu.choices, move.from) == split
+  require menu.moved(move) returns moved and moved == after
+
+  spec heard = menu.greeting?.length else 0
+  claim cost_of(
+    split.rest,
+    0,
+    move.to,
+    tree.calls_for(split.choice),
+    split.choice.prompt.length,
+    menu.keypad.free.size,
+  ) is some(cost)
+    and timing.all_listening(after)
+      == timing.listening(split.rest, heard) + timing.listening([split.choice], heard) + cost
+
+  insertion_adds_cost(
+    split.rest, move.to, split.choice, menu.keypad.free.size, after.choices, heard,
+  )
+}
