@@ -78,14 +78,14 @@ data Search { calls: Int, cheapest: Opening? }
 // Finds the cheapest opening for a choice with these calls and this length. It works back from the
 // end of the menu, so that it knows how many callers are still listening at each point.
 fn search(choices: [Choice], calls: Int, length: Int, room: Size) -> Search {
-  claim result.calls == calls_of(choices)
+  claim result.calls == tree.calls_in_menu(choices)
   claim is_cheapest(result.cheapest, choices, 0, calls, length, room)
 
   has_room = choices.size < room
   var later_calls = 0
   var cheapest: Opening? = if has_room { Opening { place: [choices.size], cost: 0 } } else { none }
   for position, choice in reverse choices {
-    invariant later_calls == calls_of(choices[position..])
+    invariant later_calls == tree.calls_in_menu(choices[position..])
     invariant is_cheapest(cheapest, choices, position, calls, length, room)
 
     match choice.target {

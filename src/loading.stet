@@ -74,10 +74,20 @@ fn todays_recordings(entries: [Entry], keys: Keypad) -> Set<Text> {
 // `unlisted` counts the reasons that the file left out, which stay as they were.
 pub data Update { design: Design, added: Size, unlisted: Size }
 
+pub spec fn loses_nothing(before: Menu, after: Menu) -> Bool {
+  after.keypad == before.keypad and every name: Text {
+    tree.times_in_menu(after.choices, name) >= tree.times_in_menu(before.choices, name)
+  }
+}
+
 // A later file changes counts and prompts, and adds reasons. It doesn't rearrange anything.
 pub fn update(design: Design, entries: [Entry]) -> Update fails Mistake {
+  claim if succeeds { loses_nothing(design.menu, result.design.menu) }
+
   var menu = design.menu, listed = Map<Text, Entry>()
   for entry in entries {
+    invariant loses_nothing(design.menu, menu)
+
     match entry.kind {
       :greeting => menu = menu.with_greeting(entry.prompt())
       :reserved(digit) => check_unchanged(menu.keypad, entry, digit)
@@ -87,6 +97,8 @@ pub fn update(design: Design, entries: [Entry]) -> Update fails Mistake {
 
   var known = Set<Text>(), unlisted: Size = 0
   for row in timing.outline(design.menu) {
+    invariant loses_nothing(design.menu, menu)
+
     key = unicode.name_key(row.name)
     if row.is_reason { known.add(key) }
     if listed.get(key) is some(entry) and (entry.kind is :reason(_)) == row.is_reason {
@@ -98,6 +110,8 @@ pub fn update(design: Design, entries: [Entry]) -> Update fails Mistake {
 
   var added: Size = 0
   for entry in entries {
+    invariant loses_nothing(design.menu, menu)
+
     if entry.kind is :reason(calls) and not known.has(unicode.name_key(entry.name)) {
       menu = placed(menu, choice_for(entry, :reason(calls)), entry.parent, entries)
       added += 1
@@ -125,6 +139,7 @@ fn revised(take menu: Menu, row: timing.Row, entry: Entry) -> Menu {
 // Adds a choice to the submenu that the file puts it in, and makes that if the design has none.
 fn placed(take menu: Menu, take choice: Choice, parent: Size?, entries: [Entry]) -> Menu {
   proved require tree.choice_fits(choice, menu.keypad.free.size)
+  claim loses_nothing(menu, result)
 
   entry = entries[parent else return menu.with_added([], choice)]
   if find_submenu(menu.choices, unicode.name_key(entry.name)) is some(place) {

@@ -34,6 +34,15 @@ pub fn Menu.greeting_length(self) -> Int { @greeting?.length else 0 }
 pub data Move { from: Place, to: Place }
 
 pub fn Menu.moved(self, move: Move) -> Menu {
+  // No time is saved by losing callers.
+  claim if succeeds {
+    tree.calls_in_menu(result.choices) == tree.calls_in_menu(@choices)
+  }
+
+  claim if fails {
+    tree.is_full_at(tree.split_at(@choices, move.from).rest, move.to, @keypad.free.size)
+  }
+
   claim if succeeds { is_rearranged(self, result) }
 
   tree.Split { choice, rest } = take tree.split_at(@choices, move.from)

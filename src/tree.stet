@@ -42,11 +42,15 @@ pub spec fn times_in_menu(choices: [Choice], name: Text) -> Int {
 }
 
 pub spec fn times_in(choice: Choice, name: Text) -> Int {
+  claim result >= 0
+
   match choice.target {
     :reason(_) => if choice.name == name { 1 } else { 0 }
     :submenu(inner) => inner.sum(each => times_in(each, name))
   }
 }
+
+pub spec fn calls_in_menu(choices: [Choice]) -> Int { choices.sum(choice => calls_for(choice)) }
 
 pub spec fn calls_for(choice: Choice) -> Int {
   match choice.target {
@@ -135,6 +139,7 @@ pub fn split_at(choices: [Choice], place: [Size]) -> Split {
 
 fn take_out(edit choices: List<Choice>, place: [Size]) -> Choice {
   claim lookup(old choices, place) is not none
+  claim calls_in_menu(choices) + calls_for(result) == calls_in_menu(old choices)
   claim every room: Size {
     if menu_fits(old choices, room) {
       choice_fits(result, room) and (choices.is_empty() or menu_fits(choices, room))
@@ -181,9 +186,20 @@ pub spec fn is_inserted(
     and is_inserted(inner, place[1..], choice, room, grown)
 }
 
+// Whether the menu that `place` is in has no digit left.
+pub spec fn is_full_at(choices: [Choice], place: [Size], room: Int) -> Bool {
+  if place.size <= 1 { return choices.size >= room }
+  choices.get(place[0])?.target is some(:submenu(inner)) and is_full_at(inner, place[1..], room)
+}
+
 // Inserts a choice, so that it's at `place`.
 pub fn put_in(edit choices: List<Choice>, place: [Size], take choice: Choice, room: Size) {
   proved require (choices.is_empty() or menu_fits(choices, room)) and choice_fits(choice, room)
+  claim if fails { is_full_at(old choices, place, room) }
+  claim if succeeds {
+    calls_in_menu(choices) == calls_in_menu(old choices) + calls_for(choice)
+  }
+
   claim if succeeds {
     menu_fits(choices, room) and is_inserted(old choices, place, choice, room, choices)
   }

@@ -1,8 +1,6 @@
 // Why the search finds the move that saves most.
 part of advice
 
-spec fn calls_of(choices: [Choice]) -> Int { choices.sum(choice => tree.calls_for(choice)) }
-
 // The cost of the opening at `place`, counted from the choice at `start`. It's none if there's no
 // such opening from there on.
 spec fn cost_of(
@@ -19,7 +17,7 @@ spec fn cost_of(
   if not (0 <= start <= at <= choices.size) { return none }
   if place.size == 1 {
     if choices.size >= room { return none }
-    return calls * timing.length_of(choices[start..at]) + calls_of(choices[at..]) * length
+    return calls * timing.length_of(choices[start..at]) + tree.calls_in_menu(choices[at..]) * length
   }
 
   :submenu(inner) = (try choices.get(at)).target else return none
@@ -51,7 +49,7 @@ spec fn is_cheapest(
 // A longer wait before a menu is heard once by each of its callers.
 proof fn delay_costs_each_caller(choices: [Choice], heard: Int, delay: Int) {
   claim timing.listening(choices, heard + delay)
-    == timing.listening(choices, heard) + calls_of(choices) * delay
+    == timing.listening(choices, heard) + tree.calls_in_menu(choices) * delay
 
   if not choices.is_empty() {
     wait = heard + choices[0].prompt.length
@@ -114,7 +112,7 @@ proof fn step_back(choices: [Choice], at: Int, place: [Size], calls: Int, length
 
   claim if place.size == 1 and place[0] == at {
     if choices.size < room {
-      cost is some(n) and n == calls_of(choices[at..]) * length
+      cost is some(n) and n == tree.calls_in_menu(choices[at..]) * length
     } else {
       cost is none
     }
