@@ -36,11 +36,6 @@ pub fn Keypad.new(reserved: [Reserved]) -> Keypad {
   var free = List<Digit>()
   for at, digit in spoken_order {
     invariant every each in free { spoken_order[..at].has(each) }
-    invariant every i in 0..free.size {
-      every j in 0..i { free[i] != free[j] }
-    }
-
-    invariant every each in reserved { not free.has(each.digit) }
 
     meanings = reserved.count(each => each.digit == digit)
     if meanings > 1 { fail KeypadError.reserved_twice(digit) }

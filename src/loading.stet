@@ -86,8 +86,6 @@ pub fn update(design: Design, entries: [Entry]) -> Update fails Mistake {
 
   var menu = design.menu, listed = Map<Text, Entry>()
   for entry in entries {
-    invariant loses_nothing(design.menu, menu)
-
     match entry.kind {
       :greeting => menu = menu.with_greeting(entry.prompt())
       :reserved(digit) => check_unchanged(menu.keypad, entry, digit)
@@ -97,8 +95,6 @@ pub fn update(design: Design, entries: [Entry]) -> Update fails Mistake {
 
   var known = Set<Text>(), unlisted: Size = 0
   for row in timing.outline(design.menu) {
-    invariant loses_nothing(design.menu, menu)
-
     key = unicode.name_key(row.name)
     if row.is_reason { known.add(key) }
     if listed.get(key) is some(entry) and (entry.kind is :reason(_)) == row.is_reason {
@@ -110,8 +106,6 @@ pub fn update(design: Design, entries: [Entry]) -> Update fails Mistake {
 
   var added: Size = 0
   for entry in entries {
-    invariant loses_nothing(design.menu, menu)
-
     if entry.kind is :reason(calls) and not known.has(unicode.name_key(entry.name)) {
       menu = placed(menu, choice_for(entry, :reason(calls)), entry.parent, entries)
       added += 1

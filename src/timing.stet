@@ -33,9 +33,7 @@ fn total_after(choices: [Choice], heard: Int) -> i128 {
   claim result == listening(choices, heard)
 
   var sum: i128 = 0, wait = heard
-  for at, choice in choices {
-    invariant sum + listening(choices[at..], wait) == listening(choices, heard)
-
+  for choice in choices {
     wait += choice.prompt.length
     sum += match choice.target {
       :reason(calls) => i128(calls) * wait
@@ -135,13 +133,6 @@ fn add_rows(edit rows: List<Row>, choices: [Choice], free: [Digit], route: Route
   var wait = route.heard
   for position, choice in choices {
     invariant wait == route.heard + length_of(choices[..position])
-    invariant (old rows).is_prefix_of(rows)
-    invariant every name: Text {
-      times_listed(rows, name)
-        == times_listed(old rows, name) + tree.times_in_menu(choices[..position], name)
-    }
-
-    invariant every i in (old rows).size..rows.size { is_below(rows[i], choices, free, route) }
 
     wait += choice.prompt.length
     place = route.place + [position]

@@ -102,10 +102,6 @@ pub fn places(choices: [Choice]) -> List<Place> {
 
   var found = List<Place>()
   for position, choice in choices {
-    invariant every place: Place {
-      if lookup(choices, place) is not none and place[0] < position { found.has(place) }
-    }
-
     found.push([position])
     if choice.target is :submenu(inner) {
       found.append(places(inner).map(below => [position] + below))

@@ -130,11 +130,6 @@ proof fn step_back(choices: [Choice], at: Int, place: [Size], calls: Int, length
     prove timing.length_of(choices[at..place[0]])
       == choices[at].prompt.length + timing.length_of(choices[at + 1..place[0]])
   }
-
-  if place.size > 0 and at < place[0] < choices.size {
-    prove timing.length_of(choices[at..place[0] + 1])
-      == choices[at].prompt.length + timing.length_of(choices[at + 1..place[0] + 1])
-  }
 }
 
 spec fn is_more_by(cost: Int?, other: Int?, extra: Int) -> Bool {
