@@ -113,17 +113,19 @@ fn menu_panel(edit app: App) {
     )
 
     reserved = menu.keypad.reserved.map(each => "{each.digit} {each.prompt.words}")
-    if not reserved.is_empty() { ui.label("Reserved: {reserved.join(" · ")}", style: faint) }
+    if not reserved.is_empty() { ui.text("Reserved: {reserved.join(" · ")}", style: faint) }
   })
 }
 
 fn menu_cell(report: Report, row: Row, column: Size) {
   match column {
     0 => {
-      indent = "  ".repeat(row.place.size - 1)
       ui.styled_text(
         [
-          Run { text: "{indent}{row.digit()} ", style: Style { color: :cyan, bold: true } },
+          Run {
+            text: "{indent(row.place.size)}{row.digit()} ",
+            style: Style { color: :cyan, bold: true },
+          },
           Run { text: row.name, style: Style { bold: not row.is_reason } },
         ],
         wraps: false,
@@ -134,6 +136,14 @@ fn menu_cell(report: Report, row: Row, column: Size) {
     3 => ui.label(seconds(row.wait), style: Style { dim: not row.is_reason }, align: :right)
     else => if row.is_reason and row.calls > 0 { wait_bar(row.wait, report.longest_waits[0].wait) }
   }
+}
+
+const most_indented = 7
+
+// Past a few levels, a number takes the place of more spaces, so that names stay on the screen.
+fn indent(level: Size) -> Text {
+  if level <= most_indented { return "  ".repeat(level - 1) }
+  "level {level}: ".pad_start(2 * most_indented)
 }
 
 fn wait_bar(wait: Int, longest: Int) {

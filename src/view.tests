@@ -168,3 +168,7 @@ test "? lists the keys, and the usual ones fit on the last line" {
   expect screen_after("?").contains("x dissolve this submenu")
   expect screen_after("").contains("? help q quit")
 }
+
+test "a deeply nested choice still shows its name" {
+  expect screen_after("nm\t\t1\r".repeat(30) + down.repeat(30)).contains("level 31: 1 sales")
+}
