@@ -12,3 +12,18 @@
 4. A suggested move saves exactly the caller seconds that it claims, and no single move saves more than the best one.
 5. The script has every line that callers would hear and that isn't recorded, and nothing else.
 6. My saved design is never damaged, or overwritten with an older one.
+
+## Other rules
+- A menu's choices get the free digits in spoken order: 1 to 9, then 0. At least two digits have to stay free.
+- Reserved digits are announced at the end of each menu, so they add to nobody's wait, and their callers aren't counted.
+- A reason has up to 1,000,000,000 calls, and a prompt takes from 0.1 s to a day. A finer time, such as 3.47, is refused and not rounded.
+- Moving the last choice out of a submenu removes that submenu, and the saving includes its prompt.
+- When loading overfills a menu, its last digit becomes "more options". That prompt is taken to last 2.5 s until the manager corrects it.
+- The first file's prompts count as recorded, with the digits that their order gives. An overfull menu can't be today's, so its prompts count only if they have a `digit`.
+- A later file matches reasons and menus by name. It replaces their calls and lengths, any words that it gives, and the greeting. It adds new reasons at the end of their menus, moves nothing, and marks nothing as recorded. Loading can't be undone.
+- A later file is refused if a reserved row has another digit or other words than the design's. A reserved row's new length is ignored.
+- No key or file of reasons removes a reason. One that a later file leaves out keeps its old count.
+- A recording is known by its words and digit, and is kept for good, so it serves in any menu and after a move back. A new length alone needs no recording.
+- Marking a script as recorded covers the lines of the last one written, even if the menu has changed since. Undo doesn't reverse it.
+- Writing the script replaces that file, unless it's the design or the file of reasons being loaded.
+- If the design can't be saved, or another program has changed its file, the screen says so and the save is tried again. If it still fails at the end, the design is printed and the exit code is 1.
