@@ -16,6 +16,18 @@ pub type Keypad { pub readonly reserved: List<Reserved>, pub readonly free: List
   }
   // No choice is ever given a reserved digit.
   claim every each in @reserved { not @free.has(each.digit) }
+  // A reserved digit has one meaning.
+  claim every digit: Digit { meanings_of(@reserved, digit) <= 1 }
+  // Every other digit is free, so the reserved ones alone decide which key a choice gets.
+  claim @free == free_digits(@reserved)
+
+pub spec fn meanings_of(reserved: [Reserved], digit: Int) -> Int {
+  reserved.count(each => each.digit == digit)
+}
+
+pub spec fn free_digits(reserved: [Reserved]) -> [Digit] {
+  spoken_order.filter(digit => meanings_of(reserved, digit) == 0)
+}
 
 pub type KeypadError = reserved_twice(Digit) | too_few_free
 
@@ -32,10 +44,14 @@ const spoken_order: [Digit; 10] = [1, 2, 3, 4, 5, 6, 7, 8, 9, 0]
 
 pub fn Keypad.new(reserved: [Reserved]) -> Keypad {
   claim if succeeds { result.reserved == reserved }
+  claim if fails :too_few_free { free_digits(reserved).size < 2 }
+  claim if fails :reserved_twice(digit) { meanings_of(reserved, digit) > 1 }
 
   var free = List<Digit>()
   for at, digit in spoken_order {
     invariant every each in free { spoken_order[..at].has(each) }
+    invariant free == spoken_order[..at].filter(each => meanings_of(reserved, each) == 0)
+    invariant every each in spoken_order[..at] { meanings_of(reserved, each) <= 1 }
 
     meanings = reserved.count(each => each.digit == digit)
     if meanings > 1 { fail KeypadError.reserved_twice(digit) }
