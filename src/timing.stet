@@ -90,6 +90,36 @@ pub spec fn leads_to(
   leads_to(inner, free, digits[1..], wait, row)
 }
 
+// Whether the row says what's really at `place`: that choice, the title of its menu, and the digit
+// for each step. `title` is that of the menu that has these choices.
+pub spec fn is_row_for(
+  choices: [Choice],
+  title: Text,
+  free: [Digit],
+  place: [Size],
+  digits: [Digit],
+  row: Row,
+) -> Bool {
+  decreases place.size
+
+  position = place.first() else return false
+  choice = choices.get(position) else return false
+  if digits.is_empty() or free.get(position) != some(digits[0]) { return false }
+  if place.size == 1 {
+    return digits.size == 1 and row.menu_title == title and describes(row, choice)
+  }
+
+  :submenu(inner) = choice.target else return false
+  is_row_for(inner, choice.name, free, place[1..], digits[1..], row)
+}
+
+pub spec fn describes(row: Row, choice: Choice) -> Bool {
+  row.name == choice.name
+    and row.prompt == choice.prompt
+    and row.is_reason == (choice.target is :reason(_))
+    and row.calls == tree.calls_for(choice)
+}
+
 pub spec fn times_listed(rows: [Row], name: Text) -> Int {
   rows.count(row => row.is_reason and row.name == name)
 }
@@ -107,6 +137,17 @@ pub fn outline(menu: Menu) -> List<Row> {
     leads_to(menu.choices, menu.keypad.free, row.digits, menu.greeting?.length else 0, row)
   }
 
+  claim every row in result {
+    is_row_for(menu.choices, main_title, menu.keypad.free, row.place, row.digits, row)
+  }
+
+  // Every choice has a row, even a submenu.
+  claim every place: Place {
+    if tree.lookup(menu.choices, place) is not none {
+      any row in result { row.place == place }
+    }
+  }
+
   var rows = List<Row>()
   start = Route { title: main_title, place: [], digits: [], heard: menu.greeting_length() }
   add_rows(edit rows, menu.choices, menu.keypad.free, start)
@@ -116,6 +157,19 @@ pub fn outline(menu: Menu) -> List<Row> {
 spec fn is_below(row: Row, choices: [Choice], free: [Digit], route: Route) -> Bool {
   route.digits.is_prefix_of(row.digits)
     and leads_to(choices, free, row.digits[route.digits.size..], route.heard, row)
+}
+
+spec fn is_true_below(row: Row, choices: [Choice], free: [Digit], route: Route) -> Bool {
+  route.place.is_prefix_of(row.place)
+    and route.digits.is_prefix_of(row.digits)
+    and is_row_for(
+      choices,
+      route.title,
+      free,
+      row.place[route.place.size..],
+      row.digits[route.digits.size..],
+      row,
+    )
 }
 
 fn add_rows(edit rows: List<Row>, choices: [Choice], free: [Digit], route: Route) {
@@ -129,6 +183,12 @@ fn add_rows(edit rows: List<Row>, choices: [Choice], free: [Digit], route: Route
   }
 
   claim every i in (old rows).size..rows.size { is_below(rows[i], choices, free, route) }
+  claim every i in (old rows).size..rows.size { is_true_below(rows[i], choices, free, route) }
+  claim every place: Place {
+    if tree.lookup(choices, place) is not none {
+      any row in rows { row.place == route.place + place }
+    }
+  }
 
   var wait = route.heard
   for position, choice in choices {
