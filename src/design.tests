@@ -1,6 +1,7 @@
 import ./menu { Move }
 import ./prompt { Prompt }
-import ./samples { carrier, menu_of, reason, submenu }
+import ./samples { Growth, Pick, carrier, grown, menu_of, reason, submenu }
+import ./tree
 
 fn recorded_carrier() -> Design {
   Design { menu: carrier(), recorded: Set() }.with_script_ordered().with_script_recorded()
@@ -68,4 +69,43 @@ test "the script says where each line is heard, and how long it should take" {
 
     """
   expect recorded_carrier().script() == "RECORDING SCRIPT\nNothing needs recording.\n"
+}
+
+// The model walks the menus itself. Each item is a line's text, with the heading that it should
+// have.
+fn heard_in(choices: [tree.Choice], title: Str) -> List<(Text, Text)> {
+  var heard = List<(Text, Text)>()
+  for position, choice in choices {
+    length = choice.prompt.length
+    heard.push(
+      (
+        "For {choice.name}, press {[1, 3, 4, 5][position]}.",
+        "{title} (aim for {(length / 10).with_commas()}.{length % 10} s)",
+      )
+    )
+    if choice.target is :submenu(inner) { heard.append(heard_in(inner, choice.name)) }
+  }
+
+  heard
+}
+
+test "the script's text has the unrecorded lines and no more" (
+  steps: List<Growth>,
+  picks: List<Pick>,
+) {
+  menu = grown(steps)
+  var heard: List<(Text, Text)> = [("Welcome.", "Greeting (aim for 10.0 s)")]
+  heard.append(heard_in(menu.choices, "Main menu"))
+  for digit in [2, 6, 7, 8, 9, 0] {
+    heard.push(("For desk {digit}, press {digit}.", "End of every menu (aim for 2.0 s)"))
+  }
+
+  recorded = Set.of(picks.map(pick => heard[pick % heard.size].0))
+  var expected = List<Text>()
+  for at, (text, heading) in heard.filter(each => not recorded.has(each.0)) {
+    expected.append(["", "{at + 1}. {heading}", "   {text}"])
+  }
+
+  script = Design { menu, recorded }.script()
+  expect script.lines()[2..].map(line => copy line) == expected
 }

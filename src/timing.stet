@@ -120,6 +120,16 @@ pub spec fn describes(row: Row, choice: Choice) -> Bool {
     and row.calls == tree.calls_for(choice)
 }
 
+// The choice that a caller gets by pressing these digits.
+pub spec fn dialed(choices: [Choice], free: [Digit], digits: [Digit]) -> Choice? {
+  decreases digits.size
+
+  choice = try choices.get(try free.find(try digits.first()))
+  if digits.size == 1 { return choice }
+  :submenu(inner) = choice.target else return none
+  dialed(inner, free, digits[1..])
+}
+
 pub spec fn times_listed(rows: [Row], name: Text) -> Int {
   rows.count(row => row.is_reason and row.name == name)
 }
@@ -145,6 +155,17 @@ pub fn outline(menu: Menu) -> List<Row> {
   claim every place: Place {
     if tree.lookup(menu.choices, place) is not none {
       any row in result { row.place == place }
+    }
+  }
+
+  // The rows are just what callers can dial.
+  claim every row in result {
+    dialed(menu.choices, menu.keypad.free, row.digits) is some(choice) and describes(row, choice)
+  }
+
+  claim every digits: List<Digit> {
+    if dialed(menu.choices, menu.keypad.free, digits) is not none {
+      any row in result { row.digits == digits }
     }
   }
 
@@ -184,6 +205,18 @@ fn add_rows(edit rows: List<Row>, choices: [Choice], free: [Digit], route: Route
 
   claim every i in (old rows).size..rows.size { is_below(rows[i], choices, free, route) }
   claim every i in (old rows).size..rows.size { is_true_below(rows[i], choices, free, route) }
+  claim every i in (old rows).size..rows.size {
+    route.digits.is_prefix_of(rows[i].digits)
+      and dialed(choices, free, rows[i].digits[route.digits.size..]) is some(choice)
+      and describes(rows[i], choice)
+  }
+
+  claim every digits: List<Digit> {
+    if dialed(choices, free, digits) is not none {
+      any row in rows { row.digits == route.digits + digits }
+    }
+  }
+
   claim every place: Place {
     if tree.lookup(choices, place) is not none {
       any row in rows { row.place == route.place + place }
