@@ -2,7 +2,7 @@
 // refused leaves nothing half done.
 import ./keypad { Keypad }
 import ./prompt { Prompt }
-import ./tree { Calls, Choice, Place }
+import ./tree { Calls, Choice, Label, Place }
 
 pub type Menu {
   pub readonly keypad: Keypad,
@@ -19,9 +19,28 @@ pub spec fn is_rearranged(before: Menu, after: Menu) -> Bool {
   }
 }
 
+// Whether `more` has just the greeting and the choices of `fewer`, and one more with this label.
+pub spec fn has_one_more(fewer: Menu, more: Menu, extra: Label) -> Bool {
+  more.greeting == fewer.greeting and every label: Label {
+    tree.copies_in_menu(more.choices, label)
+      == tree.copies_in_menu(fewer.choices, label) + if label == extra { 1 } else { 0 }
+  }
+}
+
+// Whether the choice at `place` now has this label, and all else is as it was, and where it was.
+pub spec fn is_relabeled(before: Menu, after: Menu, place: [Size], label: Label) -> Bool {
+  after.greeting == before.greeting and every other: Place {
+    tree.label_at(after.choices, other)
+      == if other == place { some(label) } else { tree.label_at(before.choices, other) }
+  }
+}
+
 // Returns none if any menu would be empty, or have more choices than there are free digits.
 pub fn Menu.of(take keypad: Keypad, take greeting: Prompt?, take choices: List<Choice>) -> Menu? {
   claim (result is not none) == tree.menu_fits(choices, keypad.free.size)
+  claim if result is some(menu) {
+    menu.keypad == keypad and menu.greeting == greeting and menu.choices == choices
+  }
 
   if not tree.fits(choices, keypad.free.size) { return none }
   Menu { keypad, greeting, choices }
@@ -45,6 +64,20 @@ pub fn Menu.moved(self, move: Move) -> Menu {
 
   claim if succeeds { is_rearranged(self, result) }
 
+  // The choice arrives whole.
+  claim if succeeds {
+    tree.lookup(result.choices, move.to) == tree.lookup(@choices, move.from)
+  }
+
+  // Each reason keeps its prompt and its calls. A submenu may go, but none appears or changes.
+  claim if succeeds {
+    result.greeting == @greeting and every label: Label {
+      had = tree.copies_in_menu(@choices, label)
+      has = tree.copies_in_menu(result.choices, label)
+      if label.calls is none { has <= had } else { has == had }
+    }
+  }
+
   tree.Split { choice, rest } = take tree.split_at(@choices, move.from)
   var choices = rest
   tree.put_in(edit choices, move.to, choice, @keypad.free.size)
@@ -54,6 +87,11 @@ pub fn Menu.moved(self, move: Move) -> Menu {
 // Puts a new submenu where a choice is, with that choice inside it.
 pub fn Menu.nested(self, place: [Size], name: Str, prompt: Prompt) -> Menu {
   claim is_rearranged(self, result)
+  claim has_one_more(self, result, Label { name, prompt, calls: none })
+  claim tree.lookup(@choices, place) is some(inside)
+    and tree.lookup(result.choices, place) is some(made)
+    and made.name == name
+    and tree.under(made) == [inside]
 
   choice = tree.choice_at(@choices, place)
   @replaced(place, Choice { name, prompt, target: :submenu([choice]) })
@@ -62,6 +100,11 @@ pub fn Menu.nested(self, place: [Size], name: Str, prompt: Prompt) -> Menu {
 // Puts a submenu's choices where the submenu is.
 pub fn Menu.dissolved(self, place: [Size]) -> Menu {
   claim if succeeds { is_rearranged(self, result) }
+  claim if succeeds {
+    tree.label_at(@choices, place) is some(gone)
+      and gone.calls is none
+      and has_one_more(result, self, gone)
+  }
 
   :submenu(inner) = tree.choice_at(@choices, place).target else panic("that isn't a submenu")
   var choices = @choices
@@ -71,12 +114,17 @@ pub fn Menu.dissolved(self, place: [Size]) -> Menu {
 
 pub fn Menu.with_prompt(take self, place: [Size], prompt: Prompt) -> Menu {
   claim is_rearranged(self, result)
+  claim tree.label_at(@choices, place) is some(label)
+    and is_relabeled(self, result, place, Label { ..label, prompt })
 
   @replaced(place, Choice { ..tree.choice_at(@choices, place), prompt })
 }
 
 pub fn Menu.with_calls(take self, place: [Size], calls: Calls) -> Menu {
   claim is_rearranged(self, result)
+  claim tree.label_at(@choices, place) is some(label)
+    and label.calls is not none
+    and is_relabeled(self, result, place, Label { ..label, calls })
 
   choice = tree.choice_at(@choices, place)
   if choice.target is :submenu(_) { panic("a submenu has no calls of its own") }
@@ -98,6 +146,7 @@ pub fn Menu.with_added(take self, place: [Size], take choice: Choice) -> Menu {
 
 pub fn Menu.with_greeting(take self, greeting: Prompt) -> Menu {
   claim is_rearranged(self, result)
+  claim result.choices == @choices and result.greeting == greeting
 
   Menu { ..self, greeting }
 }

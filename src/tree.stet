@@ -50,6 +50,27 @@ pub spec fn times_in(choice: Choice, name: Text) -> Int {
   }
 }
 
+// All that there is to a choice, but for what's under it. Only a reason has calls.
+pub spec data Label { name: Text, prompt: Prompt, calls: Calls? }
+
+pub spec fn label_of(choice: Choice) -> Label {
+  calls = if choice.target is :reason(own) { some(own) } else { none }
+  Label { name: choice.name, prompt: choice.prompt, calls }
+}
+
+// How many of the choices in this menu, or under it, have this label.
+pub spec fn copies_in_menu(choices: [Choice], label: Label) -> Int {
+  choices.sum(choice => copies_in(choice, label))
+}
+
+pub spec fn copies_in(choice: Choice, label: Label) -> Int {
+  claim result >= 0
+
+  own = if label_of(choice) == label { 1 } else { 0 }
+  :submenu(inner) = choice.target else return own
+  own + inner.sum(each => copies_in(each, label))
+}
+
 pub spec fn calls_in_menu(choices: [Choice]) -> Int { choices.sum(choice => calls_for(choice)) }
 
 pub spec fn calls_for(choice: Choice) -> Int {
@@ -94,6 +115,14 @@ pub spec fn lookup(choices: [Choice], place: [Size]) -> Choice? {
   lookup(inner, place[1..])
 }
 
+pub spec fn label_at(choices: [Choice], place: [Size]) -> Label? {
+  label_of(try lookup(choices, place))
+}
+
+pub spec fn under(choice: Choice) -> [Choice] {
+  if choice.target is :submenu(inner) { inner } else { [] }
+}
+
 // Lists the place of every choice, in the order that they're spoken.
 pub fn places(choices: [Choice]) -> List<Place> {
   claim every place: Place {
@@ -134,7 +163,18 @@ pub fn split_at(choices: [Choice], place: [Size]) -> Split {
 }
 
 fn take_out(edit choices: List<Choice>, place: [Size]) -> Choice {
-  claim lookup(old choices, place) is not none
+  claim lookup(old choices, place) == some(result)
+  claim every label: Label {
+    copies_in_menu(choices, label) + copies_in(result, label) <= copies_in_menu(old choices, label)
+  }
+
+  claim every label: Label {
+    if label.calls is not none {
+      copies_in_menu(choices, label) + copies_in(result, label)
+        == copies_in_menu(old choices, label)
+    }
+  }
+
   claim calls_in_menu(choices) + calls_for(result) == calls_in_menu(old choices)
   claim every room: Size {
     if menu_fits(old choices, room) {
@@ -206,6 +246,14 @@ pub fn put_in(edit choices: List<Choice>, place: [Size], take choice: Choice, ro
     }
   }
 
+  claim if succeeds { lookup(choices, place) == some(choice) }
+  claim if succeeds {
+    every label: Label {
+      copies_in_menu(choices, label)
+        == copies_in_menu(old choices, label) + copies_in(choice, label)
+    }
+  }
+
   position = place[0]
   if place.size == 1 {
     if choices.size >= room { fail NoFreeDigit {} }
@@ -224,6 +272,25 @@ pub fn replace_at(edit choices: List<Choice>, place: [Size], added: [Choice], ro
     every name: Text {
       times_in_menu(choices, name) + times_in(gone, name)
         == times_in_menu(old choices, name) + times_in_menu(added, name)
+    }
+  }
+
+  claim if succeeds and lookup(old choices, place) is some(gone) {
+    every label: Label {
+      copies_in_menu(choices, label) + copies_in(gone, label)
+        == copies_in_menu(old choices, label) + copies_in_menu(added, label)
+    }
+  }
+
+  claim if succeeds { lookup(choices, place) == added.first() }
+
+  // Changing only a choice's label moves nothing.
+  claim if succeeds
+      and added.size == 1
+      and lookup(old choices, place) is some(gone)
+      and under(gone) == under(added[0]) {
+    every other: Place {
+      other == place or label_at(choices, other) == label_at(old choices, other)
     }
   }
 
