@@ -1,4 +1,6 @@
 // Makes a design from the rows of a CSV file, or brings one up to date with them.
+part proofs/loading
+
 import unicode
 import ./design { Design }
 import ./keypad { Keypad, Reserved }
@@ -6,10 +8,54 @@ import ./menu { Menu }
 import ./prompt { Prompt }
 import ./sheet { Entry, Mistake }
 import ./timing
-import ./tree { Choice, Place }
+import ./tree { Choice, Label, Place }
+
+// Whether the row is a reason with this name, prompt and number of calls.
+pub spec fn is_reason_for(entry: Entry, label: Label) -> Bool {
+  entry.kind is :reason(calls)
+    and label.calls == some(calls)
+    and label.name == entry.name
+    and label.prompt.length == entry.length
+    and if entry.words is some(words) {
+      label.prompt.words == words
+    } else {
+      label.prompt.words == "For {entry.name}"
+    }
+}
 
 // The first file describes the menu that callers hear today.
 pub fn first_design(entries: [Entry]) -> Design fails Mistake {
+  proved require sheet.has_parents_first(entries)
+
+  // The menu has each of the file's reasons once, with its prompt and its calls, and no others.
+  claim if succeeds {
+    every label: Label {
+      if label.calls is not none {
+        tree.copies_in_menu(result.menu.choices, label)
+          == entries.count(entry => is_reason_for(entry, label))
+      }
+    }
+  }
+
+  // It reserves just the digits that the file does, with the file's prompts.
+  claim if succeeds {
+    every each in result.menu.keypad.reserved {
+      any entry in entries {
+        entry.kind == :reserved(each.digit) and entry.prompt() == each.prompt
+      }
+    }
+  }
+
+  claim if succeeds {
+    every entry in entries {
+      if entry.kind is :reserved(digit) {
+        any each in result.menu.keypad.reserved {
+          each.digit == digit and each.prompt == entry.prompt()
+        }
+      }
+    }
+  }
+
   reserved = entries.filter_map(entry => {
     :reserved(digit) = entry.kind else return none
     Reserved { digit, prompt: entry.prompt() }
@@ -19,15 +65,43 @@ pub fn first_design(entries: [Entry]) -> Design fails Mistake {
   greeting = entries.first_where(entry => entry.kind is :greeting).map(entry => entry.prompt())
   menu = Menu.of(keys, greeting, choices_under(entries, none, keys.free.size))
     else panic("a sheet has a reason")
+  prove every label: Label {
+    found_under(entries, none, entries.size, label, entries.size)
+      == entries.count(entry => is_reason_for(entry, label))
+  } by {
+    all_are_under_main(entries, label, entries.size)
+  }
+
   Design { menu, recorded: todays_recordings(entries, keys) }
 }
 
 fn choices_under(entries: [Entry], parent: Size?, room: Size) -> List<Choice> {
-  proved require room >= 2
+  proved require room >= 2 and sheet.has_parents_first(entries)
   claim result.is_empty() or tree.menu_fits(result, room)
+  claim every label: Label {
+    if label.calls is not none {
+      tree.copies_in_menu(result, label)
+        == found_under(entries, parent, entries.size, label, entries.size)
+    }
+  }
 
   var choices = List<Choice>()
   for position, entry in entries {
+    invariant every label: Label {
+      if label.calls is not none {
+        tree.copies_in_menu(choices, label)
+          == found_under(entries, parent, position, label, entries.size)
+      }
+    }
+
+    prove every label: Label {
+      found_under(entries, parent, position + 1, label, entries.size)
+        == found_under(entries, parent, position, label, entries.size)
+          + brought_by(entries, parent, position, label, entries.size)
+    } by {
+      one_more_branch(entries, parent, position, label, entries.size)
+    }
+
     if entry.parent != parent { continue }
     target: tree.Target = match entry.kind {
       :reason(calls) => :reason(calls)

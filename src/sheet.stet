@@ -28,6 +28,13 @@ pub fn Entry.prompt(self) -> Prompt {
   Prompt { words: @words else usual, length: @length }
 }
 
+// Whether each row that's in a submenu comes after that submenu's row.
+pub spec fn has_parents_first(entries: [Entry]) -> Bool {
+  every at, entry in entries {
+    if entry.parent is some(parent) { parent < at and entries[parent].kind is :submenu }
+  }
+}
+
 pub data Mistake { line: Size?, message: Text }
 
 Mistake is Shown {
@@ -39,6 +46,8 @@ Mistake is Shown {
 // There's at least one reason in the result, and every submenu comes before its choices and has
 // some.
 pub fn parse(text: Str) -> List<Entry> fails Mistake {
+  claim if succeeds { has_parents_first(result) }
+
   entries = read_entries(text) catch csv.ParseError(e) {
     fail Mistake { line: e.line, message: "{e.kind.message()}" }
   }
@@ -62,6 +71,8 @@ pub fn parse(text: Str) -> List<Entry> fails Mistake {
 }
 
 fn read_entries(text: Str) -> List<Entry> {
+  claim if succeeds { has_parents_first(result) }
+
   var reader = csv.named_reader(text, ',')
   reader.rename_columns(name => name.trim().lower_ascii())
   for column in ["name", "calls", "seconds"] {

@@ -323,6 +323,14 @@ pub fn append(edit choices: List<Choice>, place: [Size], take choice: Choice, ro
     times_in_menu(choices, name) == times_in_menu(old choices, name) + times_in(choice, name)
   }
 
+  // It may add a submenu, but every reason keeps its prompt and its calls.
+  claim every label: Label {
+    if label.calls is not none {
+      copies_in_menu(choices, label)
+        == copies_in_menu(old choices, label) + copies_in(choice, label)
+    }
+  }
+
   if place is [position, ..] {
     :submenu(inner) =
       edit choices[position].target else panic("a place only passes through submenus")
