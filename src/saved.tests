@@ -11,6 +11,37 @@ test "a design reads back as it was" (
   expect decode(encode(design)) == design
 }
 
+test "any words read back, with any reserved digits" (
+  words: Text,
+  greeting: Prompt?,
+  reserved: List<Reserved>,
+) {
+  text = each(copy words, `\ud83d`, "\u{feff}😀", `a\`, `"\{[,:`)
+  keys = Keypad.new(reserved.first_items(1)) catch _ { panic("one digit can be reserved") }
+  menu = Menu.of(keys, greeting, [samples.reason(text, 10, 1)]) else panic("one choice fits")
+  design = Design { menu, recorded: Set.of([text]), ordered: [text] }
+  expect decode(encode(design)) == design
+}
+
+// A round trip would still pass if both directions changed, and left saved designs unreadable.
+test "a design that was saved earlier still means the same" {
+  design = decode("""
+    \{
+      "reserved": [\{"digit": 1, "prompt": \{"words": "For an agent", "length": 20}}],
+      "choices": [
+        \{"level": 1, "name": "billing", "prompt": \{"words": "For billing", "length": 30}},
+        \{"level": 2, "name": "fees", "prompt": \{"words": "For fees", "length": 45}, "calls": 7},
+        \{"level": 1, "name": "sales", "prompt": \{"words": "For sales", "length": 5}, "calls": 0}
+      ],
+      "recorded": ["For an agent, press 1.", "For billing, press 2.", "For fees, press 2."],
+      "ordered": []
+    }
+    """)
+  expect samples.sketch(design.menu.choices) == "billing(fees) sales"
+  expect timing.total(design.menu) == 7 * 75
+  expect design.to_record().map(line => line.text) == ["For sales, press 3."]
+}
+
 test "a menu that's nested very deep reads back" {
   var menu = carrier()
   for _ in 0..300 { menu = menu.nested([0], "m", samples.prompt_for("m", 10)) }

@@ -134,11 +134,20 @@ pub spec fn times_listed(rows: [Row], name: Text) -> Int {
   rows.count(row => row.is_reason and row.name == name)
 }
 
+pub spec fn item_of(row: Row) -> tree.Item {
+  calls = if row.is_reason { some(row.calls) } else { none }
+  tree.Item {
+    level: row.place.size,
+    label: tree.Label { name: row.name, prompt: row.prompt, calls },
+  }
+}
+
 // How a caller gets to the start of a menu.
 data Route { title: Text, place: Place, digits: List<Digit>, heard: Int }
 
 // Lists every choice in the order that it's spoken, with a submenu's choices just below it.
 pub fn outline(menu: Menu) -> List<Row> {
+  claim result.map(row => item_of(row)) == tree.items_of(menu.choices, 1)
   claim every name: Text {
     times_listed(result, name) == tree.times_in_menu(menu.choices, name)
   }
@@ -199,6 +208,8 @@ fn add_rows(edit rows: List<Row>, choices: [Choice], free: [Digit], route: Route
   }
 
   claim (old rows).is_prefix_of(rows)
+  claim rows.map(row => item_of(row))
+    == (old rows).map(row => item_of(row)) + tree.items_of(choices, route.place.size + 1)
   claim every name: Text {
     times_listed(rows, name) == times_listed(old rows, name) + tree.times_in_menu(choices, name)
   }
@@ -226,6 +237,14 @@ fn add_rows(edit rows: List<Row>, choices: [Choice], free: [Digit], route: Route
   var wait = route.heard
   for position, choice in choices {
     invariant wait == route.heard + length_of(choices[..position])
+    invariant every name: Text {
+      times_listed(rows, name)
+        == times_listed(old rows, name) + tree.times_in_menu(choices[..position], name)
+    }
+
+    invariant rows.map(row => item_of(row))
+        + tree.items_of(choices[position..], route.place.size + 1)
+      == (old rows).map(row => item_of(row)) + tree.items_of(choices, route.place.size + 1)
 
     wait += choice.prompt.length
     place = route.place + [position]

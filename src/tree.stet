@@ -51,10 +51,10 @@ pub spec fn times_in(choice: Choice, name: Text) -> Int {
 }
 
 // All that there is to a choice, but for what's under it. Only a reason has calls.
-pub spec data Label { name: Text, prompt: Prompt, calls: Calls? }
+pub spec data Label { name: Text, prompt: Prompt, calls: Int? }
 
 pub spec fn label_of(choice: Choice) -> Label {
-  calls = if choice.target is :reason(own) { some(own) } else { none }
+  calls = if choice.target is :reason(own) { some(Int(own)) } else { none }
   Label { name: choice.name, prompt: choice.prompt, calls }
 }
 
@@ -69,6 +69,16 @@ pub spec fn copies_in(choice: Choice, label: Label) -> Int {
   own = if label_of(choice) == label { 1 } else { 0 }
   :submenu(inner) = choice.target else return own
   own + inner.sum(each => copies_in(each, label))
+}
+
+// A choice in an outline. The main menu's are at level 1.
+pub spec data Item { level: Int, label: Label }
+
+// The choices in the order that they're spoken, with a submenu's just below it.
+pub spec fn items_of(choices: [Choice], level: Int) -> [Item] {
+  if choices.is_empty() { return [] }
+  below: [Item] = if choices[0].target is :submenu(inner) { items_of(inner, level + 1) } else { [] }
+  [Item { level, label: label_of(choices[0]) }] + below + items_of(choices[1..], level)
 }
 
 pub spec fn calls_in_menu(choices: [Choice]) -> Int { choices.sum(choice => calls_for(choice)) }
