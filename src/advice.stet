@@ -163,8 +163,20 @@ fn menu_places(choices: [Choice], above: Place) -> List<Place> {
   places
 }
 
+// Whether the text has the row's name, its key and its menu.
+pub spec fn tells_where(text: Text, row: timing.Row) -> Bool {
+  digit = row.digits.last() else return false
+  if row.digits.size == 1 { return text == "{row.name} to key {digit} of the main menu" }
+  text == "{row.name} to key {digit} of {row.menu_title}"
+}
+
 // Says what a move does, as in "refunds to key 2 of billing".
 pub fn describe(menu: Menu, move: Move) -> Text {
+  // That's what the outline shows for the choice, once the move is made.
+  claim if menu.moved(move) returns after and timing.outline(after) returns rows {
+    any row in rows { row.place == move.to and tells_where(result, row) }
+  }
+
   tree.Split { choice, rest } = tree.split_at(menu.choices, move.from)
   above = move.to[..move.to.size - 1]
   title = if above.is_empty() { "the main menu" } else { tree.choice_at(rest, above).name }

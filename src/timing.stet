@@ -120,6 +120,34 @@ pub spec fn describes(row: Row, choice: Choice) -> Bool {
     and row.calls == tree.calls_for(choice)
 }
 
+// What `is_row_for` says of the last step.
+proof fn last_step(
+  choices: [Choice],
+  title: Text,
+  free: [Digit],
+  place: [Size],
+  digits: [Digit],
+  row: Row,
+) {
+  require is_row_for(choices, title, free, place, digits, row)
+
+  about is_row_for(choices, title, free, place, digits, row)
+
+  decreases place.size
+
+  claim tree.lookup(choices, place) is some(choice) and describes(row, choice)
+  claim digits.size == place.size > 0 and digits.last() == free.get(place[place.size - 1])
+  claim if place.size == 1 {
+    row.menu_title == title
+  } else {
+    tree.lookup(choices, place[..place.size - 1]) is some(above) and row.menu_title == above.name
+  }
+
+  if place.size > 1 and choices[place[0]].target is :submenu(inner) {
+    last_step(inner, choices[place[0]].name, free, place[1..], digits[1..], row)
+  }
+}
+
 // The choice that a caller gets by pressing these digits.
 pub spec fn dialed(choices: [Choice], free: [Digit], digits: [Digit]) -> Choice? {
   decreases digits.size

@@ -257,6 +257,10 @@ pub fn put_in(edit choices: List<Choice>, place: [Size], take choice: Choice, ro
   }
 
   claim if succeeds { lookup(choices, place) == some(choice) }
+  claim if succeeds and place.size > 1 {
+    label_at(choices, place[..place.size - 1]) == label_at(old choices, place[..place.size - 1])
+  }
+
   claim if succeeds {
     every label: Label {
       copies_in_menu(choices, label)
