@@ -2,6 +2,7 @@
 import ./advice { Suggestion }
 import ./design { Design, Line }
 import ./timing { Row }
+import ./tree
 
 pub type Report {
   pub readonly design: Design,
@@ -12,8 +13,17 @@ pub type Report {
   pub readonly suggestions: List<Suggestion>,
   pub readonly to_record: List<Line>,
 }
+  // Nothing here is about another design, or an earlier one.
+  claim @rows == timing.outline(@design.menu)
+  claim @longest_waits == timing.longest_waits(@rows)
+  claim @calls == tree.calls_in_menu(@design.menu.choices)
+  claim @total == timing.all_listening(@design.menu)
+  claim @suggestions == advice.suggestions(@design.menu)
+  claim @to_record == @design.to_record()
 
 pub fn Report.new(take design: Design) -> Report {
+  claim identical(result.design, design)
+
   rows = timing.outline(design.menu)
   Report {
     longest_waits: timing.longest_waits(rows),

@@ -296,5 +296,12 @@ fn add_rows(edit rows: List<Row>, choices: [Choice], free: [Digit], route: Route
 
 // Lists the reasons that anyone calls for, longest wait first. In a tie, more calls come first.
 pub fn longest_waits(rows: [Row]) -> List<Row> {
+  claim every row in result { rows.has(row) and row.is_reason and row.calls > 0 }
+  claim every row in rows {
+    if row.is_reason and row.calls > 0 { result.has(row) }
+  }
+
+  claim every i in 1..result.size { result[i - 1].wait >= result[i].wait }
+
   rows.filter(row => row.is_reason and row.calls > 0).sorted_by(row => (-row.wait, -row.calls))
 }
