@@ -13,6 +13,13 @@ pub spec fn saved(before: Menu, after: Menu) -> Int {
   timing.all_listening(before) - timing.all_listening(after)
 }
 
+// Whether each of these moves would save what it says.
+pub spec fn are_exact(options: [Suggestion], menu: Menu) -> Bool {
+  every each in options {
+    if menu.moved(each.move) returns after { each.saving == saved(menu, after) }
+  }
+}
+
 // The search only chooses a move. Its saving always comes from making it and timing the result.
 fn measure(menu: Menu, move: Move) -> Suggestion {
   claim result.move == move

@@ -17,25 +17,36 @@ pub data Picker { title: Text, options: Frozen<List<Suggestion>>, selected: Size
 
 pub type Dialog = moves(Picker) | form(Form) | script | confirm_recorded | help
 
-pub data App {
+pub type App {
   // The state is copied for every key, so the large parts are shared.
-  report: Frozen<Report>,
+  pub readonly report: Frozen<Report>,
   // A row of the report.
-  selected: Size = 0,
-  dialog: Dialog? = none,
+  pub selected: Size = 0,
+  pub readonly dialog: Dialog? = none,
   // What the last key did, or why it did nothing.
-  notice: Text = "",
+  pub notice: Text = "",
   // Why the latest save failed.
-  save_problem: Text? = none,
+  pub save_problem: Text? = none,
   // The total listening time when the design was opened.
-  opening_total: i128,
+  pub readonly opening_total: i128,
   // This goes up whenever the design changes.
-  revision: Int = 0,
+  pub readonly revision: Int = 0,
   past: List<Version> = [],
   future: List<Version> = [],
 }
+  // A list of moves is never left open over another menu than it was made for.
+  claim if @dialog is some(:moves(picker)) { advice.are_exact(picker.options, @report.design.menu) }
+
+// Whether the suggested move was made, and the total on the screen fell by its saving.
+pub spec fn is_made(suggestion: Suggestion, before: Report, after: Report) -> Bool {
+  before.design.menu.moved(suggestion.move) returns moved
+    and after.design.menu == moved
+    and before.total - after.total == suggestion.saving
+}
 
 pub fn App.new(take design: Design) -> App {
+  claim identical(result.report.design, design)
+
   report = Report.new(design)
   App { opening_total: report.total, report: Frozen.of(report) }
 }
@@ -44,7 +55,18 @@ pub fn App.selected_row(self) -> read Row { @report.rows[@selected] }
 
 pub fn App.menu(self) -> read Menu { @report.design.menu }
 
+// A list of moves has to be made for the menu, so it has its own methods.
+pub fn App.open(edit self, take dialog: Dialog) {
+  proved require dialog is not :moves(_)
+
+  @dialog = dialog
+}
+
+pub fn App.close_dialog(edit self) { @dialog = none }
+
+// Any dialog was about the old design, so it closes.
 fn App.set_design(edit self, take design: Design) {
+  @dialog = none
   @report = Frozen.of(Report.new(design))
   @revision += 1
 }
@@ -56,7 +78,6 @@ fn App.change_menu(edit self, take menu: Menu, place: Place, action: Str) {
   before = @report.total
   @past.push(@version())
   @future.clear()
-  @dialog = none
   @set_design(Design { ..@report.design, menu })
   @selected = @report.rows.find_where(row => row.place == place) else panic("a choice is there")
   @notice = "{action}, which {effect(before - @report.total)}."
@@ -67,7 +88,9 @@ pub fn effect(saving: i128) -> Text {
   "{if saving > 0 { "saves" } else { "adds" }} {prompt.seconds(saving.abs())} s a month"
 }
 
-pub fn App.make_move(edit self, move: Move) {
+fn App.make_move(edit self, move: Move) {
+  claim (old @report).design.menu.moved(move) returns moved and @report.design.menu == moved
+
   name = tree.choice_at(@menu().choices, move.from).name
   moved = @menu().moved(move) catch _ { panic("only a menu with a free digit is offered") }
   @change_menu(moved, move.to, "Moved {name}")
@@ -76,6 +99,19 @@ pub fn App.make_move(edit self, move: Move) {
 pub const nothing_to_suggest = "No single move saves any time."
 
 pub fn App.make_best_move(edit self) {
+  claim if (old @report).suggestions.first() is some(best) {
+    is_made(best, old @report, @report)
+  } else {
+    identical(@report, old @report)
+  }
+
+  // No other move would have left a lower total.
+  claim every move: Move {
+    if (old @report).design.menu.moved(move) returns other {
+      @report.total <= timing.all_listening(other)
+    }
+  }
+
   if @report.suggestions.first() is some(best) {
     @make_move(copy best.move)
   } else {
@@ -96,6 +132,23 @@ pub fn App.offer_destinations(edit self) {
   row = @selected_row()
   options = Frozen.of(advice.destinations(@menu(), row.place))
   @dialog = :moves(Picker { title: "Move {row.name} to its best place in a menu", options })
+}
+
+pub fn App.pick(edit self, selected: Size) {
+  claim if old @dialog is some(:moves(picker)) {
+    @dialog == some(:moves(Picker { ..picker, selected }))
+  }
+
+  if edit @dialog is some(:moves(picker)) { picker.selected = selected }
+}
+
+pub fn App.make_picked_move(edit self) {
+  claim old @dialog is some(:moves(picker))
+    and picker.options.get(picker.selected) is some(picked)
+    and is_made(picked, old @report, @report)
+
+  some(:moves(picker)) = @dialog else panic("a list of moves is open")
+  @make_move(copy picker.options[picker.selected].move)
 }
 
 pub type Direction = earlier | later
@@ -154,14 +207,12 @@ fn filled_in(menu: Menu, place: Place, form: Form) -> Menu {
 
 pub fn App.note_script_written(edit self, file_name: Str) {
   @set_design(@report.design.with_script_ordered())
-  @dialog = none
   @notice = "Wrote {@report.to_record.size.with_noun("line", "lines")} to {file_name}."
 }
 
 pub fn App.mark_recorded(edit self) {
   @notice = "Marked {@report.design.ordered.size.with_noun("line", "lines")} as recorded."
   @set_design(@report.design.with_script_recorded())
-  @dialog = none
 }
 
 pub fn App.undo(edit self) {

@@ -20,7 +20,7 @@ pub fn show(edit app: App, write_script: fn(edit App)) {
 fn frame(edit app: App, name: Str, title: Str, body: fn(edit App)) {
   ui.dialog(name, title, width: :fixed(76), () => {
     body(edit app)
-    if ui.is_pressed(:escape, help: "close") { app.dialog = none }
+    if ui.is_pressed(:escape, help: "close") { app.close_dialog() }
     ui.separator()
     ui.key_help()
   })
@@ -48,8 +48,8 @@ fn moves_dialog(edit app: App, picker: Picker) {
       },
     )
 
-    state.dialog = :moves(Picker { ..picker, selected })
-    if ui.is_pressed(:enter, help: "make this move") { state.make_move(options[selected].move) }
+    state.pick(selected)
+    if ui.is_pressed(:enter, help: "make this move") { state.make_picked_move() }
   })
 }
 
@@ -70,7 +70,7 @@ fn form_dialog(edit app: App, form: Form) {
       ui.label(typed.problem, style: Style { color: :red })
     }
 
-    if is_done { state.submit(typed) } else { state.dialog = :form(typed) }
+    if is_done { state.submit(typed) } else { state.open(:form(typed)) }
   })
 }
 
@@ -99,7 +99,7 @@ fn script_dialog(edit app: App, write_script: fn(edit App)) {
     if ui.is_pressed(:char('w'), help: "write the script") { write_script(edit state) }
     if not report.design.ordered.is_empty()
         and ui.is_pressed(:char('r'), help: "the last script is recorded") {
-      state.dialog = :confirm_recorded
+      state.open(:confirm_recorded)
     }
   })
 }

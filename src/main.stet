@@ -47,8 +47,10 @@ fn open_app(existing: Design?, csv_path: Path?) -> App {
 fn app_with_sheet(existing: Design?, text: Str) -> App {
   entries = sheet.parse(text)
   update = loading.update(existing else return App.new(loading.first_design(entries)), entries)
-  notice = "Loaded. New reasons: {update.added}. Not in the file, so unchanged: {update.unlisted}."
-  App { ..App.new(update.design), notice }
+  var app = App.new(update.design)
+  app.notice =
+    "Loaded. New reasons: {update.added}. Not in the file, so unchanged: {update.unlisted}."
+  app
 }
 
 fn State.has_unsaved_changes(self) -> Bool { @saved_revision != some(@app.revision) }
@@ -81,7 +83,7 @@ fn save_script(design: Design, options: Options) {
 
 fn write_script(edit app: App, options: Options) {
   save_script(app.report.design, options) catch e {
-    app.dialog = none
+    app.close_dialog()
     app.notice = match e {
       Failure(failure) => "Can't write the script: {failure.message}"
       io.Error(error) => "Can't write the script: {error}"

@@ -1,6 +1,7 @@
 // A design, with all that the screen says about it. It's worked out once for each change.
 import ./advice { Suggestion }
 import ./design { Design, Line }
+import ./menu { Move }
 import ./timing { Row }
 import ./tree
 
@@ -14,12 +15,17 @@ pub type Report {
   pub readonly to_record: List<Line>,
 }
   // Nothing here is about another design, or an earlier one.
-  claim @rows == timing.outline(@design.menu)
-  claim @longest_waits == timing.longest_waits(@rows)
+  claim if timing.outline(@design.menu) returns rows { @rows == rows }
+  claim if timing.longest_waits(@rows) returns waits { @longest_waits == waits }
   claim @calls == tree.calls_in_menu(@design.menu.choices)
   claim @total == timing.all_listening(@design.menu)
-  claim @suggestions == advice.suggestions(@design.menu)
-  claim @to_record == @design.to_record()
+  claim every text: Text { design.says(@to_record, text) == @design.lacks(text) }
+  claim advice.are_exact(@suggestions, @design.menu)
+  claim every move: Move {
+    if @design.menu.moved(move) returns after {
+      advice.saved(@design.menu, after) <= (@suggestions.first()?.saving else 0)
+    }
+  }
 
 pub fn Report.new(take design: Design) -> Report {
   claim identical(result.design, design)

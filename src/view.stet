@@ -53,10 +53,10 @@ fn shortcuts(edit app: App) {
   if ui.is_pressed(:char('n'), help: "nest") { app.start_nesting() }
   if ui.is_pressed(:char('e')) { app.start_revising() }
   if ui.is_pressed(:char('x')) { app.dissolve() }
-  if ui.is_pressed(:char('v'), help: "script") { app.dialog = :script }
+  if ui.is_pressed(:char('v'), help: "script") { app.open(:script) }
   if ui.is_pressed(:char('u'), help: "undo") { app.undo() }
   if ui.is_pressed(:char('r')) { app.redo() }
-  if ui.is_pressed(:char('?'), help: "help") { app.dialog = :help }
+  if ui.is_pressed(:char('?'), help: "help") { app.open(:help) }
   if ui.is_pressed(:char('q'), help: "quit") { ui.quit() }
 }
 

@@ -1,6 +1,8 @@
 // A Session runs the view with no terminal.
 import ./design { Design }
-import ./samples { carrier, menu_of, reason, sketch, submenu }
+import ./menu { Menu }
+import ./samples { Growth, Pick, carrier, grown, menu_of, reason, sketch, submenu }
+import ./tree
 
 const down = "\x1b[B"
 const clear_field = "\x15"
@@ -105,6 +107,72 @@ test "m moves a choice to another menu, even at a cost" {
   keys = "{down.repeat(4)}m"
   expect screen_after(keys).contains("outages to key 1 of billing -640.0")
   expect menu_after("{keys}{down}\r") == "sales billing(outages refunds payments)"
+}
+
+fn between(text: Str, start: Str, end: Str) -> Text {
+  (_, some(rest)) = text.cut_text(start) else panic("there's no {start} in {text}")
+  copy rest.cut_text(end).0
+}
+
+fn tenths_in(text: Str) -> i128 {
+  var tenths: i128 = 0
+  for byte in text.bytes {
+    if byte.to_digit(10) is some(digit) { tenths = tenths * 10 + digit }
+  }
+
+  if text.starts_with("-") { -tenths } else { tenths }
+}
+
+// Says where a choice is, as in "key 3 of billing".
+fn where_is(name: Str, choices: [tree.Choice], title: Str) -> Text? {
+  for position, choice in choices {
+    if choice.name == name { return "key {[1, 3, 4, 5][position]} of {title}" }
+    if choice.target is :submenu(inner) and where_is(name, inner, choice.name) is some(found) {
+      return found
+    }
+  }
+
+  none
+}
+
+// `offer` is as the screen gave it, such as "r2 to key 3 of m1".
+fn keeps_promise(menu: Menu, keys: Str, offer: Str, saving: Str) -> Bool {
+  var app = App.new(Design { menu, recorded: Set() })
+  before = between(type_into(edit app, ""), " for ", " s a month")
+  after = between(type_into(edit app, keys), " for ", " s a month")
+  (name, destination) = offer.cut_text(" to ")
+  tenths_in(before) - tenths_in(after) == tenths_in(saving)
+    and where_is(name, app.menu().choices, "the main menu") == destination.map(text => copy text)
+}
+
+test "b does what the screen says, on any menu" (steps: List<Growth>) {
+  menu = grown(steps)
+  var app = App.new(Design { menu, recorded: Set() })
+  screen = type_into(edit app, "")
+  if screen.contains(nothing_to_suggest) { return }
+  expect keeps_promise(menu, "b", between(screen, "Move ", "."), between(screen, "Saves ", " s"))
+}
+
+test "Enter does what the picked line says, on any menu" (
+  steps: List<Growth>,
+  row: Pick,
+  pick: Pick,
+) {
+  menu = grown(steps)
+  opening = down.repeat(row) + each("s", "m")
+  var app = App.new(Design { menu, recorded: Set() })
+  screen = type_into(edit app, opening)
+  if app.dialog is none { return }
+
+  lines = between(screen, "Seconds saved", "make this move")
+    .lines()
+    .filter(line => line.contains(" to key "))
+  at = pick % lines.size
+  cells = lines[at].split_text("│").first_where(part => part.contains(" to key "))
+    else panic("it's on that line")
+  (offer, some(saving)) =
+    cells.trim_chars(ascii_set(" >")).cut_last(' ') else panic("a line ends with its saving")
+  expect keeps_promise(menu, "{opening}{down.repeat(at)}\r", offer, saving)
 }
 
 test "n puts a choice in a new submenu, which others can then join" {
