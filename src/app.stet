@@ -3,7 +3,7 @@
 import ./advice { Suggestion }
 import ./design { Design }
 import ./form { Form }
-import ./menu { Menu, Move }
+import ./menu { Menu, Move, has_same_reasons, is_rearranged }
 import ./prompt
 import ./report { Report }
 import ./timing { Row }
@@ -36,6 +36,23 @@ pub type App {
 }
   // A list of moves is never left open over another menu than it was made for.
   claim if @dialog is some(:moves(picker)) { advice.are_exact(picker.options, @report.design.menu) }
+  // No key loses a reason or changes a reserved digit, and nor does undo or redo.
+  claim every method { is_rearranged(old @report.design.menu, @report.design.menu) }
+  claim every version in @past { is_rearranged(@report.design.menu, version.menu.value) }
+  claim every version in @future { is_rearranged(@report.design.menu, version.menu.value) }
+  // Only a form changes a reason's prompt or calls, though that can be undone and redone.
+  claim every pub method except [submit, undo, redo] {
+    has_same_reasons(old @report.design.menu, @report.design.menu)
+  }
+  // Nothing else marks a line as recorded, or forgets a recording.
+  claim every pub method except [mark_recorded] {
+    identical(@report.design.recorded, old @report.design.recorded)
+  }
+  // A change can't go unnoticed by the code that saves it.
+  claim every method {
+    @revision > old @revision
+      or (@revision == old @revision and identical(@report.design, old @report.design))
+  }
 
 // Whether the suggested move was made, and the total on the screen fell by its saving.
 pub spec fn is_made(suggestion: Suggestion, before: Report, after: Report) -> Bool {
@@ -66,6 +83,8 @@ pub fn App.close_dialog(edit self) { @dialog = none }
 
 // Any dialog was about the old design, so it closes.
 fn App.set_design(edit self, take design: Design) {
+  proved require is_rearranged(@report.design.menu, design.menu)
+
   @dialog = none
   @report = Frozen.of(Report.new(design))
   @revision += 1
@@ -75,6 +94,8 @@ fn App.version(self) -> Version { Version { menu: Frozen.of(@menu()), selected: 
 
 // Every change to the menu comes through here. It selects the choice at `place` in the new menu.
 fn App.change_menu(edit self, take menu: Menu, place: Place, action: Str) {
+  proved require is_rearranged(@report.design.menu, menu)
+
   before = @report.total
   @past.push(@version())
   @future.clear()
@@ -231,6 +252,8 @@ pub fn App.redo(edit self) {
 
 // Recordings exist whatever is undone, so only the menu goes back.
 fn App.restore(edit self, version: Version) {
+  proved require is_rearranged(@report.design.menu, version.menu.value)
+
   @set_design(Design { ..@report.design, menu: version.menu.value })
   @selected = version.selected
 }

@@ -19,6 +19,14 @@ pub spec fn is_rearranged(before: Menu, after: Menu) -> Bool {
   }
 }
 
+// Whether each reason also has the prompt and the calls that it had.
+pub spec fn has_same_reasons(before: Menu, after: Menu) -> Bool {
+  every label: Label {
+    label.calls is none
+      or tree.copies_in_menu(after.choices, label) == tree.copies_in_menu(before.choices, label)
+  }
+}
+
 // Whether `more` has just the greeting and the choices of `fewer`, and one more with this label.
 pub spec fn has_one_more(fewer: Menu, more: Menu, extra: Label) -> Bool {
   more.greeting == fewer.greeting and every label: Label {
