@@ -4,7 +4,7 @@ part proofs/loading
 import unicode
 import ./design { Design }
 import ./keypad { Keypad, Reserved }
-import ./menu { Menu }
+import ./menu { Menu, is_rearranged, is_relabeled }
 import ./prompt { Prompt }
 import ./sheet { Entry, Mistake }
 import ./timing
@@ -154,12 +154,56 @@ pub spec fn loses_nothing(before: Menu, after: Menu) -> Bool {
   }
 }
 
+// Whether the label has the row's calls and length, and any words that it gives.
+pub spec fn is_up_to_date(label: Label, entry: Entry) -> Bool {
+  entry.kind is :reason(calls)
+    and label.calls == some(Int(calls))
+    and label.prompt.length == entry.length
+    and (entry.words is none or entry.words == some(label.prompt.words))
+}
+
 // A later file changes counts and prompts, and adds reasons. It doesn't rearrange anything.
 pub fn update(design: Design, entries: [Entry]) -> Update fails Mistake {
+  proved require sheet.has_unique_names(entries)
   claim if succeeds { loses_nothing(design.menu, result.design.menu) }
+  claim if succeeds {
+    identical(result.design, Design { ..design, menu: result.design.menu })
+  }
+
+  // Each of the file's reasons is in the menu, with its new count.
+  claim if succeeds {
+    every entry in entries {
+      if entry.kind is :reason(_) {
+        any label: Label {
+          tree.copies_in_menu(result.design.menu.choices, label) > 0
+            and unicode.name_key(label.name) == unicode.name_key(entry.name)
+            and is_up_to_date(label, entry)
+        }
+      }
+    }
+  }
+
+  // One that it leaves out keeps its prompt and its count.
+  claim if succeeds {
+    every place: Place {
+      if tree.label_at(design.menu.choices, place) is some(label) and label.calls is not none {
+        (any entry in entries {
+          entry.kind is :reason(_) and unicode.name_key(entry.name) == unicode.name_key(label.name)
+        }) or tree.copies_in_menu(result.design.menu.choices, label) > 0
+      }
+    }
+  }
 
   var menu = design.menu, listed = Map<Text, Entry>()
-  for entry in entries {
+  for at, entry in entries {
+    invariant menu.choices == design.menu.choices and menu.keypad == design.menu.keypad
+    invariant every key, each in listed { entries.has(each) and key == unicode.name_key(each.name) }
+    invariant every i in 0..at {
+      if entries[i].kind is :reason(_) {
+        listed.get(unicode.name_key(entries[i].name)) == some(entries[i])
+      }
+    }
+
     match entry.kind {
       :greeting => menu = menu.with_greeting(entry.prompt())
       :reserved(digit) => check_unchanged(menu.keypad, entry, digit)
@@ -167,8 +211,100 @@ pub fn update(design: Design, entries: [Entry]) -> Update fails Mistake {
     }
   }
 
-  var known = Set<Text>(), unlisted: Size = 0
-  for row in timing.outline(design.menu) {
+  revision = revise_all(menu, listed)
+  menu = revision.menu
+  spec revised_menu = menu
+  prove every place: Place {
+    if tree.label_at(design.menu.choices, place) is some(label) and label.calls is not none {
+      (any entry in entries {
+        entry.kind is :reason(_) and unicode.name_key(entry.name) == unicode.name_key(label.name)
+      }) or tree.copies_in_menu(menu.choices, label) > 0
+    }
+  } by {
+    if tree.label_at(design.menu.choices, place) is some(label) {
+      prove if listed.get(unicode.name_key(label.name)) is some(entry)
+          and entry.kind is :reason(_) {
+        entries.has(entry)
+          and entry.kind is :reason(_)
+          and unicode.name_key(entry.name) == unicode.name_key(label.name)
+      }
+
+      if tree.label_at(menu.choices, place) == some(label) {
+        tree.is_counted(menu.choices, place, label)
+      }
+    }
+  }
+
+  var added: Size = 0
+  for at, entry in entries {
+    invariant loses_nothing(design.menu, menu) and keeps_labels(revised_menu, menu)
+    invariant every done in entries[..at] {
+      if done.kind is :reason(_) {
+        any label: Label {
+          tree.copies_in_menu(menu.choices, label) > 0
+            and unicode.name_key(label.name) == unicode.name_key(done.name)
+            and is_up_to_date(label, done)
+        }
+      }
+    }
+
+    if entry.kind is :reason(calls) and not revision.known.has(unicode.name_key(entry.name)) {
+      choice = choice_for(entry, :reason(calls))
+      spec label = tree.label_of(choice)
+      menu = placed(menu, choice, entry.parent, entries)
+      prove tree.copies_in_menu(menu.choices, label) > 0 and is_up_to_date(label, entry)
+      added += 1
+    }
+  }
+
+  Update { design: Design { ..design, menu }, added, unlisted: revision.unlisted }
+}
+
+// `known` has the name key of each reason in the menu.
+data Revision { menu: Menu, known: Set<Text>, unlisted: Size }
+
+// Revises each choice that has a row in `listed`, which goes by name key.
+fn revise_all(before: Menu, listed: Map<Text, Entry>) -> Revision {
+  proved require every key, each in listed { key == unicode.name_key(each.name) }
+  claim is_rearranged(before, result.menu)
+  claim keeps_unlisted(before, result.menu, listed)
+  claim every key in result.known {
+    if listed.get(key) is some(entry) and entry.kind is :reason(_) {
+      any label: Label {
+        tree.copies_in_menu(result.menu.choices, label) > 0
+          and unicode.name_key(label.name) == key
+          and is_up_to_date(label, entry)
+      }
+    }
+  }
+
+  var menu = before, known = Set<Text>(), unlisted: Size = 0
+  rows = timing.outline(before)
+  for at, row in rows {
+    invariant is_rearranged(before, menu)
+    invariant keeps_unlisted(before, menu, listed)
+    invariant every place: Place {
+      tree.label_at(menu.choices, place)?.name == tree.label_at(before.choices, place)?.name
+    }
+
+    invariant every key in known {
+      any done in rows[..at] {
+        done.is_reason
+          and unicode.name_key(done.name) returns _
+          and unicode.name_key(done.name) == key
+      }
+    }
+
+    invariant every done in rows[..at] {
+      if done.is_reason
+          and listed.get(unicode.name_key(done.name)) is some(entry)
+          and entry.kind is :reason(_) {
+        tree.label_at(menu.choices, done.place) is some(label)
+          and label.name == done.name
+          and is_up_to_date(label, entry)
+      }
+    }
+
     key = unicode.name_key(row.name)
     if row.is_reason { known.add(key) }
     if listed.get(key) is some(entry) and (entry.kind is :reason(_)) == row.is_reason {
@@ -178,15 +314,17 @@ pub fn update(design: Design, entries: [Entry]) -> Update fails Mistake {
     }
   }
 
-  var added: Size = 0
-  for entry in entries {
-    if entry.kind is :reason(calls) and not known.has(unicode.name_key(entry.name)) {
-      menu = placed(menu, choice_for(entry, :reason(calls)), entry.parent, entries)
-      added += 1
+  prove every row in rows {
+    if tree.label_at(menu.choices, row.place) is some(label) {
+      tree.copies_in_menu(menu.choices, label) > 0
+    }
+  } by {
+    if tree.label_at(menu.choices, row.place) is some(label) {
+      tree.is_counted(menu.choices, row.place, label)
     }
   }
 
-  Update { design: Design { ..design, menu }, added, unlisted }
+  Revision { menu, known, unlisted }
 }
 
 fn check_unchanged(keys: Keypad, entry: Entry, digit: keypad.Digit) {
@@ -199,6 +337,14 @@ fn check_unchanged(keys: Keypad, entry: Entry, digit: keypad.Digit) {
 }
 
 fn revised(take menu: Menu, row: timing.Row, entry: Entry) -> Menu {
+  claim is_rearranged(menu, result)
+  claim tree.label_at(menu.choices, row.place) is some(label)
+    and is_relabeled(menu, result, row.place, Label {
+      name: label.name,
+      prompt: Prompt { words: entry.words else row.prompt.words, length: entry.length },
+      calls: if entry.kind is :reason(calls) { some(Int(calls)) } else { label.calls },
+    })
+
   prompt = Prompt { words: entry.words else row.prompt.words, length: entry.length }
   reworded = menu.with_prompt(row.place, prompt)
   if entry.kind is :reason(calls) { reworded.with_calls(row.place, calls) } else { reworded }
@@ -208,6 +354,12 @@ fn revised(take menu: Menu, row: timing.Row, entry: Entry) -> Menu {
 fn placed(take menu: Menu, take choice: Choice, parent: Size?, entries: [Entry]) -> Menu {
   proved require tree.choice_fits(choice, menu.keypad.free.size)
   claim loses_nothing(menu, result)
+  claim every label: Label {
+    if label.calls is not none {
+      tree.copies_in_menu(result.choices, label)
+        == tree.copies_in_menu(menu.choices, label) + tree.copies_in(choice, label)
+    }
+  }
 
   entry = entries[parent else return menu.with_added([], choice)]
   if find_submenu(menu.choices, unicode.name_key(entry.name)) is some(place) {

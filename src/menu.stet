@@ -148,6 +148,13 @@ pub fn Menu.with_added(take self, place: [Size], take choice: Choice) -> Menu {
       == tree.times_in_menu(@choices, name) + tree.times_in(choice, name)
   }
 
+  claim every label: Label {
+    if label.calls is not none {
+      tree.copies_in_menu(result.choices, label)
+        == tree.copies_in_menu(@choices, label) + tree.copies_in(choice, label)
+    }
+  }
+
   tree.append(edit @choices, place, choice, @keypad.free.size)
   self
 }

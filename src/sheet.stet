@@ -35,6 +35,17 @@ pub spec fn has_parents_first(entries: [Entry]) -> Bool {
   }
 }
 
+// Whether no two reasons or submenus have the same name, whatever its case.
+pub spec fn has_unique_names(entries: [Entry]) -> Bool {
+  every i in 0..entries.size {
+    every j in 0..entries.size {
+      if i != j and entries[i].is_choice() and entries[j].is_choice() {
+        unicode.name_key(entries[i].name) != unicode.name_key(entries[j].name)
+      }
+    }
+  }
+}
+
 pub data Mistake { line: Size?, message: Text }
 
 Mistake is Shown {
@@ -46,7 +57,7 @@ Mistake is Shown {
 // There's at least one reason in the result, and every submenu comes before its choices and has
 // some.
 pub fn parse(text: Str) -> List<Entry> fails Mistake {
-  claim if succeeds { has_parents_first(result) }
+  claim if succeeds { has_parents_first(result) and has_unique_names(result) }
 
   entries = read_entries(text) catch csv.ParseError(e) {
     fail Mistake { line: e.line, message: "{e.kind.message()}" }
@@ -71,7 +82,7 @@ pub fn parse(text: Str) -> List<Entry> fails Mistake {
 }
 
 fn read_entries(text: Str) -> List<Entry> {
-  claim if succeeds { has_parents_first(result) }
+  claim if succeeds { has_parents_first(result) and has_unique_names(result) }
 
   var reader = csv.named_reader(text, ',')
   reader.rename_columns(name => name.trim().lower_ascii())
@@ -81,6 +92,10 @@ fn read_entries(text: Str) -> List<Entry> {
 
   var entries = List<Entry>(), positions = Map<Text, Size>()
   while reader.next() {
+    invariant every at, each in entries {
+      if each.is_choice() { positions.get(unicode.name_key(each.name)) == some(at) }
+    }
+
     // A spreadsheet saves a blank row as a line of commas.
     if reader.row.all(each => each.is_blank()) { continue }
 

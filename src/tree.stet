@@ -51,7 +51,7 @@ pub spec fn times_in(choice: Choice, name: Text) -> Int {
 }
 
 // All that there is to a choice, but for what's under it. Only a reason has calls.
-pub spec data Label { name: Text, prompt: Prompt, calls: Int? }
+pub data Label { name: Text, prompt: Prompt, calls: Int? }
 
 pub spec fn label_of(choice: Choice) -> Label {
   calls = if choice.target is :reason(own) { some(Int(own)) } else { none }
@@ -127,6 +127,14 @@ pub spec fn lookup(choices: [Choice], place: [Size]) -> Choice? {
 
 pub spec fn label_at(choices: [Choice], place: [Size]) -> Label? {
   label_of(try lookup(choices, place))
+}
+
+pub proof fn is_counted(choices: [Choice], place: [Size], label: Label) {
+  require label_at(choices, place) == some(label)
+  decreases place.size
+  claim copies_in_menu(choices, label) > 0
+
+  if place.size > 1 { is_counted(under(choices[place[0]]), place[1..], label) }
 }
 
 pub spec fn under(choice: Choice) -> [Choice] {

@@ -1,4 +1,4 @@
-// Why every reason in the first file reaches the menu, however its submenus nest.
+// Why every reason in a file reaches the menu, however its submenus nest.
 part of loading
 
 // The row in the menu `parent` that leads to the row `at`, or is that row.
@@ -77,5 +77,22 @@ proof fn all_are_under_main(entries: [Entry], label: Label, rows: Int) {
   if rows > 0 {
     main_leads_to(entries, rows - 1)
     all_are_under_main(entries, label, rows - 1)
+  }
+}
+
+spec fn keeps_labels(before: Menu, after: Menu) -> Bool {
+  every label: Label {
+    label.calls is none
+      or tree.copies_in_menu(after.choices, label) >= tree.copies_in_menu(before.choices, label)
+  }
+}
+
+// Whether each reason that has no row in `listed` is as it was, and where it was.
+spec fn keeps_unlisted(before: Menu, after: Menu, listed: Map<Text, Entry>) -> Bool {
+  every place: Place {
+    if tree.label_at(before.choices, place) is some(label) and label.calls is not none {
+      listed.get(unicode.name_key(label.name))?.kind is some(:reason(_))
+        or tree.label_at(after.choices, place) == some(label)
+    }
   }
 }
