@@ -15,6 +15,9 @@ import ./saved
 import ./sheet
 import ./view
 
+// Nothing else writes a file, so nothing can get round the checks that those two make.
+claim never uses files except [files.read, DesignFile.save, save_script]
+
 // Designs a spoken phone menu, which is kept in the file DESIGN.
 data Options {
   design: cli.File,
@@ -70,10 +73,28 @@ fn autosave(edit state: State, path: Path) {
 
 fn Options.script_path(self) -> Path { @script?.path() else "script.txt" }
 
+// A new design may not be on the disk yet, and only `is_within` compares names that lead nowhere.
+fn would_replace(path: Path, input: Path) -> Bool {
+  claim if succeeds and not result {
+    io.is_same_file(path, input) returned false and io.is_within(path, input) returned false
+  }
+
+  io.is_same_file(path, input) or io.is_within(path, input)
+}
+
 fn save_script(design: Design, options: Options) {
+  claim never uses files except [files.read, io.save]
+  claim before io.save(target, text, _) {
+    text == design.script()
+      and would_replace(target, options.design.path()) returned false
+      and (if options.load is some(reasons) {
+        would_replace(target, reasons.path()) returned false
+      })
+  }
+
   path = options.script_path()
-  is_input = io.is_same_file(path, options.design.path())
-    or (options.load is some(reasons) and io.is_same_file(path, reasons.path()))
+  is_input = would_replace(path, options.design.path())
+    or (options.load is some(reasons) and would_replace(path, reasons.path()))
   if is_input {
     fail Failure { message: "that would overwrite the design or the reasons" }
   }

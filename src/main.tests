@@ -117,3 +117,18 @@ test "the script never overwrites the design or the reasons" {
   expect main() == 0 and Stdout.out.contains("overwrite")
   expect saved_menu() == "sales outages" and Fs.files["reasons.csv"] == reasons
 }
+
+test "the script doesn't take the place of a design that isn't saved yet" {
+  run_as_written()
+  Env.arguments = [
+    "menu.json",
+    "--load",
+    "reasons.csv",
+    "--script",
+    each("menu.json", "./menu.json"),
+  ]
+  Stdin.after(10ms, "vw")
+  Stdin.after(2s, "q")
+  expect main() == 0 and Stdout.out.contains("overwrite")
+  expect saved_menu() == "sales outages"
+}
