@@ -47,3 +47,73 @@ test "a crash, a power cut or a bad disk leaves the old design or the new one" w
       or (not is_saved and menu_on_disk() == "sales outages fees")
   })
 }
+
+test "each change is saved as it's made, and so is undoing one" with scenarios {
+  scenarios.run(program.main, autostart: false, () => {
+    create_design()
+    editor = start_command("menu.json", has_terminal: true)
+    wait(1s)
+    for (keys, expected) in [
+      ("]", "outages sales fees"),
+      ("u", "sales outages fees"),
+      ("r", "outages sales fees"),
+    ] {
+      editor.type_text(keys)
+      wait(1s)
+      expect menu_on_disk() == expected
+    }
+
+    editor.type_text("q")
+    expect editor.wait_for_exit(5s) == 0
+  })
+}
+
+test "a save that failed is tried again, with no further key" with scenarios {
+  scenarios.run(program.main, autostart: false, () => {
+    create_design()
+    editor = start_command("menu.json", has_terminal: true)
+    wait(1s)
+    scenarios.main_host().edit_disk(disk => disk.free_bytes = 0)
+    editor.type_text("]")
+    wait(1s)
+    expect menu_on_disk() == "sales outages fees"
+
+    scenarios.main_host().edit_disk(disk => disk.free_bytes = 1_000_000)
+    wait(1s)
+    expect menu_on_disk() == "outages sales fees"
+    editor.type_text("q")
+    expect editor.wait_for_exit(5s) == 0
+  })
+}
+
+test "another copy's change is kept, even if it goes back to an earlier design" with scenarios {
+  scenarios.run(program.main, autostart: false, () => {
+    create_design()
+    one = start_command("menu.json", has_terminal: true)
+    wait(1s)
+    one.type_text("]")
+    wait(1s)
+
+    other = start_command("menu.json", has_terminal: true)
+    wait(1s)
+    other.type_text("]q")
+    expect other.wait_for_exit(5s) == 0 and menu_on_disk() == "sales outages fees"
+
+    one.type_text("]q")
+    expect one.wait_for_exit(10s) == 1 and menu_on_disk() == "sales outages fees"
+  })
+}
+
+test "a copy that changed nothing doesn't put its older design back" with scenarios {
+  scenarios.run(program.main, autostart: false, () => {
+    create_design()
+    idle = start_command("menu.json", has_terminal: true)
+    editor = start_command("menu.json", has_terminal: true)
+    wait(1s)
+    editor.type_text("]q")
+    expect editor.wait_for_exit(5s) == 0
+
+    idle.type_text("q")
+    expect idle.wait_for_exit(5s) == 0 and menu_on_disk() == "outages sales fees"
+  })
+}
