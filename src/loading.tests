@@ -1,5 +1,6 @@
 import ./menu { Move }
-import ./samples { sketch }
+import ./samples { Growth, grown, sketch }
+import ./advice
 
 const header = "kind,name,calls,seconds,menu,digit,recorded,words\n"
 
@@ -86,4 +87,42 @@ test "new reasons go at the end of their menus, and need recording" {
 test "a later file can't change what a digit is reserved for, or reserve another" {
   row = each("reserved,Spanish,,2,,0,,\n", "reserved,an agent,,2,,9,,\n")
   expect reload(load(today), row + ",sales,1,2,,,,\n") fails Mistake { line: 2, .. }
+}
+
+fn rows_for(choices: [Choice], menu_name: Str) -> Text {
+  var rows = ""
+  for choice in choices {
+    seconds = "{choice.prompt.length / 10}.{choice.prompt.length % 10}"
+    rows.add(match choice.target {
+      :reason(calls) => ",{choice.name},{calls},{seconds},{menu_name},,,\n"
+      :submenu(inner) =>
+        "menu,{choice.name},,{seconds},{menu_name},,,\n{rows_for(inner, choice.name)}"
+    })
+  }
+
+  rows
+}
+
+// Writes out one of the sample menus, with its greeting and its reserved digits.
+fn sheet_for(menu: Menu) -> Text {
+  reserved = [2, 6, 7, 8, 9, 0].map(digit => "reserved,desk {digit},,2,,{digit},,\n")
+  "greeting,Welcome.,,10,,,,\n{reserved.join("")}{rows_for(menu.choices, "")}"
+}
+
+test "any menu that's written as a file loads as it was, with nothing to record" (
+  steps: List<Growth>,
+) {
+  menu = grown(steps)
+  design = load(sheet_for(menu))
+  expect design.menu == menu
+  expect lines_to_record(design).is_empty()
+  expect design.recorded.size == timing.outline(menu).size + 7
+}
+
+test "loading the same file again doesn't undo a move" (steps: List<Growth>) {
+  rows = sheet_for(grown(steps))
+  first = load(rows)
+  best = advice.suggestions(first.menu).first() else return
+  moved = Design { ..first, menu: first.menu.moved(best.move) }
+  expect reload(moved, rows) == Update { design: moved, added: 0, unlisted: 0 }
 }

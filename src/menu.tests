@@ -1,4 +1,8 @@
-import ./samples { carrier, four_free, menu_of, prompt_for, reason, sketch, submenu }
+import ./samples {
+  Growth, Pick, carrier, four_free, grown, menu_of, prompt_for, reason, sketch, submenu,
+}
+import ./timing
+import ./advice
 
 test "a menu has from one choice to as many as there are free digits" {
   size = each(0..=5)
@@ -47,4 +51,41 @@ test "a reason's prompt and calls change in place" {
   revised = carrier().with_prompt([1, 0], prompt_for("refunds", 15)).with_calls([1, 0], 7)
   expect tree.choice_at(revised.choices, [1, 0]) == reason("refunds", 15, 7)
   expect sketch(revised.choices) == sketch(carrier().choices)
+}
+
+fn spoken_names(menu: Menu) -> List<Text> { timing.outline(menu).map(row => row.name) }
+
+fn picked_row(menu: Menu, pick: Pick) -> timing.Row {
+  rows = timing.outline(menu)
+  rows[pick % rows.size]
+}
+
+test "nesting and dissolving leave the other choices in order" (steps: List<Growth>, pick: Pick) {
+  menu = grown(steps)
+  row = picked_row(menu, pick)
+  nested = menu.nested(row.place, "new", prompt_for("new", 10))
+  expect spoken_names(nested).filter(name => name != "new") == spoken_names(menu)
+  expect nested.dissolved(row.place) == menu
+
+  if row.is_reason { return }
+  dissolved = menu.dissolved(row.place) catch _ { return }
+  expect spoken_names(dissolved) == spoken_names(menu).filter(name => name != row.name)
+}
+
+// Lists the reasons that aren't at or under `place`, each with the menu that offers it.
+fn reasons_outside(menu: Menu, place: Place) -> List<Text> {
+  timing.outline(menu)
+    .filter(row => row.is_reason and row.place.first_items(place.size) != place)
+    .map(row => "{row.name} in {row.menu_title}")
+}
+
+test "a move leaves the other reasons in their menus, and in order" (
+  steps: List<Growth>,
+  pick: Pick,
+) {
+  menu = grown(steps)
+  from = picked_row(menu, pick).place
+  for option in advice.destinations(menu, from) {
+    expect reasons_outside(menu.moved(option.move), option.move.to) == reasons_outside(menu, from)
+  }
 }

@@ -199,6 +199,43 @@ test "e changes a reason's words, length and calls" {
   expect app.selected_row().calls == 100
 }
 
+test "a form that's accepted as it opened changes nothing" (steps: List<Growth>, row: Pick) {
+  menu = grown(steps)
+  var app = App.new(Design { menu, recorded: Set() })
+  expect type_into(edit app, "{down.repeat(row)}e\r").contains("which saves no time")
+  expect app.menu() == menu
+}
+
+table Step | keys: Str {
+  next     | "\x1b[B"
+  best     | "b"
+  later    | "]"
+  dissolve | "x"
+  nest     | "nm\t\t1\r"
+  recount  | "e\t\t\x157\r"
+  undo     | "u"
+  redo     | "r"
+}
+
+test "undo and redo agree with a plain list of menus" (steps: List<Step>) {
+  var app = carrier_app(), menus: List<Menu> = [carrier()], at = 0
+  for step in steps.first_items(20) {
+    revision = app.revision
+    _ = type_into(edit app, step.keys)
+    if step is :undo {
+      at = max(at - 1, 0)
+    } else if step is :redo {
+      at = min(at + 1, menus.size - 1)
+    } else if app.revision != revision {
+      at += 1
+      menus.truncate(at)
+      menus.push(app.menu())
+    }
+
+    expect app.menu() == menus[at] and app.selected < app.report.rows.size
+  }
+}
+
 test "no keys lose a reason, overfill a menu or touch a reserved digit" (choices: List<u8>) {
   var app = carrier_app(), session = ui.Session.new((80, 24))
   _ = render(edit session, edit app)
