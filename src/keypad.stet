@@ -49,7 +49,6 @@ pub fn Keypad.new(reserved: [Reserved]) -> Keypad {
 
   var free = List<Digit>()
   for at, digit in spoken_order {
-    invariant every each in free { spoken_order[..at].has(each) }
     invariant free == spoken_order[..at].filter(each => meanings_of(reserved, each) == 0)
     invariant every each in spoken_order[..at] { meanings_of(reserved, each) <= 1 }
 

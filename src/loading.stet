@@ -222,13 +222,6 @@ pub fn update(design: Design, entries: [Entry]) -> Update fails Mistake {
     }
   } by {
     if tree.label_at(design.menu.choices, place) is some(label) {
-      prove if listed.get(unicode.name_key(label.name)) is some(entry)
-          and entry.kind is :reason(_) {
-        entries.has(entry)
-          and entry.kind is :reason(_)
-          and unicode.name_key(entry.name) == unicode.name_key(label.name)
-      }
-
       if tree.label_at(menu.choices, place) == some(label) {
         tree.is_counted(menu.choices, place, label)
       }
