@@ -3,6 +3,7 @@
 ## Open questions
 - **When does a caller press?** The spec doesn't say. Here every caller hears the greeting, and then each menu from its start to the end of the prompt that they need. Nobody dials ahead or picks wrongly, and pressing takes no time.
 - **What is a single move?** Here it takes one choice, with all that's under it, to any position in any menu that has a free digit. The program can't tell whether callers would look for it there, so the manager judges that. Making or dissolving a submenu isn't a move.
+- **May two submenus share a name?** Here they may, as each "more options" does. A move's description has only its menu's name, so it doesn't say which of those it means.
 - **Who reserves digits?** Here the first file of reasons does, and they're fixed for the life of that design. If it reserves none, all ten are free.
 
 ## Rules that must always hold

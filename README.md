@@ -35,14 +35,34 @@ It's a CSV file in UTF-8, whose rows are in the order that callers hear them tod
 | recorded | `no` for a prompt that has no recording yet |
 
 ## What's proved
-- No menu offers more choices than it has free digits, and none is empty. This covers a design that's read from an edited file.
-- No choice gets a reserved digit, or the digit of another in its menu. No change to a menu, and no later file of reasons, alters the reserved digits.
-- No change to a menu, and no later file, loses a reason. Every reason is in the list that the screen is drawn from, and the digits listed for it reach it after exactly the wait that's listed.
-- The total is the sum of what every caller hears.
-- A suggested move saves exactly the time that it claims, without dropping any calls, and no single move saves more than the best one.
-- Of the lines that callers hear, the script's list has each unrecorded one once, and no others. Gathering those lines, and laying out the script, are only tested.
+Each proof is about the calls that return. Arithmetic and positions in a menu are checked as the program runs, and aren't proved.
 
-## What's only tested
-The screen and its keys, undo, reading the CSV file and building the first menu from it, which prompts count as recorded, the order of the longest waits, and that each of the other listed moves is the best for its choice or menu. So is saving, which is tried with crashes, power cuts, a full disk and two copies running at once. Arithmetic and positions in a menu are checked as the program runs.
+**Digits**
+- No menu offers more choices than it has free digits, and none is empty. This covers a design that's read from an edited file.
+- A reserved digit has one meaning, and every other digit is free. No choice gets a reserved digit, or the digit of another in its menu.
+- The reserved digits are those of the first file. No key, no undo and no later file alters them.
+
+**Reasons**
+- The first menu has each of the file's reasons once, with its prompt and its calls, and no others.
+- After a later file, each of its reasons is in the menu with its new calls and length, and any words that it gives. Those that it leaves out keep their prompts and calls.
+- Both of those start from the rows as they were read. Reading the CSV's cells, and which submenu and position a row gets, are only tested.
+- No key, no undo and no later file loses a reason. Moving, nesting and dissolving keep each reason's prompt and calls, and alter no other prompt, though a submenu may be made or removed. Changing one choice's prompt or calls alters nothing else. That the other choices keep their order in a move, a nesting or a dissolving is only tested.
+- The list that the screen is drawn from has every choice once, in spoken order, with its own prompt and calls. The digits listed for it reach it after exactly the wait that's listed.
+
+**Time**
+- The total is the sum of what every caller hears, in the current menu. The longest waits list every reason that has calls, longest first.
+- A suggested move saves exactly the time that it claims, without dropping any calls, and no single move saves more than the best one. Its description has the key that the choice ends up with, and the name of its menu.
+- Making the best move, or one that's picked from a list, makes that very move, and the total falls by its saving. A list can't be out of date. That `b` and Enter do this, and that the screen prints those numbers and words, is only tested.
+
+**The script**
+- The lines to record are just those that a caller can hear and that aren't recorded, each once, with the digit that really selects it. Each is in the script's text. Its headings and layout, and that it has nothing more, are only tested.
+- Marking a script as recorded adds just the lines of the last one. No other key, and no later file, alters what's recorded. Which of the first file's prompts count as recorded is only tested.
+
+**Files**
+- The text that's saved reads back as the same design, with every choice, prompt, count, reserved digit and recording. That it isn't refused is proved too, provided that the JSON library's indenting writes no broken character, which is only tested. An edited file that's accepted loses none of its choices.
+- The program writes files only to save the design or the script. Each time it writes the script, it first checks that this file isn't the design or the reasons.
+
+## What else is only tested
+The screen, its keys and its forms, which menu undo goes back to, the order of tied waits, and that the lists of moves are complete and have the best for each choice or menu. So is saving to the disk, which is tried with crashes, power cuts, a full disk and two copies running at once.
 
 A change takes about 0.15 s with 1,000 reasons, and that grows with the square of their number.
