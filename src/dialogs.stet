@@ -1,7 +1,7 @@
 // The dialogs that open over the menu. Escape closes any of them.
 import extra/term_ui as ui
 import extra/tui { Style }
-import ./advice
+import ./advice { Suggestion }
 import ./app { App, Picker }
 import ./form { Form }
 import ./prompt { seconds }
@@ -26,10 +26,16 @@ fn frame(edit app: App, name: Str, title: Str, body: fn(edit App)) {
   })
 }
 
-const move_columns = [
-  ui.TableColumn { title: "Move" },
-  ui.TableColumn { title: "Seconds saved", width: :fixed(18), align: :right },
-]
+// The last column fits its widest saving, since one that was cut short would be misread. The
+// options are sorted, so that's the first or the last.
+fn move_columns(options: [Suggestion]) -> List<ui.TableColumn> {
+  widest =
+    max(seconds(options.first()?.saving else 0).size, seconds(options.last()?.saving else 0).size)
+  [
+    ui.TableColumn { title: "Move" },
+    ui.TableColumn { title: "Seconds saved", width: :fixed(max(widest, 18)), align: :right },
+  ]
+}
 
 fn moves_dialog(edit app: App, picker: Picker) {
   options = picker.options.value
@@ -37,7 +43,7 @@ fn moves_dialog(edit app: App, picker: Picker) {
     height: ui.Length = :fixed(min(options.size, 12) + 1)
     selected = ui.table_list(
       "moves",
-      move_columns,
+      move_columns(options),
       options.size,
       picker.selected,
       height: height,

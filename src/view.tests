@@ -175,6 +175,12 @@ test "Enter does what the picked line says, on any menu" (
   expect keeps_promise(menu, "{opening}{down.repeat(at)}\r", offer, saving)
 }
 
+test "a saving is listed in full, however large it is" {
+  menu = menu_of([reason("long", 864_000, 0), reason("busy", 1, 1_000_000_000)])
+  var app = App.new(Design { menu, recorded: Set() })
+  expect type_into(edit app, "s").contains("busy to key 1 of the main menu 86,400,000,000,000.0")
+}
+
 test "n puts a choice in a new submenu, which others can then join" {
   expect menu_after("nshop\t\t2.5\r") == "shop(sales) billing(refunds payments) outages"
 
