@@ -39,6 +39,17 @@ test "a file can say which digit today's recording has, or that there's none" {
     == ["For a, press 1.", "For b, press 2."]
 }
 
+test "a row isn't taken to be recorded with a digit that the row before it has today" {
+  // Today's menu starts at 2, so b can't be saying "press 2".
+  expect lines_to_record(load(",a,1,2,,2,,\n,b,1,2,,,,\n"))
+    == ["For a, press 1.", "For b, press 2."]
+
+  // Here a has key 1 today, and only its new words lack a recording.
+  design = load(",a,1,2,,{each("1", "")},no,To buy\n,b,100,2,,,,\n")
+  swapped = Design { ..design, menu: design.menu.moved(Move { from: [1], to: [0] }) }
+  expect lines_to_record(swapped) == ["For b, press 1.", "To buy, press 2."]
+}
+
 test "reasons that don't fit go under more options, and need recording" {
   design = load(seven_reserved() + reasons(6))
   expect sketch(design.menu.choices) == "r0 r1 more options(r2 r3 more options(r4 r5))"
