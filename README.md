@@ -31,7 +31,7 @@ It's a CSV file in UTF-8, whose rows are in the order that callers hear them tod
 | kind | `reason` (if blank), `menu`, `greeting`, or `reserved` for a digit that means the same in every menu |
 | menu | The name of an earlier `menu` row that offers this one, or blank for the main menu |
 | words | What's said before "press 1", or the whole greeting. If blank, it's "For" and the name, or a greeting's name |
-| digit | A reserved row's digit. For a choice, the digit that today's recording says, if that doesn't follow from the order |
+| digit | A reserved row's digit. For a choice, the digit that today's recording says, if that doesn't follow from the order. Below a choice that's out of order or unrecorded, give it for the rest of that menu, or they'll be in the script |
 | recorded | `no` for a prompt that has no recording yet |
 
 ## What's proved
