@@ -122,6 +122,11 @@ test "a later file keeps the reasons and the words that it leaves out" {
   expect next.unlisted == 3 and lines_to_record(next.design).is_empty()
 }
 
+test "a later file with no words for the greeting doesn't put the row's name in their place" {
+  design = load("greeting,Greeting,,8,,,,Thank you for calling.\n,sales,10,5,,,,\n")
+  expect reload(design, "greeting,Greeting,,8,,,,\n,sales,20,5,,,,\n") fails Mistake { line: 2, .. }
+}
+
 test "new reasons go at the end of their menus, and need recording" {
   next = reload(
     load(today),
