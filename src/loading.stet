@@ -184,6 +184,13 @@ pub spec fn is_up_to_date(label: Label, entry: Entry) -> Bool {
     and (entry.words is none or entry.words == some(label.prompt.words))
 }
 
+pub spec fn keeps_greeting(before: Menu, after: Menu, entries: [Entry]) -> Bool {
+  had = before.greeting else return true
+  has = after.greeting else return false
+  has.words == had.words
+    or any entry in entries { entry.kind is :greeting and entry.words == some(has.words) }
+}
+
 // A later file changes counts and prompts, and adds reasons. It doesn't rearrange anything.
 pub fn update(design: Design, entries: [Entry]) -> Update fails Mistake {
   proved require sheet.has_unique_names(entries)
@@ -215,6 +222,9 @@ pub fn update(design: Design, entries: [Entry]) -> Update fails Mistake {
       }
     }
   }
+
+  // The greeting keeps its words, unless the file gives others.
+  claim if succeeds { keeps_greeting(design.menu, result.design.menu, entries) }
 
   var menu = design.menu, listed = Map<Text, Entry>()
   for at, entry in entries {

@@ -179,3 +179,9 @@ test "loading the same file again doesn't undo a move" (steps: List<Growth>) {
   moved = Design { ..first, menu: first.menu.moved(best.move) }
   expect reload(moved, rows) == Update { design: moved, added: 0, unlisted: 0 }
 }
+
+test "a later file's greeting row changes its length, and any words that it gives" {
+  (row, words) = each(("Hello.,,6,,,,", "Hello."), ("Greeting,,6,,,,Welcome.", "Welcome."))
+  next = reload(load(today), "greeting,{row}\n,sales,10,5,,,,\n")
+  expect next.design.menu.greeting == Prompt { words, length: 60 }
+}
