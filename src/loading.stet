@@ -229,6 +229,7 @@ pub fn update(design: Design, entries: [Entry]) -> Update fails Mistake {
   var menu = design.menu, listed = Map<Text, Entry>()
   for at, entry in entries {
     invariant menu.choices == design.menu.choices and menu.keypad == design.menu.keypad
+    invariant keeps_greeting(design.menu, menu, entries)
     invariant every key, each in listed { entries.has(each) and key == unicode.name_key(each.name) }
     invariant every i in 0..at {
       if entries[i].kind is :reason(_) {
@@ -237,7 +238,7 @@ pub fn update(design: Design, entries: [Entry]) -> Update fails Mistake {
     }
 
     match entry.kind {
-      :greeting => menu = menu.with_greeting(entry.prompt())
+      :greeting => menu = menu.with_greeting(next_greeting(design.menu, entry))
       :reserved(digit) => check_unchanged(menu.keypad, entry, digit)
       :reason(_) | :submenu => listed[unicode.name_key(entry.name)] = entry
     }
@@ -263,6 +264,7 @@ pub fn update(design: Design, entries: [Entry]) -> Update fails Mistake {
   var added: Size = 0
   for at, entry in entries {
     invariant loses_nothing(design.menu, menu) and keeps_labels(revised_menu, menu)
+    invariant menu.greeting == revised_menu.greeting
     invariant every done in entries[..at] {
       if done.kind is :reason(_) {
         any label: Label {
@@ -291,7 +293,7 @@ data Revision { menu: Menu, known: Set<Text>, unlisted: Size }
 // Revises each choice that has a row in `listed`, which goes by name key.
 fn revise_all(before: Menu, listed: Map<Text, Entry>) -> Revision {
   proved require every key, each in listed { key == unicode.name_key(each.name) }
-  claim is_rearranged(before, result.menu)
+  claim is_rearranged(before, result.menu) and result.menu.greeting == before.greeting
   claim keeps_unlisted(before, result.menu, listed)
   claim every key in result.known {
     if listed.get(key) is some(entry) and entry.kind is :reason(_) {
@@ -306,7 +308,7 @@ fn revise_all(before: Menu, listed: Map<Text, Entry>) -> Revision {
   var menu = before, known = Set<Text>(), unlisted: Size = 0
   rows = timing.outline(before)
   for at, row in rows {
-    invariant is_rearranged(before, menu)
+    invariant is_rearranged(before, menu) and menu.greeting == before.greeting
     invariant keeps_unlisted(before, menu, listed)
     invariant every place: Place {
       tree.label_at(menu.choices, place)?.name == tree.label_at(before.choices, place)?.name
@@ -352,6 +354,17 @@ fn revise_all(before: Menu, listed: Map<Text, Entry>) -> Revision {
   Revision { menu, known, unlisted }
 }
 
+// A row's name may be the greeting itself or only a label for it, so it can't replace other words.
+fn next_greeting(menu: Menu, entry: Entry) -> Prompt {
+  greeting = entry.prompt()
+  if entry.words is none and menu.greeting is some(had) and had.words != greeting.words {
+    message = "give the greeting's words, since this row's name isn't what callers hear now"
+    fail Mistake { line: entry.line, message }
+  }
+
+  greeting
+}
+
 fn check_unchanged(keys: Keypad, entry: Entry, digit: keypad.Digit) {
   if keys.reserved.any(each => each.digit == digit and each.prompt.words == entry.prompt().words) {
     return
@@ -378,7 +391,7 @@ fn revised(take menu: Menu, row: timing.Row, entry: Entry) -> Menu {
 // Adds a choice to the submenu that the file puts it in, and makes that if the design has none.
 fn placed(take menu: Menu, take choice: Choice, parent: Size?, entries: [Entry]) -> Menu {
   proved require tree.choice_fits(choice, menu.keypad.free.size)
-  claim loses_nothing(menu, result)
+  claim loses_nothing(menu, result) and result.greeting == menu.greeting
   claim every label: Label {
     if label.calls is not none {
       tree.copies_in_menu(result.choices, label)

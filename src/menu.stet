@@ -142,7 +142,7 @@ pub fn Menu.with_calls(take self, place: [Size], calls: Calls) -> Menu {
 // Adds a choice at the end of the menu at `place`, or under "more options" if that's full.
 pub fn Menu.with_added(take self, place: [Size], take choice: Choice) -> Menu {
   proved require tree.choice_fits(choice, @keypad.free.size)
-  claim result.keypad == @keypad
+  claim result.keypad == @keypad and result.greeting == @greeting
   claim every name: Text {
     tree.times_in_menu(result.choices, name)
       == tree.times_in_menu(@choices, name) + tree.times_in(choice, name)
