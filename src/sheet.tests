@@ -12,6 +12,11 @@ test "three columns are enough, in any order and as a spreadsheet writes them" {
   expect entries[0].prompt() == Prompt { words: "For lost phones", length: 35 }
 }
 
+test "a heading may have a no-break space around it, as a cell may" {
+  entries = parse("name,calls,seconds,recorded\u{a0},\u{a0}Words\na,1,2,no\u{a0},To buy\n")
+  expect not entries[0].is_recorded and entries[0].words == "To buy"
+}
+
 test "a row names the menu that it's in, in any case" {
   entries = parse(header + "greeting,Hello.,,5,,,\nmenu,Billing,,2,,,\n,refunds,4,3,billing,7,No\n")
   expect entries.map(entry => entry.parent) == [none, none, 1]
