@@ -85,7 +85,7 @@ fn read_entries(text: Str) -> List<Entry> {
   claim if succeeds { has_parents_first(result) and has_unique_names(result) }
 
   var reader = csv.named_reader(text, ',')
-  reader.rename_columns(name => name.trim().lower_ascii())
+  reader.rename_columns(name => prompt.tidied(name).lower_ascii())
   for column in ["name", "calls", "seconds"] {
     if not reader.names.has(column) { fail mistake(reader, "there's no column \"{column}\"") }
   }
