@@ -137,6 +137,12 @@ test "new reasons go at the end of their menus, and need recording" {
   expect next.added == 3 and lines_to_record(next.design).size == 4
 }
 
+test "a full menu's new reason joins its more options, wherever that's been moved" {
+  first = load(seven_reserved() + reasons(4))
+  moved = Design { ..first, menu: first.menu.moved(Move { from: [2], to: [0] }) }
+  expect sketch(reload(moved, reasons(5)).design.menu.choices) == "more options(r2 r3 r4) r0 r1"
+}
+
 test "a later file can't change what a digit is reserved for, or reserve another" {
   row = each("reserved,Spanish,,2,,0,,\n", "reserved,an agent,,2,,9,,\n")
   expect reload(load(today), row + ",sales,1,2,,,,\n") fails Mistake { line: 2, .. }
