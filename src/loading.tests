@@ -1,5 +1,5 @@
 import ./menu { Move }
-import ./samples { Growth, Pick, grown, sketch }
+import ./samples { Growth, Pick, Short, grown, sketch }
 import ./advice
 
 const header = "kind,name,calls,seconds,menu,digit,recorded,words\n"
@@ -190,4 +190,28 @@ test "a later file's greeting row changes its length, and any words that it give
   (row, words) = each(("Hello.,,6,,,,", "Hello."), ("Greeting,,6,,,,Welcome.", "Welcome."))
   next = reload(load(today), "greeting,{row}\n,sales,10,5,,,,\n")
   expect next.design.menu.greeting == Prompt { words, length: 60 }
+}
+
+fn repeats_a_prompt(choices: [Choice]) -> Bool {
+  Set.of(choices.map(choice => unicode.lower(choice.prompt.words))).size < choices.size
+    or choices.any(choice => choice.target is :submenu(inner) and repeats_a_prompt(inner))
+}
+
+// A month's work: a choice is put first in its menu, and then a file adds reasons.
+data Month { pick: Pick, added: Short }
+
+test "no run of later files makes a menu say the same thing twice" (months: List<Month>) {
+  own = each("", "menu,More Options,,2,,,,\n,extra,1,2,More Options,,,\n")
+  var design = load(seven_reserved() + own + reasons(1)), count = 1
+  for month in months.first_items(5) {
+    rows = timing.outline(design.menu)
+    from = rows[month.pick % rows.size].place
+    if from[from.size - 1] > 0 {
+      design.menu = design.menu.moved(Move { from, to: from[..from.size - 1] + [0] })
+    }
+
+    count += month.added
+    design = reload(design, reasons(count)).design
+    expect not repeats_a_prompt(design.menu.choices)
+  }
 }
