@@ -19,9 +19,9 @@
 - Reserved digits are announced at the end of each menu, so they add to nobody's wait, and their callers aren't counted.
 - A reason has up to 1,000,000,000 calls, and a prompt takes from 0.1 s to a day. A finer time, such as 3.47, is refused and not rounded.
 - Moving the last choice out of a submenu removes that submenu, and the saving includes its prompt.
-- When loading overfills a menu, its last digit becomes "more options". That prompt is taken to last 2.5 s until the manager corrects it.
+- When loading overfills a menu, the rest go under its "more options". If it has none, its last choice goes into a new one, which takes that digit. That prompt is taken to last 2.5 s until the manager corrects it.
 - The first file's prompts count as recorded, with the digits that their order gives. A menu's order gives none from its first row that's unrecorded, has an unexpected `digit`, or whose digit another row has. An overfull menu can't be today's, so its order gives none at all. Those prompts count only if they have a `digit`.
-- A later file matches reasons and menus by name. It replaces their calls and lengths, and any words that it gives. It adds new reasons at the end of their menus, moves nothing, and marks nothing as recorded. Loading can't be undone.
+- A later file matches reasons and menus by name. It replaces their calls and lengths, and any words that it gives. It adds new reasons at the end of their menus, moves nothing unless a menu overfills, and marks nothing as recorded. Loading can't be undone.
 - A later file's greeting replaces the design's. If that row has no words, and its name isn't the design's greeting, the file is refused.
 - A later file is refused if a reserved row has another digit or other words than the design's. A reserved row's new length is ignored.
 - No key or file of reasons removes a reason. One that a later file leaves out keeps its old count.

@@ -1,4 +1,5 @@
 // The choices of a menu, which nest.
+import unicode
 import ./prompt { Prompt }
 
 // How many people call in a month.
@@ -335,8 +336,12 @@ fn overflow_menu(choices: [Choice]) -> Choice {
   Choice { name: overflow_name, prompt: Prompt { words, length: 25 }, target: :submenu(choices) }
 }
 
-// Adds a choice at the end of the menu at `place`. If that's full, its last digit leads on to more
-// options.
+fn is_overflow(choice: Choice) -> Bool {
+  choice.target is :submenu(_) and unicode.name_key(choice.name) == overflow_name
+}
+
+// Adds a choice at the end of the menu at `place`. If that's full, the choice goes under its "more
+// options", which takes the last digit if there's none yet.
 pub fn append(edit choices: List<Choice>, place: [Size], take choice: Choice, room: Size) {
   proved require room >= 2 and choice_fits(choice, room)
   proved require choices.is_empty() or menu_fits(choices, room)
@@ -360,10 +365,10 @@ pub fn append(edit choices: List<Choice>, place: [Size], take choice: Choice, ro
   }
 
   if choices.size < room { return choices.push(choice) }
-  edit last = choices[choices.size - 1]
-  if last.name == overflow_name and edit last.target is :submenu(inner) {
-    return append(edit inner, [], choice, room)
+  if choices.find_last_where(each => is_overflow(each)) is some(position) {
+    return append(edit choices, [position], choice, room)
   }
 
+  edit last = choices[choices.size - 1]
   last = overflow_menu([last, choice])
 }
