@@ -198,6 +198,12 @@ test "a form that's refused stays open, and changes nothing" {
   expect menu_after("nshop\t\t3\x1b") == menu_after("")
 }
 
+test "a new submenu can't have another's name, but may have a reason's" {
+  expect menu_after("nBilling\tTo buy\t2\r") == menu_after("")
+  expect screen_after("nBilling\tTo buy\t2\r").contains("there's already a submenu called billing")
+  expect menu_after("nsales\t\t2\r") == "sales(sales) billing(refunds payments) outages"
+}
+
 test "e changes a reason's words, length and calls" {
   var app = carrier_app()
   _ = type_into(edit app, "e{clear_field}To buy\t{clear_field}1.5\t0\r")
