@@ -1,7 +1,10 @@
 // A Session runs the view with no terminal.
 import ./design { Design }
+import ./loading
 import ./menu { Menu }
 import ./samples { Growth, Pick, carrier, grown, menu_of, reason, sketch, submenu }
+import ./sheet
+import ./timing
 import ./tree
 
 const down = "\x1b[B"
@@ -202,6 +205,24 @@ test "a new submenu can't have another's name, but may have a reason's" {
   expect menu_after("nBilling\tTo buy\t2\r") == menu_after("")
   expect screen_after("nBilling\tTo buy\t2\r").contains("there's already a submenu called billing")
   expect menu_after("nsales\t\t2\r") == "sales(sales) billing(refunds payments) outages"
+}
+
+test "whatever the manager nests, a later file's row is about one submenu at most" (
+  nestings: List<(Pick, Pick)>,
+) {
+  names = ["billing", "BILLING", " shop ", "Shop", "café", "cafe\u{301}", "sales"]
+  var app = carrier_app()
+  for (row, name) in nestings.first_items(6) {
+    app.selected = row % app.report.rows.size
+    _ = type_into(edit app, "n{names[name % names.size]}\t\t1\r")
+    app.close_dialog()
+  }
+
+  for name in names {
+    entries = sheet.parse("kind,name,calls,seconds,menu\nmenu,{name},,77,\n,fees,1,2,{name}\n")
+    next = loading.update(app.report.design, entries).design
+    expect timing.outline(next.menu).count(row => row.prompt.length == 770) == 1
+  }
 }
 
 test "e changes a reason's words, length and calls" {
