@@ -219,7 +219,7 @@ pub fn App.submit(edit self, form: Form) {
 
 fn filled_in(menu: Menu, place: Place, form: Form) -> Menu {
   match form.purpose {
-    :new_submenu => menu.nested(place, form.read_name(), form.read_prompt())
+    :new_submenu => menu.nested(place, form.read_new_name(timing.outline(menu)), form.read_prompt())
     :revise_submenu => menu.with_prompt(place, form.read_prompt())
     :revise_reason =>
       menu.with_prompt(place, form.read_prompt()).with_calls(place, form.read_calls())

@@ -1,4 +1,5 @@
 // What the manager types to describe a choice.
+import unicode
 import ./prompt { Prompt }
 import ./timing { Row }
 import ./tree { Calls }
@@ -27,9 +28,21 @@ pub fn Form.revising(row: Row) -> Form {
   }
 }
 
-pub fn Form.read_name(self) -> Text {
+fn Form.read_name(self) -> Text {
   name = prompt.tidied(@name)
   if name.is_empty() { fail BadField { message: "a submenu needs a name" } }
+  name
+}
+
+// A later file of reasons finds a submenu by its name, so that has to be new.
+pub fn Form.read_new_name(self, rows: [Row]) -> Text {
+  name = @read_name()
+  key = unicode.name_key(name)
+  if rows.first_where(row => not row.is_reason and unicode.name_key(row.name) == key)
+      is some(other) {
+    fail BadField { message: "there's already a submenu called {other.name}" }
+  }
+
   name
 }
 

@@ -239,12 +239,13 @@ test "a form that's accepted as it opened changes nothing" (steps: List<Growth>,
   expect app.menu() == menu
 }
 
+// A # stands for the step's number, since each submenu needs its own name.
 table Step | keys: Str {
   next     | "\x1b[B"
   best     | "b"
   later    | "]"
   dissolve | "x"
-  nest     | "nm\t\t1\r"
+  nest     | "nm#\t\t1\r"
   recount  | "e\t\t\x157\r"
   undo     | "u"
   redo     | "r"
@@ -252,9 +253,9 @@ table Step | keys: Str {
 
 test "undo and redo agree with a plain list of menus" (steps: List<Step>) {
   var app = carrier_app(), menus: List<Menu> = [carrier()], at = 0
-  for step in steps.first_items(20) {
+  for number, step in steps.first_items(20) {
     revision = app.revision
-    _ = type_into(edit app, step.keys)
+    _ = type_into(edit app, step.keys.replace("#", "{number}"))
     if step is :undo {
       at = max(at - 1, 0)
     } else if step is :redo {
@@ -272,10 +273,10 @@ test "undo and redo agree with a plain list of menus" (steps: List<Step>) {
 test "no keys lose a reason, overfill a menu or touch a reserved digit" (choices: List<u8>) {
   var app = carrier_app(), session = ui.Session.new((80, 24))
   _ = render(edit session, edit app)
-  for choice in choices.first_items(60) {
+  for number, choice in choices.first_items(60) {
     events = session.active_events()
     if choice % 8 == 0 {
-      session.send_keys("nm\t\t1\r")
+      session.send_keys("nm{number}\t\t1\r")
     } else {
       session.send_event(events[choice % events.size])
     }
@@ -308,5 +309,6 @@ test "? lists the keys, and the usual ones fit on the last line" {
 }
 
 test "a deeply nested choice still shows its name" {
-  expect screen_after("nm\t\t1\r".repeat(30) + down.repeat(30)).contains("level 31: 1 sales")
+  nestings = List.filled_by(30, number => "nm{number}\t\t1\r").join("")
+  expect screen_after(nestings + down.repeat(30)).contains("level 31: 1 sales")
 }
