@@ -184,6 +184,36 @@ test "a saving is listed in full, however large it is" {
   expect type_into(edit app, "s").contains("busy to key 1 of the main menu 86,400,000,000,000.0")
 }
 
+// Types the keys, and returns all that's in these columns without its spaces, so however it wraps.
+fn text_in_columns(menu: Menu, keys: Str, left: Size, right: Size) -> Text {
+  var app = App.new(Design { menu, recorded: Set() }), session = ui.Session.new((80, 24))
+  session.send_keys(keys, uses_alt: false)
+  var text = ""
+  for line in render(edit session, edit app).text().lines() {
+    for column, char in line.char_list() {
+      if left <= column < right and char != ' ' { text.push_char(char) }
+    }
+  }
+
+  text
+}
+
+fn panel_shows(menu: Menu, offer: Str) -> Bool {
+  text_in_columns(menu, "", 41, 79).contains(offer.replace(" ", ""))
+}
+
+fn list_shows(menu: Menu, keys: Str, offer: Str) -> Bool {
+  text_in_columns(menu, keys, 4, 56).contains(offer.replace(" ", ""))
+}
+
+test "a long name doesn't hide where its move goes" {
+  name = "questions about international roaming charges on my bill"
+  menu = menu_of([submenu("billing", 40, [reason("invoices", 30, 50), reason(name, 50, 900)])])
+  expect panel_shows(menu, "{name} to key 1 of the main menu")
+  expect list_shows(menu, "{down}{down}m", "{name} to key 1 of the main menu")
+  expect list_shows(menu, "{down}{down}m", "{name} to key 1 of billing")
+}
+
 test "n puts a choice in a new submenu, which others can then join" {
   expect menu_after("nshop\t\t2.5\r") == "shop(sales) billing(refunds payments) outages"
 
