@@ -214,6 +214,36 @@ test "a long name doesn't hide where its move goes" {
   expect list_shows(menu, "{down}{down}m", "{name} to key 1 of billing")
 }
 
+type NameSize = Int where 1 <= it <= 80
+
+fn lengthened(choices: [tree.Choice], size: NameSize) -> List<tree.Choice> {
+  choices.map(choice => {
+    name = "{choice.name} {"international calls and texts ".repeat(3)}".first_bytes(size).trim()
+    if choice.target is :submenu(inner) {
+      submenu(name, choice.prompt.length, lengthened(inner, size))
+    } else {
+      tree.Choice { ..choice, name }
+    }
+  })
+}
+
+test "the best move and the picked one are shown in full" (
+  steps: List<Growth>,
+  size: NameSize,
+  row: Pick,
+  pick: Pick,
+) {
+  menu = menu_of(lengthened(grown(steps).choices, size))
+  if advice.suggestions(menu).first() is some(best) {
+    expect panel_shows(menu, advice.describe(menu, best.move))
+  }
+
+  rows = timing.outline(menu)
+  options = advice.destinations(menu, rows[row % rows.size].place)
+  keys = "{down.repeat(row % rows.size)}m{down.repeat(pick % options.size)}"
+  expect list_shows(menu, keys, advice.describe(menu, options[pick % options.size].move))
+}
+
 test "n puts a choice in a new submenu, which others can then join" {
   expect menu_after("nshop\t\t2.5\r") == "shop(sales) billing(refunds payments) outages"
 
