@@ -40,16 +40,15 @@ fn move_columns(options: [Suggestion]) -> List<ui.TableColumn> {
 fn moves_dialog(edit app: App, picker: Picker) {
   options = picker.options.value
   frame(edit app, "moves", picker.title, state => {
-    height: ui.Length = :fixed(min(options.size, 12) + 1)
     selected = ui.table_list(
       "moves",
       move_columns(options),
       options.size,
       picker.selected,
-      height: height,
+      height: :at_most(13),
       (at, column) => {
         option = options[at]
-        if column == 0 { return ui.label(advice.describe(state.menu(), option.move)) }
+        if column == 0 { return ui.text(advice.describe(state.menu(), option.move)) }
         ui.label(seconds(option.saving), align: :right)
       },
     )
@@ -98,8 +97,7 @@ fn script_dialog(edit app: App, write_script: fn(edit App)) {
     if lines.is_empty() {
       ui.label("Nothing needs recording.")
     } else {
-      height: ui.Length = :fixed(min(lines.size, 12))
-      ui.scroll_list("lines", lines.size, height: height, at => ui.text(lines[at].text))
+      ui.scroll_list("lines", lines.size, height: :at_most(12), at => ui.text(lines[at].text))
     }
 
     if ui.is_pressed(:char('w'), help: "write the script") { write_script(edit state) }

@@ -14,6 +14,9 @@ const strong = Style { bold: true }
 // From this width, the panels go beside the menu and not below it.
 const wide_screen = 110
 
+// The best move's panel grows to show long names, but leaves room for the menu.
+const tallest_advice = 12
+
 // This runs again after every key or timer, so change the state only inside a handler.
 pub fn show(edit app: App, write_script: fn(edit App)) {
   headline(app)
@@ -22,13 +25,15 @@ pub fn show(edit app: App, write_script: fn(edit App)) {
     ui.row(height: :fill, () => {
       menu_panel(edit app)
       ui.column(width: :fixed(42), () => {
-        advice_panel(app.report)
+        ui.row(height: :at_most(tallest_advice), () => advice_panel(app.report))
         waits_panel(app.report)
       })
     })
   } else {
     menu_panel(edit app)
-    ui.row(height: :fixed(6), () => {
+    ui.row(height: :at_most(tallest_advice), () => {
+      // The longest waits keep four rows when there's little advice.
+      ui.column(width: :fixed(0), height: :fixed(6), () => {})
       waits_panel(app.report)
       advice_panel(app.report)
     })
@@ -171,11 +176,10 @@ fn waits_panel(report: Report) {
 }
 
 fn advice_panel(report: Report) {
-  ui.panel("Best move", width: :fill, height: :fixed(6), () => {
+  ui.panel("Best move", width: :fill, () => {
     best = report.suggestions.first() else return ui.text(nothing_to_suggest)
     ui.label("Saves {seconds(best.saving)} s a month", style: Style { color: :green, bold: true })
     ui.text("Move {advice.describe(report.design.menu, best.move)}.")
-    ui.spacer()
     ui.label("b makes it, s lists others", style: faint)
   })
 }
