@@ -35,6 +35,15 @@ test "a move is described by where the choice ends up" {
   expect describe(carrier(), Move { from: [1, 1], to: [0] }) == "payments to key 1 of the main menu"
 }
 
+test "where a name is shared, a move also has the keys to dial before and after it" {
+  inner = submenu("more", 10, [reason("b", 10, 1)])
+  menu = menu_of([reason("a", 10, 1), submenu("more", 10, [reason("c", 10, 1), inner])])
+  expect describe(menu, Move { from: [0], to: [0, 0] }) == "a to key 1 of more (1 → 1-1)"
+  expect describe(menu, Move { from: [0], to: [0, 1, 0] }) == "a to key 1 of more (1 → 1-3-1)"
+  expect describe(menu, Move { from: [1, 1], to: [0] })
+    == "more to key 1 of the main menu (3-3 → 1)"
+}
+
 // The model lists every prompt that each caller hears, and tries every move.
 
 fn calls_heard(choices: [Choice], before: [Int]) -> List<(Int, List<Int>)> {
