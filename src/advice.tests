@@ -118,3 +118,23 @@ test "destinations agree with trying every move" (steps: List<Growth>, pick: Pic
     }) == 1
   }
 }
+
+// Gives each choice one of a few names, so that many share theirs.
+fn renamed(choices: [Choice], names: [Str], salt: Int) -> List<Choice> {
+  List.filled_by(choices.size, at => {
+    choice = choices[at]
+    name = names[(salt + at + choice.prompt.length) % names.size]
+    if choice.target is :submenu(inner) {
+      submenu(name, choice.prompt.length, renamed(inner, names, salt + 1))
+    } else {
+      Choice { ..choice, name }
+    }
+  })
+}
+
+test "no two moves have the same description" (steps: List<Growth>, salt: Pick) {
+  names: List<Str> = ["more options", "billing", "the main menu", "sales", "travel"]
+  menu = menu_of(renamed(grown(steps.first_items(10)).choices, names, salt))
+  moves = every_move(menu)
+  expect Set.of(moves.map(each => describe(menu, each.move))).size == moves.size
+}
