@@ -3,7 +3,6 @@
 ## Open questions
 - **When does a caller press?** The spec doesn't say. Here every caller hears the greeting, and then each menu from its start to the end of the prompt that they need. Nobody dials ahead or picks wrongly, and pressing takes no time.
 - **What is a single move?** Here it takes one choice, with all that's under it, to any position in any menu that has a free digit. The program can't tell whether callers would look for it there, so the manager judges that. Making or dissolving a submenu isn't a move.
-- **Which "more options" does a move mean?** A move's description has only its menu's name, so it doesn't say.
 - **Who reserves digits?** Here the first file of reasons does, and they're fixed for the life of that design. If it reserves none, all ten are free.
 
 ## Rules that must always hold
@@ -19,6 +18,7 @@
 - Reserved digits are announced at the end of each menu, so they add to nobody's wait, and their callers aren't counted.
 - A reason has up to 1,000,000,000 calls, and a prompt takes from 0.1 s to a day. A finer time, such as 3.47, is refused and not rounded.
 - A new submenu can't have the name of another, whatever its case. Only loading repeats one, "more options", and a later file's row for that changes them all.
+- If a move's choice or menu shares its name, the description adds the keys that reach the choice before and after, as in "(0-0 → 1)".
 - Moving the last choice out of a submenu removes that submenu, and the saving includes its prompt.
 - When loading overfills a menu, the rest go under its "more options". If it has none, its last choice goes into a new one, which takes that digit. That prompt is taken to last 2.5 s until the manager corrects it.
 - The first file's prompts count as recorded, with the digits that their order gives. A menu's order gives none from its first row that's unrecorded, has an unexpected `digit`, or whose digit another row has. An overfull menu can't be today's, so its order gives none at all. Those prompts count only if they have a `digit`.

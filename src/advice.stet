@@ -177,15 +177,50 @@ pub spec fn tells_where(text: Text, row: timing.Row) -> Bool {
   text == "{row.name} to key {digit} of {row.menu_title}"
 }
 
-// Says what a move does, as in "refunds to key 2 of billing".
+const main_menu = "the main menu"
+
+// Says what a move does, as in "refunds to key 2 of billing". If either name is shared, it adds the
+// keys that reach the choice before and after, as in "(4-3 → 5-2)".
 pub fn describe(menu: Menu, move: Move) -> Text {
+  claim result.starts_with(by_names(menu, move))
+
+  tree.Split { choice, rest } = tree.split_at(menu.choices, move.from)
+  text = by_names(menu, move)
+  if not is_shared(menu, choice.name) and not is_shared(menu, title_above(rest, move.to)) {
+    return text
+  }
+
+  "{text} ({keys_to(menu, move.from)} → {keys_to(menu, move.to)})"
+}
+
+fn by_names(menu: Menu, move: Move) -> Text {
   // That's what the outline shows for the choice, once the move is made.
   claim if menu.moved(move) returns after and timing.outline(after) returns rows {
     any row in rows { row.place == move.to and tells_where(result, row) }
   }
 
   tree.Split { choice, rest } = tree.split_at(menu.choices, move.from)
-  above = move.to[..move.to.size - 1]
-  title = if above.is_empty() { "the main menu" } else { tree.choice_at(rest, above).name }
-  "{choice.name} to key {menu.keypad.free[move.to[above.size]]} of {title}"
+  "{choice.name} to key {menu.keypad.free[move.to[move.to.size - 1]]} of {title_above(rest, move.to)}"
+}
+
+fn title_above(choices: [Choice], place: Place) -> Text {
+  above = place[..place.size - 1]
+  if above.is_empty() { main_menu } else { tree.choice_at(choices, above).name }
+}
+
+fn is_shared(menu: Menu, name: Str) -> Bool {
+  times_named(menu.choices, name) > if name == main_menu { 0 } else { 1 }
+}
+
+fn times_named(choices: [Choice], name: Str) -> Int {
+  choices.count(choice => choice.name == name)
+    + choices.sum(choice => if choice.target is :submenu(inner) {
+      times_named(inner, name)
+    } else {
+      0
+    })
+}
+
+fn keys_to(menu: Menu, place: Place) -> Text {
+  place.map(position => "{menu.keypad.free[position]}").join("-")
 }
