@@ -117,3 +117,42 @@ test "a copy that changed nothing doesn't put its older design back" with scenar
     expect idle.wait_for_exit(5s) == 0 and menu_on_disk() == "outages sales fees"
   })
 }
+
+// Whether the lines that `r` would mark as recorded are in the script.
+fn awaits_only_the_script() -> Bool {
+  script = read_file("script.txt") else ""
+  saved.decode(read_file("menu.json") else panic("it's gone")).ordered
+    .all(line => script.contains(line))
+}
+
+test "a copy that can't save doesn't replace the script that the design awaits" with scenarios {
+  scenarios.run(program.main, autostart: false, () => {
+    create_design()
+    one = start_command("menu.json", has_terminal: true)
+    other = start_command("menu.json", has_terminal: true)
+    wait(1s)
+    one.type_text("]]vwq")
+    expect one.wait_for_exit(5s) == 0
+
+    other.type_text("]vw")
+    wait(1s)
+    other.type_text("q")
+    expect other.wait_for_exit(10s) == 1 and awaits_only_the_script()
+  })
+}
+
+test "a script that can't be written leaves the last one awaited" with scenarios {
+  scenarios.run(program.main, autostart: false, () => {
+    create_design()
+    for command in ["menu.json", "menu.json --script missing/script.txt"] {
+      editor = start_command(command, has_terminal: true)
+      wait(1s)
+      editor.type_text("]")
+      wait(1s)
+      editor.type_text("vwq")
+      expect editor.wait_for_exit(5s) == 0
+      expect saved.decode(read_file("menu.json") else panic("it's gone")).ordered
+        == ["For outages, press 1.", "For sales, press 2."]
+    }
+  })
+}
