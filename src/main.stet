@@ -92,6 +92,11 @@ fn save_script(design: Design, options: Options) {
       })
   }
 
+  // Whatever fails or stops next, the saved design can't be left awaiting a script that's gone.
+  claim before io.save(_, _, _) {
+    last DesignFile.save(_, _, kept) returned _ and kept.ordered.is_empty()
+  }
+
   path = options.script_path()
   is_input = would_replace(path, options.design.path())
     or (options.load is some(reasons) and would_replace(path, reasons.path()))
