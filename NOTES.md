@@ -28,5 +28,5 @@
 - No key or file of reasons removes a reason. One that a later file leaves out keeps its old count.
 - A recording is known by its words and digit, and is kept for good, so it serves in any menu and after a move back. A new length alone needs no recording.
 - Marking a script as recorded covers the lines of the last one written, even if the menu has changed since. Undo doesn't reverse it.
-- Writing the script replaces that file, unless it's the design or the file of reasons being loaded.
+- Writing the script replaces that file, unless it's the design or the file of reasons being loaded. It's refused while the design can't be saved, since the design has to remember its lines.
 - If the design can't be saved, or another program has changed its file, the screen says so and the save is tried again. If it still fails at the end, the design is printed and the exit code is 1.

@@ -37,7 +37,9 @@ type Failure { message: Text }
 const save_delay = 250ms
 
 // `saved_revision` is the app's revision that the file holds.
-type State { app: App, file: DesignFile, saved_revision: Int? }
+type Store { file: DesignFile, saved_revision: Int? }
+
+type State { app: App, store: Store }
 
 fn open_app(existing: Design?, csv_path: Path?) -> App {
   path = csv_path else return App.new(existing
@@ -56,11 +58,11 @@ fn app_with_sheet(existing: Design?, text: Str) -> App {
   app
 }
 
-fn State.has_unsaved_changes(self) -> Bool { @saved_revision != some(@app.revision) }
+fn State.has_unsaved_changes(self) -> Bool { @store.saved_revision != some(@app.revision) }
 
 fn State.save(edit self, path: Path) {
-  @file.save(path, @app.report.design)
-  @saved_revision = @app.revision
+  @store.file.save(path, @app.report.design)
+  @store.saved_revision = @app.revision
 }
 
 // After a failure the work goes on, and the save is tried again.
@@ -82,8 +84,8 @@ fn would_replace(path: Path, input: Path) -> Bool {
   io.is_same_file(path, input) or io.is_within(path, input)
 }
 
-fn save_script(design: Design, options: Options) {
-  claim never uses files except [files.read, io.save]
+fn save_script(edit file: DesignFile, design: Design, options: Options) {
+  claim never uses files except [files.read, io.save, DesignFile.save]
   claim before io.save(target, text, _) {
     text == design.script()
       and would_replace(target, options.design.path()) returned false
@@ -104,11 +106,17 @@ fn save_script(design: Design, options: Options) {
     fail Failure { message: "that would overwrite the design or the reasons" }
   }
 
+  file.save(options.design.path(), Design { ..design, ordered: [] }) catch e {
+    fail Failure { message: "the design has to be saved first, but {e.message}" }
+  }
+
   io.save(path, design.script())
 }
 
-fn write_script(edit app: App, options: Options) {
-  save_script(app.report.design, options) catch e {
+fn write_script(edit app: App, edit store: Store, options: Options) {
+  // However this ends, the file may await no script, so the design has to be saved again.
+  store.saved_revision = none
+  save_script(edit store.file, app.report.design, options) catch e {
     app.close_dialog()
     app.notice = match e {
       Failure(failure) => "Can't write the script: {failure.message}"
@@ -126,11 +134,11 @@ fn run(options: Options) -> ui.Ending fails Failure {
   (file, existing) = design_file.open(path) catch e { fail Failure { message: e.message } }
   app = open_app(existing, options.load?.path())
   saved_revision = if options.load is none { some(app.revision) } else { none }
-  var state = State { app, file, saved_revision }
+  var state = State { app, store: Store { file, saved_revision } }
 
   (ending, received) = terminal.full_screen(time_to_stop, screen => with ScreenIo = screen.io() {
     ui.run(edit state, (edit draft, edit provider) => with ui.View = edit provider {
-      view.show(edit draft.app, current => write_script(edit current, options))
+      view.show(edit draft.app, current => write_script(edit current, edit draft.store, options))
       autosave(edit draft, path)
     })
   }) catch e {
