@@ -48,6 +48,10 @@ pub type App {
   claim every pub method except [mark_recorded] {
     identical(@report.design.recorded, old @report.design.recorded)
   }
+  // No change to the menu, and no undo, alters which lines the artist was sent.
+  claim every pub method except [note_script_written, mark_recorded] {
+    @report.design.ordered == old @report.design.ordered
+  }
   // A change can't go unnoticed by the code that saves it.
   claim every method {
     @revision > old @revision
@@ -207,6 +211,17 @@ pub fn App.start_revising(edit self) { @dialog = :form(Form.revising(@selected_r
 
 // A form that's refused stays open, to be corrected.
 pub fn App.submit(edit self, form: Form) {
+  // A new submenu changes no reason, and revising changes only the selected choice.
+  claim if form.purpose is :new_submenu {
+    has_same_reasons((old @report).design.menu, @report.design.menu)
+  } else {
+    every place: Place {
+      place == (old @report).rows[old @selected].place
+        or tree.label_at(@report.design.menu.choices, place)
+          == tree.label_at((old @report).design.menu.choices, place)
+    }
+  }
+
   row = @selected_row()
   menu = filled_in(@menu(), row.place, form) catch e {
     @dialog = :form(Form { ..form, problem: e.message })
@@ -227,11 +242,20 @@ fn filled_in(menu: Menu, place: Place, form: Form) -> Menu {
 }
 
 pub fn App.note_script_written(edit self, file_name: Str) {
+  claim every text: Text {
+    @report.design.ordered.has(text) == (old @report).design.lacks(text)
+  }
+
   @set_design(@report.design.with_script_ordered())
   @notice = "Wrote {@report.to_record.size.with_noun("line", "lines")} to {file_name}."
 }
 
 pub fn App.mark_recorded(edit self) {
+  claim every text: Text {
+    @report.design.recorded.has(text)
+      == ((old @report).design.recorded.has(text) or (old @report).design.ordered.has(text))
+  }
+
   @notice = "Marked {@report.design.ordered.size.with_noun("line", "lines")} as recorded."
   @set_design(@report.design.with_script_recorded())
 }
