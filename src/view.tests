@@ -202,8 +202,9 @@ fn panel_shows(menu: Menu, offer: Str) -> Bool {
   text_in_columns(menu, "", 41, 79).contains(offer.replace(" ", ""))
 }
 
-fn list_shows(menu: Menu, keys: Str, offer: Str) -> Bool {
-  text_in_columns(menu, keys, 4, 56).contains(offer.replace(" ", ""))
+// The savings take 18 columns, or more if one is wider.
+fn list_shows(menu: Menu, keys: Str, offer: Str, widest_saving: Size = 0) -> Bool {
+  text_in_columns(menu, keys, 4, 74 - max(widest_saving, 18)).contains(offer.replace(" ", ""))
 }
 
 test "a long name doesn't hide where its move goes" {
@@ -241,7 +242,9 @@ test "the best move and the picked one are shown in full" (
   rows = timing.outline(menu)
   options = advice.destinations(menu, rows[row % rows.size].place)
   keys = "{down.repeat(row % rows.size)}m{down.repeat(pick % options.size)}"
-  expect list_shows(menu, keys, advice.describe(menu, options[pick % options.size].move))
+  widest =
+    options.map(each => seconds(each.saving).size).max() else panic("it can stay where it is")
+  expect list_shows(menu, keys, advice.describe(menu, options[pick % options.size].move), widest)
 }
 
 test "n puts a choice in a new submenu, which others can then join" {
