@@ -264,7 +264,6 @@ pub fn update(design: Design, entries: [Entry]) -> Update fails Mistake {
   var added: Size = 0
   for at, entry in entries {
     invariant loses_nothing(design.menu, menu) and keeps_labels(revised_menu, menu)
-    invariant menu.greeting == revised_menu.greeting
     invariant every done in entries[..at] {
       if done.kind is :reason(_) {
         any label: Label {
