@@ -4,6 +4,11 @@
 - **When does a caller press?** The spec doesn't say. Here every caller hears the greeting, and then each menu from its start to the end of the prompt that they need. Nobody dials ahead or picks wrongly, and pressing takes no time.
 - **What is a single move?** Here it takes one choice, with all that's under it, to any position in any menu that has a free digit. The program can't tell whether callers would look for it there, so the manager judges that. Making or dissolving a submenu isn't a move.
 - **Who reserves digits?** Here the first file of reasons does, and they're fixed for the life of that design. If it reserves none, all ten are free.
+- **Should a later file override what the manager changed with `e`?** Here it does, with no warning and no undo, even if it's the same file again. If it gives no words, the manager's words get the file's length. It could instead replace only counts.
+- **How is a reason renamed, split or retired?** Here it can't be. The old one keeps its key and its count beside the new ones, even a menu of the same name, so its callers count twice until the manager sets it to 0. A later file could instead drop what it leaves out, but every reason has to stay reachable.
+- **May "more options" be offered first?** Here the best move often puts it there, since only seconds count. It could instead be held to the last key.
+- **Should an unknown column be refused?** Here it's ignored, so that a sheet can have notes. But so is a misspelled `recorded` or `digit`, and the script may then lack lines.
+- **Where should a design go that can't be saved?** Here it's printed at the end, so it's lost if the terminal is closed. It could instead go to a second file.
 
 ## Rules that must always hold
 1. No menu offers more choices than it has free digits.

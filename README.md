@@ -5,7 +5,7 @@ A full-screen terminal program for designing a spoken telephone menu. It assigns
     stet build
     tmp/main menu.json --load example.csv
 
-Press `b` to make the best move, which saves 409,300 seconds a month. Then `v` and `w` write the eight lines to record to script.txt, and `q` quits. Changes are saved in menu.json as you go, so next time run `tmp/main menu.json`. Add `--load` again for a new month's counts, and `--script FILE` to write the script elsewhere.
+Press `b` to make the best move, which saves 409,300 seconds a month. Then `v` and `w` write the eight lines to record to script.txt, and `q` quits. Changes are saved in menu.json as you go, so next time run `tmp/main menu.json`. Add `--script FILE` to write the script elsewhere, and `--load` again for a new month's counts. That also replaces the lengths, and any words in the file, even those that you've changed here.
 
 | Key | What it does |
 |-|-|
@@ -44,25 +44,25 @@ Each proof is about the calls that return. Arithmetic and positions in a menu ar
 
 **Reasons**
 - The first menu has each of the file's reasons once, with its prompt and its calls, and no others.
-- After a later file, each of its reasons is in the menu with its new calls and length, and any words that it gives. Those that it leaves out keep their prompts and calls.
+- After a later file, each of its reasons is in the menu with its new calls and length, and any words that it gives. Those that it leaves out keep their prompts and calls, and the greeting keeps its words unless the file gives others. That it adds no reason twice, and what it does to submenus, is only tested.
 - Both of those start from the rows as they were read. Reading the CSV's cells, and which submenu and position a row gets, are only tested.
-- No key, no undo and no later file loses a reason. Moving, nesting and dissolving keep each reason's prompt and calls, and alter no other prompt, though a submenu may be made or removed. Changing one choice's prompt or calls alters nothing else. That the other choices keep their order in a move, a nesting or a dissolving is only tested.
+- No key, no undo and no later file loses a reason. Moving, nesting and dissolving keep each reason's prompt and calls, and alter no other prompt, though a submenu may be made or removed. Changing one choice's prompt or calls alters no other choice. That the other choices keep their order in a move, a nesting or a dissolving is only tested, and so is reading what's typed in a form.
 - The list that the screen is drawn from has every choice once, in spoken order, with its own prompt and calls. The digits listed for it reach it after exactly the wait that's listed.
 
 **Time**
 - The total is the sum of what every caller hears, in the current menu. The longest waits list every reason that has calls, longest first.
-- A suggested move saves exactly the time that it claims, without dropping any calls, and no single move saves more than the best one. Its description has the key that the choice ends up with, and the name of its menu.
+- A suggested move saves exactly the time that it claims, without dropping any calls, and no single move saves more than the best one. Its description has the key that the choice ends up with, and the name of its menu. That it tells apart two choices or menus with one name is only tested.
 - Making the best move, or one that's picked from a list, makes that very move, and the total falls by its saving. A list can't be out of date. That `b` and Enter do this, and that the screen prints those numbers and words, is only tested.
 
 **The script**
 - The lines to record are just those that a caller can hear and that aren't recorded, each once, with the digit that really selects it. Each is in the script's text. Its headings and layout, and that it has nothing more, are only tested.
-- Marking a script as recorded adds just the lines of the last one. No other key, and no later file, alters what's recorded. Which of the first file's prompts count as recorded is only tested.
+- Marking a script as recorded adds just the lines of the last one. No other key, and no later file, alters what's recorded, and no change to the menu alters that script's lines. Which of the first file's prompts count as recorded is only tested.
 
 **Files**
 - The text that's saved reads back as the same design, with every choice, prompt, count, reserved digit and recording. That it isn't refused is proved too, provided that the JSON library's indenting writes no broken character, which is only tested. An edited file that's accepted loses none of its choices.
-- The program writes files only to save the design or the script. Each time it writes the script, it first checks that this file isn't the design or the reasons.
+- The program writes files only to save the design or the script. Each time it writes the script, it first checks that this file isn't the design or the reasons being loaded. It also first saves the design without the old script's lines, so that they can't be marked as recorded after a crash.
 
 ## What else is only tested
 The screen, its keys and its forms, which menu undo goes back to, the order of tied waits, and that the lists of moves are complete and have the best for each choice or menu. So is saving to the disk, which is tried with crashes, power cuts, a full disk and two copies running at once.
 
-A change takes about 0.15 s with 1,000 reasons, and that grows with the square of their number.
+A change takes about 0.15 s with 1,000 reasons, or 1.5 s if only two digits are free, and that grows with the square of their number.
