@@ -1,5 +1,6 @@
 // A menu with its recordings, and the script for the lines that it still lacks.
 import ./keypad { Digit }
+import ./memory { Memory }
 import ./menu { Menu }
 import ./prompt { Length, Prompt }
 import ./timing
@@ -7,7 +8,12 @@ import ./timing
 // A recording is known by what it says, digit included, so it can be used in any menu. Old ones are
 // kept, in case a choice moves back.
 // `ordered` has the lines of the last script that was written, until they're marked as recorded.
-pub data Design { menu: Menu, recorded: Set<Text>, ordered: List<Text> = [] }
+pub data Design {
+  menu: Menu,
+  recorded: Set<Text>,
+  ordered: List<Text> = [],
+  memory: Memory = Memory {},
+}
 
 // `purpose` tells the voice artist where callers hear it.
 pub data Line { text: Text, length: Length, purpose: Text }
@@ -125,7 +131,7 @@ pub fn Design.with_script_recorded(self) -> Design {
 
   var recorded = @recorded
   recorded.extend(@ordered)
-  Design { menu: @menu, recorded }
+  Design { ..self, recorded, ordered: [] }
 }
 
 pub fn Design.script(self) -> Text {

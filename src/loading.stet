@@ -4,6 +4,7 @@ part proofs/loading
 import unicode
 import ./design { Design }
 import ./keypad { Keypad, Reserved }
+import ./memory { Memory }
 import ./menu { Menu, is_rearranged, is_relabeled }
 import ./prompt { Prompt }
 import ./sheet { Entry, Mistake }
@@ -72,7 +73,12 @@ pub fn first_design(entries: [Entry]) -> Design fails Mistake {
     all_are_under_main(entries, label, entries.size)
   }
 
-  Design { menu, recorded: todays_recordings(entries, keys) }
+  var memory = Memory {}
+  for entry in entries {
+    if entry.is_choice() { memory.remember(entry, is_new: true) }
+  }
+
+  Design { menu, recorded: todays_recordings(entries, keys), memory }
 }
 
 fn choices_under(entries: [Entry], parent: Size?, room: Size) -> List<Choice> {
@@ -196,7 +202,11 @@ pub fn update(design: Design, entries: [Entry]) -> Update fails Mistake {
   proved require sheet.has_unique_names(entries)
   claim if succeeds { loses_nothing(design.menu, result.design.menu) }
   claim if succeeds {
-    identical(result.design, Design { ..design, menu: result.design.menu })
+    identical(result.design, Design {
+      ..design,
+      menu: result.design.menu,
+      memory: result.design.memory,
+    })
   }
 
   // Each of the file's reasons is in the menu, with its new count.
@@ -283,7 +293,25 @@ pub fn update(design: Design, entries: [Entry]) -> Update fails Mistake {
     }
   }
 
-  Update { design: Design { ..design, menu }, added, unlisted: revision.unlisted }
+  memory = memory_after(design, menu, entries)
+  Update { design: Design { ..design, menu, memory }, added, unlisted: revision.unlisted }
+}
+
+// Remembers the rows of a later file, which has turned the design's menu into `after`.
+fn memory_after(design: Design, after: Menu, entries: [Entry]) -> Memory {
+  made = choices_in(after).difference(choices_in(design.menu))
+  var memory = design.memory
+  for entry in entries {
+    is_new = made.has((entry.is_reason(), unicode.name_key(entry.name)))
+    if entry.is_choice() { memory.remember(entry, is_new) }
+  }
+
+  memory
+}
+
+// Each item says whether a choice is a reason, and has its name key.
+fn choices_in(menu: Menu) -> Set<(Bool, Text)> {
+  Set.of(timing.outline(menu).map(row => (row.is_reason, unicode.name_key(row.name))))
 }
 
 // `known` has the name key of each reason in the menu.

@@ -1,3 +1,4 @@
+import ./memory { Given }
 import ./menu { Move }
 import ./samples { Growth, Pick, Short, grown, sketch }
 import ./advice
@@ -120,6 +121,32 @@ test "a later file keeps the reasons and the words that it leaves out" {
   next = reload(load(today), ",outages,7,2,,,,\n")
   expect sketch(next.design.menu.choices) == "sales billing(refunds payments) outages"
   expect next.unlisted == 3 and lines_to_record(next.design).is_empty()
+}
+
+test "the design remembers the words and the length that files last gave" {
+  first = load(today)
+  expect first.memory.get("Billing", is_reason: false) == Given { words: "For billing", length: 30 }
+  expect first.memory.get("billing", is_reason: true) is none
+
+  // The words that I typed aren't taken for the file's.
+  edited = Design {
+    ..first,
+    menu: first.menu.with_prompt([2], Prompt { words: "Mine", length: 5 }),
+  }
+
+  memory = reload(edited, ",outages,1,7,,,,\n,sales,1,6,,,,To buy\n").design.memory
+  expect memory.get("outages", is_reason: true)
+    == Given { words: "To report an outage", length: 70 }
+  expect memory.get("sales", is_reason: true) == Given { words: "To buy", length: 60 }
+  expect memory.submenus == first.memory.submenus
+}
+
+test "a submenu that a later file makes again is remembered as it's made" {
+  first = load("menu,billing,,3,,,,For bills\n,refunds,20,4,billing,,,\n")
+  dissolved = Design { ..first, menu: first.menu.dissolved([0]) }
+  next = reload(dissolved, "menu,billing,,3,,,,\n,fees,1,2,billing,,,\n").design
+  expect next.menu.choices[1].prompt == Prompt { words: "For billing", length: 30 }
+  expect next.memory.get("billing", is_reason: false) == Given { words: "For billing", length: 30 }
 }
 
 test "a later file with no words for the greeting doesn't put the row's name in their place" {

@@ -4,6 +4,7 @@ part proofs/saved
 import json { Json }
 import ./design { Design }
 import ./keypad { Keypad, Reserved }
+import ./memory { Memory }
 import ./menu { Menu }
 import ./prompt { Prompt }
 import ./timing
@@ -15,6 +16,8 @@ data SavedDesign {
   choices: List<SavedChoice>,
   recorded: List<Text>,
   ordered: List<Text>,
+  // The first designs were saved without this.
+  memory: Memory = Memory {},
 }
 
 // A submenu has no calls, and its choices follow it, one level deeper.
@@ -42,6 +45,7 @@ spec fn stands_for(saved: SavedDesign, design: Design) -> Bool {
     and saved.choices.map(each => item_of(each)) == tree.items_of(design.menu.choices, 1)
     and saved.recorded == design.recorded.keys()
     and saved.ordered == design.ordered
+    and saved.memory == design.memory
 }
 
 pub fn encode(design: Design) -> Text {
@@ -66,6 +70,7 @@ fn to_saved(design: Design) -> SavedDesign {
     choices,
     recorded: design.recorded.keys(),
     ordered: design.ordered,
+    memory: design.memory,
   }
 }
 
@@ -97,7 +102,7 @@ fn from_saved(saved: SavedDesign) -> Design fails Damaged {
 
   menu = Menu.of(keys, saved.greeting, choices)
     else fail Damaged { reason: "a menu is empty, or has more choices than free digits" }
-  Design { menu, recorded: Set.of(saved.recorded), ordered: saved.ordered }
+  Design { menu, recorded: Set.of(saved.recorded), ordered: saved.ordered, memory: saved.memory }
 }
 
 fn read_level(saved: [SavedChoice], edit next: Size, level: Size) -> List<Choice> {

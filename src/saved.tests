@@ -6,8 +6,9 @@ test "a design reads back as it was" (
   steps: List<Growth>,
   recorded: List<Text>,
   ordered: List<Text>,
+  memory: Memory,
 ) {
-  design = Design { menu: grown(steps), recorded: Set.of(recorded), ordered }
+  design = Design { menu: grown(steps), recorded: Set.of(recorded), ordered, memory }
   expect decode(encode(design)) == design
 }
 
@@ -38,7 +39,7 @@ test "a design that was saved earlier still means the same" {
     }
     """)
   expect samples.sketch(design.menu.choices) == "billing(fees) sales"
-  expect timing.total(design.menu) == 7 * 75
+  expect timing.total(design.menu) == 7 * 75 and design.memory == Memory {}
   expect design.to_record().map(line => line.text) == ["For sales, press 3."]
 }
 

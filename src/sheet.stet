@@ -21,6 +21,7 @@ pub data Entry {
   is_recorded: Bool,
 }
 
+pub fn Entry.is_reason(self) -> Bool { @kind is :reason(_) }
 pub fn Entry.is_choice(self) -> Bool { @kind is :reason(_) | :submenu }
 
 pub fn Entry.prompt(self) -> Prompt {
