@@ -27,7 +27,9 @@
 - Moving the last choice out of a submenu removes that submenu, and the saving includes its prompt.
 - When loading overfills a menu, the rest go under its "more options". If it has none, its last choice goes into a new one, which takes that digit. That prompt is taken to last 2.5 s until the manager corrects it.
 - The first file's prompts count as recorded, with the digits that their order gives. A menu's order gives none from its first row that's unrecorded, has an unexpected `digit`, or whose digit another row has. An overfull menu can't be today's, so its order gives none at all. Those prompts count only if they have a `digit`.
-- A later file matches reasons and menus by name. It replaces their calls and lengths, and any words that it gives. It adds new reasons at the end of their menus, moves nothing unless a menu overfills, and marks nothing as recorded. Loading can't be undone.
+- A later file matches reasons and menus by name. It always replaces their calls. A row that doesn't repeat also replaces the length, and any words that it gives. It adds new reasons at the end of their menus, moves nothing unless a menu overfills, and marks nothing as recorded. Loading can't be undone.
+- The design remembers the words and length that files last gave each reason and submenu. A later row *repeats* if its length, and its words if it gives any, are those remembered, and it then leaves the prompt alone. A prompt is *mine* if it differs from the remembered one, or if none is remembered, as in a design that was saved before it had this memory. After a load, the message counts my prompts that were kept because their rows repeat.
+- That memory goes by name, so it covers every "more options", and a submenu that's dissolved and made again. A row with no words leaves the remembered words as they were. If there are none, any words but "For" and the name are still mine.
 - A later file's greeting replaces the design's. If that row has no words, and its name isn't the design's greeting, the file is refused.
 - A later file is refused if a reserved row has another digit or other words than the design's. A reserved row's new length is ignored.
 - No key or file of reasons removes a reason. One that a later file leaves out keeps its old count.

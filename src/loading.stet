@@ -173,8 +173,9 @@ fn rows_in_order(offered: [Entry], free: [keypad.Digit]) -> Size {
   offered.size
 }
 
-// `unlisted` counts the reasons that the file left out, which stay as they were.
-pub data Update { design: Design, added: Size, unlisted: Size }
+// `unlisted` counts the reasons that the file left out, which stay as they were. `kept` counts the
+// manager's prompts that stay because their rows repeat.
+pub data Update { design: Design, added: Size, unlisted: Size, kept: Size }
 
 pub spec fn loses_nothing(before: Menu, after: Menu) -> Bool {
   after.keypad == before.keypad and every name: Text {
@@ -182,12 +183,22 @@ pub spec fn loses_nothing(before: Menu, after: Menu) -> Bool {
   }
 }
 
-// Whether the label has the row's calls and length, and any words that it gives.
-pub spec fn is_up_to_date(label: Label, entry: Entry) -> Bool {
+// Whether the row's length, and its words if it gives any, are those remembered.
+pub spec fn repeats(entry: Entry, memory: Memory) -> Bool {
+  remembered = if entry.kind is :reason(_) { memory.reasons } else { memory.submenus }
+  remembered.get(unicode.name_key(entry.name)) is some(given)
+    and given.length == entry.length
+    and if entry.words is some(words) { given.words == some(words) } else { true }
+}
+
+// Whether the label has the row's calls. Unless the row repeats, it also has its length, and any
+// words that it gives.
+pub spec fn is_up_to_date(label: Label, entry: Entry, memory: Memory) -> Bool {
+  has_prompt = label.prompt.length == entry.length
+    and (entry.words is none or entry.words == some(label.prompt.words))
   entry.kind is :reason(calls)
     and label.calls == some(Int(calls))
-    and label.prompt.length == entry.length
-    and (entry.words is none or entry.words == some(label.prompt.words))
+    and (has_prompt or repeats(entry, memory))
 }
 
 pub spec fn keeps_greeting(before: Menu, after: Menu, entries: [Entry]) -> Bool {
@@ -216,7 +227,7 @@ pub fn update(design: Design, entries: [Entry]) -> Update fails Mistake {
         any label: Label {
           tree.copies_in_menu(result.design.menu.choices, label) > 0
             and unicode.name_key(label.name) == unicode.name_key(entry.name)
-            and is_up_to_date(label, entry)
+            and is_up_to_date(label, entry, design.memory)
         }
       }
     }
@@ -254,7 +265,7 @@ pub fn update(design: Design, entries: [Entry]) -> Update fails Mistake {
     }
   }
 
-  revision = revise_all(menu, listed)
+  revision = revise_all(menu, listed, design.memory)
   menu = revision.menu
   spec revised_menu = menu
   prove every place: Place {
@@ -279,7 +290,7 @@ pub fn update(design: Design, entries: [Entry]) -> Update fails Mistake {
         any label: Label {
           tree.copies_in_menu(menu.choices, label) > 0
             and unicode.name_key(label.name) == unicode.name_key(done.name)
-            and is_up_to_date(label, done)
+            and is_up_to_date(label, done, design.memory)
         }
       }
     }
@@ -288,13 +299,19 @@ pub fn update(design: Design, entries: [Entry]) -> Update fails Mistake {
       choice = choice_for(entry, :reason(calls))
       spec label = tree.label_of(choice)
       menu = placed(menu, choice, entry.parent, entries)
-      prove tree.copies_in_menu(menu.choices, label) > 0 and is_up_to_date(label, entry)
+      prove tree.copies_in_menu(menu.choices, label) > 0
+        and is_up_to_date(label, entry, design.memory)
       added += 1
     }
   }
 
   memory = memory_after(design, menu, entries)
-  Update { design: Design { ..design, menu, memory }, added, unlisted: revision.unlisted }
+  Update {
+    design: Design { ..design, menu, memory },
+    added,
+    unlisted: revision.unlisted,
+    kept: revision.kept,
+  }
 }
 
 // Remembers the rows of a later file, which has turned the design's menu into `after`.
@@ -315,10 +332,10 @@ fn choices_in(menu: Menu) -> Set<(Bool, Text)> {
 }
 
 // `known` has the name key of each reason in the menu.
-data Revision { menu: Menu, known: Set<Text>, unlisted: Size }
+data Revision { menu: Menu, known: Set<Text>, unlisted: Size, kept: Size }
 
 // Revises each choice that has a row in `listed`, which goes by name key.
-fn revise_all(before: Menu, listed: Map<Text, Entry>) -> Revision {
+fn revise_all(before: Menu, listed: Map<Text, Entry>, memory: Memory) -> Revision {
   proved require every key, each in listed { key == unicode.name_key(each.name) }
   claim is_rearranged(before, result.menu) and result.menu.greeting == before.greeting
   claim keeps_unlisted(before, result.menu, listed)
@@ -327,12 +344,12 @@ fn revise_all(before: Menu, listed: Map<Text, Entry>) -> Revision {
       any label: Label {
         tree.copies_in_menu(result.menu.choices, label) > 0
           and unicode.name_key(label.name) == key
-          and is_up_to_date(label, entry)
+          and is_up_to_date(label, entry, memory)
       }
     }
   }
 
-  var menu = before, known = Set<Text>(), unlisted: Size = 0
+  var menu = before, known = Set<Text>(), unlisted: Size = 0, kept: Size = 0
   rows = timing.outline(before)
   for at, row in rows {
     invariant is_rearranged(before, menu) and menu.greeting == before.greeting
@@ -355,14 +372,22 @@ fn revise_all(before: Menu, listed: Map<Text, Entry>) -> Revision {
           and entry.kind is :reason(_) {
         tree.label_at(menu.choices, done.place) is some(label)
           and label.name == done.name
-          and is_up_to_date(label, entry)
+          and is_up_to_date(label, entry, memory)
       }
     }
 
     key = unicode.name_key(row.name)
     if row.is_reason { known.add(key) }
     if listed.get(key) is some(entry) and (entry.kind is :reason(_)) == row.is_reason {
-      menu = revised(menu, row, entry)
+      is_repeated = memory.is_repeated(entry)
+      prompt = if is_repeated {
+        row.prompt
+      } else {
+        Prompt { words: entry.words else row.prompt.words, length: entry.length }
+      }
+
+      menu = revised(menu, row.place, prompt, entry.kind)
+      if is_repeated and memory.is_mine(row.name, row.is_reason, row.prompt) { kept += 1 }
     } else if row.is_reason {
       unlisted += 1
     }
@@ -378,7 +403,7 @@ fn revise_all(before: Menu, listed: Map<Text, Entry>) -> Revision {
     }
   }
 
-  Revision { menu, known, unlisted }
+  Revision { menu, known, unlisted, kept }
 }
 
 // A row's name may be the greeting itself or only a label for it, so it can't replace other words.
@@ -401,18 +426,17 @@ fn check_unchanged(keys: Keypad, entry: Entry, digit: keypad.Digit) {
   fail Mistake { line: entry.line, message }
 }
 
-fn revised(take menu: Menu, row: timing.Row, entry: Entry) -> Menu {
+fn revised(take menu: Menu, place: Place, prompt: Prompt, kind: sheet.Kind) -> Menu {
   claim is_rearranged(menu, result)
-  claim tree.label_at(menu.choices, row.place) is some(label)
-    and is_relabeled(menu, result, row.place, Label {
+  claim tree.label_at(menu.choices, place) is some(label)
+    and is_relabeled(menu, result, place, Label {
       name: label.name,
-      prompt: Prompt { words: entry.words else row.prompt.words, length: entry.length },
-      calls: if entry.kind is :reason(calls) { some(Int(calls)) } else { label.calls },
+      prompt,
+      calls: if kind is :reason(calls) { some(Int(calls)) } else { label.calls },
     })
 
-  prompt = Prompt { words: entry.words else row.prompt.words, length: entry.length }
-  reworded = menu.with_prompt(row.place, prompt)
-  if entry.kind is :reason(calls) { reworded.with_calls(row.place, calls) } else { reworded }
+  reworded = menu.with_prompt(place, prompt)
+  if kind is :reason(calls) { reworded.with_calls(place, calls) } else { reworded }
 }
 
 // Adds a choice to the submenu that the file puts it in, and makes that if the design has none.

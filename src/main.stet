@@ -54,7 +54,8 @@ fn app_with_sheet(existing: Design?, text: Str) -> App {
   update = loading.update(existing else return App.new(loading.first_design(entries)), entries)
   var app = App.new(update.design)
   app.notice =
-    "Loaded. New reasons: {update.added}. Not in the file, so unchanged: {update.unlisted}."
+    "Loaded. New reasons: {update.added}. Not in the file, so unchanged: {update.unlisted}.\n"
+      + "Your prompts kept because their rows repeat: {update.kept}."
   app
 }
 

@@ -1,7 +1,7 @@
 // What files of reasons last gave each reason and submenu. It tells the manager's own prompts from
 // the files', and a row that has changed from one that only repeats.
 import unicode
-import ./prompt { Length }
+import ./prompt { Length, Prompt }
 import ./sheet { Entry }
 
 // `words` is none if the choice didn't come from a remembered row, and no row since has had any.
@@ -25,4 +25,16 @@ pub fn Memory.remember(edit self, entry: Entry, is_new: Bool) {
 
   edit given = if entry.is_reason() { @reasons } else { @submenus }
   given[unicode.name_key(entry.name)] = Given { words, length: entry.length }
+}
+
+// Whether the manager wrote this prompt, for all that the design knows.
+pub fn Memory.is_mine(self, name: Str, is_reason: Bool, current: Prompt) -> Bool {
+  given = @get(name, is_reason) else return true
+  current != Prompt { words: given.words else prompt.default_words(name), length: given.length }
+}
+
+// Whether the row says nothing new about its prompt.
+pub fn Memory.is_repeated(self, entry: Entry) -> Bool {
+  given = @get(entry.name, entry.is_reason()) else return false
+  entry.length == given.length and (entry.words is none or entry.words == given.words)
 }

@@ -86,6 +86,13 @@ test "a row with no words that repeats its length changes only the calls" with s
   })
 }
 
+test "the calls that I typed are replaced, even by a row that repeats" with scenarios {
+  with_example(() => {
+    change_design("e\t\t{clear_field}7\r")
+    expect shows_total(load(example), "1,849,575.0")
+  })
+}
+
 test "my prompt for a submenu stays too" with scenarios {
   with_example(() => {
     change_design(edit_keys(3, "For bills", "2"))

@@ -43,7 +43,7 @@ pub fn show(edit app: App, write_script: fn(edit App)) {
     ui.label(" Not saved: {problem}", style: Style { color: :red, bold: true })
   }
 
-  ui.label(" {app.notice}", style: Style { color: :yellow })
+  for line in app.notice.split('\n') { ui.label(" {line}", style: Style { color: :yellow }) }
   if app.dialog is none { ui.key_help() } else { ui.label("") }
   shortcuts(edit app)
   dialogs.show(edit app, write_script)
