@@ -8,7 +8,7 @@ import ./memory { Memory }
 import ./menu { Menu, is_rearranged, is_relabeled }
 import ./prompt { Prompt }
 import ./sheet { Entry, Mistake }
-import ./timing
+import ./timing { Row }
 import ./tree { Choice, Label, Place }
 
 // Whether the row is a reason with this name, prompt and number of calls.
@@ -173,9 +173,21 @@ fn rows_in_order(offered: [Entry], free: [keypad.Digit]) -> Size {
   offered.size
 }
 
-// `unlisted` counts the reasons that the file left out, which stay as they were. `kept` counts the
-// manager's prompts that stay because their rows repeat.
-pub data Update { design: Design, added: Size, unlisted: Size, kept: Size }
+// A prompt of the manager's, and what the file would make of it.
+pub data Override { row: Row, replacement: Prompt }
+
+// What loading a later file would do.
+pub data Update {
+  design: Design,
+  added: Size,
+  // The reasons that the file leaves out, which stay as they were.
+  unlisted: Size,
+  // How many of the manager's prompts stay because their rows repeat.
+  kept: Size,
+  overrides: List<Override>,
+}
+
+pub fn Update.needs_consent(self) -> Bool { not @overrides.is_empty() }
 
 pub spec fn loses_nothing(before: Menu, after: Menu) -> Bool {
   after.keypad == before.keypad and every name: Text {
@@ -311,6 +323,7 @@ pub fn update(design: Design, entries: [Entry]) -> Update fails Mistake {
     added,
     unlisted: revision.unlisted,
     kept: revision.kept,
+    overrides: revision.overrides,
   }
 }
 
@@ -332,7 +345,13 @@ fn choices_in(menu: Menu) -> Set<(Bool, Text)> {
 }
 
 // `known` has the name key of each reason in the menu.
-data Revision { menu: Menu, known: Set<Text>, unlisted: Size, kept: Size }
+data Revision {
+  menu: Menu,
+  known: Set<Text>,
+  unlisted: Size,
+  kept: Size,
+  overrides: List<Override>,
+}
 
 // Revises each choice that has a row in `listed`, which goes by name key.
 fn revise_all(before: Menu, listed: Map<Text, Entry>, memory: Memory) -> Revision {
@@ -350,6 +369,7 @@ fn revise_all(before: Menu, listed: Map<Text, Entry>, memory: Memory) -> Revisio
   }
 
   var menu = before, known = Set<Text>(), unlisted: Size = 0, kept: Size = 0
+  var overrides = List<Override>()
   rows = timing.outline(before)
   for at, row in rows {
     invariant is_rearranged(before, menu) and menu.greeting == before.greeting
@@ -387,7 +407,10 @@ fn revise_all(before: Menu, listed: Map<Text, Entry>, memory: Memory) -> Revisio
       }
 
       menu = revised(menu, row.place, prompt, entry.kind)
-      if is_repeated and memory.is_mine(row.name, row.is_reason, row.prompt) { kept += 1 }
+      if memory.is_mine(row.name, row.is_reason, row.prompt) {
+        if is_repeated { kept += 1 }
+        if prompt != row.prompt { overrides.push(Override { row, replacement: prompt }) }
+      }
     } else if row.is_reason {
       unlisted += 1
     }
@@ -403,7 +426,7 @@ fn revise_all(before: Menu, listed: Map<Text, Entry>, memory: Memory) -> Revisio
     }
   }
 
-  Revision { menu, known, unlisted, kept }
+  Revision { menu, known, unlisted, kept, overrides }
 }
 
 // A row's name may be the greeting itself or only a label for it, so it can't replace other words.

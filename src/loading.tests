@@ -210,7 +210,8 @@ test "loading the same file again doesn't undo a move" (steps: List<Growth>) {
   first = load(rows)
   best = advice.suggestions(first.menu).first() else return
   moved = Design { ..first, menu: first.menu.moved(best.move) }
-  expect reload(moved, rows) == Update { design: moved, added: 0, unlisted: 0, kept: 0 }
+  expect reload(moved, rows)
+    == Update { design: moved, added: 0, unlisted: 0, kept: 0, overrides: [] }
 }
 
 test "a later file's greeting row changes its length, and any words that it gives" {

@@ -10,7 +10,8 @@ import extra/term_ui as ui
 import ./app { App }
 import ./design { Design }
 import ./design_file { DesignFile }
-import ./loading
+import ./loading { Update }
+import ./question
 import ./saved
 import ./sheet
 import ./view
@@ -39,24 +40,51 @@ const save_delay = 250ms
 // `saved_revision` is the app's revision that the file holds.
 type Store { file: DesignFile, saved_revision: Int? }
 
-type State { app: App, store: Store }
+// `pending` is a later file that the manager is being asked about. None of it is in the app yet.
+type State { app: App, store: Store, pending: Frozen<Update>? = none }
 
-fn open_app(existing: Design?, csv_path: Path?) -> App {
-  path = csv_path else return App.new(existing
+fn open_state(take file: DesignFile, existing: Design?, csv_path: Path?) -> State {
+  path = csv_path else return State.as_saved(file, existing
     else fail Failure { message: "there's no such design; start one with --load CSV" })
 
   text = io.read_text(path) catch e { fail Failure { message: "can't read the reasons: {e}" } }
-  app_with_sheet(existing, text) catch e { fail Failure { message: "{path.display()}: {e}" } }
+  with_sheet(file, existing, text) catch e { fail Failure { message: "{path.display()}: {e}" } }
 }
 
-fn app_with_sheet(existing: Design?, text: Str) -> App {
+fn with_sheet(take file: DesignFile, existing: Design?, text: Str) -> State {
   entries = sheet.parse(text)
-  update = loading.update(existing else return App.new(loading.first_design(entries)), entries)
+  design = existing else return State.unsaved(file, App.new(loading.first_design(entries)))
+  update = loading.update(design, entries)
+  if not update.needs_consent() { return State.loaded(file, update) }
+  State { ..State.as_saved(file, design), pending: Frozen.of(update) }
+}
+
+fn State.as_saved(take file: DesignFile, design: Design) -> State {
+  app = App.new(design)
+  State { store: Store { file, saved_revision: app.revision }, app }
+}
+
+fn State.unsaved(take file: DesignFile, take app: App) -> State {
+  State { app, store: Store { file, saved_revision: none } }
+}
+
+fn State.loaded(take file: DesignFile, update: Update) -> State {
   var app = App.new(update.design)
   app.notice =
     "Loaded. New reasons: {update.added}. Not in the file, so unchanged: {update.unlisted}.\n"
       + "Your prompts kept because their rows repeat: {update.kept}."
-  app
+  State.unsaved(file, app)
+}
+
+fn State.ask_about(edit self, update: Update) {
+  answer = question.ask(update) else return
+  match answer {
+    :load => self = State.loaded(@store.file, update)
+    :decline => {
+      @pending = none
+      @app.notice = "Nothing was loaded."
+    }
+  }
 }
 
 fn State.has_unsaved_changes(self) -> Bool { @store.saved_revision != some(@app.revision) }
@@ -133,12 +161,12 @@ fn write_script(edit app: App, edit store: Store, options: Options) {
 fn run(options: Options) -> ui.Ending fails Failure {
   path = options.design.path()
   (file, existing) = design_file.open(path) catch e { fail Failure { message: e.message } }
-  app = open_app(existing, options.load?.path())
-  saved_revision = if options.load is none { some(app.revision) } else { none }
-  var state = State { app, store: Store { file, saved_revision } }
+  var state = open_state(file, existing, options.load?.path())
 
   (ending, received) = terminal.full_screen(time_to_stop, screen => with ScreenIo = screen.io() {
     ui.run(edit state, (edit draft, edit provider) => with ui.View = edit provider {
+      pending = copy draft.pending
+      if pending is some(update) { return draft.ask_about(update) }
       view.show(edit draft.app, current => write_script(edit current, edit draft.store, options))
       autosave(edit draft, path)
     })

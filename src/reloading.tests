@@ -3,12 +3,16 @@ import extra/tui
 import server/scenarios { HostProcess, read_file, start_command, wait, write_file }
 import ./design { Design }
 import ./main as program
+import ./menu
 import ./prompt { Length, Prompt }
 import ./samples { Few, Pick }
 import ./saved
 import ./timing { Row }
 
 const example: Str = embed "../example.csv"
+
+// The program saved this before it remembered prompts, from example.csv and then my edit.
+const design_without_memory: Str = embed "../test/design_without_memory.json"
 
 const down = "\x1b[B"
 const clear_field = "\x15"
@@ -104,6 +108,68 @@ test "a prompt that isn't mine takes a new length with no question" with scenari
   with_example(() => {
     expect shows_total(load("name,calls,seconds\nupgrades,3400,4\n"), "1,803,675.0")
     expect lines_to_record().is_empty()
+  })
+}
+
+const reworded = "name,calls,seconds,words\nnew customers,2100,6,To become a customer\n"
+
+test "it asks before a file changes my prompt, until I agree" with scenarios {
+  with_example(() => {
+    make_my_edit()
+    declined = load(reworded)
+    expect screen(declined).contains(`Yours: "To join us", 2.0 s`)
+    expect screen(declined).contains(`File's: "To become a customer", 6.0 s`)
+    press(declined, "n")
+    expect shows_total(declined, "1,585,575.0")
+    quit(declined)
+
+    accepted = load(reworded)
+    expect screen(accepted).contains("Load this file?")
+    press(accepted, "y")
+    expect shows_total(accepted, "1,777,575.0")
+    expect lines_to_record() == ["To become a customer, press 1."]
+    quit(accepted)
+
+    make_my_edit()
+    expect shows_total(load(reworded), "1,585,575.0")
+  })
+}
+
+test "an older design's prompts are all mine, and it asks about those that differ" with scenarios {
+  with_example(() => {
+    write_file("menu.json", design_without_memory)
+    app = load(example)
+    expect screen(app).contains("It would change 1 prompt of yours:")
+    expect screen(app).contains("new customers (1)")
+    press(app, "n")
+    expect shows_total(app, "1,585,575.0")
+    quit(app)
+    expect read_file("menu.json") == design_without_memory
+  })
+}
+
+test "no other key answers, and what I do after declining is saved without the file"
+    with scenarios {
+  with_example(() => {
+    make_my_edit()
+    expected = design_on_disk()
+    app = load(reworded)
+    press(app, "\r b]Yq")
+    press(app, "n]q")
+    expect app.exit_code() == 0
+    expect design_on_disk()
+      == Design { ..expected, menu: expected.menu.moved(menu.Move { from: [0], to: [1] }) }
+  })
+}
+
+test "a yes doesn't overwrite what another copy saved during the question" with scenarios {
+  with_example(() => {
+    make_my_edit()
+    asking = load(reworded)
+    change_design("b")
+    expected = read_file("menu.json")
+    asking.type_text("yq")
+    expect asking.wait_for_exit(10s) == 1 and read_file("menu.json") == expected
   })
 }
 
