@@ -173,6 +173,26 @@ test "a yes doesn't overwrite what another copy saved during the question" with 
   })
 }
 
+test "it asks before a respelled reason is counted twice" with scenarios {
+  with_example(() => {
+    respelled = example.replace("paying a bill", "pay a bill")
+    stopped = load(respelled)
+    expect screen(stopped).contains("It would add 1 reason:")
+    expect screen(stopped).contains("│ pay a bill")
+    expect screen(stopped).contains("│ paying a bill: 15,800 calls")
+    stopped.type_text("\x03")
+    expect stopped.wait_for_exit(5s) == 130
+
+    opened = start("menu.json")
+    expect screen(opened).contains("48,000 callers listen for 1,849,575.0 s")
+    quit(opened)
+
+    accepted = load(respelled)
+    press(accepted, "y")
+    expect screen(accepted).contains("63,800 callers listen for 2,560,575.0 s")
+  })
+}
+
 // The rest of this file tries runs of edits and files against a plain model of the rules.
 
 // There are few names, words and lengths, so that rows often repeat.
