@@ -302,10 +302,9 @@ fn check_load(edit model: Model, file: File, reply: Reply) {
   before = rows_on_disk()
   listed = file.rows()
   adds = listed.any((id, _) => id.0 and not before.any(row => id_of(row) == id))
-  if adds and before.any(row => row.is_reason and not listed.has(id_of(row))) { return }
-
+  leaves_out = before.any(row => row.is_reason and not listed.has(id_of(row)))
   mine = before.filter(row => model.is_mine(row))
-  asks = mine.any(row => model.prompt_after(row, file) != row.prompt)
+  asks = (adds and leaves_out) or mine.any(row => model.prompt_after(row, file) != row.prompt)
   saved_before = read_file("menu.json")
   app = load(file.text())
   expect screen(app).contains("Load this file?") == asks
