@@ -4,7 +4,6 @@
 - **When does a caller press?** The spec doesn't say. Here every caller hears the greeting, and then each menu from its start to the end of the prompt that they need. Nobody dials ahead or picks wrongly, and pressing takes no time.
 - **What is a single move?** Here it takes one choice, with all that's under it, to any position in any menu that has a free digit. The program can't tell whether callers would look for it there, so the manager judges that. Making or dissolving a submenu isn't a move.
 - **Who reserves digits?** Here the first file of reasons does, and they're fixed for the life of that design. If it reserves none, all ten are free.
-- **How is a reason renamed, split or retired?** Here it can't be. The old one keeps its key and its count beside the new ones, even a menu of the same name, so its callers count twice until the manager sets it to 0. A later file could instead drop what it leaves out, but every reason has to stay reachable.
 - **May "more options" be offered first?** Here the best move often puts it there, since only seconds count. It could instead be held to the last key.
 - **Should an unknown column be refused?** Here it's ignored, so that a sheet can have notes. But so is a misspelled `recorded` or `digit`, and the script may then lack lines.
 - **Where should a design go that can't be saved?** Here it's printed at the end, so it's lost if the terminal is closed. It could instead go to a second file.
@@ -31,7 +30,7 @@
 - A later file matches reasons and menus by name. It always replaces their calls. A row that doesn't repeat also replaces the length, and any words that it gives. It adds new reasons at the end of their menus, moves nothing unless a menu overfills, and marks nothing as recorded. Loading can't be undone.
 - The design remembers the words and length that files last gave each reason and submenu. A later row *repeats* if its length, and its words if it gives any, are those remembered, and it then leaves the prompt alone. A prompt is *mine* if it differs from the remembered one, or if none is remembered, as in a design that was saved before it had this memory. After a load, the message counts my prompts that were kept because their rows repeat.
 - That memory goes by name, so it covers every "more options", and a submenu that's dissolved and made again. A row with no words leaves the remembered words as they were. If there are none, any words but "For" and the name are still mine.
-- The program asks before loading a later file that would change the words or length of a prompt that's mine. It lists each, with its keys, my version and what the file would make of it. `y` loads the whole file, and `n` or Escape loads none of it. Any other valid file loads with no question.
+- The program asks before loading a later file that would change the words or length of a prompt that's mine. It lists each, with its keys, my version and what the file would make of it. It also asks if the file would both add a reason and leave one out, even one with 0 calls, and then lists each that's added, and each that's left out with its calls. `y` loads the whole file, and `n` or Escape loads none of it. Any other valid file loads with no question.
 - A later file's greeting replaces the design's. If that row has no words, and its name isn't the design's greeting, the file is refused.
 - A later file is refused if a reserved row has another digit or other words than the design's. A reserved row's new length is ignored.
 - No key or file of reasons removes a reason. One that a later file leaves out keeps its old count.

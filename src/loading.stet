@@ -179,15 +179,19 @@ pub data Override { row: Row, replacement: Prompt }
 // What loading a later file would do.
 pub data Update {
   design: Design,
-  added: Size,
+  // The names of the new reasons.
+  added: List<Text>,
   // The reasons that the file leaves out, which stay as they were.
-  unlisted: Size,
+  unlisted: List<Row>,
   // How many of the manager's prompts stay because their rows repeat.
   kept: Size,
   overrides: List<Override>,
 }
 
-pub fn Update.needs_consent(self) -> Bool { not @overrides.is_empty() }
+// A reason that's respelled or split looks like this, and its callers would count twice.
+pub fn Update.may_count_twice(self) -> Bool { not @added.is_empty() and not @unlisted.is_empty() }
+
+pub fn Update.needs_consent(self) -> Bool { not @overrides.is_empty() or @may_count_twice() }
 
 pub spec fn loses_nothing(before: Menu, after: Menu) -> Bool {
   after.keypad == before.keypad and every name: Text {
@@ -294,7 +298,7 @@ pub fn update(design: Design, entries: [Entry]) -> Update fails Mistake {
     }
   }
 
-  var added: Size = 0
+  var added = List<Text>()
   for at, entry in entries {
     invariant loses_nothing(design.menu, menu) and keeps_labels(revised_menu, menu)
     invariant every done in entries[..at] {
@@ -313,7 +317,7 @@ pub fn update(design: Design, entries: [Entry]) -> Update fails Mistake {
       menu = placed(menu, choice, entry.parent, entries)
       prove tree.copies_in_menu(menu.choices, label) > 0
         and is_up_to_date(label, entry, design.memory)
-      added += 1
+      added.push(entry.name)
     }
   }
 
@@ -348,7 +352,7 @@ fn choices_in(menu: Menu) -> Set<(Bool, Text)> {
 data Revision {
   menu: Menu,
   known: Set<Text>,
-  unlisted: Size,
+  unlisted: List<Row>,
   kept: Size,
   overrides: List<Override>,
 }
@@ -368,8 +372,8 @@ fn revise_all(before: Menu, listed: Map<Text, Entry>, memory: Memory) -> Revisio
     }
   }
 
-  var menu = before, known = Set<Text>(), unlisted: Size = 0, kept: Size = 0
-  var overrides = List<Override>()
+  var menu = before, known = Set<Text>(), kept: Size = 0
+  var unlisted = List<Row>(), overrides = List<Override>()
   rows = timing.outline(before)
   for at, row in rows {
     invariant is_rearranged(before, menu) and menu.greeting == before.greeting
@@ -412,7 +416,7 @@ fn revise_all(before: Menu, listed: Map<Text, Entry>, memory: Memory) -> Revisio
         if prompt != row.prompt { overrides.push(Override { row, replacement: prompt }) }
       }
     } else if row.is_reason {
-      unlisted += 1
+      unlisted.push(row)
     }
   }
 

@@ -114,13 +114,14 @@ test "next month's counts go to the reasons wherever they've been moved" {
   next = reload(moved, today.replace("payments,300,2.5", "Payments,500,3"))
   expect sketch(next.design.menu.choices) == "payments sales billing(refunds) outages"
   expect next.design.menu.choices[0] == samples.reason("payments", 30, 500)
-  expect next.added == 0 and next.unlisted == 0
+  expect next.added.is_empty() and next.unlisted.is_empty()
 }
 
 test "a later file keeps the reasons and the words that it leaves out" {
   next = reload(load(today), ",outages,7,2,,,,\n")
   expect sketch(next.design.menu.choices) == "sales billing(refunds payments) outages"
-  expect next.unlisted == 3 and lines_to_record(next.design).is_empty()
+  expect next.unlisted.map(row => row.name) == ["sales", "refunds", "payments"]
+  expect lines_to_record(next.design).is_empty()
 }
 
 test "the design remembers the words and the length that files last gave" {
@@ -161,7 +162,7 @@ test "new reasons go at the end of their menus, and need recording" {
   )
   expect sketch(next.design.menu.choices)
     == "sales billing(refunds payments fees) outages travel(sims rates)"
-  expect next.added == 3 and lines_to_record(next.design).size == 4
+  expect next.added == ["fees", "sims", "rates"] and lines_to_record(next.design).size == 4
 }
 
 test "a full menu's new reason joins its more options, wherever that's been moved" {
@@ -211,7 +212,7 @@ test "loading the same file again doesn't undo a move" (steps: List<Growth>) {
   best = advice.suggestions(first.menu).first() else return
   moved = Design { ..first, menu: first.menu.moved(best.move) }
   expect reload(moved, rows)
-    == Update { design: moved, added: 0, unlisted: 0, kept: 0, overrides: [] }
+    == Update { design: moved, added: [], unlisted: [], kept: 0, overrides: [] }
 }
 
 test "a later file's greeting row changes its length, and any words that it gives" {

@@ -70,9 +70,9 @@ fn State.unsaved(take file: DesignFile, take app: App) -> State {
 
 fn State.loaded(take file: DesignFile, update: Update) -> State {
   var app = App.new(update.design)
-  app.notice =
-    "Loaded. New reasons: {update.added}. Not in the file, so unchanged: {update.unlisted}.\n"
-      + "Your prompts kept because their rows repeat: {update.kept}."
+  app.notice = "Loaded. New reasons: {update.added.size}. "
+    + "Not in the file, so unchanged: {update.unlisted.size}.\n"
+    + "Your prompts kept because their rows repeat: {update.kept}."
   State.unsaved(file, app)
 }
 

@@ -8,14 +8,10 @@ pub type Answer = load | decline
 
 // Returns none until the manager answers.
 pub fn ask(update: Update) -> Answer? {
-  ui.panel("Load this file?", height: :fill, () => {
-    ui.scroll_list("changes", update.overrides.size + 1, at => if at == 0 {
-      count = update.overrides.size.with_noun("prompt", "prompts")
-      ui.text("It would change {count} of yours:", style: Style { bold: true })
-    } else {
-      ui.text(describe(update.overrides[at - 1]))
-    })
-  })
+  lines = lines_for(update)
+  ui.panel("Load this file?", height: :fill, () => ui.scroll_list("changes", lines.size, at => {
+    ui.text(lines[at].text, style: Style { bold: lines[at].is_heading })
+  }))
 
   ui.label(" Loading can't be undone. ↑ ↓ scroll the list.", style: Style { color: :yellow })
   ui.key_help()
@@ -27,11 +23,40 @@ pub fn ask(update: Update) -> Answer? {
   none
 }
 
+data Line { text: Text, is_heading: Bool = false }
+
+fn lines_for(update: Update) -> List<Line> {
+  var lines = List<Line>()
+  if not update.overrides.is_empty() {
+    heading = "It would change {update.overrides.size.with_noun("prompt", "prompts")} of yours:"
+    add_list(edit lines, heading, update.overrides.map(each => describe(each)))
+  }
+
+  if update.may_count_twice() {
+    added = update.added.size.with_noun("reason", "reasons")
+    add_list(edit lines, "It would add {added}:", update.added.map(name => "  {name}"))
+
+    unlisted = update.unlisted.size.with_noun("reason", "reasons")
+    calls = update.unlisted.map(row => "  {row.name}: {row.calls.with_noun("call", "calls")}")
+    add_list(edit lines, "It leaves out {unlisted}, whose calls would still be counted:", calls)
+  }
+
+  lines
+}
+
+fn add_list(edit lines: List<Line>, heading: Str, items: [Text]) {
+  if not lines.is_empty() { lines.push(Line { text: " " }) }
+  lines.push(Line { text: heading, is_heading: true })
+  for text in items { lines.push(Line { text }) }
+}
+
 // The keys tell apart two choices with one name.
 fn describe(override: Override) -> Text {
   row = override.row
   keys = row.digits.map(digit => "{digit}").join("-")
-  "{row.name} ({keys})\n  Yours:  {quoted(row.prompt)}\n  File's: {quoted(override.replacement)}"
+  "  {row.name} ({keys})\n"
+    + "    Yours:  {quoted(row.prompt)}\n"
+    + "    File's: {quoted(override.replacement)}"
 }
 
 fn quoted(prompt: Prompt) -> Text { "\"{prompt.words}\", {seconds(prompt.length)} s" }

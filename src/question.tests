@@ -64,3 +64,31 @@ test "the keys say which more options a row would change" {
   text = read_through(loading.update(design, later))
   expect text.contains("moreoptions(0)Yours") and text.contains("moreoptions(0-0)Yours")
 }
+
+test "every reason that's added or left out can be read, below my prompts" {
+  (count, size) = each((1, 1), (40, 1), (2, 9))
+  before = List.filled_by(count, i => long_text("old{i}", size, " "))
+  after = List.filled_by(count, i => long_text("new{i}", size, " "))
+  text = read_through(
+    update_for(
+      before.map(name => "{name},1000000000,2,") + ["kept,1,2,"],
+      after.map(name => "{name},1,2,") + ["kept,1,3,"],
+    )
+  )
+
+  added = count.with_noun("reason", "reasons")
+  expected = `File's: "For kept", 3.0 s`
+    + "It would add {added}: {after.join("")}"
+    + "It leaves out {added}, whose calls would still be counted:"
+    + before.map(name => "{name}: 1,000,000,000 calls").join("")
+  expect text.ends_with(expected.replace(" ", ""))
+}
+
+test "a file that only adds reasons, or only leaves some out, is asked only about prompts" {
+  after: List<Text> = each(["a,1,3,"], ["a,1,3,", "b,1,2,", "c,1,2,"])
+  expect read_through(update_for(["a,1,2,", "b,1,2,"], after))
+    == `It would change 1 prompt of yours: a (1) Yours: "For a", 2.0 s File's: "For a", 3.0 s`.replace(
+      " ",
+      "",
+    )
+}
