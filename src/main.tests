@@ -58,6 +58,38 @@ test "a mistake in the reasons is reported with its line" {
   expect main() == 1 and has_logged("reasons.csv: line 4: calls must be")
 }
 
+test "a misspelled heading is refused, and no design is saved" {
+  run_as_written()
+  Fs.files["reasons.csv"] =
+    concat(["name,calls,seconds,recored\nsales,100,3,yes\nrefunds,50,2,no\n"])
+  Stdin.after(1s, "q")
+  expect main() == 1 and has_logged("recored") and not Fs.files.has("menu.json")
+  expect has_logged("name, calls, seconds, kind, menu, words, digit, recorded")
+}
+
+test "a later file with a misspelled heading leaves the design as it was" {
+  run_as_written()
+  Stdin.after(1s, "q")
+  expect main() == 0
+
+  before = copy Fs.files["menu.json"]
+  Fs.files["reasons.csv"] = concat(["name,calls,seconds,wrods\nsales,99,5,To buy\n"])
+  Stdin.after(1s, "q")
+  expect main() == 1 and has_logged("wrods") and Fs.files["menu.json"] == before
+}
+
+test "a column of notes, or one with no heading, is ignored" {
+  run_as_written()
+  Fs.files["reasons.csv"] = concat([
+    "name,calls,seconds,recorded,Notes for May,\n",
+    "sales,100,3,yes,busy,\nrefunds,50,2,no,,\n",
+  ])
+  Stdin.after(1s, "q")
+  expect main() == 0 and Stdout.out.contains("550.0 s")
+  expect saved.decode(io.read("menu.json")).to_record().map(line => line.text)
+    == ["For refunds, press 2."]
+}
+
 test "a new design needs reasons" {
   run_as_written()
   Env.arguments = ["menu.json"]
