@@ -1,3 +1,5 @@
+import ./samples { Pick }
+
 const header = "kind,name,calls,seconds,menu,digit,recorded\n"
 
 fn complaint(text: Str) -> Text {
@@ -53,3 +55,55 @@ test "a file that can't be a menu is refused" {
 }
 
 test "no text makes the reader panic" (rows: Text) { _ = complaint(header + rows) }
+
+const readme_columns: List<Text> = [
+  "kind", "name", "calls", "seconds", "menu", "digit", "recorded", "words",
+]
+
+// What may stand in a heading's place.
+type Slip = dropped(Pick) | doubled(Pick) | capitals | prefixed(Pick) | blank | other(Text)
+
+fn slipped(heading: Str, slip: Slip) -> Text {
+  match slip {
+    :dropped(pick) => heading[..pick % heading.size] + heading[pick % heading.size + 1..]
+    :doubled(pick) => heading[..pick % heading.size + 1] + heading[pick % heading.size..]
+    :capitals => heading.upper_ascii()
+    :prefixed(pick) => ["note", " NOTES on ", "not ", "my notes on "][pick % 4] + heading
+    :blank => " "
+    :other(text) => prompt.tidied(text)
+  }
+}
+
+const full_rows: List<Text> = [
+  "menu,billing,,3,,,,",
+  "reason,refunds,20,4,billing,7,no,To be repaid",
+]
+
+fn sheet_of(headings: [Text], rows: [Text]) -> Text {
+  quoted = headings.map(heading => "\"{heading.replace(`"`, `""`)}\"")
+  "{quoted.join(",")}\n{rows.join("\n")}"
+}
+
+test "no column is ignored unless its heading is blank or begins with note" (
+  column: Pick,
+  slip: Slip,
+) {
+  at = column % readme_columns.size
+  heading = slipped(readme_columns[at], slip)
+  var headings = copy readme_columns
+  headings[at] = heading
+
+  intended = parse(sheet_of(readme_columns, full_rows))
+  meaning = heading.trim().lower_ascii()
+  if meaning == readme_columns[at] {
+    expect parse(sheet_of(headings, full_rows)) == intended
+  } else if meaning.is_empty() or meaning.starts_with("note") {
+    expect parse(sheet_of(readme_columns + [heading], full_rows.map(row => "{row},no"))) == intended
+  } else if readme_columns.has(meaning) {
+    expect parse(sheet_of(headings, full_rows)) fails Mistake { line: 1, .. }
+  } else {
+    message = complaint(sheet_of(headings, full_rows))
+    expect message.starts_with("line 1: ") and message.contains("\"{heading}\"")
+    expect readme_columns.all(known => message.contains(known))
+  }
+}
