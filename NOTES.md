@@ -5,7 +5,6 @@
 - **What is a single move?** Here it takes one choice, with all that's under it, to any position in any menu that has a free digit. The program can't tell whether callers would look for it there, so the manager judges that. Making or dissolving a submenu isn't a move.
 - **Who reserves digits?** Here the first file of reasons does, and they're fixed for the life of that design. If it reserves none, all ten are free.
 - **May "more options" be offered first?** Here the best move often puts it there, since only seconds count. It could instead be held to the last key.
-- **Should an unknown column be refused?** Here it's ignored, so that a sheet can have notes. But so is a misspelled `recorded` or `digit`, and the script may then lack lines.
 - **Where should a design go that can't be saved?** Here it's printed at the end, so it's lost if the terminal is closed. It could instead go to a second file.
 
 ## Rules that must always hold
@@ -22,6 +21,7 @@
 - A menu's choices get the free digits in spoken order: 1 to 9, then 0. At least two digits have to stay free.
 - Reserved digits are announced at the end of each menu, so they add to nobody's wait, and their callers aren't counted.
 - A reason has up to 1,000,000,000 calls, and a prompt takes from 0.1 s to a day. A finer time, such as 3.47, is refused and not rounded.
+- A first or later file with an unknown heading is refused, and the message names the first such heading and the known ones. One that's blank, or begins with "note" in any case, is ignored. No heading may be there twice, even a note's, unless it's empty.
 - A new submenu can't have the name of another, whatever its case. Only loading repeats one, "more options", and a later file's row for that changes them all.
 - If a move's choice or menu shares its name, the description adds the keys that reach the choice before and after, as in "(0-0 → 1)".
 - Moving the last choice out of a submenu removes that submenu, and the saving includes its prompt.

@@ -86,6 +86,7 @@ fn read_entries(text: Str) -> List<Entry> {
   claim if succeeds { has_parents_first(result) and has_unique_names(result) }
 
   var reader = csv.named_reader(text, ',')
+  for heading in reader.names { check_heading(reader, prompt.tidied(heading)) }
   reader.rename_columns(name => prompt.tidied(name).lower_ascii())
   for column in ["name", "calls", "seconds"] {
     if not reader.names.has(column) { fail mistake(reader, "there's no column \"{column}\"") }
@@ -114,6 +115,20 @@ fn read_entries(text: Str) -> List<Entry> {
   }
 
   entries
+}
+
+const known_headings: List<Text> = [
+  "name", "calls", "seconds", "kind", "menu", "words", "digit", "recorded",
+]
+
+// A misspelled column would read as a blank one, so only notes may go unread.
+fn check_heading(reader: csv.Reader, heading: Str) {
+  name = heading.lower_ascii()
+  if known_headings.has(name) or name.is_empty() or name.starts_with("note") { return }
+  fail mistake(
+    reader,
+    "the heading \"{heading}\" isn't one of {known_headings.join(", ")}, and doesn't begin with \"note\"",
+  )
 }
 
 fn parent_of(reader: csv.Reader, entries: [Entry], positions: Map<Text, Size>) -> Size? {
