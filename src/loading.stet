@@ -207,6 +207,18 @@ pub spec fn repeats(entry: Entry, memory: Memory) -> Bool {
     and if entry.words is some(words) { given.words == some(words) } else { true }
 }
 
+// Whether the prompt differs from the remembered one, or none is remembered.
+pub spec fn is_mine(label: Label, memory: Memory) -> Bool {
+  remembered = if label.calls is none { memory.submenus } else { memory.reasons }
+  given = remembered.get(unicode.name_key(label.name)) else return true
+  label.prompt.length != given.length
+    or if given.words is some(words) {
+      label.prompt.words != words
+    } else {
+      label.prompt.words != "For {label.name}"
+    }
+}
+
 // Whether the label has the row's calls. Unless the row repeats, it also has its length, and any
 // words that it gives.
 pub spec fn is_up_to_date(label: Label, entry: Entry, memory: Memory) -> Bool {
@@ -222,6 +234,53 @@ pub spec fn keeps_greeting(before: Menu, after: Menu, entries: [Entry]) -> Bool 
   has = after.greeting else return false
   has.words == had.words
     or any entry in entries { entry.kind is :greeting and entry.words == some(has.words) }
+}
+
+// Whether the menu has a reason with this name key.
+pub spec fn has_reason(menu: Menu, key: Text) -> Bool {
+  any place: Place {
+    tree.label_at(menu.choices, place) is some(label)
+      and label.calls is not none
+      and unicode.name_key(label.name) == key
+  }
+}
+
+pub spec fn lists_reason(entries: [Entry], name: Text) -> Bool {
+  any entry in entries {
+    entry.kind is :reason(_) and unicode.name_key(entry.name) == unicode.name_key(name)
+  }
+}
+
+// Whether the menu has this reason or submenu, whatever its calls, and with this prompt.
+pub spec fn offers(menu: Menu, label: Label, prompt: Prompt) -> Bool {
+  any other: Label {
+    tree.copies_in_menu(menu.choices, other) > 0
+      and other.name == label.name
+      and (other.calls is none) == (label.calls is none)
+      and other.prompt == prompt
+  }
+}
+
+// Whether each of the manager's prompts is still in `after`, and the file doesn't both add a reason
+// and leave one out.
+pub spec fn spoils_nothing(design: Design, entries: [Entry], after: Menu) -> Bool {
+  keeps_mine = every place: Place {
+    if tree.label_at(design.menu.choices, place) is some(label) and is_mine(label, design.memory) {
+      offers(after, label, label.prompt)
+    }
+  }
+
+  adds_none = every entry in entries {
+    if entry.kind is :reason(_) { has_reason(design.menu, unicode.name_key(entry.name)) }
+  }
+
+  lists_all = every place: Place {
+    if tree.label_at(design.menu.choices, place) is some(label) and label.calls is not none {
+      lists_reason(entries, label.name)
+    }
+  }
+
+  keeps_mine and (adds_none or lists_all)
 }
 
 // A later file changes counts and prompts, and adds reasons. It doesn't rearrange anything.
@@ -249,15 +308,57 @@ pub fn update(design: Design, entries: [Entry]) -> Update fails Mistake {
     }
   }
 
-  // One that it leaves out keeps its prompt and its count.
+  // One that it leaves out keeps its prompt and its count, and is listed with that count.
   claim if succeeds {
     every place: Place {
-      if tree.label_at(design.menu.choices, place) is some(label) and label.calls is not none {
-        (any entry in entries {
-          entry.kind is :reason(_) and unicode.name_key(entry.name) == unicode.name_key(label.name)
-        }) or tree.copies_in_menu(result.design.menu.choices, label) > 0
+      if tree.label_at(design.menu.choices, place) is some(label)
+          and label.calls is some(calls)
+          and not lists_reason(entries, label.name) {
+        tree.copies_in_menu(result.design.menu.choices, label) > 0
+          and any row in result.unlisted { row.name == label.name and row.calls == calls }
       }
     }
+  }
+
+  // One that's new is listed too.
+  claim if succeeds {
+    every entry in entries {
+      if entry.kind is :reason(_) {
+        has_reason(design.menu, unicode.name_key(entry.name)) or result.added.has(entry.name)
+      }
+    }
+  }
+
+  // A row that repeats leaves its reason's or its submenu's prompt alone.
+  claim if succeeds {
+    every place: Place {
+      every entry in entries {
+        if tree.label_at(design.menu.choices, place) is some(label)
+            and entry.is_choice()
+            and unicode.name_key(entry.name) == unicode.name_key(label.name)
+            and repeats(entry, design.memory) {
+          offers(result.design.menu, label, label.prompt)
+        }
+      }
+    }
+  }
+
+  // Each of the manager's prompts stays, or is listed with what takes its place.
+  claim if succeeds {
+    every place: Place {
+      if tree.label_at(design.menu.choices, place) is some(label)
+          and is_mine(label, design.memory) {
+        offers(result.design.menu, label, label.prompt) or any each in result.overrides {
+          each.row.place == place
+            and each.row.prompt == label.prompt
+            and offers(result.design.menu, label, each.replacement)
+        }
+      }
+    }
+  }
+
+  claim if succeeds and not result.needs_consent() {
+    spoils_nothing(design, entries, result.design.menu)
   }
 
   // The greeting keeps its words, unless the file gives others.
@@ -269,7 +370,7 @@ pub fn update(design: Design, entries: [Entry]) -> Update fails Mistake {
     invariant keeps_greeting(design.menu, menu, entries)
     invariant every key, each in listed { entries.has(each) and key == unicode.name_key(each.name) }
     invariant every i in 0..at {
-      if entries[i].kind is :reason(_) {
+      if entries[i].is_choice() {
         listed.get(unicode.name_key(entries[i].name)) == some(entries[i])
       }
     }
@@ -282,19 +383,15 @@ pub fn update(design: Design, entries: [Entry]) -> Update fails Mistake {
   }
 
   revision = revise_all(menu, listed, design.memory)
-  menu = revision.menu
+  menu = copy revision.menu
   spec revised_menu = menu
   prove every place: Place {
-    if tree.label_at(design.menu.choices, place) is some(label) and label.calls is not none {
-      (any entry in entries {
-        entry.kind is :reason(_) and unicode.name_key(entry.name) == unicode.name_key(label.name)
-      }) or tree.copies_in_menu(menu.choices, label) > 0
+    if tree.label_at(design.menu.choices, place) is some(label) {
+      tree.copies_in_menu(menu.choices, label_after(label, listed, design.memory)) > 0
     }
   } by {
     if tree.label_at(design.menu.choices, place) is some(label) {
-      if tree.label_at(menu.choices, place) == some(label) {
-        tree.is_counted(menu.choices, place, label)
-      }
+      tree.is_counted(menu.choices, place, label_after(label, listed, design.memory))
     }
   }
 
@@ -308,6 +405,12 @@ pub fn update(design: Design, entries: [Entry]) -> Update fails Mistake {
             and unicode.name_key(label.name) == unicode.name_key(done.name)
             and is_up_to_date(label, done, design.memory)
         }
+      }
+    }
+
+    invariant every done in entries[..at] {
+      if done.kind is :reason(_) {
+        revision.known.has(unicode.name_key(done.name)) or added.has(done.name)
       }
     }
 
@@ -361,14 +464,16 @@ data Revision {
 fn revise_all(before: Menu, listed: Map<Text, Entry>, memory: Memory) -> Revision {
   proved require every key, each in listed { key == unicode.name_key(each.name) }
   claim is_rearranged(before, result.menu) and result.menu.greeting == before.greeting
-  claim keeps_unlisted(before, result.menu, listed)
-  claim every key in result.known {
-    if listed.get(key) is some(entry) and entry.kind is :reason(_) {
-      any label: Label {
-        tree.copies_in_menu(result.menu.choices, label) > 0
-          and unicode.name_key(label.name) == key
-          and is_up_to_date(label, entry, memory)
-      }
+  claim every place: Place {
+    if tree.label_at(before.choices, place) is some(label) {
+      tree.label_at(result.menu.choices, place) == some(label_after(label, listed, memory))
+    }
+  }
+
+  claim every key in result.known { has_reason(before, key) }
+  claim every place: Place {
+    if tree.label_at(before.choices, place) is some(label) {
+      is_noted(result, place, label, listed, memory)
     }
   }
 
@@ -377,32 +482,34 @@ fn revise_all(before: Menu, listed: Map<Text, Entry>, memory: Memory) -> Revisio
   rows = timing.outline(before)
   for at, row in rows {
     invariant is_rearranged(before, menu) and menu.greeting == before.greeting
-    invariant keeps_unlisted(before, menu, listed)
     invariant every place: Place {
-      tree.label_at(menu.choices, place)?.name == tree.label_at(before.choices, place)?.name
-    }
-
-    invariant every key in known {
-      any done in rows[..at] {
-        done.is_reason
-          and unicode.name_key(done.name) returns _
-          and unicode.name_key(done.name) == key
+      if tree.label_at(before.choices, place) is some(label) {
+        tree.label_at(menu.choices, place) == some(label)
+          or tree.label_at(menu.choices, place) == some(label_after(label, listed, memory))
       }
     }
 
     invariant every done in rows[..at] {
-      if done.is_reason
-          and listed.get(unicode.name_key(done.name)) is some(entry)
-          and entry.kind is :reason(_) {
-        tree.label_at(menu.choices, done.place) is some(label)
-          and label.name == done.name
-          and is_up_to_date(label, entry, memory)
-      }
+      tree.label_at(menu.choices, done.place)
+        == some(label_after(timing.item_of(done).label, listed, memory))
     }
+
+    invariant every key in known { has_reason(before, key) }
+    invariant every done in rows[..at] {
+      is_noted(
+        Revision { menu: before, known, unlisted, kept: 0, overrides },
+        done.place,
+        timing.item_of(done).label,
+        listed,
+        memory,
+      )
+    }
+
+    prove tree.label_at(before.choices, row.place) == some(timing.item_of(row).label)
 
     key = unicode.name_key(row.name)
     if row.is_reason { known.add(key) }
-    if listed.get(key) is some(entry) and (entry.kind is :reason(_)) == row.is_reason {
+    if listed.get(key) is some(entry) and entry.is_reason() == row.is_reason {
       is_repeated = memory.is_repeated(entry)
       prompt = if is_repeated {
         row.prompt
@@ -417,16 +524,6 @@ fn revise_all(before: Menu, listed: Map<Text, Entry>, memory: Memory) -> Revisio
       }
     } else if row.is_reason {
       unlisted.push(row)
-    }
-  }
-
-  prove every row in rows {
-    if tree.label_at(menu.choices, row.place) is some(label) {
-      tree.copies_in_menu(menu.choices, label) > 0
-    }
-  } by {
-    if tree.label_at(menu.choices, row.place) is some(label) {
-      tree.is_counted(menu.choices, row.place, label)
     }
   }
 
@@ -470,6 +567,7 @@ fn revised(take menu: Menu, place: Place, prompt: Prompt, kind: sheet.Kind) -> M
 fn placed(take menu: Menu, take choice: Choice, parent: Size?, entries: [Entry]) -> Menu {
   proved require tree.choice_fits(choice, menu.keypad.free.size)
   claim loses_nothing(menu, result) and result.greeting == menu.greeting
+  claim keeps_labels(menu, result)
   claim every label: Label {
     if label.calls is not none {
       tree.copies_in_menu(result.choices, label)

@@ -155,6 +155,10 @@ pub fn Menu.with_added(take self, place: [Size], take choice: Choice) -> Menu {
     }
   }
 
+  claim every label: Label {
+    tree.copies_in_menu(result.choices, label) >= tree.copies_in_menu(@choices, label)
+  }
+
   tree.append(edit @choices, place, choice, @keypad.free.size)
   self
 }

@@ -358,6 +358,11 @@ pub fn append(edit choices: List<Choice>, place: [Size], take choice: Choice, ro
     }
   }
 
+  // So does every submenu that was there.
+  claim every label: Label {
+    copies_in_menu(choices, label) >= copies_in_menu(old choices, label)
+  }
+
   if place is [position, ..] {
     :submenu(inner) =
       edit choices[position].target else panic("a place only passes through submenus")
