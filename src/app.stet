@@ -52,6 +52,8 @@ pub type App {
   claim every pub method except [note_script_written, mark_recorded] {
     @report.design.ordered == old @report.design.ordered
   }
+  // No key makes a prompt of mine look like a file's, or forgets what a file gave.
+  claim every pub method { @report.design.memory == old @report.design.memory }
   // A change can't go unnoticed by the code that saves it.
   claim every method {
     @revision > old @revision

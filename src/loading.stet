@@ -57,6 +57,9 @@ pub fn first_design(entries: [Entry]) -> Design fails Mistake {
     }
   }
 
+  // Loading it again would change no prompt.
+  claim if succeeds and sheet.has_unique_names(entries) { remembers(result.memory, entries) }
+
   reserved = entries.filter_map(entry => {
     :reserved(digit) = entry.kind else return none
     Reserved { digit, prompt: entry.prompt() }
@@ -74,7 +77,9 @@ pub fn first_design(entries: [Entry]) -> Design fails Mistake {
   }
 
   var memory = Memory {}
-  for entry in entries {
+  for at, entry in entries {
+    invariant if sheet.has_unique_names(entries) { remembers(memory, entries[..at]) }
+
     if entry.is_choice() { memory.remember(entry, is_new: true) }
   }
 
@@ -205,6 +210,12 @@ pub spec fn repeats(entry: Entry, memory: Memory) -> Bool {
   remembered.get(unicode.name_key(entry.name)) is some(given)
     and given.length == entry.length
     and if entry.words is some(words) { given.words == some(words) } else { true }
+}
+
+pub spec fn remembers(memory: Memory, entries: [Entry]) -> Bool {
+  every entry in entries {
+    if entry.is_choice() { repeats(entry, memory) }
+  }
 }
 
 // Whether the prompt differs from the remembered one, or none is remembered.
@@ -361,6 +372,9 @@ pub fn update(design: Design, entries: [Entry]) -> Update fails Mistake {
     spoils_nothing(design, entries, result.design.menu)
   }
 
+  // Loading it again would change no prompt.
+  claim if succeeds { remembers(result.design.memory, entries) }
+
   // The greeting keeps its words, unless the file gives others.
   claim if succeeds { keeps_greeting(design.menu, result.design.menu, entries) }
 
@@ -436,9 +450,14 @@ pub fn update(design: Design, entries: [Entry]) -> Update fails Mistake {
 
 // Remembers the rows of a later file, which has turned the design's menu into `after`.
 fn memory_after(design: Design, after: Menu, entries: [Entry]) -> Memory {
+  proved require sheet.has_unique_names(entries)
+  claim remembers(result, entries)
+
   made = choices_in(after).difference(choices_in(design.menu))
   var memory = design.memory
-  for entry in entries {
+  for at, entry in entries {
+    invariant remembers(memory, entries[..at])
+
     is_new = made.has((entry.is_reason(), unicode.name_key(entry.name)))
     if entry.is_choice() { memory.remember(entry, is_new) }
   }

@@ -19,6 +19,9 @@ import ./view
 // Nothing else writes a file, so nothing can get round the checks that those two make.
 claim never uses files except [files.read, DesignFile.save, save_script]
 
+// A later file gets into the design only through those two, which ask first if they have to.
+claim never uses State.loaded except [with_sheet, State.ask_about]
+
 // Designs a spoken phone menu, which is kept in the file DESIGN.
 data Options {
   design: cli.File,
@@ -52,6 +55,15 @@ fn open_state(take file: DesignFile, existing: Design?, csv_path: Path?) -> Stat
 }
 
 fn with_sheet(take file: DesignFile, existing: Design?, text: Str) -> State {
+  // Before any question is answered, the design is as it was saved, or the file has done no harm.
+  claim if succeeds and existing is some(design) and sheet.parse(text) returns entries {
+    if result.pending is none {
+      loading.spoils_nothing(design, entries, result.app.report.design.menu)
+    } else {
+      identical(result.app.report.design, design) and not result.has_unsaved_changes()
+    }
+  }
+
   entries = sheet.parse(text)
   design = existing else return State.unsaved(file, App.new(loading.first_design(entries)))
   update = loading.update(design, entries)
@@ -77,6 +89,11 @@ fn State.loaded(take file: DesignFile, update: Update) -> State {
 }
 
 fn State.ask_about(edit self, update: Update) {
+  // Any answer but yes leaves the design as it was, and gives nothing more to save.
+  claim question.ask(_) returned some(:load)
+    or (identical(@app.report.design, old @app.report.design)
+      and @has_unsaved_changes() == (old self).has_unsaved_changes())
+
   answer = question.ask(update) else return
   match answer {
     :load => self = State.loaded(@store.file, update)

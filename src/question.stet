@@ -8,6 +8,8 @@ pub type Answer = load | decline
 
 // Returns none until the manager answers.
 pub fn ask(update: Update) -> Answer? {
+  claim if result == some(:load) { ui.is_pressed(:char('y'), _, _) returned true }
+
   lines = lines_for(update)
   ui.panel("Load this file?", height: :fill, () => ui.scroll_list("changes", lines.size, at => {
     ui.text(lines[at].text, style: Style { bold: lines[at].is_heading })
