@@ -5,13 +5,17 @@ import time
 from terminal import Program
 
 count = int(os.environ.get("REASONS", 1000))
+end_key = "\x1b[F"
 steps = [("", "Saves"), ("b", "Moved"), ("m", "Seconds saved"), ("\ru", "Undone."), ("vw", "Wrote")]
 
 
-def try_menu(name, rows):
+def write_sheet(name, rows):
     with open(f"{name}.csv", "w") as file:
         file.write("kind,name,calls,seconds,menu\n" + "".join(f"{row}\n" for row in rows))
 
+
+def try_menu(name, rows):
+    write_sheet(name, rows)
     began = time.monotonic()
     program = Program(f"{name}.json", "--load", f"{name}.csv")
     for keys, expected in steps:
@@ -23,6 +27,16 @@ def try_menu(name, rows):
     program.press("", "New reasons: 0.")
     program.quit()
     print(f"{name}: loaded again at {time.monotonic() - began:.2f} s")
+
+    # With every reason respelled, the question lists them all twice.
+    write_sheet(name, [row.replace("reason,r", "reason,s") for row in rows])
+    program = Program(f"{name}.json", "--load", f"{name}.csv")
+    program.press("", f"It would add {count:,} reasons:")
+    program.press(end_key, " calls ")
+    print(f"{name}: asked at {time.monotonic() - began:.2f} s")
+    program.press("y", f"New reasons: {count}.")
+    program.quit()
+    print(f"{name}: loaded twice as many at {time.monotonic() - began:.2f} s")
 
 
 def reason(number, menu):
