@@ -61,4 +61,4 @@ fn describe(override: Override) -> Text {
     + "    File's: {quoted(override.replacement)}"
 }
 
-fn quoted(prompt: Prompt) -> Text { "\"{prompt.words}\", {seconds(prompt.length)} s" }
+fn quoted(prompt: Prompt) -> Text { "{seconds(prompt.length)} s, \"{prompt.words}\"" }

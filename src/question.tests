@@ -51,7 +51,7 @@ test "all of my prompts and the file's can be read, however long" {
   for i in 0..count {
     expect text.contains("r{i}(")
     expect text.contains(
-      "Yours: \"{mine[i]}\", 2.0 s File's: \"{theirs[i]}\", 3.5 s".replace(" ", "")
+      "Yours: 2.0 s, \"{mine[i]}\" File's: 3.5 s, \"{theirs[i]}\"".replace(" ", "")
     )
   }
 }
@@ -77,7 +77,7 @@ test "every reason that's added or left out can be read, below my prompts" {
   )
 
   added = count.with_noun("reason", "reasons")
-  expected = `File's: "For kept", 3.0 s`
+  expected = `File's: 3.0 s, "For kept"`
     + "It would add {added}: {after.join("")}"
     + "It leaves out {added}, whose calls would still be counted:"
     + before.map(name => "{name}: 1,000,000,000 calls").join("")
@@ -87,7 +87,7 @@ test "every reason that's added or left out can be read, below my prompts" {
 test "a file that only adds reasons, or only leaves some out, is asked only about prompts" {
   after: List<Text> = each(["a,1,3,"], ["a,1,3,", "b,1,2,", "c,1,2,"])
   expect read_through(update_for(["a,1,2,", "b,1,2,"], after))
-    == `It would change 1 prompt of yours: a (1) Yours: "For a", 2.0 s File's: "For a", 3.0 s`.replace(
+    == `It would change 1 prompt of yours: a (1) Yours: 2.0 s, "For a" File's: 3.0 s, "For a"`.replace(
       " ",
       "",
     )

@@ -117,8 +117,8 @@ test "it asks before a file changes my prompt, until I agree" with scenarios {
   with_example(() => {
     make_my_edit()
     declined = load(reworded)
-    expect screen(declined).contains(`Yours: "To join us", 2.0 s`)
-    expect screen(declined).contains(`File's: "To become a customer", 6.0 s`)
+    expect screen(declined).contains(`Yours: 2.0 s, "To join us"`)
+    expect screen(declined).contains(`File's: 6.0 s, "To become a customer"`)
     press(declined, "n")
     expect shows_total(declined, "1,585,575.0")
     quit(declined)
