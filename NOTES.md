@@ -1,11 +1,7 @@
 # Notes
 
 ## Open questions
-- **When does a caller press?** The spec doesn't say. Here every caller hears the greeting, and then each menu from its start to the end of the prompt that they need. Nobody dials ahead or picks wrongly, and pressing takes no time.
-- **What is a single move?** Here it takes one choice, with all that's under it, to any position in any menu that has a free digit. The program can't tell whether callers would look for it there, so the manager judges that. Making or dissolving a submenu isn't a move.
-- **Who reserves digits?** Here the first file of reasons does, and they're fixed for the life of that design. If it reserves none, all ten are free.
-- **May "more options" be offered first?** Here the best move often puts it there, since only seconds count. It could instead be held to the last key.
-- **Where should a design go that can't be saved?** Here it's printed at the end, so it's lost if the terminal is closed. It could instead go to a second file.
+None.
 
 ## Rules that must always hold
 1. No menu offers more choices than it has free digits.
@@ -18,11 +14,15 @@
 8. Unless I answer `y` to the question, nothing from that file reaches my saved design, even if the program is stopped while it asks.
 
 ## Other rules
+- Every caller hears the greeting, and then each menu from its start to the end of their own prompt, where they press. Nobody dials ahead or picks wrongly, and pressing takes no time.
+- A single move takes one choice, with all that's under it, to any position in any menu that has a free digit. The manager judges whether callers would look for it there. Making or dissolving a submenu isn't a move.
+- "More options" counts as any other submenu, so the best move may put it first.
+- The first file fixes the reserved digits for the life of the design. If it reserves none, all ten are free.
 - A menu's choices get the free digits in spoken order: 1 to 9, then 0. At least two digits have to stay free.
 - Reserved digits are announced at the end of each menu, so they add to nobody's wait, and their callers aren't counted.
 - A reason has up to 1,000,000,000 calls, and a prompt takes from 0.1 s to a day. A finer time, such as 3.47, is refused and not rounded.
 - A first or later file with an unknown heading is refused, and the message names the first such heading and the known ones. One that's blank, or begins with "note" in any case, is ignored. No heading may be there twice, even a note's, unless it's empty.
-- A new submenu can't have the name of another, whatever its case. Only loading repeats one, "more options", and a later file's row for that changes them all.
+- A new submenu can't have the name of another, whatever its case. Only loading repeats one, "more options", and a later file's row for that applies to them all.
 - If a move's choice or menu shares its name, the description adds the keys that reach the choice before and after, as in "(0-0 → 1)".
 - Moving the last choice out of a submenu removes that submenu, and the saving includes its prompt.
 - When loading overfills a menu, the rest go under its "more options". If it has none, its last choice goes into a new one, which takes that digit. That prompt is taken to last 2.5 s until the manager corrects it.
@@ -33,7 +33,7 @@
 - The program asks before loading a later file that would change the words or length of a prompt that's mine. It lists each, with its keys, my version and what the file would make of it. It also asks if the file would both add a reason and leave one out, even one with 0 calls, and then lists each that's added, and each that's left out with its calls. `y` loads the whole file, and `n` or Escape loads none of it. Any other valid file loads with no question.
 - A later file's greeting replaces the design's. If that row has no words, and its name isn't the design's greeting, the file is refused.
 - A later file is refused if a reserved row has another digit or other words than the design's. A reserved row's new length is ignored.
-- No key or file of reasons removes a reason. One that a later file leaves out keeps its old count.
+- No key or file of reasons renames or removes a reason. One that a later file leaves out keeps its old count.
 - A recording is known by its words and digit, and is kept for good, so it serves in any menu and after a move back. A new length alone needs no recording.
 - Marking a script as recorded covers the lines of the last one written, even if the menu has changed since. Undo doesn't reverse it.
 - Writing the script replaces that file, unless it's the design or the file of reasons being loaded. It's refused while the design can't be saved, since the design has to remember its lines.
