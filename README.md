@@ -5,7 +5,7 @@ A full-screen terminal program for designing a spoken telephone menu. It assigns
     stet build
     tmp/main menu.json --load example.csv
 
-Press `b` to make the best move, which saves 409,300 seconds a month. Then `v` and `w` write the eight lines to record to script.txt, and `q` quits. Changes are saved in menu.json as you go, so next time run `tmp/main menu.json`. Add `--script FILE` to write the script elsewhere, and `--load` again for a new month's counts. That also replaces the lengths, and any words in the file, even those that you've changed here.
+Press `b` to make the best move, which saves 409,300 seconds a month. Then `v` and `w` write the eight lines to record to script.txt, and `q` quits. Changes are saved in menu.json as you go, so next time run `tmp/main menu.json`. Add `--script FILE` to write the script elsewhere, and `--load` again for a new month's counts.
 
 | Key | What it does |
 |-|-|
@@ -21,7 +21,7 @@ Press `b` to make the best move, which saves 409,300 seconds a month. Then `v` a
 | `?` `q` | List the keys, or quit |
 
 ## The file of reasons
-It's a CSV file in UTF-8, whose rows are in the order that callers hear them today. Only the first three columns are needed. example.csv has most of the others.
+It's a CSV file in UTF-8, whose rows are in the order that callers hear them today. Only the first three columns are needed. example.csv has most of the others. A file with any other heading is refused, unless that heading is blank or begins with "note", in any case.
 
 | Column | What it holds |
 |-|-|
@@ -34,6 +34,13 @@ It's a CSV file in UTF-8, whose rows are in the order that callers hear them tod
 | digit | A reserved row's digit. For a choice, the digit that today's recording says, if that doesn't follow from the order. Below a choice that's out of order or unrecorded, give it for the rest of that menu, or they'll be in the script |
 | recorded | `no` for a prompt that has no recording yet |
 
+## Loading a later file
+A later file always replaces the calls, even those that you've typed. The design remembers the words and length that files last gave each reason and submenu, and a row that only repeats those leaves your prompt alone. Any other row replaces the length, and any words that it gives.
+
+The program asks first if the file would change a prompt of yours, or would both add a reason and leave one out, as a respelled name does. ↑ and ↓ scroll the list. `y` loads the whole file, which can't be undone, and `n` or Escape loads none of it. A prompt is yours if it differs from the remembered one, or if none is remembered. So in a design from an earlier version, each is yours until a file has listed it. Once that design is saved again, the earlier version can't open it.
+
+A reason can't be renamed or removed, and one that a file leaves out keeps its calls. So keep a retired or split reason in the file, with 0 calls.
+
 ## What's proved
 Each proof is about the calls that return. Arithmetic and positions in a menu are checked as the program runs, and aren't proved.
 
@@ -44,10 +51,16 @@ Each proof is about the calls that return. Arithmetic and positions in a menu ar
 
 **Reasons**
 - The first menu has each of the file's reasons once, with its prompt and its calls, and no others.
-- After a later file, each of its reasons is in the menu with its new calls and length, and any words that it gives. Those that it leaves out keep their prompts and calls, and the greeting keeps its words unless the file gives others. That it adds no reason twice, and what it does to submenus, is only tested.
-- Both of those start from the rows as they were read. Reading the CSV's cells, and which submenu and position a row gets, are only tested.
+- After a later file, each of its reasons is in the menu with its new calls. Unless its row repeats, it also has the new length, and any words that the row gives. Those that it leaves out keep their prompts and calls, and the greeting keeps its words unless the file gives others. That it adds no reason twice, and that a submenu gets its row's prompt, are only tested.
+- Both of those start from the rows as they were read. Reading the CSV's headings and cells, and which submenu and position a row gets, are only tested.
 - No key, no undo and no later file loses a reason. Moving, nesting and dissolving keep each reason's prompt and calls, and alter no other prompt, though a submenu may be made or removed. Changing one choice's prompt or calls alters no other choice. That the other choices keep their order in a move, a nesting or a dissolving is only tested, and so is reading what's typed in a form.
 - The list that the screen is drawn from has every choice once, in spoken order, with its own prompt and calls. The digits listed for it reach it after exactly the wait that's listed.
+
+**Later files**
+- A row that repeats leaves its reason's or submenu's prompt alone. After any load, all of that file's rows would repeat, and no key alters what's remembered. That the rest of the memory stays as it was is only tested.
+- A file that loads with no question changes no prompt of yours, and doesn't both add a reason and leave one out.
+- The question is drawn from lists that have each prompt of yours that would change, with both versions, each reason added, and each one left out with its calls. That it asks only when it has to, what the screen prints, and the count of kept prompts are only tested.
+- When it asks, the design is still the saved one, and no answer but `y` changes it. That its file is untouched if you decline, or if the program is stopped there, is only tested.
 
 **Time**
 - The total is the sum of what every caller hears, in the current menu. The longest waits list every reason that has calls, longest first.
@@ -59,7 +72,7 @@ Each proof is about the calls that return. Arithmetic and positions in a menu ar
 - Marking a script as recorded adds just the lines of the last one. No other key, and no later file, alters what's recorded, and no change to the menu alters that script's lines. Which of the first file's prompts count as recorded is only tested.
 
 **Files**
-- The text that's saved reads back as the same design, with every choice, prompt, count, reserved digit and recording. That it isn't refused is proved too, provided that the JSON library's indenting writes no broken character, which is only tested. An edited file that's accepted loses none of its choices.
+- The text that's saved reads back as the same design, with every choice, prompt, count, reserved digit and recording, and all that it remembers. That it isn't refused is proved too, provided that the JSON library's indenting writes no broken character, which is only tested. An edited file that's accepted loses none of its choices.
 - The program writes files only to save the design or the script. Each time it writes the script, it first checks that this file isn't the design or the reasons being loaded. It also first saves the design without the old script's lines, so that they can't be marked as recorded after a crash.
 
 ## What else is only tested
