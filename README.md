@@ -57,7 +57,7 @@ Each proof is about the calls that return. Arithmetic and positions in a menu ar
 - The list that the screen is drawn from has every choice once, in spoken order, with its own prompt and calls. The digits listed for it reach it after exactly the wait that's listed.
 
 **Later files**
-- A row that repeats leaves its reason's or submenu's prompt alone. After any load, all of that file's rows would repeat, and no key alters what's remembered. That the rest of the memory stays as it was is only tested.
+- A row that repeats leaves its reason's or submenu's prompt alone. After any load, that file's rows for those would all repeat, and no key alters what's remembered. That the rest of the memory stays as it was is only tested.
 - A file that loads with no question changes no prompt of yours, and doesn't both add a reason and leave one out.
 - The question is drawn from lists that have each prompt of yours that would change, with both versions, each reason added, and each one left out with its calls. That it asks only when it has to, what the screen prints, and the count of kept prompts are only tested.
 - When it asks, the design is still the saved one, and no answer but `y` changes it. That its file is untouched if you decline, or if the program is stopped there, is only tested.
