@@ -1,5 +1,6 @@
 // A whole phone menu, and every way to change it. A change returns a new menu, so one that's
 // refused leaves nothing half done.
+import ./holds
 import ./keypad { Keypad }
 import ./prompt { Prompt }
 import ./tree { Calls, Choice, Label, Place }
@@ -43,14 +44,16 @@ pub spec fn is_relabeled(before: Menu, after: Menu, place: [Size], label: Label)
   }
 }
 
-// Returns none if any menu would be empty, or have more choices than there are free digits.
+// Returns none if any menu would be empty, have more choices than there are free digits, or have a
+// held choice ahead of one that isn't.
 pub fn Menu.of(take keypad: Keypad, take greeting: Prompt?, take choices: List<Choice>) -> Menu? {
-  claim (result is not none) == tree.menu_fits(choices, keypad.free.size)
+  claim (result is not none)
+    == (tree.menu_fits(choices, keypad.free.size) and holds.menu_in_order(choices))
   claim if result is some(menu) {
     menu.keypad == keypad and menu.greeting == greeting and menu.choices == choices
   }
 
-  if not tree.fits(choices, keypad.free.size) { return none }
+  if not tree.fits(choices, keypad.free.size) or not holds.in_order(choices) { return none }
   Menu { keypad, greeting, choices }
 }
 
@@ -67,7 +70,9 @@ pub fn Menu.moved(self, move: Move) -> Menu {
   }
 
   claim if fails {
-    tree.is_full_at(tree.split_at(@choices, move.from).rest, move.to, @keypad.free.size)
+    split = tree.split_at(@choices, move.from)
+    tree.is_full_at(split.rest, move.to, @keypad.free.size)
+      or tree.breaks_hold_at(split.rest, move.to, split.choice.is_held)
   }
 
   claim if succeeds { is_rearranged(self, result) }
@@ -92,20 +97,22 @@ pub fn Menu.moved(self, move: Move) -> Menu {
   Menu { ..self, choices }
 }
 
-// Puts a new submenu where a choice is, with that choice inside it.
+// Puts a new submenu where a choice is, with that choice inside it. The submenu takes its hold.
 pub fn Menu.nested(self, place: [Size], name: Str, prompt: Prompt) -> Menu {
   claim is_rearranged(self, result)
   claim has_one_more(self, result, Label { name, prompt, calls: none })
   claim tree.lookup(@choices, place) is some(inside)
     and tree.lookup(result.choices, place) is some(made)
     and made.name == name
-    and tree.under(made) == [inside]
+    and made.is_held == inside.is_held
+    and tree.under(made) == [Choice { ..inside, is_held: false }]
 
   choice = tree.choice_at(@choices, place)
-  @replaced(place, Choice { name, prompt, target: :submenu([choice]) })
+  target: tree.Target = :submenu([Choice { ..choice, is_held: false }])
+  @replaced(place, Choice { name, prompt, target, is_held: choice.is_held })
 }
 
-// Puts a submenu's choices where the submenu is.
+// Puts a submenu's choices where the submenu is, so far as holds allow.
 pub fn Menu.dissolved(self, place: [Size]) -> Menu {
   claim if succeeds { is_rearranged(self, result) }
   claim if succeeds {
@@ -117,6 +124,19 @@ pub fn Menu.dissolved(self, place: [Size]) -> Menu {
   :submenu(inner) = tree.choice_at(@choices, place).target else panic("that isn't a submenu")
   var choices = @choices
   tree.replace_at(edit choices, place, inner, @keypad.free.size)
+  holds.put_last(edit choices)
+  Menu { ..self, choices }
+}
+
+// Holds a choice last in its menu, or releases it. Either may move it.
+pub fn Menu.with_hold(self, place: [Size], is_held: Bool) -> Menu {
+  var choices = @choices
+  choice = Choice { ..tree.choice_at(@choices, place), is_held }
+  tree.replace_at(edit choices, place, [choice], @keypad.free.size) catch _ {
+    panic("a hold takes no digit")
+  }
+
+  holds.put_last(edit choices)
   Menu { ..self, choices }
 }
 

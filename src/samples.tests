@@ -40,12 +40,12 @@ pub fn carrier() -> Menu {
   ])
 }
 
-// Writes a menu as in "a b(c d)".
+// Writes a menu as in "a b(c d) *e", where e is held.
 pub fn sketch(choices: [Choice]) -> Text {
   choices
-    .map(choice => match choice.target {
-      :reason(_) => choice.name
-      :submenu(inner) => "{choice.name}({sketch(inner)})"
+    .map(choice => {
+      name = if choice.is_held { "*{choice.name}" } else { copy choice.name }
+      if choice.target is :submenu(inner) { "{name}({sketch(inner)})" } else { name }
     })
     .join(" ")
 }
@@ -83,3 +83,5 @@ fn with_added(menu: Menu, pick: Pick, choice: Choice) -> Menu {
   tree.put_in(edit choices, picked(menu, pick), choice, 4) catch _ { return menu }
   menu_of(choices)
 }
+
+pub fn held(choice: Choice) -> Choice { Choice { ..choice, is_held: true } }

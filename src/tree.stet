@@ -1,5 +1,6 @@
 // The choices of a menu, which nest.
 import unicode
+import ./holds
 import ./prompt { Prompt }
 
 // How many people call in a month.
@@ -19,7 +20,7 @@ pub fn parse_calls(text: Str) -> Calls? {
 expect parse_calls("0") == 0 and parse_calls("12,000") == 12_000
 expect parse_calls(each("1,5", "-1", "2.5", "1000000001", "")) is none
 
-pub data Choice { name: Text, prompt: Prompt, target: Target }
+pub data Choice { name: Text, prompt: Prompt, target: Target, is_held: Bool = false }
 
 // Where pressing a choice's digit leads.
 pub type Target = reason(Calls) | submenu(List<Choice>)
@@ -51,7 +52,7 @@ pub spec fn times_in(choice: Choice, name: Text) -> Int {
   }
 }
 
-// All that there is to a choice, but for what's under it. Only a reason has calls.
+// What a choice is, apart from its hold and what's under it. Only a reason has calls.
 pub data Label { name: Text, prompt: Prompt, calls: Int? }
 
 pub spec fn label_of(choice: Choice) -> Label {
@@ -216,6 +217,9 @@ fn take_out(edit choices: List<Choice>, place: [Size]) -> Choice {
 
 pub data NoFreeDigit {}
 
+// A held choice would be spoken before one that isn't.
+pub data HeldTooEarly {}
+
 // Whether `after` is `before` with the choice at `place`, in a menu that had a digit for it.
 pub spec fn is_inserted(
   before: [Choice],
@@ -247,10 +251,26 @@ pub spec fn is_full_at(choices: [Choice], place: [Size], room: Int) -> Bool {
   choices.get(place[0])?.target is some(:submenu(inner)) and is_full_at(inner, place[1..], room)
 }
 
+// Whether this choice at `place` would put a held one ahead of one that isn't.
+pub spec fn breaks_hold_at(choices: [Choice], place: [Size], is_held: Bool) -> Bool {
+  at = place.first() else return false
+  if place.size > 1 {
+    return choices.get(at)?.target is some(:submenu(inner))
+      and breaks_hold_at(inner, place[1..], is_held)
+  }
+
+  any i in 0..choices.size {
+    choices[i].is_held != is_held and if is_held { i >= at } else { i < at }
+  }
+}
+
 // Inserts a choice, so that it's at `place`.
 pub fn put_in(edit choices: List<Choice>, place: [Size], take choice: Choice, room: Size) {
   proved require (choices.is_empty() or menu_fits(choices, room)) and choice_fits(choice, room)
-  claim if fails { is_full_at(old choices, place, room) }
+  claim if fails {
+    is_full_at(old choices, place, room) or breaks_hold_at(old choices, place, choice.is_held)
+  }
+
   claim if succeeds {
     calls_in_menu(choices) == calls_in_menu(old choices) + calls_for(choice)
   }
@@ -280,6 +300,7 @@ pub fn put_in(edit choices: List<Choice>, place: [Size], take choice: Choice, ro
   position = place[0]
   if place.size == 1 {
     if choices.size >= room { fail NoFreeDigit {} }
+    if not holds.can_go_at(choices, position, choice.is_held) { fail HeldTooEarly {} }
     return choices.insert(position, choice)
   }
 
