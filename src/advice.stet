@@ -1,6 +1,7 @@
 // Finds the moves that save listening time.
 part proofs/advice
 
+import ./holds
 import ./menu { Menu, Move }
 import ./timing
 import ./tree { Choice, Place }
@@ -11,6 +12,14 @@ pub data Suggestion { move: Move, saving: i128 }
 
 pub spec fn saved(before: Menu, after: Menu) -> Int {
   timing.all_listening(before) - timing.all_listening(after)
+}
+
+// Whether this move, which turns `before` into `after`, may be suggested.
+pub spec fn is_allowed(before: Menu, move: Move, after: Menu) -> Bool {
+  tree.lookup(before.choices, move.from) is some(choice)
+    and not choice.is_held
+    and not tree.is_overflow(choice)
+    and holds.menu_in_order(after.choices)
 }
 
 // Whether each of these moves would save what it says.
@@ -29,45 +38,62 @@ fn measure(menu: Menu, move: Move) -> Suggestion {
   Suggestion { move, saving: timing.total(menu) - timing.total(moved) }
 }
 
-// Lists the best move for each choice that has one which saves time. The first saves most.
+// Lists the best allowed move for each choice that has one which saves time. The first saves most.
 pub fn suggestions(menu: Menu) -> List<Suggestion> {
   claim every each in result {
-    each.saving > 0 and menu.moved(each.move) returns after and each.saving == saved(menu, after)
+    each.saving > 0
+      and menu.moved(each.move) returns after
+      and each.saving == saved(menu, after)
+      and is_allowed(menu, each.move, after)
   }
 
   claim every move: Move {
-    if menu.moved(move) returns after { saved(menu, after) <= (result.first()?.saving else 0) }
+    if menu.moved(move) returns after and is_allowed(menu, move, after) {
+      saved(menu, after) <= (result.first()?.saving else 0)
+    }
   }
 
   var found = List<Suggestion>()
   sources = tree.places(menu.choices)
   for at, from in sources {
     invariant every move: Move {
-      if sources[..at].has(move.from) and menu.moved(move) returns after {
+      if sources[..at].has(move.from)
+          and menu.moved(move) returns after
+          and is_allowed(menu, move, after) {
         saved(menu, after) <= 0 or any each in found { saved(menu, after) <= each.saving }
       }
     }
 
-    best = best_move_of(menu, from)
-    if best.saving > 0 { found.push(best) }
+    if best_move_of(menu, from) is some(best) and best.saving > 0 { found.push(best) }
   }
 
   found.sorted_by(each => -each.saving)
 }
 
-fn best_move_of(menu: Menu, from: Place) -> Suggestion {
-  claim menu.moved(result.move) returns after and result.saving == saved(menu, after)
+// Returns none if the choice has no allowed move.
+fn best_move_of(menu: Menu, from: Place) -> Suggestion? {
+  claim if result is some(best) {
+    menu.moved(best.move) returns after
+      and best.saving == saved(menu, after)
+      and is_allowed(menu, best.move, after)
+  }
+
   claim every move: Move {
-    if move.from == from and menu.moved(move) returns after { saved(menu, after) <= result.saving }
+    if move.from == from and menu.moved(move) returns after and is_allowed(menu, move, after) {
+      result is some(best) and saved(menu, after) <= best.saving
+    }
   }
 
   split = tree.split_at(menu.choices, from)
+  if split.choice.is_held or tree.is_overflow(split.choice) { return none }
   found =
     search(split.rest, split.choice.calls(), split.choice.prompt.length, menu.keypad.free.size)
   cheapest = found.cheapest else panic("taking the choice out freed a digit")
   best = measure(menu, Move { from, to: cheapest.place })
   prove every move: Move {
-    if move.from == from and menu.moved(move) returns after { saved(menu, after) <= best.saving }
+    if move.from == from and menu.moved(move) returns after and is_allowed(menu, move, after) {
+      saved(menu, after) <= best.saving
+    }
   } by {
     if menu.moved(best.move) returns after { move_adds_cost(menu, best.move, split, after) }
     if menu.moved(move) returns after { move_adds_cost(menu, move, split, after) }
@@ -90,7 +116,11 @@ fn search(choices: [Choice], calls: Int, length: Int, room: Size) -> Search {
 
   has_room = choices.size < room
   var later_calls = 0
-  var cheapest: Opening? = if has_room { Opening { place: [choices.size], cost: 0 } } else { none }
+  var cheapest: Opening? = none
+  if has_room and holds.can_go_at(choices, choices.size, is_held: false) {
+    cheapest = Opening { place: [choices.size], cost: 0 }
+  }
+
   for position, choice in reverse choices {
     invariant later_calls == tree.calls_in_menu(choices[position..])
     invariant is_cheapest(cheapest, choices, position, calls, length, room)
@@ -110,7 +140,9 @@ fn search(choices: [Choice], calls: Int, length: Int, room: Size) -> Search {
     if edit cheapest is some(opening) { opening.cost += i128(calls) * choice.prompt.length }
 
     cost_here = i128(later_calls) * length
-    if has_room and is_cheaper(cost_here, cheapest) {
+    if has_room
+        and holds.can_go_at(choices, position, is_held: false)
+        and is_cheaper(cost_here, cheapest) {
       cheapest = Opening { place: [position], cost: cost_here }
     }
 
@@ -139,20 +171,26 @@ fn is_cheaper(cost: i128, other: Opening?) -> Bool {
   if other is some(opening) { cost < opening.cost } else { true }
 }
 
-// Lists the best move of one choice into each menu that has a digit for it, best first.
+// Lists the best move of one choice into each menu that has a digit for it, best first. Each
+// keeps held choices last.
 pub fn destinations(menu: Menu, from: Place) -> List<Suggestion> {
   claim every each in result {
     menu.moved(each.move) returns after and each.saving == saved(menu, after)
   }
 
-  rest = tree.split_at(menu.choices, from).rest
+  tree.Split { choice, rest } = tree.split_at(menu.choices, from)
   var found = List<Suggestion>()
   for above in menu_places(rest, []) {
-    size = tree.menu_at(rest, above).size
-    if size >= menu.keypad.free.size { continue }
-    options =
-      List.filled_by(size + 1, at => measure(menu, Move { from: copy from, to: copy above + [at] }))
-    found.push(options.max_by(each => each.saving) else panic("a menu has an end"))
+    others = tree.menu_at(rest, above)
+    if others.size >= menu.keypad.free.size { continue }
+    var options = List<Suggestion>()
+    for at in 0..=others.size {
+      if holds.can_go_at(others, at, choice.is_held) {
+        options.push(measure(menu, Move { from: copy from, to: copy above + [at] }))
+      }
+    }
+
+    found.push(options.max_by(each => each.saving) else panic("it can go between the two groups"))
   }
 
   found.sorted_by(each => -each.saving)

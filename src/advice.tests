@@ -1,4 +1,6 @@
-import ./samples { Growth, Pick, carrier, grown, menu_of, reason, sketch, submenu }
+import ./samples {
+  Growth, Limit, Pick, carrier, grown, held, limited, menu_of, reason, sketch, submenu,
+}
 
 test "the busiest reason comes out of its submenu, to the front" {
   // Its 300 callers save 12 s each, and the other 130 hear 2.5 s more.
@@ -28,6 +30,20 @@ test "the saving includes the prompt of a submenu that's left empty" {
 test "a choice can go to any menu with a free digit, but not into itself" {
   expect destinations(carrier(), [2]).map(each => each.move.to) == [[0], [1, 0]]
   expect destinations(carrier(), [1]).map(each => each.move.to) == [[0]]
+}
+
+test "no suggestion moves a held choice or a more options, or goes behind a held choice" {
+  busy = reason("busy", 10, 100)
+  idle = reason("idle", 10, 0)
+  expect suggestions(menu_of([held(idle), held(busy)])).is_empty()
+  expect suggestions(menu_of([idle, held(busy)])).is_empty()
+  expect suggestions(menu_of([idle, submenu("More options", 10, [held(busy)])]))
+    .all(each => each.move.from == [0])
+}
+
+test "a held choice's best position in a menu is among the held ones" {
+  menu = carrier().with_hold([2], true)
+  expect destinations(menu, [2]).map(each => each.move.to) == [[2], [1, 2]]
 }
 
 test "a move is described by where the choice ends up" {
@@ -92,9 +108,15 @@ fn every_move(menu: Menu) -> List<Suggestion> {
   found
 }
 
-test "suggestions agree with trying every move" (steps: List<Growth>) {
-  menu = grown(steps)
-  all = every_move(menu)
+// A menu refuses any move that wouldn't keep held choices last, so that's left out here.
+fn model_allows(menu: Menu, move: Move) -> Bool {
+  choice = tree.choice_at(menu.choices, move.from)
+  not choice.is_held and choice.name != "More Options"
+}
+
+test "suggestions agree with trying every allowed move" (steps: List<Growth>, limits: List<Limit>) {
+  menu = limited(grown(steps), limits)
+  all = every_move(menu).filter(each => model_allows(menu, each.move))
   suggested = suggestions(menu)
   expect timing.total(menu) == model_total(menu)
   expect suggested.all(each => all.has(each) and each.saving > 0)
@@ -104,8 +126,12 @@ test "suggestions agree with trying every move" (steps: List<Growth>) {
   }
 }
 
-test "destinations agree with trying every move" (steps: List<Growth>, pick: Pick) {
-  menu = grown(steps)
+test "destinations agree with trying every move" (
+  steps: List<Growth>,
+  limits: List<Limit>,
+  pick: Pick,
+) {
+  menu = limited(grown(steps), limits)
   sources = places(menu.choices, false)
   from = sources[pick % sources.size]
   all = every_move(menu).filter(each => each.move.from == from)

@@ -123,7 +123,7 @@ fn App.make_move(edit self, move: Move) {
   @change_menu(moved, move.to, "Moved {name}")
 }
 
-pub const nothing_to_suggest = "No single move saves any time."
+pub const nothing_to_suggest = "No allowed move saves any time."
 
 pub fn App.make_best_move(edit self) {
   claim if (old @report).suggestions.first() is some(best) {
@@ -132,9 +132,10 @@ pub fn App.make_best_move(edit self) {
     identical(@report, old @report)
   }
 
-  // No other move would have left a lower total.
+  // No other allowed move would have left a lower total.
   claim every move: Move {
-    if (old @report).design.menu.moved(move) returns other {
+    if (old @report).design.menu.moved(move) returns other
+        and advice.is_allowed((old @report).design.menu, move, other) {
       @report.total <= timing.all_listening(other)
     }
   }

@@ -22,7 +22,7 @@ pub type Report {
   claim every text: Text { design.says(@to_record, text) == @design.lacks(text) }
   claim advice.are_exact(@suggestions, @design.menu)
   claim every move: Move {
-    if @design.menu.moved(move) returns after {
+    if @design.menu.moved(move) returns after and advice.is_allowed(@design.menu, move, after) {
       advice.saved(@design.menu, after) <= (@suggestions.first()?.saving else 0)
     }
   }

@@ -73,6 +73,21 @@ pub fn grown(steps: [Growth]) -> Menu {
   menu
 }
 
+// What the manager may then do that limits the suggestions.
+pub type Limit = hold(Pick) | overflow(Pick, Short)
+
+pub fn limited(take menu: Menu, limits: [Limit]) -> Menu {
+  for limit in limits.first_items(12) {
+    menu = match limit {
+      :hold(pick) => menu.with_hold(picked(menu, pick), true)
+      :overflow(pick, length) =>
+        menu.nested(picked(menu, pick), "More Options", prompt_for("more options", length))
+    }
+  }
+
+  menu
+}
+
 fn picked(menu: Menu, pick: Pick) -> tree.Place {
   rows = timing.outline(menu)
   rows[pick % rows.size].place

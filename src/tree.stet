@@ -357,7 +357,7 @@ fn overflow_menu(choices: [Choice]) -> Choice {
   Choice { name: overflow_name, prompt: Prompt { words, length: 25 }, target: :submenu(choices) }
 }
 
-fn is_overflow(choice: Choice) -> Bool {
+pub fn is_overflow(choice: Choice) -> Bool {
   choice.target is :submenu(_) and unicode.name_key(choice.name) == overflow_name
 }
 

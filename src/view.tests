@@ -97,7 +97,7 @@ test "b makes the best move, which saves what was shown" {
 
 test "the best moves run out" {
   expect menu_after("bbbbbb") == "payments outages refunds sales"
-  expect screen_after("bbbbbbs").contains("No single move saves any time.")
+  expect screen_after("bbbbbbs").contains("No allowed move saves any time.")
 }
 
 test "s lists the best move of each choice" {
