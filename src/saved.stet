@@ -3,6 +3,7 @@ part proofs/saved
 
 import json { Json }
 import ./design { Design }
+import ./holds
 import ./keypad { Keypad, Reserved }
 import ./memory { Memory }
 import ./menu { Menu }
@@ -21,11 +22,11 @@ data SavedDesign {
 }
 
 // A submenu has no calls, and its choices follow it, one level deeper.
-data SavedChoice { level: Size, name: Text, prompt: Prompt, calls: Calls? }
+data SavedChoice { level: Size, name: Text, prompt: Prompt, calls: Calls?, is_held: Bool = false }
 
 SavedDesign is Json { is_saved = true }
 
-// Saving and reopening gives the same design: every choice, prompt, count and reserved digit.
+// Saving and reopening gives the same design: every choice, prompt, count, hold and reserved digit.
 pub proof fn reads_back(design: Design) {
   claim if encode(design) returns text and decode(text) returns reopened { reopened == design }
 
@@ -36,7 +37,11 @@ pub proof fn reads_back(design: Design) {
 
 spec fn item_of(saved: SavedChoice) -> Item {
   calls = if saved.calls is some(own) { some(Int(own)) } else { none }
-  Item { level: saved.level, label: tree.Label { name: saved.name, prompt: saved.prompt, calls } }
+  Item {
+    level: saved.level,
+    label: tree.Label { name: saved.name, prompt: saved.prompt, calls },
+    is_held: saved.is_held,
+  }
 }
 
 spec fn stands_for(saved: SavedDesign, design: Design) -> Bool {
@@ -62,6 +67,7 @@ fn to_saved(design: Design) -> SavedDesign {
     name: row.name,
     prompt: row.prompt,
     calls: if row.is_reason { Calls(row.calls) } else { none },
+    is_held: row.is_held,
   })
 
   SavedDesign {
@@ -100,6 +106,10 @@ fn from_saved(saved: SavedDesign) -> Design fails Damaged {
     fail Damaged { reason: "\"{stray.name}\" isn't in any menu" }
   }
 
+  if not holds.in_order(choices) {
+    fail Damaged { reason: "a held choice comes before one that isn't held" }
+  }
+
   menu = Menu.of(keys, saved.greeting, choices)
     else fail Damaged { reason: "a menu is empty, or has more choices than free digits" }
   Design { menu, recorded: Set.of(saved.recorded), ordered: saved.ordered, memory: saved.memory }
@@ -134,8 +144,9 @@ fn read_level(saved: [SavedChoice], edit next: Size, level: Size) -> List<Choice
       none => :submenu(read_level(saved, edit next, level + 1))
     }
 
-    proof items_grow(choices, Choice { name: each.name, prompt: each.prompt, target }, level)
-    choices.push(Choice { name: each.name, prompt: each.prompt, target })
+    choice = Choice { name: each.name, prompt: each.prompt, target, is_held: each.is_held }
+    proof items_grow(choices, choice, level)
+    choices.push(choice)
   }
 
   choices

@@ -1,14 +1,21 @@
-import ./samples { Growth, carrier, grown }
+import ./samples { Growth, Limit, carrier, grown, limited }
 
 fn carrier_json() -> Text { encode(Design { menu: carrier(), recorded: Set() }) }
 
 test "a design reads back as it was" (
   steps: List<Growth>,
+  limits: List<Limit>,
   recorded: List<Text>,
   ordered: List<Text>,
   memory: Memory,
 ) {
-  design = Design { menu: grown(steps), recorded: Set.of(recorded), ordered, memory }
+  design = Design {
+    menu: limited(grown(steps), limits),
+    recorded: Set.of(recorded),
+    ordered,
+    memory,
+  }
+
   expect decode(encode(design)) == design
 }
 
@@ -57,6 +64,14 @@ test "a file that was edited to break a rule is refused" {
     (`"digit": 2`, `"digit": 6`, "digit 6 is reserved twice"),
   )
   expect decode(carrier_json().replace(before, after)) fails Damaged { reason }
+}
+
+test "a file that was edited to hold a choice too early is refused" {
+  var saved = to_saved(Design { menu: carrier(), recorded: Set() })
+  saved.choices[each(0, 2)].is_held = true
+  expect from_saved(saved) fails Damaged {
+    reason: "a held choice comes before one that isn't held",
+  }
 }
 
 test "a number that's out of range, or an unknown field, is refused" {

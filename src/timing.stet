@@ -52,6 +52,7 @@ pub data Row {
   name: Text,
   prompt: Prompt,
   is_reason: Bool,
+  is_held: Bool,
   calls: Int,
   // What a caller presses, starting from the main menu.
   digits: List<Digit>,
@@ -167,6 +168,7 @@ pub spec fn item_of(row: Row) -> tree.Item {
   tree.Item {
     level: row.place.size,
     label: tree.Label { name: row.name, prompt: row.prompt, calls },
+    is_held: row.is_held,
   }
 }
 
@@ -283,6 +285,7 @@ fn add_rows(edit rows: List<Row>, choices: [Choice], free: [Digit], route: Route
       name: choice.name,
       prompt: choice.prompt,
       is_reason: choice.target is :reason(_),
+      is_held: choice.is_held,
       calls: choice.calls(),
       digits,
       wait,

@@ -74,13 +74,17 @@ pub spec fn copies_in(choice: Choice, label: Label) -> Int {
 }
 
 // A choice in an outline. The main menu's are at level 1.
-pub spec data Item { level: Int, label: Label }
+pub spec data Item { level: Int, label: Label, is_held: Bool }
 
 // The choices in the order that they're spoken, with a submenu's just below it.
 pub spec fn items_of(choices: [Choice], level: Int) -> [Item] {
   if choices.is_empty() { return [] }
   below: [Item] = if choices[0].target is :submenu(inner) { items_of(inner, level + 1) } else { [] }
-  [Item { level, label: label_of(choices[0]) }] + below + items_of(choices[1..], level)
+  [item_for(choices[0], level)] + below + items_of(choices[1..], level)
+}
+
+pub spec fn item_for(choice: Choice, level: Int) -> Item {
+  Item { level, label: label_of(choice), is_held: choice.is_held }
 }
 
 pub spec fn calls_in_menu(choices: [Choice]) -> Int { choices.sum(choice => calls_for(choice)) }

@@ -24,7 +24,7 @@ proof fn first_choice_is_next(saved: [SavedChoice], at: Int, choices: [Choice], 
   about has_menu_at(saved, at, choices, level)
 
   spec inner = tree.under(choices[0])
-  claim at < saved.size and item_of(saved[at]) == Item { level, label: tree.label_of(choices[0]) }
+  claim at < saved.size and item_of(saved[at]) == tree.item_for(choices[0], level)
   claim has_menu_at(saved, at + 1, inner, level + 1)
   claim has_menu_at(saved, at + 1 + tree.items_of(inner, level + 1).size, choices[1..], level)
   claim tree.items_of(choices, level).size
