@@ -3,6 +3,7 @@
 import ./advice { Suggestion }
 import ./design { Design }
 import ./form { Form }
+import ./holds
 import ./menu { Menu, Move, has_same_reasons, is_rearranged }
 import ./prompt
 import ./report { Report }
@@ -186,12 +187,29 @@ pub fn App.shift(edit self, direction: Direction) {
   row = @selected_row()
   above = row.place[..row.place.size - 1]
   position = row.place[above.size] + if direction is :earlier { -1 } else { 1 }
-  if position < 0 or position >= tree.menu_at(@menu().choices, above).size {
+  offered = tree.menu_at(@menu().choices, above)
+  if position < 0 or position >= offered.size {
     @notice = "That's already {if position < 0 { "first" } else { "last" }} in its menu."
     return
   }
 
+  neighbor = offered[position]
+  if neighbor.is_held != row.is_held {
+    @notice = "Not moved, since {if row.is_held { row.name } else { neighbor.name }} is held last."
+    return
+  }
+
   @make_move(Move { from: row.place, to: above + [position] })
+}
+
+// Either way, the choice ends up between its menu's two groups.
+pub fn App.hold_or_release(edit self) {
+  row = @selected_row()
+  above = row.place[..row.place.size - 1]
+  boundary = holds.boundary(tree.menu_at(@menu().choices, above))
+  (position, action) = if row.is_held { (boundary, "Released") } else { (boundary - 1, "Held") }
+  menu = @menu().with_hold(row.place, not row.is_held)
+  @change_menu(menu, above + [position], "{action} {row.name}")
 }
 
 pub fn App.dissolve(edit self) {

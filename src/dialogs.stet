@@ -121,12 +121,13 @@ fn confirm_dialog(edit app: App) {
 
 const key_guide: List<(Text, Text)> = [
   ("↑ ↓", "select a choice"),
-  ("b", "make the single move that saves most"),
-  ("s", "list the best move for each choice"),
+  ("b", "make the allowed move that saves most"),
+  ("s", "list the best allowed move for each choice"),
   ("[ ]", "have this choice spoken earlier or later"),
   ("m", "move this choice to another menu"),
   ("n", "nest this choice in a new submenu"),
   ("x", "dissolve this submenu into the menu above it"),
+  ("l", "hold this choice last in its menu, or release it"),
   ("e", "change this choice's words, length or calls"),
   ("u r", "undo or redo a change to the menu"),
   ("v", "see the voice artist's script, write it, or mark it as recorded"),

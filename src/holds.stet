@@ -39,6 +39,11 @@ pub fn can_go_at(choices: [Choice], position: Size, is_held: Bool) -> Bool {
   }
 }
 
+// Returns the position between a menu's two groups, where any choice can go.
+pub fn boundary(choices: [Choice]) -> Size {
+  choices.find_where(choice => choice.is_held) else choices.size
+}
+
 // Puts each menu's held choices after its others. Each group keeps its order.
 pub fn put_last(edit choices: List<Choice>) {
   for edit choice in choices {

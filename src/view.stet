@@ -58,6 +58,7 @@ fn shortcuts(edit app: App) {
   if ui.is_pressed(:char('n'), help: "nest") { app.start_nesting() }
   if ui.is_pressed(:char('e')) { app.start_revising() }
   if ui.is_pressed(:char('x')) { app.dissolve() }
+  if ui.is_pressed(:char('l')) { app.hold_or_release() }
   if ui.is_pressed(:char('v'), help: "script") { app.open(:script) }
   if ui.is_pressed(:char('u'), help: "undo") { app.undo() }
   if ui.is_pressed(:char('r')) { app.redo() }
@@ -124,7 +125,7 @@ fn menu_panel(edit app: App) {
 
 fn menu_cell(report: Report, row: Row, column: Size) {
   match column {
-    0 => {
+    0 => ui.row(gap: 1, () => {
       ui.styled_text(
         [
           Run {
@@ -134,8 +135,12 @@ fn menu_cell(report: Report, row: Row, column: Size) {
           Run { text: row.name, style: Style { bold: not row.is_reason } },
         ],
         wraps: false,
+        width: :fill,
       )
-    }
+      if row.is_held {
+        ui.label("held", style: Style { color: :magenta }, width: :fixed(4))
+      }
+    })
     1 => ui.label(row.calls.with_commas(), style: Style { dim: not row.is_reason }, align: :right)
     2 => ui.label(seconds(row.prompt.length), align: :right)
     3 => ui.label(seconds(row.wait), style: Style { dim: not row.is_reason }, align: :right)

@@ -7,6 +7,7 @@ import ./sheet
 import ./timing
 import ./tree
 
+const up = "\x1b[A"
 const down = "\x1b[B"
 const clear_field = "\x15"
 
@@ -68,6 +69,29 @@ test "the brackets move a choice within its menu, and the selection follows it" 
 test "a choice stops at the ends of its menu" {
   expect screen_after("[").contains("already first")
   expect screen_after("{down}{down}]]").contains("already last")
+}
+
+test "l holds a choice last or releases it, and the selection follows it" {
+  expect menu_after("l") == "billing(refunds payments) outages *sales"
+  expect screen_after("l").contains("4 sales held 10")
+  expect screen_after("l").contains("Held sales, which saves 2,050.0 s a month.")
+  expect menu_after("l{up}ll") == "billing(refunds payments) outages *sales"
+  expect menu_after("l{up}l{down}l") == "billing(refunds payments) sales *outages"
+  expect menu_after("l{up}l{down}l[") == "sales billing(refunds payments) *outages"
+  expect not screen_after("ll").contains("held")
+}
+
+test "a long name doesn't hide the mark of a hold" {
+  menu = menu_of([reason("long ".repeat(30), 10, 1)]).with_hold([0], true)
+  var app = App.new(Design { menu, recorded: Set() })
+  expect type_into(edit app, "").contains("… held")
+}
+
+test "the brackets swap two held choices, but not a held one with another" {
+  expect menu_after("l{up}l]") == "billing(refunds payments) *sales *outages"
+  keys = each("l[", "l{up}]")
+  expect menu_after(keys) == menu_after("l")
+  expect screen_after(keys).contains("Not moved, since sales is held last.")
 }
 
 test "x dissolves a submenu, if its choices fit" {
@@ -308,6 +332,7 @@ table Step | keys: Str {
   best     | "b"
   later    | "]"
   dissolve | "x"
+  hold     | "l"
   nest     | "nm#\t\t1\r"
   recount  | "e\t\t\x157\r"
   undo     | "u"
@@ -368,6 +393,7 @@ test "undoing a move doesn't undo its recordings" {
 
 test "? lists the keys, and the usual ones fit on the last line" {
   expect screen_after("?").contains("x dissolve this submenu")
+  expect screen_after("?").contains("l hold this choice last")
   expect screen_after("").contains("? help q quit")
 }
 
