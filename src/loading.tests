@@ -90,7 +90,7 @@ test "the first file counts a line as recorded only if callers hear it today" (
 
 test "reasons that don't fit go under more options, and need recording" {
   design = load(seven_reserved() + reasons(6))
-  expect sketch(design.menu.choices) == "r0 r1 more options(r2 r3 more options(r4 r5))"
+  expect sketch(design.menu.choices) == "r0 r1 *more options(r2 r3 *more options(r4 r5))"
   expect lines_to_record(design).size == 7
 }
 
@@ -167,8 +167,29 @@ test "new reasons go at the end of their menus, and need recording" {
 
 test "a full menu's new reason joins its more options, wherever that's been moved" {
   first = load(seven_reserved() + reasons(4))
-  moved = Design { ..first, menu: first.menu.moved(Move { from: [2], to: [0] }) }
+  moved = Design {
+    ..first,
+    menu: first.menu.with_hold([2], false).moved(Move { from: [2], to: [0] }),
+  }
+
   expect sketch(reload(moved, reasons(5)).design.menu.choices) == "more options(r2 r3 r4) r0 r1"
+}
+
+test "a later file's choices go ahead of the held ones, even in a new more options" {
+  first = load(seven_reserved() + reasons(2))
+  design = Design { ..first, menu: first.menu.with_hold([0], true) }
+  (count, expected) = each(
+    (3, "r1 r2 *r0"),
+    (4, "r1 r2 *more options(r3 *r0)"),
+    (5, "r1 r2 *more options(r3 r4 *r0)"),
+    (6, "r1 r2 *more options(r3 r4 *more options(r5 *r0))"),
+  )
+  expect sketch(reload(design, reasons(count)).design.menu.choices) == expected
+}
+
+test "a more options that has its own row keeps the file's order, and isn't held" {
+  design = load("menu,More Options,,2,,,,\n,extra,1,2,More Options,,,\n" + reasons(1))
+  expect sketch(design.menu.choices) == "More Options(extra) r0"
 }
 
 test "a later file can't change what a digit is reserved for, or reserve another" {
@@ -236,7 +257,9 @@ test "no run of later files makes a menu say the same thing twice" (months: List
     rows = timing.outline(design.menu)
     from = rows[month.pick % rows.size].place
     if from[from.size - 1] > 0 {
-      design.menu = design.menu.moved(Move { from, to: from[..from.size - 1] + [0] })
+      // Only a "more options" is held, and it's last, so releasing it moves nothing.
+      design.menu =
+        design.menu.with_hold(from, false).moved(Move { from, to: from[..from.size - 1] + [0] })
     }
 
     count += month.added

@@ -159,7 +159,8 @@ pub fn Menu.with_calls(take self, place: [Size], calls: Calls) -> Menu {
   @replaced(place, Choice { ..choice, target: :reason(calls) })
 }
 
-// Adds a choice at the end of the menu at `place`, or under "more options" if that's full.
+// Adds a choice to the menu at `place`, ahead of its held ones, or under "more options" if that's
+// full.
 pub fn Menu.with_added(take self, place: [Size], take choice: Choice) -> Menu {
   proved require tree.choice_fits(choice, @keypad.free.size)
   claim result.keypad == @keypad and result.greeting == @greeting

@@ -358,15 +358,20 @@ const overflow_name = "more options"
 // The length is a guess, for the manager to correct.
 fn overflow_menu(choices: [Choice]) -> Choice {
   words = prompt.default_words(overflow_name)
-  Choice { name: overflow_name, prompt: Prompt { words, length: 25 }, target: :submenu(choices) }
+  Choice {
+    name: overflow_name,
+    prompt: Prompt { words, length: 25 },
+    target: :submenu(choices),
+    is_held: true,
+  }
 }
 
 pub fn is_overflow(choice: Choice) -> Bool {
   choice.target is :submenu(_) and unicode.name_key(choice.name) == overflow_name
 }
 
-// Adds a choice at the end of the menu at `place`. If that's full, the choice goes under its "more
-// options", which takes the last digit if there's none yet.
+// Adds a choice to the menu at `place`, just ahead of its held ones. If that's full, the choice
+// goes under its "more options", which takes the last digit if there's none yet.
 pub fn append(edit choices: List<Choice>, place: [Size], take choice: Choice, room: Size) {
   proved require room >= 2 and choice_fits(choice, room)
   proved require choices.is_empty() or menu_fits(choices, room)
@@ -394,11 +399,11 @@ pub fn append(edit choices: List<Choice>, place: [Size], take choice: Choice, ro
     return append(edit inner, place[1..], choice, room)
   }
 
-  if choices.size < room { return choices.push(choice) }
+  if choices.size < room { return choices.insert(holds.boundary(choices), choice) }
   if choices.find_last_where(each => is_overflow(each)) is some(position) {
     return append(edit choices, [position], choice, room)
   }
 
   edit last = choices[choices.size - 1]
-  last = overflow_menu([last, choice])
+  last = overflow_menu(if last.is_held { [choice, last] } else { [last, choice] })
 }
