@@ -113,7 +113,8 @@ test "next month's counts go to the reasons wherever they've been moved" {
   moved = Design { ..first, menu: first.menu.moved(Move { from: [1, 1], to: [0] }) }
   next = reload(moved, today.replace("payments,300,2.5", "Payments,500,3"))
   expect sketch(next.design.menu.choices) == "payments sales billing(refunds) outages"
-  expect next.design.menu.choices[0] == samples.reason("payments", 30, 500)
+  belongs_in = moved.menu.choices[0].belongs_in
+  expect next.design.menu.choices[0] == Choice { ..samples.reason("payments", 30, 500), belongs_in }
   expect next.added.is_empty() and next.unlisted.is_empty()
 }
 
@@ -185,6 +186,15 @@ test "a later file's choices go ahead of the held ones, even in a new more optio
     (6, "r1 r2 *more options(r3 r4 *more options(r5 *r0))"),
   )
   expect sketch(reload(design, reasons(count)).design.menu.choices) == expected
+}
+
+test "a later file's choices get their starting lists, and the others keep theirs" {
+  first = load(today)
+  design = Design { ..first, menu: first.menu.moved(Move { from: [0], to: [0, 0] }).dissolved([0]) }
+  rows = "menu,Billing,,3,,,,\nmenu,cards,,2,Billing,,,\n,visa,1,2,cards,,,\n,sales,1,5,,,,\n"
+  menu = reload(design, rows).design.menu
+  expect ["Billing", "cards", "visa", "sales", "outages"].map(name => samples.list_of(menu, name))
+    == ["main", "billing, main", "billing, cards, main", "billing, main", "main"]
 }
 
 test "a more options that has its own row keeps the file's order, and isn't held" {

@@ -2,6 +2,7 @@
 // refused leaves nothing half done.
 import ./holds
 import ./keypad { Keypad }
+import ./lists
 import ./prompt { Prompt }
 import ./tree { Calls, Choice, Label, Place }
 
@@ -45,7 +46,7 @@ pub spec fn is_relabeled(before: Menu, after: Menu, place: [Size], label: Label)
 }
 
 // Returns none if any menu would be empty, have more choices than there are free digits, or have a
-// held choice ahead of one that isn't.
+// held choice ahead of one that isn't. Choices that have no list get their starting ones.
 pub fn Menu.of(take keypad: Keypad, take greeting: Prompt?, take choices: List<Choice>) -> Menu? {
   claim (result is not none)
     == (tree.menu_fits(choices, keypad.free.size) and holds.menu_in_order(choices))
@@ -54,6 +55,7 @@ pub fn Menu.of(take keypad: Keypad, take greeting: Prompt?, take choices: List<C
   }
 
   if not tree.fits(choices, keypad.free.size) or not holds.in_order(choices) { return none }
+  lists.complete_all(edit choices, [:main])
   Menu { keypad, greeting, choices }
 }
 
@@ -92,8 +94,9 @@ pub fn Menu.moved(self, move: Move) -> Menu {
   }
 
   tree.Split { choice, rest } = take tree.split_at(@choices, move.from)
-  var choices = rest
-  tree.put_in(edit choices, move.to, choice, @keypad.free.size)
+  var choices = rest, arrival = choice
+  lists.complete(edit arrival, lists.menus_above(choices, move.to))
+  tree.put_in(edit choices, move.to, arrival, @keypad.free.size)
   Menu { ..self, choices }
 }
 
@@ -109,7 +112,9 @@ pub fn Menu.nested(self, place: [Size], name: Str, prompt: Prompt) -> Menu {
 
   choice = tree.choice_at(@choices, place)
   target: tree.Target = :submenu([Choice { ..choice, is_held: false }])
-  @replaced(place, Choice { name, prompt, target, is_held: choice.is_held })
+  var made = Choice { name, prompt, target, is_held: choice.is_held }
+  lists.complete(edit made, lists.menus_above(@choices, place))
+  @replaced(place, made)
 }
 
 // Puts a submenu's choices where the submenu is, so far as holds allow.
@@ -122,8 +127,9 @@ pub fn Menu.dissolved(self, place: [Size]) -> Menu {
   }
 
   :submenu(inner) = tree.choice_at(@choices, place).target else panic("that isn't a submenu")
-  var choices = @choices
-  tree.replace_at(edit choices, place, inner, @keypad.free.size)
+  var choices = @choices, freed = copy inner
+  lists.complete_all(edit freed, lists.menus_above(choices, place))
+  tree.replace_at(edit choices, place, freed, @keypad.free.size)
   holds.put_last(edit choices)
   Menu { ..self, choices }
 }
@@ -180,6 +186,7 @@ pub fn Menu.with_added(take self, place: [Size], take choice: Choice) -> Menu {
     tree.copies_in_menu(result.choices, label) >= tree.copies_in_menu(@choices, label)
   }
 
+  lists.complete(edit choice, lists.menus_above(@choices, place + [0]))
   tree.append(edit @choices, place, choice, @keypad.free.size)
   self
 }

@@ -1,5 +1,6 @@
 import ./samples {
   Growth, Pick, carrier, four_free, grown, menu_of, prompt_for, reason, sketch, submenu,
+  with_starting_lists,
 }
 import ./timing
 import ./advice
@@ -41,15 +42,17 @@ test "submenus that a move leaves empty go, which frees a digit" {
   expect after_move(menu_of([submenu("m", 10, [reason("a", 10, 1)])]), [0, 0], [0]) == "a"
 }
 
-test "dissolving undoes nesting" {
+test "dissolving undoes nesting, but for the list" {
   nested = full_menu().nested([3], "p", prompt_for("p", 10))
   expect sketch(nested.choices) == "a m(b c) n(o(d)) p(e)"
-  expect nested.dissolved([3]).choices == full_menu().choices
+  expect with_starting_lists(nested.dissolved([3])) == full_menu()
 }
 
 test "a reason's prompt and calls change in place" {
   revised = carrier().with_prompt([1, 0], prompt_for("refunds", 15)).with_calls([1, 0], 7)
-  expect tree.choice_at(revised.choices, [1, 0]) == reason("refunds", 15, 7)
+  belongs_in = tree.choice_at(carrier().choices, [1, 0]).belongs_in
+  expect tree.choice_at(revised.choices, [1, 0])
+    == Choice { ..reason("refunds", 15, 7), belongs_in }
   expect sketch(revised.choices) == sketch(carrier().choices)
 }
 
@@ -65,7 +68,7 @@ test "nesting and dissolving leave the other choices in order" (steps: List<Grow
   row = picked_row(menu, pick)
   nested = menu.nested(row.place, "new", prompt_for("new", 10))
   expect spoken_names(nested).filter(name => name != "new") == spoken_names(menu)
-  expect nested.dissolved(row.place) == menu
+  expect with_starting_lists(nested.dissolved(row.place)) == menu
 
   if row.is_reason { return }
   dissolved = menu.dissolved(row.place) catch _ { return }

@@ -70,7 +70,27 @@ pub fn grown(steps: [Growth]) -> Menu {
     }
   }
 
-  menu
+  with_starting_lists(menu)
+}
+
+pub fn with_starting_lists(menu: Menu) -> Menu { menu_of(without_lists(menu.choices)) }
+
+fn without_lists(choices: [Choice]) -> List<Choice> {
+  choices.map(choice => Choice {
+    ..choice,
+    belongs_in: Frozen.of([]),
+    target: if choice.target is :submenu(inner) {
+      :submenu(without_lists(inner))
+    } else {
+      choice.target
+    },
+  })
+}
+
+// Writes the list of the choice with this name in alphabetical order, as in "billing, main".
+pub fn list_of(menu: Menu, name: Str) -> Text {
+  row = timing.outline(menu).first_where(each => each.name == name) else panic("there's no {name}")
+  row.belongs_in.map(each => if each is :submenu(key) { key } else { "main" }).sorted().join(", ")
 }
 
 // What the manager may then do that limits the suggestions.

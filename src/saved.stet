@@ -5,6 +5,7 @@ import json { Json }
 import ./design { Design }
 import ./holds
 import ./keypad { Keypad, Reserved }
+import ./lists { MenuName }
 import ./memory { Memory }
 import ./menu { Menu }
 import ./prompt { Prompt }
@@ -22,11 +23,20 @@ data SavedDesign {
 }
 
 // A submenu has no calls, and its choices follow it, one level deeper.
-data SavedChoice { level: Size, name: Text, prompt: Prompt, calls: Calls?, is_held: Bool = false }
+data SavedChoice {
+  level: Size,
+  name: Text,
+  prompt: Prompt,
+  calls: Calls?,
+  // Earlier designs were saved without these two. A choice with no list gets its starting one.
+  is_held: Bool = false,
+  belongs_in: List<MenuName> = [],
+}
 
 SavedDesign is Json { is_saved = true }
 
-// Saving and reopening gives the same design: every choice, prompt, count, hold and reserved digit.
+// Saving and reopening gives the same design: every choice, prompt, count, list, hold and reserved
+// digit.
 pub proof fn reads_back(design: Design) {
   claim if encode(design) returns text and decode(text) returns reopened { reopened == design }
 
@@ -41,6 +51,7 @@ spec fn item_of(saved: SavedChoice) -> Item {
     level: saved.level,
     label: tree.Label { name: saved.name, prompt: saved.prompt, calls },
     is_held: saved.is_held,
+    belongs_in: saved.belongs_in,
   }
 }
 
@@ -68,6 +79,7 @@ fn to_saved(design: Design) -> SavedDesign {
     prompt: row.prompt,
     calls: if row.is_reason { Calls(row.calls) } else { none },
     is_held: row.is_held,
+    belongs_in: row.belongs_in.value,
   })
 
   SavedDesign {
@@ -144,7 +156,14 @@ fn read_level(saved: [SavedChoice], edit next: Size, level: Size) -> List<Choice
       none => :submenu(read_level(saved, edit next, level + 1))
     }
 
-    choice = Choice { name: each.name, prompt: each.prompt, target, is_held: each.is_held }
+    choice = Choice {
+      name: each.name,
+      prompt: each.prompt,
+      target,
+      is_held: each.is_held,
+      belongs_in: Frozen.of(each.belongs_in),
+    }
+
     proof items_grow(choices, choice, level)
     choices.push(choice)
   }

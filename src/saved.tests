@@ -47,7 +47,31 @@ test "a design that was saved earlier still means the same" {
     """)
   expect samples.sketch(design.menu.choices) == "billing(fees) sales"
   expect timing.total(design.menu) == 7 * 75 and design.memory == Memory {}
+  expect samples.list_of(design.menu, "fees") == "billing, main"
   expect design.to_record().map(line => line.text) == ["For sales, press 3."]
+}
+
+test "lists and holds that were saved earlier still mean the same" {
+  design = decode("""
+    \{
+      "reserved": [], "recorded": [], "ordered": [],
+      "choices": [
+        \{"level": 1, "name": "Billing", "prompt": \{"words": "For billing", "length": 30},
+          "belongs_in": ["main", \{"submenu": "gone"}]},
+        \{"level": 2, "name": "fees", "prompt": \{"words": "For fees", "length": 45}, "calls": 7,
+          "is_held": true, "belongs_in": [\{"submenu": "billing"}]}
+      ]
+    }
+    """)
+  expect samples.sketch(design.menu.choices) == "Billing(*fees)"
+  expect ["Billing", "fees"].map(name => samples.list_of(design.menu, name))
+    == ["gone, main", "billing"]
+}
+
+test "in a file that was edited by hand, a choice's menu joins its list" {
+  var saved = to_saved(Design { menu: carrier(), recorded: Set() })
+  saved.choices[4].level = 2
+  expect samples.list_of(from_saved(saved).menu, "outages") == "billing, main"
 }
 
 test "a menu that's nested very deep reads back" {

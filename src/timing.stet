@@ -1,5 +1,6 @@
 // How long callers listen, in tenths of a second.
 import ./keypad { Digit }
+import ./lists { MenuName }
 import ./menu { Menu }
 import ./prompt { Prompt }
 import ./tree { Choice, Place }
@@ -53,6 +54,7 @@ pub data Row {
   prompt: Prompt,
   is_reason: Bool,
   is_held: Bool,
+  belongs_in: Frozen<List<MenuName>>,
   calls: Int,
   // What a caller presses, starting from the main menu.
   digits: List<Digit>,
@@ -169,6 +171,7 @@ pub spec fn item_of(row: Row) -> tree.Item {
     level: row.place.size,
     label: tree.Label { name: row.name, prompt: row.prompt, calls },
     is_held: row.is_held,
+    belongs_in: row.belongs_in.value,
   }
 }
 
@@ -286,6 +289,7 @@ fn add_rows(edit rows: List<Row>, choices: [Choice], free: [Digit], route: Route
       prompt: choice.prompt,
       is_reason: choice.target is :reason(_),
       is_held: choice.is_held,
+      belongs_in: choice.belongs_in,
       calls: choice.calls(),
       digits,
       wait,

@@ -1,6 +1,7 @@
 // The choices of a menu, which nest.
 import unicode
 import ./holds
+import ./lists { MenuName }
 import ./prompt { Prompt }
 
 // How many people call in a month.
@@ -20,7 +21,15 @@ pub fn parse_calls(text: Str) -> Calls? {
 expect parse_calls("0") == 0 and parse_calls("12,000") == 12_000
 expect parse_calls(each("1,5", "-1", "2.5", "1000000001", "")) is none
 
-pub data Choice { name: Text, prompt: Prompt, target: Target, is_held: Bool = false }
+pub data Choice {
+  name: Text,
+  prompt: Prompt,
+  target: Target,
+  is_held: Bool = false,
+  // It's empty until the choice is in a Menu. The search copies every choice many times, so it's
+  // shared.
+  belongs_in: Frozen<List<MenuName>> = Frozen.of([]),
+}
 
 // Where pressing a choice's digit leads.
 pub type Target = reason(Calls) | submenu(List<Choice>)
@@ -52,7 +61,7 @@ pub spec fn times_in(choice: Choice, name: Text) -> Int {
   }
 }
 
-// What a choice is, apart from its hold and what's under it. Only a reason has calls.
+// What a choice is, apart from its hold, its list and what's under it. Only a reason has calls.
 pub data Label { name: Text, prompt: Prompt, calls: Int? }
 
 pub spec fn label_of(choice: Choice) -> Label {
@@ -74,7 +83,7 @@ pub spec fn copies_in(choice: Choice, label: Label) -> Int {
 }
 
 // A choice in an outline. The main menu's are at level 1.
-pub spec data Item { level: Int, label: Label, is_held: Bool }
+pub spec data Item { level: Int, label: Label, is_held: Bool, belongs_in: List<MenuName> }
 
 // The choices in the order that they're spoken, with a submenu's just below it.
 pub spec fn items_of(choices: [Choice], level: Int) -> [Item] {
@@ -84,7 +93,12 @@ pub spec fn items_of(choices: [Choice], level: Int) -> [Item] {
 }
 
 pub spec fn item_for(choice: Choice, level: Int) -> Item {
-  Item { level, label: label_of(choice), is_held: choice.is_held }
+  Item {
+    level,
+    label: label_of(choice),
+    is_held: choice.is_held,
+    belongs_in: choice.belongs_in.value,
+  }
 }
 
 pub spec fn calls_in_menu(choices: [Choice]) -> Int { choices.sum(choice => calls_for(choice)) }
