@@ -2,6 +2,7 @@
 part proofs/advice
 
 import ./holds
+import ./lists { MenuName }
 import ./menu { Menu, Move }
 import ./timing
 import ./tree { Choice, Place }
@@ -19,6 +20,7 @@ pub spec fn is_allowed(before: Menu, move: Move, after: Menu) -> Bool {
   tree.lookup(before.choices, move.from) is some(choice)
     and not choice.is_held
     and not tree.is_overflow(choice)
+    and choice.belongs_in.has(lists.name_at(after.choices, move.to))
     and holds.menu_in_order(after.choices)
 }
 
@@ -86,17 +88,21 @@ fn best_move_of(menu: Menu, from: Place) -> Suggestion? {
 
   split = tree.split_at(menu.choices, from)
   if split.choice.is_held or tree.is_overflow(split.choice) { return none }
-  found =
-    search(split.rest, split.choice.calls(), split.choice.prompt.length, menu.keypad.free.size)
-  cheapest = found.cheapest else panic("taking the choice out freed a digit")
+  mover = Mover {
+    calls: split.choice.calls(),
+    length: split.choice.prompt.length,
+    belongs_in: copy split.choice.belongs_in,
+  }
+
+  cheapest = try search(split.rest, :main, mover, menu.keypad.free.size).cheapest
   best = measure(menu, Move { from, to: cheapest.place })
   prove every move: Move {
     if move.from == from and menu.moved(move) returns after and is_allowed(menu, move, after) {
       saved(menu, after) <= best.saving
     }
   } by {
-    if menu.moved(best.move) returns after { move_adds_cost(menu, best.move, split, after) }
-    if menu.moved(move) returns after { move_adds_cost(menu, move, split, after) }
+    if menu.moved(best.move) returns after { move_adds_cost(menu, best.move, split, mover, after) }
+    if menu.moved(move) returns after { move_adds_cost(menu, move, split, mover, after) }
   }
 
   best
@@ -106,29 +112,32 @@ fn best_move_of(menu: Menu, from: Place) -> Suggestion? {
 // prompts, plus the time that callers for later choices would spend on its prompt.
 data Opening { place: Place, cost: i128 }
 
+// What the search needs to know of the choice that's being moved.
+data Mover { calls: Int, length: Int, belongs_in: Frozen<List<MenuName>> }
+
 data Search { calls: Int, cheapest: Opening? }
 
-// Finds the cheapest opening for a choice with these calls and this length. It works back from the
-// end of the menu, so that it knows how many callers are still listening at each point.
-fn search(choices: [Choice], calls: Int, length: Int, room: Size) -> Search {
+// Finds the cheapest allowed opening in the menu `name`, or under it. It works back from the end of
+// the menu, so that it knows how many callers are still listening at each point.
+fn search(choices: [Choice], name: MenuName, mover: Mover, room: Size) -> Search {
   claim result.calls == tree.calls_in_menu(choices)
-  claim is_cheapest(result.cheapest, choices, 0, calls, length, room)
+  claim is_cheapest(result.cheapest, choices, 0, name, mover, room)
 
-  has_room = choices.size < room
+  is_open = choices.size < room and mover.belongs_in.has(name)
   var later_calls = 0
   var cheapest: Opening? = none
-  if has_room and holds.can_go_at(choices, choices.size, is_held: false) {
+  if is_open and holds.can_go_at(choices, choices.size, is_held: false) {
     cheapest = Opening { place: [choices.size], cost: 0 }
   }
 
   for position, choice in reverse choices {
     invariant later_calls == tree.calls_in_menu(choices[position..])
-    invariant is_cheapest(cheapest, choices, position, calls, length, room)
+    invariant is_cheapest(cheapest, choices, position, name, mover, room)
 
     match choice.target {
       :reason(own) => later_calls += own
       :submenu(inner) => {
-        below = search(inner, calls, length, room)
+        below = search(inner, lists.name_inside(choice, name), mover, room)
         later_calls += below.calls
         if below.cheapest is some(opening) and is_cheaper(opening.cost, cheapest) {
           cheapest = Opening { place: [position] + opening.place, cost: opening.cost }
@@ -137,30 +146,30 @@ fn search(choices: [Choice], calls: Int, length: Int, room: Size) -> Search {
     }
 
     // To reach any opening so far, the moved choice's callers have to hear this prompt.
-    if edit cheapest is some(opening) { opening.cost += i128(calls) * choice.prompt.length }
+    if edit cheapest is some(opening) { opening.cost += i128(mover.calls) * choice.prompt.length }
 
-    cost_here = i128(later_calls) * length
-    if has_room
+    cost_here = i128(later_calls) * mover.length
+    if is_open
         and holds.can_go_at(choices, position, is_held: false)
         and is_cheaper(cost_here, cheapest) {
       cheapest = Opening { place: [position], cost: cost_here }
     }
 
     prove if cheapest is some(opening) {
-      cost_of(choices, position, opening.place, calls, length, room) is some(cost)
+      cost_of(choices, position, opening.place, name, mover, room) is some(cost)
         and cost == opening.cost
     } by {
       if cheapest is some(opening) {
-        step_back(choices, position, opening.place, calls, length, room)
+        step_back(choices, position, opening.place, name, mover, room)
       }
     }
 
     prove every place: Place {
-      if cost_of(choices, position, place, calls, length, room) is some(cost) {
+      if cost_of(choices, position, place, name, mover, room) is some(cost) {
         cheapest is some(opening) and opening.cost <= cost
       }
     } by {
-      step_back(choices, position, place, calls, length, room)
+      step_back(choices, position, place, name, mover, room)
     }
   }
 
@@ -194,6 +203,12 @@ pub fn destinations(menu: Menu, from: Place) -> List<Suggestion> {
   }
 
   found.sorted_by(each => -each.saving)
+}
+
+// Whether the move goes to a menu that isn't on its choice's list. A "more options" has no list.
+pub fn is_off_list(menu: Menu, move: Move) -> Bool {
+  tree.Split { choice, rest } = tree.split_at(menu.choices, move.from)
+  not tree.is_overflow(choice) and not choice.belongs_in.has(lists.name_at(rest, move.to))
 }
 
 // Lists the place of this menu, and of each one under it.

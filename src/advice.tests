@@ -41,6 +41,17 @@ test "no suggestion moves a held choice or a more options, or goes behind a held
     .all(each => each.move.from == [0])
 }
 
+test "no suggestion takes a choice to a menu that's off its list" {
+  menu = menu_of([
+    submenu("m", 10, [reason("a", 10, 50)]),
+    reason("slow", 90, 1),
+    held(reason("b", 10, 20)),
+  ])
+  best = destinations(menu, [1])[0]
+  expect best.move.to == [0, 1] and best.saving > 0 and is_off_list(menu, best.move)
+  expect not suggestions(menu).any(each => each.move.from == [1])
+}
+
 test "a held choice's best position in a menu is among the held ones" {
   menu = carrier().with_hold([2], true)
   expect destinations(menu, [2]).map(each => each.move.to) == [[2], [1, 2]]
@@ -111,7 +122,17 @@ fn every_move(menu: Menu) -> List<Suggestion> {
 // A menu refuses any move that wouldn't keep held choices last, so that's left out here.
 fn model_allows(menu: Menu, move: Move) -> Bool {
   choice = tree.choice_at(menu.choices, move.from)
-  not choice.is_held and choice.name != "More Options"
+  not choice.is_held and choice.name != "More Options" and model_is_on_list(menu, move)
+}
+
+fn model_is_on_list(menu: Menu, move: Move) -> Bool {
+  tree.Split { choice, rest } = tree.split_at(menu.choices, move.from)
+  for size in reverse 1..move.to.size {
+    name = tree.choice_at(rest, move.to[..size]).name
+    if name != "More Options" { return choice.belongs_in.has(:submenu(name)) }
+  }
+
+  choice.belongs_in.has(:main)
 }
 
 test "suggestions agree with trying every allowed move" (steps: List<Growth>, limits: List<Limit>) {
@@ -137,6 +158,10 @@ test "destinations agree with trying every move" (
   all = every_move(menu).filter(each => each.move.from == from)
   listed = destinations(menu, from)
   expect listed.all(each => all.has(each))
+  has_list = tree.choice_at(menu.choices, from).name != "More Options"
+  expect listed.all(
+    each => is_off_list(menu, each.move) == (has_list and not model_is_on_list(menu, each.move))
+  )
   for other in all {
     above = other.move.to[..other.move.to.size - 1]
     expect listed.count(each => {

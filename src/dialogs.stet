@@ -1,9 +1,10 @@
 // The dialogs that open over the menu. Escape closes any of them.
 import extra/term_ui as ui
-import extra/tui { Style }
+import extra/tui { Run, Style }
 import ./advice { Suggestion }
 import ./app { App, Picker }
 import ./form { Form }
+import ./menu { Menu, Move }
 import ./prompt { seconds }
 
 pub fn show(edit app: App, write_script: fn(edit App)) {
@@ -48,7 +49,7 @@ fn moves_dialog(edit app: App, picker: Picker) {
       height: :at_most(13),
       (at, column) => {
         option = options[at]
-        if column == 0 { return ui.text(advice.describe(state.menu(), option.move)) }
+        if column == 0 { return move_cell(state.menu(), option.move) }
         ui.label(seconds(option.saving), align: :right)
       },
     )
@@ -56,6 +57,14 @@ fn moves_dialog(edit app: App, picker: Picker) {
     state.pick(selected)
     if ui.is_pressed(:enter, help: "make this move") { state.make_picked_move() }
   })
+}
+
+fn move_cell(menu: Menu, move: Move) {
+  mark = if advice.is_off_list(menu, move) { " · off its list" } else { "" }
+  ui.styled_text([
+    Run { text: advice.describe(menu, move) },
+    Run { text: mark, style: Style { color: :yellow } },
+  ])
 }
 
 fn form_dialog(edit app: App, form: Form) {

@@ -11,6 +11,11 @@ pub fn name_inside(submenu: Choice, outer: MenuName) -> MenuName {
   if tree.is_overflow(submenu) { outer } else { :submenu(unicode.name_key(submenu.name)) }
 }
 
+// Returns the menu that a choice at `place` counts as being in.
+pub fn name_at(choices: [Choice], place: [Size]) -> MenuName {
+  menus_above(choices, place).last() else panic("the main menu is above every choice")
+}
+
 // Returns the starting list for a choice at `place`: each menu from the main one down to its own.
 pub fn menus_above(choices: [Choice], place: [Size]) -> List<MenuName> {
   var above: List<MenuName> = [:main]

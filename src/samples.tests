@@ -1,4 +1,5 @@
 // Menus for the other tests.
+import ./advice
 import ./keypad { Digit, Keypad, Reserved }
 import ./menu { Menu }
 import ./prompt { Length, Prompt }
@@ -94,7 +95,7 @@ pub fn list_of(menu: Menu, name: Str) -> Text {
 }
 
 // What the manager may then do that limits the suggestions.
-pub type Limit = hold(Pick) | overflow(Pick, Short)
+pub type Limit = hold(Pick) | overflow(Pick, Short) | move(Pick, Pick)
 
 pub fn limited(take menu: Menu, limits: [Limit]) -> Menu {
   for limit in limits.first_items(12) {
@@ -102,6 +103,10 @@ pub fn limited(take menu: Menu, limits: [Limit]) -> Menu {
       :hold(pick) => menu.with_hold(picked(menu, pick), true)
       :overflow(pick, length) =>
         menu.nested(picked(menu, pick), "More Options", prompt_for("more options", length))
+      :move(pick, to) => {
+        options = advice.destinations(menu, picked(menu, pick))
+        menu.moved(options[to % options.size].move) catch _ { panic("that move was offered") }
+      }
     }
   }
 

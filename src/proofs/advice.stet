@@ -7,8 +7,8 @@ spec fn cost_of(
   choices: [Choice],
   start: Int,
   place: [Size],
-  calls: Int,
-  length: Int,
+  name: MenuName,
+  mover: Mover,
   room: Int,
 ) -> Int? {
   decreases place.size
@@ -16,31 +16,42 @@ spec fn cost_of(
   at = try place.first()
   if not (0 <= start <= at <= choices.size) { return none }
   if place.size == 1 {
-    if choices.size >= room { return none }
-    return calls * timing.length_of(choices[start..at]) + tree.calls_in_menu(choices[at..]) * length
+    if not is_open_at(choices, at, name, mover, room) { return none }
+    return mover.calls * timing.length_of(choices[start..at])
+      + tree.calls_in_menu(choices[at..]) * mover.length
   }
 
-  :submenu(inner) = (try choices.get(at)).target else return none
-  calls * timing.length_of(choices[start..at + 1])
-    + (try cost_of(inner, 0, place[1..], calls, length, room))
+  submenu = try choices.get(at)
+  :submenu(inner) = submenu.target else return none
+  mover.calls * timing.length_of(choices[start..at + 1])
+    + (try cost_of(inner, 0, place[1..], lists.name_inside(submenu, name), mover, room))
+}
+
+spec fn is_open_at(choices: [Choice], at: Int, name: MenuName, mover: Mover, room: Int) -> Bool {
+  choices.size < room and mover.belongs_in.has(name) and choices.get(at - 1)?.is_held != some(true)
+}
+
+spec fn stands_for(mover: Mover, choice: Choice) -> Bool {
+  mover.calls == tree.calls_for(choice)
+    and mover.length == choice.prompt.length
+    and mover.belongs_in == choice.belongs_in
 }
 
 spec fn is_cheapest(
   found: Opening?,
   choices: [Choice],
   start: Int,
-  calls: Int,
-  length: Int,
+  name: MenuName,
+  mover: Mover,
   room: Int,
 ) -> Bool {
   (if found is some(opening) {
-    cost_of(choices, start, opening.place, calls, length, room) is some(cost)
-      and cost == opening.cost
+    cost_of(choices, start, opening.place, name, mover, room) is some(cost) and cost == opening.cost
   } else {
     true
   })
     and every place: Place {
-      if cost_of(choices, start, place, calls, length, room) is some(cost) {
+      if cost_of(choices, start, place, name, mover, room) is some(cost) {
         found is some(opening) and opening.cost <= cost
       }
     }
@@ -72,13 +83,15 @@ proof fn insertion_adds_cost(
   before: [Choice],
   place: [Size],
   choice: Choice,
+  name: MenuName,
+  mover: Mover,
   room: Int,
   after: [Choice],
   heard: Int,
 ) {
-  require tree.is_inserted(before, place, choice, room, after)
+  require tree.is_inserted(before, place, choice, room, after), stands_for(mover, choice)
   decreases place.size
-  claim cost_of(before, 0, place, tree.calls_for(choice), choice.prompt.length, room) is some(cost)
+  claim cost_of(before, 0, place, name, mover, room) is some(cost)
     and timing.listening(after, heard)
       == timing.listening(before, heard) + timing.listening([choice], heard) + cost
 
@@ -94,25 +107,41 @@ proof fn insertion_adds_cost(
     through = earlier + before[at].prompt.length
     listening_splits(before[..at], before[at..], heard)
     listening_splits(before[..at], after[at..], heard)
-    insertion_adds_cost(inner, place[1..], choice, room, grown, heard + through)
+    insertion_adds_cost(
+      inner,
+      place[1..],
+      choice,
+      lists.name_inside(before[at], name),
+      mover,
+      room,
+      grown,
+      heard + through,
+    )
     delay_costs_each_caller([choice], heard, through)
   }
 }
 
 // How the costs change when the search takes in one more choice.
-proof fn step_back(choices: [Choice], at: Int, place: [Size], calls: Int, length: Int, room: Int) {
+proof fn step_back(
+  choices: [Choice],
+  at: Int,
+  place: [Size],
+  name: MenuName,
+  mover: Mover,
+  room: Int,
+) {
   require 0 <= at < choices.size
 
-  spec cost = cost_of(choices, at, place, calls, length, room)
-  spec passing = calls * choices[at].prompt.length
+  spec cost = cost_of(choices, at, place, name, mover, room)
+  spec passing = mover.calls * choices[at].prompt.length
   claim if place.is_empty() or place[0] < at { cost is none }
   claim if place.size > 0 and place[0] > at {
-    is_more_by(cost, cost_of(choices, at + 1, place, calls, length, room), passing)
+    is_more_by(cost, cost_of(choices, at + 1, place, name, mover, room), passing)
   }
 
   claim if place.size == 1 and place[0] == at {
-    if choices.size < room {
-      cost is some(n) and n == tree.calls_in_menu(choices[at..]) * length
+    if is_open_at(choices, at, name, mover, room) {
+      cost is some(n) and n == tree.calls_in_menu(choices[at..]) * mover.length
     } else {
       cost is none
     }
@@ -120,7 +149,11 @@ proof fn step_back(choices: [Choice], at: Int, place: [Size], calls: Int, length
 
   claim if place.size > 1 and place[0] == at {
     if choices[at].target is :submenu(inner) {
-      is_more_by(cost, cost_of(inner, 0, place[1..], calls, length, room), passing)
+      is_more_by(
+        cost,
+        cost_of(inner, 0, place[1..], lists.name_inside(choices[at], name), mover, room),
+        passing,
+      )
     } else {
       cost is none
     }
@@ -136,24 +169,18 @@ spec fn is_more_by(cost: Int?, other: Int?, extra: Int) -> Bool {
   if other is some(less) { cost is some(more) and more == less + extra } else { cost is none }
 }
 
-// A move's result takes the same time as any other move of that choice, but for its opening's cost.
-proof fn move_adds_cost(menu: Menu, move: Move, split: tree.Split, after: Menu) {
+// The results of a choice's allowed moves take the same time, but for their openings' costs.
+proof fn move_adds_cost(menu: Menu, move: Move, split: tree.Split, mover: Mover, after: Menu) {
   require tree.split_at(menu.choices, move.from) == split
   require menu.moved(move) returns moved and moved == after
+  require is_allowed(menu, move, after), stands_for(mover, split.choice)
 
   spec heard = menu.greeting?.length else 0
-  claim cost_of(
-    split.rest,
-    0,
-    move.to,
-    tree.calls_for(split.choice),
-    split.choice.prompt.length,
-    menu.keypad.free.size,
-  ) is some(cost)
+  claim cost_of(split.rest, 0, move.to, :main, mover, menu.keypad.free.size) is some(cost)
     and timing.all_listening(after)
       == timing.listening(split.rest, heard) + timing.listening([split.choice], heard) + cost
 
   insertion_adds_cost(
-    split.rest, move.to, split.choice, menu.keypad.free.size, after.choices, heard,
+    split.rest, move.to, split.choice, :main, mover, menu.keypad.free.size, after.choices, heard,
   )
 }
