@@ -1,6 +1,7 @@
 // The state of the interface, and what the manager can do to it. It knows nothing of the screen or
 // of files.
 import ./advice { Suggestion }
+import ./checklist { Checklist }
 import ./design { Design }
 import ./form { Form }
 import ./holds
@@ -16,7 +17,13 @@ pub data Version { menu: Frozen<Menu>, selected: Size }
 // A list of moves, of which the manager may make one.
 pub data Picker { title: Text, options: Frozen<List<Suggestion>>, selected: Size = 0 }
 
-pub type Dialog = moves(Picker) | form(Form) | script | confirm_recorded | help
+pub type Dialog =
+  | moves(Picker)
+  | form(Form)
+  | checklist(Checklist)
+  | script
+  | confirm_recorded
+  | help
 
 pub type App {
   // The state is copied for every key, so the large parts are shared.
@@ -225,6 +232,22 @@ pub fn App.dissolve(edit self) {
   }
 
   @change_menu(dissolved, row.place, "Dissolved {row.name}")
+}
+
+pub fn App.start_listing(edit self) {
+  row = @selected_row()
+  if row.is_overflow() {
+    @notice = "A \"more options\" has no list. It counts as the menu that offers it."
+  } else {
+    @dialog = :checklist(Checklist.new(@menu(), @report.rows, row))
+  }
+}
+
+pub fn App.keep_list(edit self, checklist: Checklist) {
+  row = @selected_row()
+  if Set.of(checklist.ticked) == Set.of(row.belongs_in.value) { return @close_dialog() }
+  menu = @menu().with_list(row.place, checklist.ticked)
+  @change_menu(menu, copy row.place, "Changed the list of {row.name}")
 }
 
 pub fn App.start_nesting(edit self) { @dialog = :form(Form { purpose: :new_submenu }) }

@@ -3,6 +3,7 @@ import extra/term_ui as ui
 import extra/tui { Run, Style }
 import ./advice { Suggestion }
 import ./app { App, Picker }
+import ./checklist { Checklist }
 import ./form { Form }
 import ./menu { Menu, Move }
 import ./prompt { seconds }
@@ -12,6 +13,7 @@ pub fn show(edit app: App, write_script: fn(edit App)) {
   match dialog {
     :moves(picker) => moves_dialog(edit app, picker)
     :form(form) => form_dialog(edit app, form)
+    :checklist(checklist) => checklist_dialog(edit app, checklist)
     :script => script_dialog(edit app, write_script)
     :confirm_recorded => confirm_dialog(edit app)
     :help => help_dialog(edit app)
@@ -99,6 +101,34 @@ fn field(title: Str, edit value: Text, placeholder: Str) -> Bool {
   is_entered
 }
 
+fn checklist_dialog(edit app: App, checklist: Checklist) {
+  offers = checklist.offers.value
+  frame(edit app, "checklist", "Menus where {app.selected_row().name} belongs", state => {
+    var changed = checklist
+    changed.selected = ui.list(
+      "menus",
+      offers.size,
+      checklist.selected,
+      height: :at_most(13),
+      at => {
+        offer = offers[at]
+        ui.row(gap: 1, () => {
+          ui.label(if checklist.ticked.has(offer.name) { "[x]" } else { "[ ]" }, width: :fixed(3))
+          ui.text(offer.title, style: Style { bold: offer.name is :main }, width: :fill)
+        })
+      },
+    )
+
+    ui.label(checklist.problem, style: Style { color: :red })
+    if ui.is_pressed(:char(' '), help: "tick or untick") { changed.toggle() }
+    if ui.is_pressed(:enter, help: "keep the changes") {
+      state.keep_list(changed)
+    } else {
+      state.open(:checklist(changed))
+    }
+  })
+}
+
 fn script_dialog(edit app: App, write_script: fn(edit App)) {
   report = copy app.report
   lines = report.to_record
@@ -136,9 +166,10 @@ const key_guide: List<(Text, Text)> = [
   ("m", "move this choice to another menu"),
   ("n", "nest this choice in a new submenu"),
   ("x", "dissolve this submenu into the menu above it"),
+  ("p", "tick the menus where this choice belongs"),
   ("l", "hold this choice last in its menu, or release it"),
   ("e", "change this choice's words, length or calls"),
-  ("u r", "undo or redo a change to the menu"),
+  ("u r", "undo or redo a change to the menu, a list or a hold"),
   ("v", "see the voice artist's script, write it, or mark it as recorded"),
   ("q", "quit (changes are saved as you go)"),
 ]

@@ -2,7 +2,7 @@
 // refused leaves nothing half done.
 import ./holds
 import ./keypad { Keypad }
-import ./lists
+import ./lists { MenuName }
 import ./prompt { Prompt }
 import ./tree { Calls, Choice, Label, Place }
 
@@ -144,6 +144,13 @@ pub fn Menu.with_hold(self, place: [Size], is_held: Bool) -> Menu {
 
   holds.put_last(edit choices)
   Menu { ..self, choices }
+}
+
+pub fn Menu.with_list(take self, place: [Size], belongs_in: [MenuName]) -> Menu {
+  choice = tree.choice_at(@choices, place)
+  if tree.is_overflow(choice) { panic("a more options has no list") }
+  if not belongs_in.has(lists.name_at(@choices, place)) { panic("a list has its choice's menu") }
+  @replaced(place, Choice { ..choice, belongs_in: Frozen.of(copy belongs_in) })
 }
 
 pub fn Menu.with_prompt(take self, place: [Size], prompt: Prompt) -> Menu {

@@ -1,5 +1,6 @@
 // Menus for the other tests.
 import ./advice
+import ./checklist { Checklist }
 import ./keypad { Digit, Keypad, Reserved }
 import ./menu { Menu }
 import ./prompt { Length, Prompt }
@@ -95,7 +96,7 @@ pub fn list_of(menu: Menu, name: Str) -> Text {
 }
 
 // What the manager may then do that limits the suggestions.
-pub type Limit = hold(Pick) | overflow(Pick, Short) | move(Pick, Pick)
+pub type Limit = hold(Pick) | overflow(Pick, Short) | move(Pick, Pick) | tick(Pick, Pick)
 
 pub fn limited(take menu: Menu, limits: [Limit]) -> Menu {
   for limit in limits.first_items(12) {
@@ -107,10 +108,21 @@ pub fn limited(take menu: Menu, limits: [Limit]) -> Menu {
         options = advice.destinations(menu, picked(menu, pick))
         menu.moved(options[to % options.size].move) catch _ { panic("that move was offered") }
       }
+      :tick(pick, offer) => toggled(menu, pick, offer)
     }
   }
 
   menu
+}
+
+fn toggled(menu: Menu, pick: Pick, offer: Pick) -> Menu {
+  rows = timing.outline(menu)
+  row = rows[pick % rows.size]
+  if row.is_overflow() { return menu }
+  var checklist = Checklist.new(menu, rows, row)
+  checklist.selected = offer % checklist.offers.size
+  checklist.toggle()
+  menu.with_list(row.place, checklist.ticked)
 }
 
 fn picked(menu: Menu, pick: Pick) -> tree.Place {

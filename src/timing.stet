@@ -63,6 +63,7 @@ pub data Row {
 }
 
 pub fn Row.digit(self) -> Digit { @digits[@digits.size - 1] }
+pub fn Row.is_overflow(self) -> Bool { not @is_reason and tree.is_overflow_name(@name) }
 pub fn Row.spoken(self) -> Text { @prompt.spoken_with(@digit()) }
 
 pub const main_title = "Main menu"

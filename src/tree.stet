@@ -381,8 +381,10 @@ fn overflow_menu(choices: [Choice]) -> Choice {
 }
 
 pub fn is_overflow(choice: Choice) -> Bool {
-  choice.target is :submenu(_) and unicode.name_key(choice.name) == overflow_name
+  choice.target is :submenu(_) and is_overflow_name(choice.name)
 }
+
+pub fn is_overflow_name(name: Str) -> Bool { unicode.name_key(name) == overflow_name }
 
 // Adds a choice to the menu at `place`, just ahead of its held ones. If that's full, the choice
 // goes under its "more options", which takes the last digit if there's none yet.

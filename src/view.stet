@@ -58,6 +58,7 @@ fn shortcuts(edit app: App) {
   if ui.is_pressed(:char('n'), help: "nest") { app.start_nesting() }
   if ui.is_pressed(:char('e')) { app.start_revising() }
   if ui.is_pressed(:char('x')) { app.dissolve() }
+  if ui.is_pressed(:char('p')) { app.start_listing() }
   if ui.is_pressed(:char('l')) { app.hold_or_release() }
   if ui.is_pressed(:char('v'), help: "script") { app.open(:script) }
   if ui.is_pressed(:char('u'), help: "undo") { app.undo() }

@@ -94,6 +94,58 @@ test "the brackets swap two held choices, but not a held one with another" {
   expect screen_after(keys).contains("Not moved, since sales is held last.")
 }
 
+fn list_after(keys: Str, name: Str) -> Text {
+  var app = carrier_app()
+  _ = type_into(edit app, keys)
+  samples.list_of(app.menu(), name)
+}
+
+test "Space ticks or unticks a menu, Enter keeps that, and Escape drops it" {
+  expect screen_after("p").contains("[x] Main menu") and screen_after("p").contains("[ ] billing")
+  expect screen_after("p{down} ").contains("[x] billing")
+  expect list_after("p{down} \r", "sales") == "billing, main"
+  expect list_after("p{down} \rp{down} \r", "sales") == "main"
+  expect list_after("p{down} \x1b", "sales") == "main"
+  expect screen_after("p{down}  \ru").contains("nothing to undo")
+}
+
+test "the menu that a choice is in can't be unticked, even from a more options" {
+  keys = each("", "nmore options\t\t1\r{down}") + "p "
+  expect screen_after(keys).contains("You can't untick the menu that it's in.")
+  expect list_after("{keys}\r", "sales") == "main"
+}
+
+test "a more options has no list to show, and isn't offered" {
+  keys = "nMORE options\t\t1\r"
+  expect screen_after("{keys}p").contains("has no list")
+  expect not screen_after("{keys}{down}p").contains("] MORE options")
+}
+
+test "a submenu isn't offered itself or those inside it, but is offered one that has only it" {
+  screen = screen_after("ninner\t\t1\rnmiddle\t\t1\rnouter\t\t1\r{down}p")
+  expect screen.contains("[x] outer") and screen.contains("[ ] billing")
+  expect not screen.contains("] middle") and not screen.contains("] inner")
+}
+
+test "a submenu that's made again is still ticked, even if the list changed meanwhile" {
+  // Refunds leaves billing, is in shop for a while, and then sales goes in a new billing.
+  keys = "{down}xnshop\t\t1\r{down}p \r{up}{up}nBilling\t\t1\r{down.repeat(3)}"
+  expect list_after(keys, "refunds") == "billing, shop"
+  expect screen_after("{keys}p").contains("[x] Billing")
+}
+
+test "the last of many menus can be ticked, and a long name is shown in full" {
+  var menu = carrier().nested([2], "{"long ".repeat(20)}name", samples.prompt_for("long", 10))
+  for number in 0..60 {
+    menu = menu.nested([1], "m{number}", samples.prompt_for("m", 10))
+  }
+
+  var app = App.new(Design { menu, recorded: Set() })
+  screen = type_into(edit app, "p{down.repeat(70)} ")
+  expect screen.contains("[x] long long") and screen.contains("long name")
+  expect screen.contains("keep the changes")
+}
+
 test "x dissolves a submenu, if its choices fit" {
   expect menu_after("{down}x") == "sales refunds payments outages"
   expect screen_after("x").contains("Only a submenu")
@@ -336,6 +388,7 @@ table Step | keys: Str {
   later    | "]"
   dissolve | "x"
   hold     | "l"
+  tick     | "p\x1b[F \r"
   nest     | "nm#\t\t1\r"
   recount  | "e\t\t\x157\r"
   undo     | "u"
@@ -396,6 +449,7 @@ test "undoing a move doesn't undo its recordings" {
 
 test "? lists the keys, and the usual ones fit on the last line" {
   expect screen_after("?").contains("x dissolve this submenu")
+  expect screen_after("?").contains("p tick the menus where")
   expect screen_after("?").contains("l hold this choice last")
   expect screen_after("").contains("? help q quit")
 }
