@@ -62,7 +62,7 @@ fn moves_dialog(edit app: App, picker: Picker) {
 }
 
 fn move_cell(menu: Menu, move: Move) {
-  mark = if advice.is_off_list(menu, move) { " · off its list" } else { "" }
+  mark = if advice.is_off_list(menu, move) { " · off list" } else { "" }
   ui.styled_text([
     Run { text: advice.describe(menu, move) },
     Run { text: mark, style: Style { color: :yellow } },

@@ -1,49 +1,20 @@
 // These tests load later files into whole copies of the program, and read its screen.
-import extra/tui
-import server/scenarios { HostProcess, read_file, start_command, wait, write_file }
+import server/scenarios { HostProcess, read_file, write_file }
 import ./design { Design }
 import ./main as program
 import ./menu
 import ./prompt { Length, Prompt }
+import ./running {
+  design_on_disk, down, example, load, press, quit, screen, shows_total, start, with_example,
+}
 import ./samples { Few, Pick }
 import ./saved
 import ./timing { Row }
 
-const example: Str = embed "../example.csv"
-
 // The program saved this before it remembered prompts, from example.csv and then my edit.
 const design_without_memory: Str = embed "../test/design_without_memory.json"
 
-const down = "\x1b[B"
 const clear_field = "\x15"
-
-// Each run of spaces is given as one.
-fn screen(app: HostProcess) -> Text {
-  var pane = tui.Pane.new(80, 24, 0)
-  _ = pane.push(app.terminal_output().bytes)
-  pane.frame(0).text().lines().map(line => prompt.tidied(line)).join("\n")
-}
-
-fn start(command: Str) -> HostProcess {
-  app = start_command(command, has_terminal: true)
-  wait(1s)
-  app
-}
-
-fn load(sheet: Str) -> HostProcess {
-  write_file("reasons.csv", sheet)
-  start("menu.json --load reasons.csv")
-}
-
-fn press(app: HostProcess, keys: Str) {
-  app.type_text(keys)
-  wait(1s)
-}
-
-fn quit(app: HostProcess) {
-  app.type_text("q")
-  expect app.wait_for_exit(5s) == 0
-}
 
 fn change_design(keys: Str) {
   app = start("menu.json")
@@ -57,20 +28,7 @@ fn edit_keys(row: Size, words: Str, seconds: Str) -> Text {
 
 fn make_my_edit() { change_design(edit_keys(0, "To join us", "2")) }
 
-fn design_on_disk() -> Design { saved.decode(read_file("menu.json") else panic("it's gone")) }
 fn lines_to_record() -> List<Text> { design_on_disk().to_record().map(line => line.text) }
-
-fn shows_total(app: HostProcess, total: Str) -> Bool {
-  screen(app).contains("listen for {total} s a month")
-}
-
-// Runs the scene on a new design that's loaded from example.csv.
-fn with_example<E>(scene: fn() fails E) {
-  scenarios.run(program.main, autostart: false, () => {
-    quit(load(example))
-    scene()
-  })
-}
 
 test "my prompt stays when the same sheet is loaded again" with scenarios {
   with_example(() => {

@@ -184,7 +184,7 @@ test "s lists the best move of each choice" {
 
 test "m moves a choice to another menu, even at a cost" {
   keys = "{down.repeat(4)}m"
-  expect screen_after(keys).contains("outages to key 1 of billing · off its list -640.0")
+  expect screen_after(keys).contains("outages to key 1 of billing · off list -640.0")
   expect screen_after(keys).contains("outages to key 1 of the main menu 140.0")
   expect menu_after("{keys}{down}\r") == "sales billing(outages refunds payments)"
 }
@@ -250,9 +250,7 @@ test "Enter does what the picked line says, on any menu" (
   at = pick % lines.size
   cells = lines[at].split_text("│").first_where(part => part.contains(" to key "))
     else panic("it's on that line")
-  (offer, some(saving)) = cells.replace(" · off its list", "")
-      .trim_chars(ascii_set(" >"))
-      .cut_last(' ')
+  (offer, some(saving)) = cells.replace(" · off list", "").trim_chars(ascii_set(" >")).cut_last(' ')
     else panic("a line ends with its saving")
   expect keeps_promise(menu, "{opening}{down.repeat(at)}\r", offer, saving)
 }
