@@ -137,7 +137,7 @@ fn search(choices: [Choice], name: MenuName, mover: Mover, room: Size) -> Search
     match choice.target {
       :reason(own) => later_calls += own
       :submenu(inner) => {
-        below = search(inner, lists.name_inside(choice, name), mover, room)
+        below = search(inner, lists.name_inside(choice.name, name), mover, room)
         later_calls += below.calls
         if below.cheapest is some(opening) and is_cheaper(opening.cost, cheapest) {
           cheapest = Opening { place: [position] + opening.place, cost: opening.cost }

@@ -6,14 +6,17 @@ import ./tree { Choice }
 // A submenu goes by its name key, so a list still covers one that's removed and made again.
 pub type MenuName = main | submenu(Text)
 
-// Returns the menu that this submenu's choices count as being in, if it's in `outer` itself.
-pub fn name_inside(submenu: Choice, outer: MenuName) -> MenuName {
-  if tree.is_overflow(submenu) { outer } else { :submenu(unicode.name_key(submenu.name)) }
+// Returns the menu that a submenu's choices count as being in, if the submenu is in `outer`.
+pub fn name_inside(submenu: Text, outer: MenuName) -> MenuName {
+  if tree.is_overflow_name(submenu) { outer } else { :submenu(unicode.name_key(submenu)) }
 }
 
-// Returns the menu that a choice at `place` counts as being in.
-pub fn name_at(choices: [Choice], place: [Size]) -> MenuName {
-  menus_above(choices, place).last() else panic("the main menu is above every choice")
+// Returns the menu that a choice at `place` counts as being in, if `choices` are in `outer`.
+pub fn name_at(choices: [Choice], place: [Size], outer: MenuName = :main) -> MenuName {
+  if place.size <= 1 { return outer }
+  submenu = choices[place[0]]
+  :submenu(inner) = submenu.target else panic("a place only passes through submenus")
+  name_at(inner, place[1..], name_inside(submenu.name, outer))
 }
 
 // Returns the starting list for a choice at `place`: each menu from the main one down to its own.

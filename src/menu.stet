@@ -95,7 +95,12 @@ pub fn Menu.moved(self, move: Move) -> Menu {
 
   tree.Split { choice, rest } = take tree.split_at(@choices, move.from)
   var choices = rest, arrival = choice
-  lists.complete(edit arrival, lists.menus_above(choices, move.to))
+
+  // The search times a move for every choice, and none of those needs this walk.
+  if not arrival.belongs_in.has(lists.name_at(choices, move.to)) {
+    lists.complete(edit arrival, lists.menus_above(choices, move.to))
+  }
+
   tree.put_in(edit choices, move.to, arrival, @keypad.free.size)
   Menu { ..self, choices }
 }

@@ -24,7 +24,7 @@ spec fn cost_of(
   submenu = try choices.get(at)
   :submenu(inner) = submenu.target else return none
   mover.calls * timing.length_of(choices[start..at + 1])
-    + (try cost_of(inner, 0, place[1..], lists.name_inside(submenu, name), mover, room))
+    + (try cost_of(inner, 0, place[1..], lists.name_inside(submenu.name, name), mover, room))
 }
 
 spec fn is_open_at(choices: [Choice], at: Int, name: MenuName, mover: Mover, room: Int) -> Bool {
@@ -111,7 +111,7 @@ proof fn insertion_adds_cost(
       inner,
       place[1..],
       choice,
-      lists.name_inside(before[at], name),
+      lists.name_inside(before[at].name, name),
       mover,
       room,
       grown,
@@ -151,7 +151,7 @@ proof fn step_back(
     if choices[at].target is :submenu(inner) {
       is_more_by(
         cost,
-        cost_of(inner, 0, place[1..], lists.name_inside(choices[at], name), mover, room),
+        cost_of(inner, 0, place[1..], lists.name_inside(choices[at].name, name), mover, room),
         passing,
       )
     } else {
