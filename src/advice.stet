@@ -19,8 +19,8 @@ pub spec fn saved(before: Menu, after: Menu) -> Int {
 pub spec fn is_allowed(before: Menu, move: Move, after: Menu) -> Bool {
   tree.lookup(before.choices, move.from) is some(choice)
     and not choice.is_held
-    and not tree.is_overflow(choice)
-    and choice.belongs_in.has(lists.name_at(after.choices, move.to))
+    and not (choice.target is :submenu(_) and lists.is_more_options(choice.name))
+    and choice.belongs_in.has(lists.menu_for(after.choices, move.to, :main))
     and holds.menu_in_order(after.choices)
 }
 
@@ -94,8 +94,19 @@ fn best_move_of(menu: Menu, from: Place) -> Suggestion? {
     belongs_in: copy split.choice.belongs_in,
   }
 
-  cheapest = try search(split.rest, :main, mover, menu.keypad.free.size).cheapest
+  found = search(split.rest, :main, mover, menu.keypad.free.size)
+  prove every move: Move {
+    if move.from == from and menu.moved(move) returns after and is_allowed(menu, move, after) {
+      found.cheapest is not none
+    }
+  } by {
+    if menu.moved(move) returns after { move_adds_cost(menu, move, split, mover, after) }
+  }
+
+  cheapest = try found.cheapest
+  proof opening_is_on_list(split.rest, cheapest.place, :main, mover, menu.keypad.free.size)
   best = measure(menu, Move { from, to: cheapest.place })
+  prove menu.moved(best.move) returns after and is_allowed(menu, best.move, after)
   prove every move: Move {
     if move.from == from and menu.moved(move) returns after and is_allowed(menu, move, after) {
       saved(menu, after) <= best.saving
@@ -190,10 +201,14 @@ pub fn destinations(menu: Menu, from: Place) -> List<Suggestion> {
   tree.Split { choice, rest } = tree.split_at(menu.choices, from)
   var found = List<Suggestion>()
   for above in menu_places(rest, []) {
+    invariant every each in found { is_exact(each, menu) }
+
     others = tree.menu_at(rest, above)
     if others.size >= menu.keypad.free.size { continue }
     var options = List<Suggestion>()
-    for at in 0..=others.size {
+    for at in 0..others.size + 1 {
+      invariant every each in options { is_exact(each, menu) }
+
       if holds.can_go_at(others, at, choice.is_held) {
         options.push(measure(menu, Move { from: copy from, to: copy above + [at] }))
       }

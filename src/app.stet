@@ -109,6 +109,7 @@ fn App.version(self) -> Version { Version { menu: Frozen.of(@menu()), selected: 
 // Every change to the menu comes through here. It selects the choice at `place` in the new menu.
 fn App.change_menu(edit self, take menu: Menu, place: Place, action: Str) {
   proved require is_rearranged(@report.design.menu, menu)
+  claim @report.design.menu == menu
 
   before = @report.total
   @past.push(@version())

@@ -1,5 +1,6 @@
 // A choice may be held last, so that it's spoken after all those in its menu that aren't held.
-import ./tree { Choice }
+import ./lists { MenuName }
+import ./tree { Choice, Label }
 
 pub spec fn are_last(choices: [Choice]) -> Bool {
   every j in 0..choices.size {
@@ -46,6 +47,23 @@ pub fn boundary(choices: [Choice]) -> Size {
 
 // Puts each menu's held choices after its others. Each group keeps its order.
 pub fn put_last(edit choices: List<Choice>) {
+  claim menu_in_order(choices)
+  claim every room: Int {
+    if tree.menu_fits(old choices, room) { tree.menu_fits(choices, room) }
+  }
+
+  claim every own: MenuName {
+    if lists.menu_listed(old choices, own) { lists.menu_listed(choices, own) }
+  }
+
+  claim every name: Text {
+    tree.times_in_menu(choices, name) == tree.times_in_menu(old choices, name)
+  }
+
+  claim every label: Label {
+    tree.copies_in_menu(choices, label) == tree.copies_in_menu(old choices, label)
+  }
+
   for edit choice in choices {
     if edit choice.target is :submenu(inner) { put_last(edit inner) }
   }

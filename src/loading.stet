@@ -3,6 +3,7 @@ part proofs/loading
 
 import unicode
 import ./design { Design }
+import ./holds
 import ./keypad { Keypad, Reserved }
 import ./memory { Memory }
 import ./menu { Menu, is_rearranged, is_relabeled }
@@ -585,6 +586,7 @@ fn revised(take menu: Menu, place: Place, prompt: Prompt, kind: sheet.Kind) -> M
 // Adds a choice to the submenu that the file puts it in, and makes that if the design has none.
 fn placed(take menu: Menu, take choice: Choice, parent: Size?, entries: [Entry]) -> Menu {
   proved require tree.choice_fits(choice, menu.keypad.free.size)
+  proved require holds.choice_in_order(choice) and not choice.is_held
   claim loses_nothing(menu, result) and result.greeting == menu.greeting
   claim keeps_labels(menu, result)
   claim every label: Label {

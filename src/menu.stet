@@ -13,6 +13,10 @@ pub type Menu {
 }
   // No menu offers more choices than it has free digits, and none is empty.
   claim tree.menu_fits(@choices, @keypad.free.size)
+  // A menu's held choices are spoken after its others.
+  claim holds.menu_in_order(@choices)
+  // Every choice but a "more options" is in a menu on its list.
+  claim lists.menu_listed(@choices, :main)
 
 // Whether the digits are reserved as they were, and the same reasons are offered.
 pub spec fn is_rearranged(before: Menu, after: Menu) -> Bool {
@@ -51,8 +55,10 @@ pub fn Menu.of(take keypad: Keypad, take greeting: Prompt?, take choices: List<C
   claim (result is not none)
     == (tree.menu_fits(choices, keypad.free.size) and holds.menu_in_order(choices))
   claim if result is some(menu) {
-    menu.keypad == keypad and menu.greeting == greeting and menu.choices == choices
+    menu.keypad == keypad and menu.greeting == greeting and lists.are_alike(choices, menu.choices)
   }
+
+  claim if result is some(menu) and lists.menu_listed(choices, :main) { menu.choices == choices }
 
   if not tree.fits(choices, keypad.free.size) or not holds.in_order(choices) { return none }
   lists.complete_all(edit choices, [:main])
@@ -79,9 +85,15 @@ pub fn Menu.moved(self, move: Move) -> Menu {
 
   claim if succeeds { is_rearranged(self, result) }
 
-  // The choice arrives whole.
+  // The choice arrives whole, with its hold. Its lists change only if its new menu isn't on its
+  // own.
   claim if succeeds {
-    tree.lookup(result.choices, move.to) == tree.lookup(@choices, move.from)
+    tree.lookup(@choices, move.from) is some(taken)
+      and tree.lookup(result.choices, move.to) is some(arrived)
+      and lists.is_alike(taken, arrived)
+      and if taken.belongs_in.has(lists.menu_for(result.choices, move.to, :main)) {
+        arrived == taken
+      }
   }
 
   // Each reason keeps its prompt and its calls. A submenu may go, but none appears or changes.
@@ -95,6 +107,7 @@ pub fn Menu.moved(self, move: Move) -> Menu {
 
   tree.Split { choice, rest } = take tree.split_at(@choices, move.from)
   var choices = rest, arrival = choice
+  proof lists.alike_itself(arrival)
 
   // The search times a move for every choice, and none of those needs this walk.
   if not arrival.belongs_in.has(lists.name_at(choices, move.to)) {
@@ -113,7 +126,7 @@ pub fn Menu.nested(self, place: [Size], name: Str, prompt: Prompt) -> Menu {
     and tree.lookup(result.choices, place) is some(made)
     and made.name == name
     and made.is_held == inside.is_held
-    and tree.under(made) == [Choice { ..inside, is_held: false }]
+    and lists.are_alike([Choice { ..inside, is_held: false }], tree.under(made))
 
   choice = tree.choice_at(@choices, place)
   target: tree.Target = :submenu([Choice { ..choice, is_held: false }])
@@ -141,6 +154,8 @@ pub fn Menu.dissolved(self, place: [Size]) -> Menu {
 
 // Holds a choice last in its menu, or releases it. Either may move it.
 pub fn Menu.with_hold(self, place: [Size], is_held: Bool) -> Menu {
+  claim is_rearranged(self, result) and has_same_reasons(self, result)
+
   var choices = @choices
   choice = Choice { ..tree.choice_at(@choices, place), is_held }
   tree.replace_at(edit choices, place, [choice], @keypad.free.size) catch _ {
@@ -152,6 +167,8 @@ pub fn Menu.with_hold(self, place: [Size], is_held: Bool) -> Menu {
 }
 
 pub fn Menu.with_list(take self, place: [Size], belongs_in: [MenuName]) -> Menu {
+  claim is_rearranged(self, result) and has_same_reasons(self, result)
+
   choice = tree.choice_at(@choices, place)
   if tree.is_overflow(choice) { panic("a more options has no list") }
   if not belongs_in.has(lists.name_at(@choices, place)) { panic("a list has its choice's menu") }
@@ -181,6 +198,7 @@ pub fn Menu.with_calls(take self, place: [Size], calls: Calls) -> Menu {
 // full.
 pub fn Menu.with_added(take self, place: [Size], take choice: Choice) -> Menu {
   proved require tree.choice_fits(choice, @keypad.free.size)
+  proved require holds.choice_in_order(choice) and not choice.is_held
   claim result.keypad == @keypad and result.greeting == @greeting
   claim every name: Text {
     tree.times_in_menu(result.choices, name)
@@ -211,7 +229,9 @@ pub fn Menu.with_greeting(take self, greeting: Prompt) -> Menu {
 }
 
 fn Menu.replaced(take self, place: [Size], take choice: Choice) -> Menu {
-  proved require tree.choice_fits(choice, @keypad.free.size)
+  proved require tree.choice_fits(choice, @keypad.free.size) and holds.choice_in_order(choice)
+  proved require tree.lookup(@choices, place)?.is_held == some(choice.is_held)
+  proved require lists.choice_listed(choice, lists.menu_for(@choices, place, :main))
 
   tree.replace_at(edit @choices, place, [choice], @keypad.free.size) catch _ {
     panic("swapping one choice for another takes no more digits")

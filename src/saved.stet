@@ -107,7 +107,10 @@ fn from_saved(saved: SavedDesign) -> Design fails Damaged {
 
   // A file that was edited by hand loses no choice either.
   claim if succeeds {
-    tree.items_of(result.menu.choices, 1) == saved.choices.map(each => item_of(each))
+    tree.items_of(result.menu.choices, 1).map(item => (item.level, item.label, item.is_held))
+      == saved.choices
+        .map(each => item_of(each))
+        .map(item => (item.level, item.label, item.is_held))
   }
 
   keys = Keypad.new(saved.reserved) catch e { fail Damaged { reason: "{e}" } }
@@ -122,8 +125,10 @@ fn from_saved(saved: SavedDesign) -> Design fails Damaged {
     fail Damaged { reason: "a held choice comes before one that isn't held" }
   }
 
+  spec written = choices
   menu = Menu.of(keys, saved.greeting, choices)
     else fail Damaged { reason: "a menu is empty, or has more choices than free digits" }
+  proof lists.alike_outlines(written, menu.choices, 1)
   Design { menu, recorded: Set.of(saved.recorded), ordered: saved.ordered, memory: saved.memory }
 }
 

@@ -184,6 +184,13 @@ pub fn choice_at(choices: [Choice], place: [Size]) -> Choice {
     if menu_fits(choices, room) { choice_fits(result, room) }
   }
 
+  claim if holds.menu_in_order(choices) { holds.choice_in_order(result) }
+  claim every own: MenuName {
+    if lists.menu_listed(choices, own) {
+      lists.choice_listed(result, lists.menu_for(choices, place, own))
+    }
+  }
+
   choice = choices[place[0]]
   if place.size == 1 { return choice }
   :submenu(inner) = choice.target else panic("a place only passes through submenus")
@@ -224,6 +231,17 @@ fn take_out(edit choices: List<Choice>, place: [Size]) -> Choice {
     times_in_menu(choices, name) + times_in(result, name) == times_in_menu(old choices, name)
   }
 
+  claim if holds.menu_in_order(old choices) {
+    holds.menu_in_order(choices) and holds.choice_in_order(result)
+  }
+
+  claim every own: MenuName {
+    if lists.menu_listed(old choices, own) {
+      lists.menu_listed(choices, own)
+        and lists.choice_listed(result, lists.menu_for(old choices, place, own))
+    }
+  }
+
   position = place[0]
   if place.size == 1 { return choices.remove(position) }
 
@@ -257,6 +275,7 @@ pub spec fn is_inserted(
     and after.size == before.size
     and after[..at] == before[..at]
     and after[at + 1..] == before[at + 1..]
+    and after[at].name == before[at].name
     and after[at].prompt == before[at].prompt
     and before[at].target is :submenu(inner)
     and after[at].target is :submenu(grown)
@@ -315,6 +334,24 @@ pub fn put_in(edit choices: List<Choice>, place: [Size], take choice: Choice, ro
     }
   }
 
+  claim if succeeds and holds.menu_in_order(old choices) and holds.choice_in_order(choice) {
+    holds.menu_in_order(choices)
+  }
+
+  claim every own: MenuName {
+    if succeeds
+        and lists.menu_listed(old choices, own)
+        and lists.choice_listed(choice, lists.menu_for(old choices, place, own)) {
+      lists.menu_listed(choices, own)
+    }
+  }
+
+  claim every own: MenuName {
+    if succeeds {
+      lists.menu_for(choices, place, own) == lists.menu_for(old choices, place, own)
+    }
+  }
+
   position = place[0]
   if place.size == 1 {
     if choices.size >= room { fail NoFreeDigit {} }
@@ -345,6 +382,22 @@ pub fn replace_at(edit choices: List<Choice>, place: [Size], added: [Choice], ro
   }
 
   claim if succeeds { lookup(choices, place) == added.first() }
+
+  claim if succeeds
+      and holds.menu_in_order(old choices)
+      and added.size == 1
+      and holds.choice_in_order(added[0])
+      and lookup(old choices, place)?.is_held == some(added[0].is_held) {
+    holds.menu_in_order(choices)
+  }
+
+  claim every own: MenuName {
+    if succeeds
+        and lists.menu_listed(old choices, own)
+        and lists.menu_listed(added, lists.menu_for(old choices, place, own)) {
+      lists.menu_listed(choices, own)
+    }
+  }
 
   // Changing only a choice's label moves nothing.
   claim if succeeds
@@ -384,7 +437,9 @@ pub fn is_overflow(choice: Choice) -> Bool {
   choice.target is :submenu(_) and is_overflow_name(choice.name)
 }
 
-pub fn is_overflow_name(name: Str) -> Bool { unicode.name_key(name) == overflow_name }
+pub fn is_overflow_name(name: Str) -> Bool {
+  name == overflow_name or unicode.name_key(name) == overflow_name
+}
 
 // Adds a choice to the menu at `place`, just ahead of its held ones. If that's full, the choice
 // goes under its "more options", which takes the last digit if there's none yet.
@@ -407,6 +462,19 @@ pub fn append(edit choices: List<Choice>, place: [Size], take choice: Choice, ro
   // So does every submenu that was there.
   claim every label: Label {
     copies_in_menu(choices, label) >= copies_in_menu(old choices, label)
+  }
+
+  claim if holds.menu_in_order(old choices)
+      and holds.choice_in_order(choice)
+      and not choice.is_held {
+    holds.menu_in_order(choices)
+  }
+
+  claim every own: MenuName {
+    if lists.menu_listed(old choices, own)
+        and lists.choice_listed(choice, lists.menu_for(old choices, place + [0], own)) {
+      lists.menu_listed(choices, own)
+    }
   }
 
   if place is [position, ..] {

@@ -24,7 +24,7 @@ spec fn cost_of(
   submenu = try choices.get(at)
   :submenu(inner) = submenu.target else return none
   mover.calls * timing.length_of(choices[start..at + 1])
-    + (try cost_of(inner, 0, place[1..], lists.name_inside(submenu.name, name), mover, room))
+    + (try cost_of(inner, 0, place[1..], lists.counts_as(submenu.name, name), mover, room))
 }
 
 spec fn is_open_at(choices: [Choice], at: Int, name: MenuName, mover: Mover, room: Int) -> Bool {
@@ -55,6 +55,32 @@ spec fn is_cheapest(
         found is some(opening) and opening.cost <= cost
       }
     }
+}
+
+spec fn is_exact(option: Suggestion, menu: Menu) -> Bool {
+  menu.moved(option.move) returns after and option.saving == saved(menu, after)
+}
+
+proof fn opening_is_on_list(
+  choices: [Choice],
+  place: [Size],
+  name: MenuName,
+  mover: Mover,
+  room: Int,
+) {
+  require cost_of(choices, 0, place, name, mover, room) is not none
+  decreases place.size
+  claim mover.belongs_in.has(lists.menu_for(choices, place, name))
+
+  if place.size > 1 and choices[place[0]].target is :submenu(inner) {
+    opening_is_on_list(
+      inner,
+      place[1..],
+      lists.counts_as(choices[place[0]].name, name),
+      mover,
+      room,
+    )
+  }
 }
 
 // A longer wait before a menu is heard once by each of its callers.
@@ -90,6 +116,8 @@ proof fn insertion_adds_cost(
   heard: Int,
 ) {
   require tree.is_inserted(before, place, choice, room, after), stands_for(mover, choice)
+  require not choice.is_held and holds.menu_in_order(after)
+  require choice.belongs_in.has(lists.menu_for(after, place, name))
   decreases place.size
   claim cost_of(before, 0, place, name, mover, room) is some(cost)
     and timing.listening(after, heard)
@@ -111,7 +139,7 @@ proof fn insertion_adds_cost(
       inner,
       place[1..],
       choice,
-      lists.name_inside(before[at].name, name),
+      lists.counts_as(before[at].name, name),
       mover,
       room,
       grown,
@@ -151,7 +179,7 @@ proof fn step_back(
     if choices[at].target is :submenu(inner) {
       is_more_by(
         cost,
-        cost_of(inner, 0, place[1..], lists.name_inside(choices[at].name, name), mover, room),
+        cost_of(inner, 0, place[1..], lists.counts_as(choices[at].name, name), mover, room),
         passing,
       )
     } else {
