@@ -3,7 +3,7 @@ part proofs/advice
 
 import ./holds
 import ./lists { MenuName }
-import ./menu { Menu, Move }
+import ./menu { Menu, Move, keeps_standings }
 import ./timing
 import ./tree { Choice, Place }
 
@@ -22,6 +22,13 @@ pub spec fn is_allowed(before: Menu, move: Move, after: Menu) -> Bool {
     and not (choice.target is :submenu(_) and lists.is_more_options(choice.name))
     and choice.belongs_in.has(lists.menu_for(after.choices, move.to, :main))
     and holds.menu_in_order(after.choices)
+}
+
+// Each choice that's left after an allowed move has the list and the hold that it had.
+pub proof fn allowed_move_alters_no_list(menu: Menu, move: Move) {
+  claim if menu.moved(move) returns after and is_allowed(menu, move, after) {
+    keeps_standings(after, menu)
+  }
 }
 
 // Whether each of these moves would save what it says.

@@ -6,7 +6,7 @@ import ./design { Design }
 import ./holds
 import ./keypad { Keypad, Reserved }
 import ./memory { Memory }
-import ./menu { Menu, is_rearranged, is_relabeled }
+import ./menu { Menu, is_rearranged, is_relabeled, keeps_standings }
 import ./prompt { Prompt }
 import ./sheet { Entry, Mistake }
 import ./timing { Row }
@@ -376,6 +376,9 @@ pub fn update(design: Design, entries: [Entry]) -> Update fails Mistake {
   // Loading it again would change no prompt.
   claim if succeeds { remembers(result.design.memory, entries) }
 
+  // It alters no list or hold that's already there.
+  claim if succeeds { keeps_standings(design.menu, result.design.menu) }
+
   // The greeting keeps its words, unless the file gives others.
   claim if succeeds { keeps_greeting(design.menu, result.design.menu, entries) }
 
@@ -413,6 +416,7 @@ pub fn update(design: Design, entries: [Entry]) -> Update fails Mistake {
   var added = List<Text>()
   for at, entry in entries {
     invariant loses_nothing(design.menu, menu) and keeps_labels(revised_menu, menu)
+    invariant keeps_standings(design.menu, menu)
     invariant every done in entries[..at] {
       if done.kind is :reason(_) {
         any label: Label {
@@ -484,6 +488,7 @@ data Revision {
 fn revise_all(before: Menu, listed: Map<Text, Entry>, memory: Memory) -> Revision {
   proved require every key, each in listed { key == unicode.name_key(each.name) }
   claim is_rearranged(before, result.menu) and result.menu.greeting == before.greeting
+  claim keeps_standings(before, result.menu)
   claim every place: Place {
     if tree.label_at(before.choices, place) is some(label) {
       tree.label_at(result.menu.choices, place) == some(label_after(label, listed, memory))
@@ -502,6 +507,7 @@ fn revise_all(before: Menu, listed: Map<Text, Entry>, memory: Memory) -> Revisio
   rows = timing.outline(before)
   for at, row in rows {
     invariant is_rearranged(before, menu) and menu.greeting == before.greeting
+    invariant keeps_standings(before, menu)
     invariant every place: Place {
       if tree.label_at(before.choices, place) is some(label) {
         tree.label_at(menu.choices, place) == some(label)
@@ -571,7 +577,7 @@ fn check_unchanged(keys: Keypad, entry: Entry, digit: keypad.Digit) {
 }
 
 fn revised(take menu: Menu, place: Place, prompt: Prompt, kind: sheet.Kind) -> Menu {
-  claim is_rearranged(menu, result)
+  claim is_rearranged(menu, result) and keeps_standings(menu, result)
   claim tree.label_at(menu.choices, place) is some(label)
     and is_relabeled(menu, result, place, Label {
       name: label.name,
@@ -588,7 +594,7 @@ fn placed(take menu: Menu, take choice: Choice, parent: Size?, entries: [Entry])
   proved require tree.choice_fits(choice, menu.keypad.free.size)
   proved require holds.choice_in_order(choice) and not choice.is_held
   claim loses_nothing(menu, result) and result.greeting == menu.greeting
-  claim keeps_labels(menu, result)
+  claim keeps_labels(menu, result) and keeps_standings(menu, result)
   claim every label: Label {
     if label.calls is not none {
       tree.copies_in_menu(result.choices, label)

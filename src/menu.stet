@@ -4,7 +4,7 @@ import ./holds
 import ./keypad { Keypad }
 import ./lists { MenuName }
 import ./prompt { Prompt }
-import ./tree { Calls, Choice, Label, Place }
+import ./tree { Calls, Choice, Label, Place, Standing }
 
 pub type Menu {
   pub readonly keypad: Keypad,
@@ -30,6 +30,13 @@ pub spec fn has_same_reasons(before: Menu, after: Menu) -> Bool {
   every label: Label {
     label.calls is none
       or tree.copies_in_menu(after.choices, label) == tree.copies_in_menu(before.choices, label)
+  }
+}
+
+// Whether each choice in `before` is also in `after`, with the list and the hold that it had.
+pub spec fn keeps_standings(before: Menu, after: Menu) -> Bool {
+  every standing: Standing {
+    tree.holders_in_menu(after.choices, standing) >= tree.holders_in_menu(before.choices, standing)
   }
 }
 
@@ -105,6 +112,13 @@ pub fn Menu.moved(self, move: Move) -> Menu {
     }
   }
 
+  // A move to a menu on the choice's list alters no list or hold, though a submenu may go.
+  claim if succeeds
+      and tree.lookup(@choices, move.from) is some(taken)
+      and taken.belongs_in.has(lists.menu_for(result.choices, move.to, :main)) {
+    keeps_standings(result, self)
+  }
+
   tree.Split { choice, rest } = take tree.split_at(@choices, move.from)
   var choices = rest, arrival = choice
   proof lists.alike_itself(arrival)
@@ -176,7 +190,7 @@ pub fn Menu.with_list(take self, place: [Size], belongs_in: [MenuName]) -> Menu 
 }
 
 pub fn Menu.with_prompt(take self, place: [Size], prompt: Prompt) -> Menu {
-  claim is_rearranged(self, result)
+  claim is_rearranged(self, result) and keeps_standings(self, result)
   claim tree.label_at(@choices, place) is some(label)
     and is_relabeled(self, result, place, Label { ..label, prompt })
 
@@ -184,7 +198,7 @@ pub fn Menu.with_prompt(take self, place: [Size], prompt: Prompt) -> Menu {
 }
 
 pub fn Menu.with_calls(take self, place: [Size], calls: Calls) -> Menu {
-  claim is_rearranged(self, result)
+  claim is_rearranged(self, result) and keeps_standings(self, result)
   claim tree.label_at(@choices, place) is some(label)
     and label.calls is not none
     and is_relabeled(self, result, place, Label { ..label, calls })
@@ -200,6 +214,7 @@ pub fn Menu.with_added(take self, place: [Size], take choice: Choice) -> Menu {
   proved require tree.choice_fits(choice, @keypad.free.size)
   proved require holds.choice_in_order(choice) and not choice.is_held
   claim result.keypad == @keypad and result.greeting == @greeting
+  claim keeps_standings(self, result)
   claim every name: Text {
     tree.times_in_menu(result.choices, name)
       == tree.times_in_menu(@choices, name) + tree.times_in(choice, name)

@@ -21,6 +21,11 @@ pub type Report {
   claim @total == timing.all_listening(@design.menu)
   claim every text: Text { design.says(@to_record, text) == @design.lacks(text) }
   claim advice.are_exact(@suggestions, @design.menu)
+  claim every each in @suggestions {
+    if @design.menu.moved(each.move) returns after {
+      advice.is_allowed(@design.menu, each.move, after)
+    }
+  }
   claim every move: Move {
     if @design.menu.moved(move) returns after and advice.is_allowed(@design.menu, move, after) {
       advice.saved(@design.menu, after) <= (@suggestions.first()?.saving else 0)

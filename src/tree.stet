@@ -82,6 +82,31 @@ pub spec fn copies_in(choice: Choice, label: Label) -> Int {
   own + inner.sum(each => copies_in(each, label))
 }
 
+// A choice's hold and list, with enough to tell which choice it is.
+pub data Standing { name: Text, is_reason: Bool, is_held: Bool, belongs_in: List<MenuName> }
+
+pub spec fn standing_of(choice: Choice) -> Standing {
+  Standing {
+    name: choice.name,
+    is_reason: choice.target is :reason(_),
+    is_held: choice.is_held,
+    belongs_in: choice.belongs_in.value,
+  }
+}
+
+// How many of the choices in this menu, or under it, have this standing.
+pub spec fn holders_in_menu(choices: [Choice], standing: Standing) -> Int {
+  choices.sum(choice => holders_in(choice, standing))
+}
+
+pub spec fn holders_in(choice: Choice, standing: Standing) -> Int {
+  claim result >= 0
+
+  own = if standing_of(choice) == standing { 1 } else { 0 }
+  :submenu(inner) = choice.target else return own
+  own + inner.sum(each => holders_in(each, standing))
+}
+
 // A choice in an outline. The main menu's are at level 1.
 pub spec data Item { level: Int, label: Label, is_held: Bool, belongs_in: List<MenuName> }
 
@@ -242,6 +267,12 @@ fn take_out(edit choices: List<Choice>, place: [Size]) -> Choice {
     }
   }
 
+  claim every standing: Standing {
+    had = holders_in_menu(old choices, standing)
+    has = holders_in_menu(choices, standing) + holders_in(result, standing)
+    if standing.is_reason { has == had } else { has <= had }
+  }
+
   position = place[0]
   if place.size == 1 { return choices.remove(position) }
 
@@ -352,6 +383,13 @@ pub fn put_in(edit choices: List<Choice>, place: [Size], take choice: Choice, ro
     }
   }
 
+  claim if succeeds {
+    every standing: Standing {
+      holders_in_menu(choices, standing)
+        == holders_in_menu(old choices, standing) + holders_in(choice, standing)
+    }
+  }
+
   position = place[0]
   if place.size == 1 {
     if choices.size >= room { fail NoFreeDigit {} }
@@ -378,6 +416,13 @@ pub fn replace_at(edit choices: List<Choice>, place: [Size], added: [Choice], ro
     every label: Label {
       copies_in_menu(choices, label) + copies_in(gone, label)
         == copies_in_menu(old choices, label) + copies_in_menu(added, label)
+    }
+  }
+
+  claim if succeeds and lookup(old choices, place) is some(gone) {
+    every standing: Standing {
+      holders_in_menu(choices, standing) + holders_in(gone, standing)
+        == holders_in_menu(old choices, standing) + holders_in_menu(added, standing)
     }
   }
 
@@ -475,6 +520,10 @@ pub fn append(edit choices: List<Choice>, place: [Size], take choice: Choice, ro
         and lists.choice_listed(choice, lists.menu_for(old choices, place + [0], own)) {
       lists.menu_listed(choices, own)
     }
+  }
+
+  claim every standing: Standing {
+    holders_in_menu(choices, standing) >= holders_in_menu(old choices, standing)
   }
 
   if place is [position, ..] {
