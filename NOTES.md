@@ -35,8 +35,8 @@
 - A reason has up to 1,000,000,000 calls, and a prompt takes from 0.1 s to a day. A finer time, such as 3.47, is refused and not rounded.
 - A first or later file with an unknown heading is refused, and the message names the first such heading and the known ones. One that's blank, or begins with "note" in any case, is ignored. No heading may be there twice, even a note's, unless it's empty.
 - A new submenu can't have the name of another, whatever its case. Only loading repeats one, "more options", and a later file's row for that applies to them all.
-- If a move's choice or menu shares its name, the description adds the keys that reach the choice before and after, as in "(0-0 → 1)".
-- Moving the last choice out of a submenu removes that submenu, and the saving includes its prompt.
+- If a move's choice or menu shares its name, the description adds the keys that reach the choice before and after, as in "(0-0 → 1)". If it moves up to a submenu that has nothing else, that ends with "staying inside it".
+- Moving the last choice out of a submenu removes that submenu, and the saving includes its prompt. If the menu above then has nothing, it goes too, unless that's where the choice moves.
 - When loading overfills a menu, the rest go under its "more options". If it has none, its last choice, held or not, goes into a new one, which takes that digit and starts held. Nothing else starts held. That prompt is taken to last 2.5 s until the manager corrects it.
 - The first file's prompts count as recorded, with the digits that their order gives. A menu's order gives none from its first row that's unrecorded, has an unexpected `digit`, or whose digit another row has. An overfull menu can't be today's, so its order gives none at all. Those prompts count only if they have a `digit`.
 - A later file matches reasons and menus by name. It always replaces their calls. A row that doesn't repeat also replaces the length, and any words that it gives. It adds new choices after their menus' unheld ones and ahead of the held ones, moves nothing else unless a menu overfills, alters no list or hold, and marks nothing as recorded. Loading can't be undone.

@@ -2,6 +2,7 @@
 part proofs/advice
 
 import ./holds
+import ./lifts
 import ./lists { MenuName }
 import ./menu { Menu, Move, keeps_standings }
 import ./timing
@@ -95,6 +96,36 @@ fn best_move_of(menu: Menu, from: Place) -> Suggestion? {
 
   split = tree.split_at(menu.choices, from)
   if split.choice.is_held or tree.is_overflow(split.choice) { return none }
+  insertion = best_insertion(menu, from, split)
+  lift = best_lift(menu, from, split.choice) else return insertion
+  if insertion is some(other) and other.saving >= lift.saving { other } else { lift }
+}
+
+// The higher a choice is lifted, the fewer prompts its callers hear.
+fn best_lift(menu: Menu, from: Place, choice: Choice) -> Suggestion? {
+  for level in lifts.alone_from(menu.choices, from)..from.size + 1 {
+    to = from[..level]
+    if choice.belongs_in.has(lists.name_at(menu.choices, to)) {
+      return measure(menu, Move { from: copy from, to, is_lift: true })
+    }
+  }
+
+  none
+}
+
+fn best_insertion(menu: Menu, from: Place, split: tree.Split) -> Suggestion? {
+  claim if result is some(best) {
+    menu.moved(best.move) returns after
+      and best.saving == saved(menu, after)
+      and is_allowed(menu, best.move, after)
+  }
+
+  claim every move: Move {
+    if move.from == from and menu.moved(move) returns after and is_allowed(menu, move, after) {
+      result is some(best) and saved(menu, after) <= best.saving
+    }
+  }
+
   mover = Mover {
     calls: split.choice.calls(),
     length: split.choice.prompt.length,
@@ -224,12 +255,19 @@ pub fn destinations(menu: Menu, from: Place) -> List<Suggestion> {
     found.push(options.max_by(each => each.saving) else panic("it can go between the two groups"))
   }
 
+  // The main menu is listed already, since it stays even when it's empty.
+  for level in max(lifts.alone_from(menu.choices, from), 2)..from.size {
+    invariant every each in found { is_exact(each, menu) }
+
+    found.push(measure(menu, Move { from: copy from, to: copy from[..level], is_lift: true }))
+  }
+
   found.sorted_by(each => -each.saving)
 }
 
 // Whether the move goes to a menu that isn't on its choice's list. A "more options" has no list.
 pub fn is_off_list(menu: Menu, move: Move) -> Bool {
-  tree.Split { choice, rest } = tree.split_at(menu.choices, move.from)
+  tree.Split { choice, rest } = menu.split_for(move)
   not tree.is_overflow(choice) and not choice.belongs_in.has(lists.name_at(rest, move.to))
 }
 
@@ -259,13 +297,15 @@ const main_menu = "the main menu"
 pub fn describe(menu: Menu, move: Move) -> Text {
   claim result.starts_with(by_names(menu, move))
 
-  tree.Split { choice, rest } = tree.split_at(menu.choices, move.from)
+  tree.Split { choice, rest } = menu.split_for(move)
   text = by_names(menu, move)
   if not is_shared(menu, choice.name) and not is_shared(menu, title_above(rest, move.to)) {
     return text
   }
 
-  "{text} ({keys_to(menu, move.from)} → {keys_to(menu, move.to)})"
+  // A lift has the same keys as a move into the next submenu, which may have the same name too.
+  manner = if move.is_lift { ", staying inside it" } else { "" }
+  "{text} ({keys_to(menu, move.from)} → {keys_to(menu, move.to)}{manner})"
 }
 
 fn by_names(menu: Menu, move: Move) -> Text {
@@ -274,7 +314,7 @@ fn by_names(menu: Menu, move: Move) -> Text {
     any row in rows { row.place == move.to and tells_where(result, row) }
   }
 
-  tree.Split { choice, rest } = tree.split_at(menu.choices, move.from)
+  tree.Split { choice, rest } = menu.split_for(move)
   "{choice.name} to key {menu.keypad.free[move.to[move.to.size - 1]]} of {title_above(rest, move.to)}"
 }
 

@@ -114,6 +114,13 @@ fn every_move(menu: Menu) -> List<Suggestion> {
       moved = menu.moved(move) catch _ { continue }
       found.push(Suggestion { move, saving: model_total(menu) - model_total(moved) })
     }
+
+    for level in reverse 2..from.size {
+      if [level - 1, level].any(size => tree.menu_at(menu.choices, from[..size]).size > 1) { break }
+      move = Move { from: copy from, to: from[..level], is_lift: true }
+      lifted = menu.moved(move) catch _ { panic("a lift takes no digit") }
+      found.push(Suggestion { move, saving: model_total(menu) - model_total(lifted) })
+    }
   }
 
   found
@@ -126,9 +133,13 @@ fn model_allows(menu: Menu, move: Move) -> Bool {
 }
 
 fn model_is_on_list(menu: Menu, move: Move) -> Bool {
-  tree.Split { choice, rest } = tree.split_at(menu.choices, move.from)
-  for size in reverse 1..move.to.size {
-    name = tree.choice_at(rest, move.to[..size]).name
+  tree.Split { choice, rest } = menu.split_for(move)
+  is_on_list(choice, rest, move.to[..move.to.size - 1])
+}
+
+fn is_on_list(choice: Choice, choices: [Choice], above: [Size]) -> Bool {
+  for size in reverse 1..above.size + 1 {
+    name = tree.choice_at(choices, above[..size]).name
     if name != "More Options" { return choice.belongs_in.has(:submenu(name)) }
   }
 
@@ -165,9 +176,87 @@ test "destinations agree with trying every move" (
   for other in all {
     above = other.move.to[..other.move.to.size - 1]
     expect listed.count(each => {
-      each.move.to[..each.move.to.size - 1] == above and each.saving >= other.saving
+      each.move.to[..each.move.to.size - 1] == above
+        and each.move.is_lift == other.move.is_lift
+        and each.saving >= other.saving
     }) == 1
   }
+}
+
+// This model doesn't take the choice out first. `to` is a gap in the menu as it stands, so it tries
+// even a menu that has nothing else in it.
+fn rebuilt(choices: [Choice], above: Place, from: Place, to: Place, mover: Choice) -> List<Choice> {
+  var after = List<Choice>()
+  for at in 0..=choices.size {
+    place = copy above + [at]
+    if place == to { after.push(mover) }
+    if at == choices.size or place == from { continue }
+    var choice = choices[at]
+    if edit choice.target is :submenu(inner) {
+      inner = rebuilt(inner, place, from, to, mover)
+      if inner.is_empty() { continue }
+    }
+
+    after.push(choice)
+  }
+
+  after
+}
+
+// Gives the best saving for the place of each menu that the choice can go to.
+fn best_by_menu(menu: Menu, from: Place) -> Map<Place, i128> {
+  mover = tree.choice_at(menu.choices, from)
+  var best = Map<Place, i128>()
+  for to in places(menu.choices, true) {
+    above = copy to[..to.size - 1]
+    is_inside = above.first_items(from.size) == from
+    is_staying = above == from[..from.size - 1] and tree.menu_at(menu.choices, above).size == 1
+    if is_inside or (is_staying and from.size > 1) { continue }
+    choices = rebuilt(menu.choices, [], from, to, mover)
+    after = Menu.of(menu.keypad, menu.greeting, choices) else continue
+    saving = model_total(menu) - model_total(after)
+    best[above] = max(saving, best.get(above) else saving)
+  }
+
+  best
+}
+
+test "every menu is tried, even one that has nothing but the choice under it" (
+  steps: List<Growth>,
+  limits: List<Limit>,
+) {
+  menu = limited(grown(steps.first_items(8)), limits)
+  suggested = suggestions(menu)
+  for from in places(menu.choices, false) {
+    choice = tree.choice_at(menu.choices, from)
+    best = best_by_menu(menu, from)
+    listed = destinations(menu, from)
+    expect listed.map(each => each.saving).sorted() == best.values().sorted()
+
+    var on_list = List<i128>()
+    for above, saving in best {
+      if choice.name == "More Options" or is_on_list(choice, menu.choices, above) {
+        on_list.push(saving)
+      }
+    }
+
+    expect listed.filter(each => not is_off_list(menu, each.move)).map(each => each.saving).sorted()
+      == on_list.sorted()
+    can_move = not choice.is_held and choice.name != "More Options"
+    expect suggested.first_where(each => each.move.from == from)?.saving
+      == on_list.filter(saving => can_move and saving > 0).max()
+  }
+}
+
+test "a choice can move up to a menu that has nothing else, which then stays" {
+  inner = submenu("travel", 40, [reason("roaming", 10, 5)])
+  nested = menu_of([submenu("support", 30, [inner]), submenu("other", 10, [reason("a", 10, 0)])])
+  menu = nested
+    .with_list([0, 0, 0], [:submenu("support"), :submenu("travel")])
+    .with_list([0, 0], [:submenu("support")])
+  best = suggestions(menu)[0]
+  expect best.saving == 5 * 40 and describe(menu, best.move) == "roaming to key 1 of support"
+  expect sketch(menu.moved(best.move).choices) == "support(roaming) other(a)"
 }
 
 // Gives each choice one of a few names, so that many share theirs.

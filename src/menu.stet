@@ -2,6 +2,7 @@
 // refused leaves nothing half done.
 import ./holds
 import ./keypad { Keypad }
+import ./lifts
 import ./lists { MenuName }
 import ./prompt { Prompt }
 import ./tree { Calls, Choice, Label, Place, Standing }
@@ -75,8 +76,19 @@ pub fn Menu.of(take keypad: Keypad, take greeting: Prompt?, take choices: List<C
 // Returns how long everyone listens before the first choice.
 pub fn Menu.greeting_length(self) -> Int { @greeting?.length else 0 }
 
-// `to` is the place that the choice has afterward.
-pub data Move { from: Place, to: Place }
+// `to` is the place that the choice has afterward. For a lift, it's the place of a submenu that's
+// above the choice now.
+pub data Move { from: Place, to: Place, is_lift: Bool = false }
+
+// Returns the moved choice, and the choices that `move.to` leads through.
+pub fn Menu.split_for(self, move: Move) -> tree.Split {
+  if not move.is_lift { return tree.split_at(@choices, move.from) }
+  if move.to != move.from[..move.to.size] or move.to.size < lifts.alone_from(@choices, move.from) {
+    panic("a lift only replaces submenus that have nothing else")
+  }
+
+  tree.Split { choice: tree.choice_at(@choices, move.from), rest: @choices }
+}
 
 pub fn Menu.moved(self, move: Move) -> Menu {
   // No time is saved by losing callers.
@@ -119,7 +131,7 @@ pub fn Menu.moved(self, move: Move) -> Menu {
     keeps_standings(result, self)
   }
 
-  tree.Split { choice, rest } = take tree.split_at(@choices, move.from)
+  tree.Split { choice, rest } = take @split_for(move)
   var choices = rest, arrival = choice
   proof lists.alike_itself(arrival)
 
@@ -128,7 +140,12 @@ pub fn Menu.moved(self, move: Move) -> Menu {
     lists.complete(edit arrival, lists.menus_above(choices, move.to))
   }
 
-  tree.put_in(edit choices, move.to, arrival, @keypad.free.size)
+  if move.is_lift {
+    lifts.lift(edit choices, move.to, arrival)
+  } else {
+    tree.put_in(edit choices, move.to, arrival, @keypad.free.size)
+  }
+
   Menu { ..self, choices }
 }
 
