@@ -16,11 +16,14 @@ pub spec fn saved(before: Menu, after: Menu) -> Int {
   timing.all_listening(before) - timing.all_listening(after)
 }
 
+pub spec fn can_be_suggested(choice: Choice) -> Bool {
+  not choice.is_held and not (choice.target is :submenu(_) and lists.is_more_options(choice.name))
+}
+
 // Whether this move, which turns `before` into `after`, may be suggested.
 pub spec fn is_allowed(before: Menu, move: Move, after: Menu) -> Bool {
   tree.lookup(before.choices, move.from) is some(choice)
-    and not choice.is_held
-    and not (choice.target is :submenu(_) and lists.is_more_options(choice.name))
+    and can_be_suggested(choice)
     and choice.belongs_in.has(lists.menu_for(after.choices, move.to, :main))
     and holds.menu_in_order(after.choices)
 }
@@ -103,17 +106,7 @@ fn best_move_of(menu: Menu, from: Place) -> Suggestion? {
 
 // The higher a choice is lifted, the fewer prompts its callers hear.
 fn best_lift(menu: Menu, from: Place, choice: Choice) -> Suggestion? {
-  for level in lifts.alone_from(menu.choices, from)..from.size + 1 {
-    to = from[..level]
-    if choice.belongs_in.has(lists.name_at(menu.choices, to)) {
-      return measure(menu, Move { from: copy from, to, is_lift: true })
-    }
-  }
-
-  none
-}
-
-fn best_insertion(menu: Menu, from: Place, split: tree.Split) -> Suggestion? {
+  proved require tree.lookup(menu.choices, from) == some(choice) and can_be_suggested(choice)
   claim if result is some(best) {
     menu.moved(best.move) returns after
       and best.saving == saved(menu, after)
@@ -121,7 +114,56 @@ fn best_insertion(menu: Menu, from: Place, split: tree.Split) -> Suggestion? {
   }
 
   claim every move: Move {
-    if move.from == from and menu.moved(move) returns after and is_allowed(menu, move, after) {
+    if move.from == from
+        and move.is_lift
+        and menu.moved(move) returns after
+        and is_allowed(menu, move, after) {
+      result is some(best) and saved(menu, after) <= best.saving
+    }
+  }
+
+  for level in lifts.alone_from(menu.choices, from)..from.size + 1 {
+    invariant every higher in 1..min(level, from.size + 1) {
+      not (lifts.is_alone(menu.choices, from, higher)
+        and choice.belongs_in.has(lists.menu_for(menu.choices, from[..higher], :main)))
+    }
+
+    to = from[..level]
+    if choice.belongs_in.has(lists.name_at(menu.choices, to)) {
+      best = measure(menu, Move { from: copy from, to, is_lift: true })
+      prove every move: Move {
+        if move.from == from
+            and move.is_lift
+            and menu.moved(move) returns after
+            and is_allowed(menu, move, after) {
+          saved(menu, after) <= best.saving
+        }
+      } by {
+        if menu.moved(best.move) returns after { lift_saves(menu, best.move, choice, after) }
+        if menu.moved(move) returns after { lift_saves(menu, move, choice, after) }
+        lifts.higher_skips_more(menu.choices, from, level, move.to.size)
+      }
+
+      return best
+    }
+  }
+
+  none
+}
+
+fn best_insertion(menu: Menu, from: Place, split: tree.Split) -> Suggestion? {
+  proved require tree.split_at(menu.choices, from) == split and can_be_suggested(split.choice)
+  claim if result is some(best) {
+    menu.moved(best.move) returns after
+      and best.saving == saved(menu, after)
+      and is_allowed(menu, best.move, after)
+  }
+
+  claim every move: Move {
+    if move.from == from
+        and not move.is_lift
+        and menu.moved(move) returns after
+        and is_allowed(menu, move, after) {
       result is some(best) and saved(menu, after) <= best.saving
     }
   }
@@ -134,7 +176,10 @@ fn best_insertion(menu: Menu, from: Place, split: tree.Split) -> Suggestion? {
 
   found = search(split.rest, :main, mover, menu.keypad.free.size)
   prove every move: Move {
-    if move.from == from and menu.moved(move) returns after and is_allowed(menu, move, after) {
+    if move.from == from
+        and not move.is_lift
+        and menu.moved(move) returns after
+        and is_allowed(menu, move, after) {
       found.cheapest is not none
     }
   } by {
@@ -146,7 +191,10 @@ fn best_insertion(menu: Menu, from: Place, split: tree.Split) -> Suggestion? {
   best = measure(menu, Move { from, to: cheapest.place })
   prove menu.moved(best.move) returns after and is_allowed(menu, best.move, after)
   prove every move: Move {
-    if move.from == from and menu.moved(move) returns after and is_allowed(menu, move, after) {
+    if move.from == from
+        and not move.is_lift
+        and menu.moved(move) returns after
+        and is_allowed(menu, move, after) {
       saved(menu, after) <= best.saving
     }
   } by {

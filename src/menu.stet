@@ -83,11 +83,12 @@ pub data Move { from: Place, to: Place, is_lift: Bool = false }
 // Returns the moved choice, and the choices that `move.to` leads through.
 pub fn Menu.split_for(self, move: Move) -> tree.Split {
   if not move.is_lift { return tree.split_at(@choices, move.from) }
+  choice = tree.choice_at(@choices, move.from)
   if move.to != move.from[..move.to.size] or move.to.size < lifts.alone_from(@choices, move.from) {
     panic("a lift only replaces submenus that have nothing else")
   }
 
-  tree.Split { choice: tree.choice_at(@choices, move.from), rest: @choices }
+  tree.Split { choice, rest: @choices }
 }
 
 pub fn Menu.moved(self, move: Move) -> Menu {
@@ -131,6 +132,11 @@ pub fn Menu.moved(self, move: Move) -> Menu {
     keeps_standings(result, self)
   }
 
+  claim if succeeds and move.to.size > 1 {
+    above = move.to[..move.to.size - 1]
+    tree.label_at(result.choices, above) == tree.label_at(@split_for(move).rest, above)
+  }
+
   tree.Split { choice, rest } = take @split_for(move)
   var choices = rest, arrival = choice
   proof lists.alike_itself(arrival)
@@ -141,7 +147,7 @@ pub fn Menu.moved(self, move: Move) -> Menu {
   }
 
   if move.is_lift {
-    lifts.lift(edit choices, move.to, arrival)
+    lifts.lift(edit choices, move.from, move.to, arrival)
   } else {
     tree.put_in(edit choices, move.to, arrival, @keypad.free.size)
   }

@@ -129,6 +129,8 @@ pub spec fn item_for(choice: Choice, level: Int) -> Item {
 pub spec fn calls_in_menu(choices: [Choice]) -> Int { choices.sum(choice => calls_for(choice)) }
 
 pub spec fn calls_for(choice: Choice) -> Int {
+  claim result >= 0
+
   match choice.target {
     :reason(calls) => calls
     :submenu(inner) => inner.sum(each => calls_for(each))

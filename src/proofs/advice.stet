@@ -84,7 +84,7 @@ proof fn opening_is_on_list(
 }
 
 // A longer wait before a menu is heard once by each of its callers.
-proof fn delay_costs_each_caller(choices: [Choice], heard: Int, delay: Int) {
+pub proof fn delay_costs_each_caller(choices: [Choice], heard: Int, delay: Int) {
   claim timing.listening(choices, heard + delay)
     == timing.listening(choices, heard) + tree.calls_in_menu(choices) * delay
 
@@ -95,7 +95,7 @@ proof fn delay_costs_each_caller(choices: [Choice], heard: Int, delay: Int) {
   }
 }
 
-proof fn listening_splits(first: [Choice], second: [Choice], heard: Int) {
+pub proof fn listening_splits(first: [Choice], second: [Choice], heard: Int) {
   claim timing.listening(first + second, heard)
     == timing.listening(first, heard) + timing.listening(second, heard + timing.length_of(first))
 
@@ -200,7 +200,7 @@ spec fn is_more_by(cost: Int?, other: Int?, extra: Int) -> Bool {
 // The results of a choice's allowed moves take the same time, but for their openings' costs.
 proof fn move_adds_cost(menu: Menu, move: Move, split: tree.Split, mover: Mover, after: Menu) {
   require tree.split_at(menu.choices, move.from) == split
-  require menu.moved(move) returns moved and moved == after
+  require menu.moved(move) returns moved and moved == after, not move.is_lift
   require is_allowed(menu, move, after), stands_for(mover, split.choice)
 
   spec heard = menu.greeting?.length else 0
@@ -211,4 +211,19 @@ proof fn move_adds_cost(menu: Menu, move: Move, split: tree.Split, mover: Mover,
   insertion_adds_cost(
     split.rest, move.to, split.choice, :main, mover, menu.keypad.free.size, after.choices, heard,
   )
+}
+
+proof fn lift_saves(menu: Menu, move: Move, choice: Choice, after: Menu) {
+  require tree.lookup(menu.choices, move.from) == some(choice)
+  require menu.moved(move) returns moved and moved == after, move.is_lift
+  require is_allowed(menu, move, after)
+  claim move.to.size > 0
+    and move.to.is_prefix_of(move.from)
+    and lifts.is_alone(menu.choices, move.from, move.to.size)
+  claim choice.belongs_in.has(lists.menu_for(menu.choices, move.to, :main))
+  claim saved(menu, after)
+    == tree.calls_for(choice) * lifts.skipped(menu.choices, move.from, move.to.size)
+
+  delay_costs_each_caller(menu.choices, 0, menu.greeting?.length else 0)
+  delay_costs_each_caller(after.choices, 0, menu.greeting?.length else 0)
 }
