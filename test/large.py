@@ -6,7 +6,17 @@ from terminal import Program
 
 count = int(os.environ.get("REASONS", 1000))
 end_key = "\x1b[F"
-steps = [("", "Saves"), ("b", "Moved"), ("m", "Seconds saved"), ("\ru", "Undone."), ("vw", "Wrote")]
+steps = [
+    ("", "Saves"),
+    ("b", "Moved"),
+    ("m", "Seconds saved"),
+    ("\ru", "Undone."),
+    ("l", "Held"),
+    (f"{end_key}nshop\t\t1\r", "Nested"),
+    (f"{end_key}p", "[x] Main menu"),
+    (" \r", "Changed the list"),
+    ("vw", "Wrote"),
+]
 
 
 def write_sheet(name, rows):
