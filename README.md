@@ -1,6 +1,6 @@
 # Phone Menu Listening Time
 
-A full-screen terminal program for designing a spoken telephone menu. It assigns the digits, totals how long a month's callers listen, shows who waits longest, and finds the single move that saves most. Then it writes a script of just the prompts that need recording again.
+A full-screen terminal program for designing a spoken telephone menu. It assigns the digits, totals how long a month's callers listen, shows who waits longest, and finds the single move that saves most while keeping each choice where callers would look for it. Then it writes a script of just the prompts that need recording again.
 
     stet build
     tmp/main menu.json --load example.csv
@@ -10,15 +10,24 @@ Press `b` to make the best move, which saves 409,300 seconds a month. Then `v` a
 | Key | What it does |
 |-|-|
 | ↑ ↓ | Select a choice |
-| `b` | Make the single move that saves most |
-| `s` | List the best move for each choice, in case callers wouldn't understand the best of all |
+| `b` | Make the allowed move that saves most |
+| `s` | List the best allowed move for each choice |
 | `[` `]` | Have the choice spoken earlier or later |
-| `m` | Move the choice to its best position in a menu that you pick |
+| `m` | Move the choice to its best position in a menu that you pick. Those that aren't on its list are marked "off list" |
 | `n` `x` | Nest the choice in a new submenu, or dissolve a submenu |
+| `p` | Tick the menus where the choice belongs. ↑ ↓ select, Space ticks or unticks, Enter keeps the changes and Escape drops them |
+| `l` | Hold the choice last in its menu, or release it |
 | `e` | Change the choice's words, length or calls |
-| `u` `r` | Undo or redo a change to the menu |
+| `u` `r` | Undo or redo a change to the menu, a list or a hold |
 | `v` | See the script. There `w` writes it, and once the artist has delivered, `r` marks it as recorded |
 | `?` `q` | List the keys, or quit |
+
+## Lists and holds
+Each choice has a list of the menus where it belongs, which starts as its own menu and those above that. A menu joins the list when you put the choice there. A "more options" has no list, and counts as the menu that offers it. A choice that's marked "held" is spoken after all those in its menu that aren't.
+
+Only *allowed* moves are suggested. One takes a choice that's neither held nor a "more options" to a menu on its list, ahead of that menu's held choices.
+
+A design from an earlier version opens with starting lists and no holds. Once it's saved again, the earlier version can't open it.
 
 ## The file of reasons
 It's a CSV file in UTF-8, whose rows are in the order that callers hear them today. Only the first three columns are needed. example.csv has most of the others. A file with any other heading is refused, unless that heading is blank or begins with "note", in any case.
@@ -37,7 +46,7 @@ It's a CSV file in UTF-8, whose rows are in the order that callers hear them tod
 ## Loading a later file
 A later file always replaces the calls, even those that you've typed. The design remembers the words and length that files last gave each reason and submenu, and a row that only repeats those leaves your prompt alone. Any other row replaces the length, and any words that it gives.
 
-The program asks first if the file would change a prompt of yours, or would both add a reason and leave one out, as a respelled name does. ↑ and ↓ scroll the list. `y` loads the whole file, which can't be undone, and `n` or Escape loads none of it. A prompt is yours if it differs from the remembered one, or if none is remembered. So in a design from an earlier version, each is yours until a file has listed it. Once that design is saved again, the earlier version can't open it.
+The program asks first if the file would change a prompt of yours, or would both add a reason and leave one out, as a respelled name does. ↑ and ↓ scroll the list. `y` loads the whole file, which can't be undone, and `n` or Escape loads none of it. A prompt is yours if it differs from the remembered one, or if none is remembered. So in a design from an earlier version, each is yours until a file has listed it.
 
 A reason can't be renamed or removed, and one that a file leaves out keeps its calls. So keep a retired or split reason in the file, with 0 calls.
 
@@ -62,17 +71,22 @@ Each proof is about the calls that return. Arithmetic and positions in a menu ar
 - The question is drawn from lists that have each prompt of yours that would change, with both versions, each reason added, and each one left out with its calls. That it asks only when it has to, what the screen prints, and the count of kept prompts are only tested.
 - When it asks, the design is still the saved one, and no answer but `y` changes it. That its file is untouched if you decline, or if the program is stopped there, is only tested.
 
+**Lists and holds**
+- Every choice but a "more options" is in a menu on its list, and a "more options" has no list. Each menu's held choices are spoken after its others. Both cover every change, every load and an edited file.
+- Each choice that's left after a suggested move has the list and the hold that it had, and so has each one that was there before a later file. A moved choice keeps its hold, and nesting passes that to the new submenu.
+- Which menus a list starts with or gains, what `p` and `l` change, that each group keeps its order, where a later file's choices go and the marks on the screen are only tested.
+
 **Time**
 - The total is the sum of what every caller hears, in the current menu. The longest waits list every reason that has calls, longest first.
-- A suggested move saves exactly the time that it claims, without dropping any calls, and no single move saves more than the best one. Its description has the key that the choice ends up with, and the name of its menu. That it tells apart two choices or menus with one name is only tested.
-- Making the best move, or one that's picked from a list, makes that very move, and the total falls by its saving. A list can't be out of date. That `b` and Enter do this, and that the screen prints those numbers and words, is only tested.
+- A suggested move saves exactly the time that it claims, without dropping any calls, and it's an allowed move. No allowed move saves more than the best one. That this compares it with a move into every menu, even one that has nothing else, is only tested. Its description has the key that the choice ends up with, and the name of its menu. That it tells apart two choices or menus with one name is only tested.
+- Making the best move, or one that's picked with `s` or `m`, makes that very move, and the total falls by its saving. The moves to pick from can't be out of date. That `b` and Enter do this, and that the screen prints those numbers and words, is only tested.
 
 **The script**
 - The lines to record are just those that a caller can hear and that aren't recorded, each once, with the digit that really selects it. Each is in the script's text. Its headings and layout, and that it has nothing more, are only tested.
 - Marking a script as recorded adds just the lines of the last one. No other key, and no later file, alters what's recorded, and no change to the menu alters that script's lines. Which of the first file's prompts count as recorded is only tested.
 
 **Files**
-- The text that's saved reads back as the same design, with every choice, prompt, count, reserved digit and recording, and all that it remembers. That it isn't refused is proved too, provided that the JSON library's indenting writes no broken character, which is only tested. An edited file that's accepted loses none of its choices.
+- The text that's saved reads back as the same design, with every choice, prompt, count, list, hold, reserved digit and recording, and all that it remembers. That it isn't refused is proved too, provided that the JSON library's indenting writes no broken character, which is only tested. An edited file that's accepted loses none of its choices or holds.
 - The program writes files only to save the design or the script. Each time it writes the script, it first checks that this file isn't the design or the reasons being loaded. It also first saves the design without the old script's lines, so that they can't be marked as recorded after a crash.
 
 ## What else is only tested
