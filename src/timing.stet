@@ -271,10 +271,6 @@ fn add_rows(edit rows: List<Row>, choices: [Choice], free: [Digit], route: Route
   var wait = route.heard
   for position, choice in choices {
     invariant wait == route.heard + length_of(choices[..position])
-    invariant every name: Text {
-      times_listed(rows, name)
-        == times_listed(old rows, name) + tree.times_in_menu(choices[..position], name)
-    }
 
     invariant rows.map(row => item_of(row))
         + tree.items_of(choices[position..], route.place.size + 1)

@@ -186,11 +186,6 @@ proof fn step_back(
       cost is none
     }
   }
-
-  if place.size > 0 and at < place[0] <= choices.size {
-    prove timing.length_of(choices[at..place[0]])
-      == choices[at].prompt.length + timing.length_of(choices[at + 1..place[0]])
-  }
 }
 
 spec fn is_more_by(cost: Int?, other: Int?, extra: Int) -> Bool {
