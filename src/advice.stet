@@ -131,6 +131,9 @@ fn best_lift(menu: Menu, from: Place, choice: Choice) -> Suggestion? {
     to = from[..level]
     if choice.belongs_in.has(lists.name_at(menu.choices, to)) {
       best = measure(menu, Move { from: copy from, to, is_lift: true })
+
+      // Without this step, the proof takes a long search.
+      prove menu.moved(best.move) returns after and is_allowed(menu, best.move, after)
       prove every move: Move {
         if move.from == from
             and move.is_lift

@@ -132,6 +132,11 @@ pub fn Menu.moved(self, move: Move) -> Menu {
     keeps_standings(result, self)
   }
 
+  // It arrives in the menu that `move.to` led to beforehand.
+  claim if succeeds and move.is_lift {
+    lists.menu_for(result.choices, move.to, :main) == lists.menu_for(@choices, move.to, :main)
+  }
+
   claim if succeeds and move.to.size > 1 {
     above = move.to[..move.to.size - 1]
     tree.label_at(result.choices, above) == tree.label_at(@split_for(move).rest, above)

@@ -484,6 +484,7 @@ pub fn is_overflow(choice: Choice) -> Bool {
   choice.target is :submenu(_) and is_overflow_name(choice.name)
 }
 
+// The usual spelling is tried first, which is quicker, and doesn't need a proof to know its key.
 pub fn is_overflow_name(name: Str) -> Bool {
   name == overflow_name or unicode.name_key(name) == overflow_name
 }
