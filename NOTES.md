@@ -1,8 +1,7 @@
 # Notes
 
 ## Open questions
-- When a submenu is removed and made again, does it get its own old list back? For now it doesn't: it's still on other choices' lists, but its own starts afresh, like that of any choice that's added.
-- Is a "more options" that has its own `menu` row in a file one that "loading makes"? For now it isn't, so it keeps the file's order and starts unheld.
+None.
 
 ## Rules that must always hold
 1. No menu offers more choices than it has free digits.
@@ -15,17 +14,22 @@
 8. Unless I answer `y` to the question, nothing from that file reaches my saved design, even if the program is stopped while it asks.
 9. Every choice but a "more options" is in a menu on its list, and no suggested move alters a list.
 10. A menu's held choices are always spoken after its others.
+11. `o` saves exactly the time that it says, and never adds any.
+12. `o` changes nothing but the order of that one menu, and a second press changes nothing.
 
 ## Other rules
 - Every caller hears the greeting, and then each menu from its start to the end of their own prompt, where they press. Nobody dials ahead or picks wrongly, and pressing takes no time.
 - A single move takes one choice, with all that's under it, to a menu that has a free digit. Making or dissolving a submenu isn't a move.
 - `b`, `s` and the best move on the screen offer only *allowed* moves. One takes a choice that's neither held nor a "more options" to a menu on its list, ahead of that menu's held choices. If none saves time, the screen says so.
 - `m` offers every menu that has room, at the best position that keeps held choices last, and marks those that are off the choice's list. For a "more options" it marks none.
-- Every reason and submenu has a list of the menus where it belongs. It starts as the choice's own menu and every menu above that, whether a file or I added the choice. Lists name their menus, so a submenu that's removed is still on them if it's made again.
+- `o` puts the menu that offers the selected choice in the order in which callers listen least, of those that keep its held choices last. So the held ones are put in their best order too, among themselves. A submenu counts with all the calls under it, and its own choices stay as they are. Choices that would serve equally well either way round keep their order.
+- For `o`, a "more options" is a menu of its own. In the menu that offers it, it's ordered like any other submenu, so it stays last only if it's held.
+- After `o`, the same choice is selected, and the message gives the saving and names the menu. It's one change to undo or redo. If the order can't be bettered, the message says so, and there's nothing new to save or undo, and no less to redo.
+- Every reason and submenu has a list of the menus where it belongs. It starts as the choice's own menu and every menu above that, whether a file or I added the choice. Lists name their menus, so a submenu that's removed is still on them if it's made again. It doesn't get its own old list back, which starts afresh.
 - For lists, a submenu named "more options", in any case, counts as the menu that offers it. It's on no list, and has none. For holds, it's a menu of its own, so an allowed move may go into a held one.
 - `p` shows the main menu and then the submenus in spoken order, but not the selected choice or those inside it. I can't untick the menu that it's in. What isn't shown stays on its list, and Enter with no change leaves nothing to undo.
 - When my `m`, `n` or `x` puts a choice in a menu, that menu joins its list. This includes the choices inside a "more options" that changes menus.
-- After any change, a menu's held choices come after its others, and each group keeps its order. So holding or releasing may move a choice at once. `[` or `]` between a held choice and an unheld one is refused, with a message that names the held one.
+- After any change, a menu's held choices come after its others, and each group keeps its order unless I reorder it. So holding or releasing may move a choice at once. `[` or `]` between a held choice and an unheld one is refused, with a message that names the held one.
 - A hold follows its choice to another menu. Nesting passes it to the new submenu. A held submenu that's dissolved or emptied goes, hold and all.
 - Lists and holds are saved with the design, and are undone and redone together with any move that came with them. They need no recording, though a digit that changes does.
 - A design that was saved before there were lists opens with starting lists and no holds. In one that was edited by hand, a choice's menu joins its list, and a held choice ahead of an unheld one is refused.
@@ -37,7 +41,7 @@
 - A new submenu can't have the name of another, whatever its case. Only loading repeats one, "more options", and a later file's row for that applies to them all.
 - If a move's choice or menu shares its name, the description adds the keys that reach the choice before and after, as in "(0-0 → 1)". If it moves up to a submenu that has nothing else, that ends with "staying inside it".
 - Moving the last choice out of a submenu removes that submenu, and the saving includes its prompt. If the menu above then has nothing, it goes too, unless that's where the choice moves.
-- When loading overfills a menu, the rest go under its "more options". If it has none, its last choice, held or not, goes into a new one, which takes that digit and starts held. Nothing else starts held. That prompt is taken to last 2.5 s until the manager corrects it.
+- When loading overfills a menu, the rest go under its "more options". If it has none, its last choice, held or not, goes into a new one, which takes that digit and starts held. That prompt is taken to last 2.5 s until the manager corrects it. Nothing else starts held, so a "more options" that has its own `menu` row in a file keeps the file's order and starts unheld.
 - The first file's prompts count as recorded, with the digits that their order gives. A menu's order gives none from its first row that's unrecorded, has an unexpected `digit`, or whose digit another row has. An overfull menu can't be today's, so its order gives none at all. Those prompts count only if they have a `digit`.
 - A later file matches reasons and menus by name. It always replaces their calls. A row that doesn't repeat also replaces the length, and any words that it gives. It adds new choices after their menus' unheld ones and ahead of the held ones, moves nothing else unless a menu overfills, alters no list or hold, and marks nothing as recorded. Loading can't be undone.
 - The design remembers the words and length that files last gave each reason and submenu. A later row *repeats* if its length, and its words if it gives any, are those remembered, and it then leaves the prompt alone. A prompt is *mine* if it differs from the remembered one, or if none is remembered, as in a design that was saved before it had this memory. After a load, the message counts my prompts that were kept because their rows repeat.
