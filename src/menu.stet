@@ -4,6 +4,7 @@ import ./holds
 import ./keypad { Keypad }
 import ./lifts
 import ./lists { MenuName }
+import ./ordering
 import ./prompt { Prompt }
 import ./tree { Calls, Choice, Label, Place, Standing }
 
@@ -191,6 +192,13 @@ pub fn Menu.dissolved(self, place: [Size]) -> Menu {
   lists.complete_all(edit freed, lists.menus_above(choices, place))
   tree.replace_at(edit choices, place, freed, @keypad.free.size)
   holds.put_last(edit choices)
+  Menu { ..self, choices }
+}
+
+// Puts the menu at `place` in the order in which callers listen least, so far as holds allow.
+pub fn Menu.in_best_order(self, place: [Size]) -> Menu {
+  var choices = @choices
+  ordering.sort_menu(edit choices, place)
   Menu { ..self, choices }
 }
 
