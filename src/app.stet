@@ -6,6 +6,7 @@ import ./design { Design }
 import ./form { Form }
 import ./holds
 import ./menu { Menu, Move, has_same_reasons, is_rearranged }
+import ./ordering
 import ./prompt
 import ./report { Report }
 import ./timing { Row }
@@ -107,15 +108,22 @@ fn App.set_design(edit self, take design: Design) {
 fn App.version(self) -> Version { Version { menu: Frozen.of(@menu()), selected: @selected } }
 
 // Every change to the menu comes through here. It selects the choice at `place` in the new menu.
+fn App.set_menu(edit self, take menu: Menu, place: Place) {
+  proved require is_rearranged(@report.design.menu, menu)
+  claim @report.design.menu == menu
+
+  @past.push(@version())
+  @future.clear()
+  @set_design(Design { ..@report.design, menu })
+  @selected = @report.rows.find_where(row => row.place == place) else panic("a choice is there")
+}
+
 fn App.change_menu(edit self, take menu: Menu, place: Place, action: Str) {
   proved require is_rearranged(@report.design.menu, menu)
   claim @report.design.menu == menu
 
   before = @report.total
-  @past.push(@version())
-  @future.clear()
-  @set_design(Design { ..@report.design, menu })
-  @selected = @report.rows.find_where(row => row.place == place) else panic("a choice is there")
+  @set_menu(menu, place)
   @notice = "{action}, which {effect(before - @report.total)}."
 }
 
@@ -208,6 +216,24 @@ pub fn App.shift(edit self, direction: Direction) {
   }
 
   @make_move(Move { from: row.place, to: above + [position] })
+}
+
+// Reorders the menu that offers the selected choice. The messages end with that menu's name, so
+// that a long one can't push the rest off the screen.
+pub fn App.put_in_best_order(edit self) {
+  row = @selected_row()
+  above = row.place[..row.place.size - 1]
+  title = if above.is_empty() { "the main menu" } else { copy row.menu_title }
+  menu = @menu().in_best_order(above)
+  saving = @report.total - timing.total(menu)
+  if saving == 0 {
+    @notice = "The order can't be bettered in {title}."
+    return
+  }
+
+  position = ordering.best_position(tree.menu_at(@menu().choices, above), row.place[above.size])
+  @set_menu(menu, above + [position])
+  @notice = "The new order {effect(saving)} in {title}."
 }
 
 // Either way, the choice ends up between its menu's two groups.

@@ -19,6 +19,7 @@ type Step =
   | suggested(Pick)
   | move(Pick)
   | shift(app.Direction)
+  | order
   | nest(Pick)
   | dissolve
   | hold
@@ -51,6 +52,7 @@ fn take_step(edit state: App, step: Step, number: Size) -> MenuName? {
       make_picked(edit state, pick)
     }
     :shift(direction) => state.shift(direction)
+    :order => state.put_in_best_order()
     :nest(pick) => {
       name = submenu_names[pick % submenu_names.size]
       state.submit(Form { purpose: :new_submenu, name, seconds: "1" })

@@ -163,6 +163,7 @@ const key_guide: List<(Text, Text)> = [
   ("b", "make the allowed move that saves most"),
   ("s", "list the best allowed move for each choice"),
   ("[ ]", "have this choice spoken earlier or later"),
+  ("o", "put the menu that this choice is in into its best order"),
   ("m", "move this choice to another menu"),
   ("n", "nest this choice in a new submenu"),
   ("x", "dissolve this submenu into the menu above it"),

@@ -55,6 +55,7 @@ fn shortcuts(edit app: App) {
   if ui.is_pressed(:char('m'), help: "move") { app.offer_destinations() }
   if ui.is_pressed(:char('['), help: "up") { app.shift(:earlier) }
   if ui.is_pressed(:char(']'), help: "down") { app.shift(:later) }
+  if ui.is_pressed(:char('o')) { app.put_in_best_order() }
   if ui.is_pressed(:char('n'), help: "nest") { app.start_nesting() }
   if ui.is_pressed(:char('e')) { app.start_revising() }
   if ui.is_pressed(:char('x')) { app.dissolve() }

@@ -2,7 +2,7 @@
 import ./design { Design }
 import ./loading
 import ./menu { Menu }
-import ./samples { Growth, Pick, carrier, grown, menu_of, reason, sketch, submenu }
+import ./samples { Growth, Limit, Pick, carrier, grown, limited, menu_of, reason, sketch, submenu }
 import ./sheet
 import ./timing
 import ./tree
@@ -255,6 +255,61 @@ test "Enter does what the picked line says, on any menu" (
   expect keeps_promise(menu, "{opening}{down.repeat(at)}\r", offer, saving)
 }
 
+test "o orders the menu that offers the selected choice, and names it" {
+  expect menu_after(each("o", "{down}o")) == "billing(refunds payments) outages sales"
+  expect screen_after("o").contains("The new order saves 2,050.0 s a month in the main menu.")
+  expect screen_after("oo").contains("The order can't be bettered in the main menu.")
+  expect menu_after("{down}{down}o") == "sales billing(payments refunds) outages"
+  expect screen_after("{down}{down}o").contains("The new order saves 1,150.0 s a month in billing.")
+  expect screen_after("{down}{down}oo").contains("The order can't be bettered in billing.")
+}
+
+test "a long name doesn't hide what o saves" {
+  inner: List<tree.Choice> = [reason("idle", 864_000, 0), reason("busy", 1, 1_000_000_000)]
+  menu = menu_of([submenu("long ".repeat(30), 10, inner)])
+  var app = App.new(Design { menu, recorded: Set() })
+  expect type_into(edit app, "{down}o").contains("saves 86,400,000,000,000.0 s a month in long")
+  expect type_into(edit app, "o").contains("can't be bettered in long")
+}
+
+test "after o the same choice is selected, even if an edited design has two alike" {
+  twin = reason("twin", 10, 1)
+  menu = menu_of([twin, twin, reason("busy", 10, 9)])
+  var app = App.new(Design { menu, recorded: Set() })
+  _ = type_into(edit app, "{down}o")
+  expect app.selected == 2
+}
+
+test "o saves what it says and is one change, or else is none, on any menu" (
+  steps: List<Growth>,
+  limits: List<Limit>,
+  row: Pick,
+) {
+  var app = App.new(Design { menu: limited(grown(steps), limits), recorded: Set() })
+  app.selected = row % app.report.rows.size
+  _ = type_into(edit app, "lu")  // This leaves something to redo.
+  before = copy app
+  screen = type_into(edit app, "o")
+  if screen.contains("can't be bettered") {
+    app.notice = before.notice
+    expect app == before
+    return
+  }
+
+  saving = tenths_in(between(screen, "order saves ", " s a month"))
+  expect saving > 0 and saving == before.report.total - app.report.total
+  (was, now) = (before.selected_row(), app.selected_row())
+  expect tree.choice_at(app.menu().choices, now.place)
+    == tree.choice_at(before.menu().choices, was.place)
+
+  after = copy app
+  expect type_into(edit app, "o").contains("can't be bettered") and app.revision == after.revision
+  _ = type_into(edit app, "u")
+  expect app.menu() == before.menu() and app.selected == before.selected
+  _ = type_into(edit app, "r")
+  expect app.menu() == after.menu() and app.selected == after.selected
+}
+
 test "a saving is listed in full, however large it is" {
   menu = menu_of([reason("long", 864_000, 0), reason("busy", 1, 1_000_000_000)])
   var app = App.new(Design { menu, recorded: Set() })
@@ -384,6 +439,7 @@ table Step | keys: Str {
   next     | "\x1b[B"
   best     | "b"
   later    | "]"
+  order    | "o"
   dissolve | "x"
   hold     | "l"
   tick     | "p\x1b[F \r"
@@ -450,6 +506,14 @@ test "? lists the keys, and the usual ones fit on the last line" {
   expect screen_after("?").contains("p tick the menus where")
   expect screen_after("?").contains("l hold this choice last")
   expect screen_after("").contains("? help q quit")
+}
+
+test "all of the help fits 80 columns by 24 rows" {
+  screen = screen_after("?")
+  expect screen.contains("o put the menu that this choice is in into its best order")
+  for text in ["Keys", "↑ ↓ select a choice", "q quit (changes are saved as you go)", "close"] {
+    expect screen.contains(text)
+  }
 }
 
 test "a deeply nested choice still shows its name" {
