@@ -2,7 +2,8 @@
 import server/scenarios { HostProcess, read_file, write_file }
 import ./main as program
 import ./running {
-  design_on_disk, down, example, load, press, quit, screen, shows_total, start, with_example,
+  design_on_disk, down, example, home, load, names_in, press, press_on, quit, screen, shows,
+  shows_total, start, with_example,
 }
 import ./samples { sketch }
 import ./timing { Row }
@@ -10,7 +11,6 @@ import ./timing { Row }
 // The program saved this from example.csv, before there were lists or holds.
 const design_without_lists: Str = embed "../test/design_without_lists.json"
 
-const home = "\x1b[H"
 const end = "\x1b[F"
 
 fn saved_row(name: Str) -> Row {
@@ -21,18 +21,6 @@ fn saved_row(name: Str) -> Row {
 fn list_of(name: Str) -> Text { samples.list_of(design_on_disk().menu, name) }
 fn saved_sketch() -> Text { sketch(design_on_disk().menu.choices) }
 
-fn names_in(title: Str) -> List<Text> {
-  timing.outline(design_on_disk().menu).filter(row => row.menu_title == title).map(row => row.name)
-}
-
-// Selects the choice with this name, and then presses the keys.
-fn press_on(app: HostProcess, name: Str, keys: Str) {
-  rows = timing.outline(design_on_disk().menu)
-  at = rows.find_where(row => row.name == name) else panic("there's no {name}")
-  press(app, "{home}{down.repeat(at)}{keys}")
-}
-
-fn shows(app: HostProcess, text: Str) -> Bool { screen(app).contains(text) }
 fn best_saves(app: HostProcess, saving: Str) -> Bool { shows(app, "Saves {saving} s a month") }
 
 test "ten best moves keep billing and technical support, until I tick another menu" with scenarios {

@@ -5,10 +5,12 @@ import ./design { Design }
 import ./main as program
 import ./prompt
 import ./saved
+import ./timing
 
 pub const example: Str = embed "../example.csv"
 
 pub const down = "\x1b[B"
+pub const home = "\x1b[H"
 
 // Each run of spaces is given as one.
 pub fn screen(app: HostProcess) -> Text {
@@ -39,6 +41,19 @@ pub fn quit(app: HostProcess) {
 }
 
 pub fn design_on_disk() -> Design { saved.decode(read_file("menu.json") else panic("it's gone")) }
+
+pub fn names_in(title: Str) -> List<Text> {
+  timing.outline(design_on_disk().menu).filter(row => row.menu_title == title).map(row => row.name)
+}
+
+// Selects the choice with this name, and then presses the keys.
+pub fn press_on(app: HostProcess, name: Str, keys: Str) {
+  rows = timing.outline(design_on_disk().menu)
+  at = rows.find_where(row => row.name == name) else panic("there's no {name}")
+  press(app, "{home}{down.repeat(at)}{keys}")
+}
+
+pub fn shows(app: HostProcess, text: Str) -> Bool { screen(app).contains(text) }
 
 pub fn shows_total(app: HostProcess, total: Str) -> Bool {
   screen(app).contains("listen for {total} s a month")
