@@ -8,6 +8,9 @@ count = int(os.environ.get("REASONS", 1000))
 end_key = "\x1b[F"
 steps = [
     ("", "Saves"),
+    ("o", "The new order saves"),
+    ("o", "can't be bettered"),
+    ("u", "Undone."),
     ("b", "Moved"),
     ("m", "Seconds saved"),
     ("\ru", "Undone."),
