@@ -6,6 +6,7 @@ import ./lifts
 import ./lists { MenuName }
 import ./ordering
 import ./prompt { Prompt }
+import ./timing
 import ./tree { Calls, Choice, Label, Place, Standing }
 
 pub type Menu {
@@ -197,8 +198,18 @@ pub fn Menu.dissolved(self, place: [Size]) -> Menu {
 
 // Puts the menu at `place` in the order in which callers listen least, so far as holds allow.
 pub fn Menu.in_best_order(self, place: [Size]) -> Menu {
+  claim is_rearranged(self, result) and has_same_reasons(self, result)
+  claim result.greeting == @greeting and ordering.is_reordered(@choices, place, result.choices)
+  claim ordering.is_best(result.choices, place)
+
+  // It never adds time, and it saves some unless the order was among the best already.
+  spec saving = timing.all_listening(self) - timing.all_listening(result)
+  claim saving >= 0 and (saving == 0) == ordering.is_best(@choices, place)
+
   var choices = @choices
   ordering.sort_menu(edit choices, place)
+  proof ordering.sorting_keeps_rules(@choices, place, choices)
+  proof ordering.sorting_saves_most(@choices, place, choices, @greeting_length())
   Menu { ..self, choices }
 }
 

@@ -38,7 +38,7 @@ proof fn wrappers_add_only_prompts(choices: [Choice], place: [Size], choice: Cho
 }
 
 // If a submenu keeps its prompt and its calls, its menu saves just what's saved inside it.
-proof fn only_submenu_changes(before: [Choice], after: [Choice], at: Size) {
+pub proof fn only_submenu_changes(before: [Choice], after: [Choice], at: Size) {
   require at < before.size, after.size == before.size
   require after[..at] == before[..at], after[at + 1..] == before[at + 1..]
   require after[at].prompt == before[at].prompt
