@@ -221,8 +221,35 @@ pub fn App.shift(edit self, direction: Direction) {
 // Reorders the menu that offers the selected choice. The messages end with that menu's name, so
 // that a long one can't push the rest off the screen.
 pub fn App.put_in_best_order(edit self) {
+  spec offering = (old @report).rows[old @selected].above()
+  spec before = (old @report).total
+
+  // It never adds time, and the message has just what the total falls by.
+  claim @report.total <= before
+  claim if @report.total < before {
+    @notice.starts_with(
+      "The new order saves {prompt.seconds(before - @report.total)} s a month in "
+    )
+  }
+
+  // Nothing else in the design changes.
+  claim ordering.is_reordered(
+    (old @report).design.menu.choices,
+    offering,
+    @report.design.menu.choices,
+  )
+  claim @report.design.menu.greeting == (old @report).design.menu.greeting
+
+  // It leaves the selection in a menu that can't be bettered, and in such a menu it changes only
+  // the message. So a second press changes nothing.
+  claim @report.rows[@selected].above() == offering
+    and ordering.is_best(@report.design.menu.choices, offering)
+  claim if ordering.is_best((old @report).design.menu.choices, offering) {
+    identical(self, App { ..old self, notice: @notice })
+  }
+
   row = @selected_row()
-  above = row.place[..row.place.size - 1]
+  above = row.above()
   title = if above.is_empty() { "the main menu" } else { copy row.menu_title }
   menu = @menu().in_best_order(above)
   saving = @report.total - timing.total(menu)

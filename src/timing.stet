@@ -63,6 +63,10 @@ pub data Row {
 }
 
 pub fn Row.digit(self) -> Digit { @digits[@digits.size - 1] }
+
+// Returns the place of the submenu that offers it, which is empty for the main menu.
+pub fn Row.above(self) -> Place { @place[..@place.size - 1] }
+
 pub fn Row.is_overflow(self) -> Bool { not @is_reason and tree.is_overflow_name(@name) }
 pub fn Row.spoken(self) -> Text { @prompt.spoken_with(@digit()) }
 
