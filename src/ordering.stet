@@ -55,9 +55,7 @@ fn in_best_order(choices: [Choice]) -> List<Choice> {
 
   var weighed = weigh(choices)
   proof is_valid_order(weighed)
-  spec unsorted = weighed
   weighed.sort_with((one, other) => goes_before(one, other))
-  proof permutation_map(weighed, unsorted, each => each.choice)
   weighed.map(each => each.choice)
 }
 

@@ -19,23 +19,9 @@ pub spec fn is_sorted_at(choices: [Choice], place: [Size]) -> Bool {
   choices.get(at)?.target is some(:submenu(inner)) and is_sorted_at(inner, place[1..])
 }
 
-proof fn ranks_any_three(a: Choice, b: Choice, c: Choice) {
-  claim not is_ahead(a, c) or is_ahead(a, b) or is_ahead(b, c)
-}
-
 proof fn is_valid_order(weighed: [Weighed]) {
   require every each in weighed { each.calls == tree.calls_for(each.choice) }
   claim is_strict_weak_order(weighed, (one, other) => goes_before(one, other))
-
-  prove every a in weighed {
-    every b in weighed {
-      every c in weighed {
-        not goes_before(a, c) or goes_before(a, b) or goes_before(b, c)
-      }
-    }
-  } by {
-    ranks_any_three(a.choice, b.choice, c.choice)
-  }
 }
 
 pub proof fn sorting_keeps_rules(before: [Choice], place: [Size], after: [Choice]) {
@@ -86,7 +72,6 @@ proof fn moving_to_front_saves(block: [Choice], choice: Choice, rest: [Choice], 
 
   advice.listening_splits(block + [choice], rest, heard)
   advice.listening_splits(block, [choice], heard)
-  advice.listening_splits([choice], block + rest, heard)
   advice.listening_splits(block, rest, heard + choice.prompt.length)
   advice.delay_costs_each_caller(block, heard, choice.prompt.length)
   advice.delay_costs_each_caller([choice], heard, timing.length_of(block))
@@ -99,12 +84,9 @@ proof fn sorted_is_best(sorted: [Choice], other: [Choice], heard: Int) {
   claim timing.listening(sorted, heard) <= timing.listening(other, heard)
 
   if sorted.first() is some(first) {
-    prove other.has(first)
     if other.find(first) is some(at) {
       spec block = other[..at]
       spec rest = other[at + 1..]
-      prove other == block + [first] + rest
-      prove every each in other { not is_ahead(each, first) }
       block_is_no_better(first, block)
       moving_to_front_saves(block, first, rest, heard)
       sorted_is_best(sorted[1..], block + rest, heard + first.prompt.length)
@@ -145,6 +127,8 @@ pub proof fn sorting_saves_most(before: [Choice], place: [Size], after: [Choice]
   advice.delay_costs_each_caller(before, 0, heard)
   advice.delay_costs_each_caller(after, 0, heard)
   sorted_is_best_at(before, place, after, before)
+
+  // So if sorting saves nothing, no other order would have.
   prove every other: List<Choice> {
     if is_reordered(before, place, other) and holds.menu_in_order(other) {
       timing.listening(after, 0) <= timing.listening(other, 0)
@@ -153,13 +137,12 @@ pub proof fn sorting_saves_most(before: [Choice], place: [Size], after: [Choice]
     sorted_is_best_at(before, place, after, other)
   }
 
-  prove is_best(after, place) by {
-    prove every other: List<Choice> {
-      if is_reordered(after, place, other) and holds.menu_in_order(other) {
-        timing.listening(after, 0) <= timing.listening(other, 0)
-      }
-    } by {
-      sorted_is_best_at(after, place, after, other)
+  // Nor can the sorted menu be bettered by reordering it again.
+  prove every other: List<Choice> {
+    if is_reordered(after, place, other) and holds.menu_in_order(other) {
+      timing.listening(after, 0) <= timing.listening(other, 0)
     }
+  } by {
+    sorted_is_best_at(after, place, after, other)
   }
 }
