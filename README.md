@@ -13,6 +13,7 @@ Press `b` to make the best move, which saves 409,300 seconds a month. Then `v` a
 | `b` | Make the allowed move that saves most |
 | `s` | List the best allowed move for each choice |
 | `[` `]` | Have the choice spoken earlier or later |
+| `o` | Put the menu that the choice is in into the order in which callers listen least. A submenu counts with all the calls under it, choices that tie keep their order, and held ones stay last, in their own best order |
 | `m` | Move the choice to its best position in a menu that you pick. Those that aren't on its list are marked "off list" |
 | `n` `x` | Nest the choice in a new submenu, or dissolve a submenu |
 | `p` | Tick the menus where the choice belongs. ↑ ↓ select, Space ticks or unticks, Enter keeps the changes and Escape drops them |
@@ -80,6 +81,11 @@ Each proof is about the calls that return. Arithmetic and positions in a menu ar
 - The total is the sum of what every caller hears, in the current menu. The longest waits list every reason that has calls, longest first.
 - A suggested move saves exactly the time that it claims, without dropping any calls, and it's an allowed move. No allowed move saves more than the best one. That this compares it with a move into every menu, even one that has nothing else, is only tested. Its description has the key that the choice ends up with, and the name of its menu. That it tells apart two choices or menus with one name is only tested.
 - Making the best move, or one that's picked with `s` or `m`, makes that very move, and the total falls by its saving. The moves to pick from can't be out of date. That `b` and Enter do this, and that the screen prints those numbers and words, is only tested.
+
+**The best order**
+- After `o`, no order of that menu that keeps held choices last has callers listen less. It never adds time, and if the total falls, its message has exactly that saving.
+- It changes nothing in the menus but the order of that one, so every choice keeps its prompt, calls, list, hold and all that's under it. If the order can't be bettered, as on a second press, only the message changes.
+- That the key does this to the menu that offers the selected choice, that ties keep their order, that the same choice stays selected, the rest of the message's words, and that it's one change to undo are only tested.
 
 **The script**
 - The lines to record are just those that a caller can hear and that aren't recorded, each once, with the digit that really selects it. Each is in the script's text. Its headings and layout, and that it has nothing more, are only tested.
