@@ -85,7 +85,7 @@ Each proof is about the calls that return. Arithmetic and positions in a menu ar
 **The best order**
 - After `o`, no order of that menu that keeps held choices last has callers listen less. It never adds time, and if the total falls, its message has exactly that saving.
 - It changes nothing in the menus but the order of that one, so every choice keeps its prompt, calls, list, hold and all that's under it. If the order can't be bettered, as on a second press, only the message changes.
-- That the key does this to the menu that offers the selected choice, that ties keep their order, that the same choice stays selected, the rest of the message's words, and that it's one change to undo are only tested.
+- That the key does this to the menu that offers the selected choice, that ties keep their order, that the same choice stays selected, how the message writes its number and names the menu, and that it's one change to undo are only tested.
 
 **The script**
 - The lines to record are just those that a caller can hear and that aren't recorded, each once, with the digit that really selects it. Each is in the script's text. Its headings and layout, and that it has nothing more, are only tested.
