@@ -52,7 +52,9 @@ The program asks first if the file would change a prompt of yours, or would both
 A reason can't be renamed or removed, and one that a file leaves out keeps its calls. So keep a retired or split reason in the file, with 0 calls.
 
 ## What's proved
-Each proof is about the calls that return. Arithmetic and positions in a menu are checked as the program runs, and aren't proved.
+Two gaps apply to all the rules below:
+- It isn't proved that the program never stops with an error, or that it accepts every valid file of reasons. Its arithmetic and its positions in a menu are checked as it runs.
+- What's proved about a file of reasons starts from its rows as they were read, and ends with the design that's worked out from them. Reading the headings and cells is only tested, and so is that this design is the one that's then shown and saved.
 
 **Digits**
 - No menu offers more choices than it has free digits, and none is empty. This covers a design that's read from an edited file.
@@ -61,39 +63,44 @@ Each proof is about the calls that return. Arithmetic and positions in a menu ar
 
 **Reasons**
 - The first menu has each of the file's reasons once, with its prompt and its calls, and no others.
-- After a later file, each of its reasons is in the menu with its new calls. Unless its row repeats, it also has the new length, and any words that the row gives. Those that it leaves out keep their prompts and calls, and the greeting keeps its words unless the file gives others. That it adds no reason twice, and that a submenu gets its row's prompt, are only tested.
-- Both of those start from the rows as they were read. Reading the CSV's headings and cells, and which submenu and position a row gets, are only tested.
-- No key, no undo and no later file loses a reason. Moving, nesting and dissolving keep each reason's prompt and calls, and alter no other prompt, though a submenu may be made or removed. Changing one choice's prompt or calls alters no other choice. That the other choices keep their order in a move, a nesting or a dissolving is only tested, and so is reading what's typed in a form.
+- After a later file, each of its reasons is in the menu with its new calls. Unless its row repeats, it also has the new length, and any words that the row gives. Those that it leaves out keep their prompts and calls, and the greeting keeps its words unless the file gives others. That it adds no reason twice is only tested.
+- For any file, which menu and position a row gets is only tested, and so is that a submenu or the greeting gets its row's words and length. REVIEWS.md has a case in which a new reason goes into the wrong "more options".
+- No key, no undo and no later file loses a reason.
+- Moving, nesting and dissolving change no prompt and no reason's calls, though a submenu may be made or removed. That the other choices stay in their menus, and in order, is only tested.
+- Changing one choice's prompt or calls alters no other choice. Reading what's typed in the form is only tested.
 - The list that the screen is drawn from has every choice once, in spoken order, with its own prompt and calls. The digits listed for it reach it after exactly the wait that's listed.
 
 **Later files**
-- A row that repeats leaves its reason's or submenu's prompt alone. After any load, that file's rows for those would all repeat, and no key alters what's remembered. That the rest of the memory stays as it was is only tested.
+- A row that repeats leaves its reason's or submenu's prompt alone. Every load remembers its reasons' and submenus' rows, so they repeat if you load that file again. No key alters what's remembered. That a load keeps what's remembered of the choices that it leaves out is only tested.
 - A file that loads with no question changes no prompt of yours, and doesn't both add a reason and leave one out.
 - The question is drawn from lists that have each prompt of yours that would change, with both versions, each reason added, and each one left out with its calls. That it asks only when it has to, what the screen prints, and the count of kept prompts are only tested.
 - When it asks, the design is still the saved one, and no answer but `y` changes it. That its file is untouched if you decline, or if the program is stopped there, is only tested.
 
 **Lists and holds**
 - Every choice but a "more options" is in a menu on its list, and a "more options" has no list. Each menu's held choices are spoken after its others. Both cover every change, every load and an edited file.
-- Each choice that's left after a suggested move has the list and the hold that it had, and so has each one that was there before a later file. A moved choice keeps its hold, and nesting passes that to the new submenu.
-- Which menus a list starts with or gains, what `p` and `l` change, that each group keeps its order, where a later file's choices go and the marks on the screen are only tested.
+- Neither a suggested move nor a later file alters a choice's list or hold, though a move may remove a submenu that it empties. A moved choice keeps its hold, and nesting passes that to the new submenu.
+- The rest is only tested: which menus a list starts with or gains, what `p` and `l` change, that the held and the unheld choices each keep their order, and the marks on the screen.
 
 **Time**
-- The total is the sum of what every caller hears, in the current menu. The longest waits list every reason that has calls, longest first.
-- A suggested move saves exactly the time that it claims, without dropping any calls, and it's an allowed move. No allowed move saves more than the best one. That this compares it with a move into every menu, even one that has nothing else, is only tested. Its description has the key that the choice ends up with, and the name of its menu. That it tells apart two choices or menus with one name is only tested.
+- The total is the sum of what every caller hears, in the current menu. The longest waits rank every reason that has calls, longest first, and the screen shows as many as fit.
+- A suggested move saves exactly the time that it claims, without dropping any calls, and it's an allowed move.
+- Of the allowed moves that the program can make, none saves more than the best one. That it can move a choice into every menu with room, even one that has nothing but that choice under it, is only tested.
+- A move's description has the key that the choice ends up with, and the name of its new menu. That it tells apart two choices or menus with one name is only tested.
 - Making the best move, or one that's picked with `s` or `m`, makes that very move, and the total falls by its saving. The moves to pick from can't be out of date. That `b` and Enter do this, and that the screen prints those numbers and words, is only tested.
 
 **The best order**
 - After `o`, no order of that menu that keeps held choices last has callers listen less. It never adds time, and if the total falls, its message has exactly that saving.
 - It changes nothing in the menus but the order of that one, so every choice keeps its prompt, calls, list, hold and all that's under it. If the order can't be bettered, as on a second press, only the message changes.
-- That the key does this to the menu that offers the selected choice, that ties keep their order, that the same choice stays selected, how the message writes its number and names the menu, and that it's one change to undo are only tested.
+- The rest is only tested: that `o` acts on the selected choice's menu, that ties keep their order, that the same choice stays selected, how the message writes its number and names the menu, and that it's one change to undo.
 
 **The script**
 - The lines to record are just those that a caller can hear and that aren't recorded, each once, with the digit that really selects it. Each is in the script's text. Its headings and layout, and that it has nothing more, are only tested.
-- Marking a script as recorded adds just the lines of the last one. No other key, and no later file, alters what's recorded, and no change to the menu alters that script's lines. Which of the first file's prompts count as recorded is only tested.
+- Marking a script as recorded adds just the lines that the design remembers for the last one, and no change to the menu alters those. That `w` remembers them only once the script's file is written is only tested.
+- No other key, and no later file, alters what's recorded. Which of the first file's prompts count as recorded is only tested.
 
 **Files**
-- The text that's saved reads back as the same design, with every choice, prompt, count, list, hold, reserved digit and recording, and all that it remembers. That it isn't refused is proved too, provided that the JSON library's indenting writes no broken character, which is only tested. An edited file that's accepted loses none of its choices or holds.
-- The program writes files only to save the design or the script. Each time it writes the script, it first checks that this file isn't the design or the reasons being loaded. It also first saves the design without the old script's lines, so that they can't be marked as recorded after a crash.
+- The text that's saved reads back as the same design, with every choice, prompt, count, list, hold, reserved digit and recording, and all that it remembers. It's never refused, unless the JSON library were to write a broken character. That it writes none is only tested. An edited file that's accepted loses none of its choices or holds.
+- The program writes files only to save the design or the script. Each time it writes the script, it first checks that this file isn't the design, or the file given with `--load` in that run. Any other file with the script's name is replaced, even an earlier file of reasons. It also first saves the design without the old script's lines, so that they can't be marked as recorded after a crash.
 
 ## What else is only tested
 The screen, its keys and its forms, which menu undo goes back to, the order of tied waits, and that the lists of moves are complete and have the best for each choice or menu. So is saving to the disk, which is tried with crashes, power cuts, a full disk and two copies running at once.
