@@ -5,7 +5,7 @@ import ./main as program
 import ./menu
 import ./prompt { Length, Prompt }
 import ./running {
-  design_on_disk, down, example, load, press, quit, screen, shows_total, start, with_example,
+  change_design, design_on_disk, down, example, load, press, quit, screen, shows_total, start, with_example,
 }
 import ./samples { Few, Pick }
 import ./saved
@@ -15,12 +15,6 @@ import ./timing { Row }
 const design_without_memory: Str = embed "../test/design_without_memory.json"
 
 const clear_field = "\x15"
-
-fn change_design(keys: Str) {
-  app = start("menu.json")
-  press(app, keys)
-  quit(app)
-}
 
 fn edit_keys(row: Size, words: Str, seconds: Str) -> Text {
   "{down.repeat(row)}e{clear_field}{words}\t{clear_field}{seconds}\r"

@@ -40,6 +40,12 @@ pub fn quit(app: HostProcess) {
   expect app.wait_for_exit(5s) == 0
 }
 
+pub fn change_design(keys: Str) {
+  app = start("menu.json")
+  press(app, keys)
+  quit(app)
+}
+
 pub fn design_on_disk() -> Design { saved.decode(read_file("menu.json") else panic("it's gone")) }
 
 pub fn names_in(title: Str) -> List<Text> {
