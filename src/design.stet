@@ -134,6 +134,9 @@ pub fn Design.with_script_recorded(self) -> Design {
   Design { ..self, recorded, ordered: [] }
 }
 
+// A script is known by this first line.
+pub const script_title = "RECORDING SCRIPT"
+
 pub fn Design.script(self) -> Text {
   // Each of those lines is on a line of its own.
   claim every text: Text {
@@ -141,9 +144,9 @@ pub fn Design.script(self) -> Text {
   }
 
   lines = @to_record()
-  if lines.is_empty() { return "RECORDING SCRIPT\nNothing needs recording.\n" }
+  if lines.is_empty() { return "{script_title}\nNothing needs recording.\n" }
 
-  var script = "RECORDING SCRIPT\n{lines.size.with_noun("line", "lines")} to record.\n"
+  var script = "{script_title}\n{lines.size.with_noun("line", "lines")} to record.\n"
   for index, line in lines {
     script.add("\n{index + 1}. {line.purpose} (aim for {prompt.seconds(line.length)} s)\n")
     script.add("   {line.text}\n")

@@ -130,10 +130,24 @@ fn would_replace(path: Path, input: Path) -> Bool {
   io.is_same_file(path, input) or io.is_within(path, input)
 }
 
+// Whether there's a file at `path` that's neither empty nor a script.
+fn holds_other_data(path: Path) -> Bool {
+  // A pipe or a terminal keeps nothing, and reading one would wait.
+  if io.stat(path)?.kind is none | some(:pipe | :char_device) { return false }
+
+  // This has room for the title, with a byte order mark and a line end that an editor has added.
+  var start: [u8; 32] = [0; 32]
+  size = io.open(path).read_at(0, edit start)
+  size > 0
+    and start[..size].utf8_lossy().trim_prefix("\u{feff}").lines().first()
+      != some(design.script_title)
+}
+
 fn save_script(edit file: DesignFile, design: Design, options: Options) {
   claim never uses files except [files.read, io.save, DesignFile.save]
   claim before io.save(target, text, _) {
     text == design.script()
+      and holds_other_data(target) returned false
       and would_replace(target, options.design.path()) returned false
       and (if options.load is some(reasons) {
         would_replace(target, reasons.path()) returned false
@@ -149,7 +163,11 @@ fn save_script(edit file: DesignFile, design: Design, options: Options) {
   is_input = would_replace(path, options.design.path())
     or (options.load is some(reasons) and would_replace(path, reasons.path()))
   if is_input {
-    fail Failure { message: "that would overwrite the design or the reasons" }
+    fail Failure { message: "that would overwrite the design or the reasons:\n{path.display()}" }
+  }
+
+  if holds_other_data(path) {
+    fail Failure { message: "that would overwrite a file that isn't a script:\n{path.display()}" }
   }
 
   file.save(options.design.path(), Design { ..design, ordered: [] }) catch e {

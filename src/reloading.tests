@@ -5,7 +5,8 @@ import ./main as program
 import ./menu
 import ./prompt { Length, Prompt }
 import ./running {
-  change_design, design_on_disk, down, example, load, press, quit, screen, shows_total, start, with_example,
+  change_design, design_on_disk, down, example, load, press, quit, screen, shows_total, start,
+  with_example,
 }
 import ./samples { Few, Pick }
 import ./saved
