@@ -1,5 +1,7 @@
 // These tests write scripts in whole copies of the program, and read its screen and its files.
+import io
 import server/scenarios { read_file, read_file_bytes, write_file }
+import ./main as program
 import ./running { change_design, design_on_disk, example, press, quit, shows, start, with_example }
 
 test "the script doesn't replace my reasons if I type --script for --load" with scenarios {
@@ -78,5 +80,28 @@ test "w replaces a file just if it's empty or a script, and otherwise changes no
       == if is_replaced { concat([before.script()]) } else { contents }
     expect shows(app, "Can't write the script") != is_replaced and shows(app, "target")
     expect design_on_disk() == before
+  })
+}
+
+// Does what another program might do to the machine's files.
+fn change_files(change: fn() fails io.Error) {
+  scenarios.main_host().run_function(() => change() catch e { panic("{e}") })
+}
+
+test "the script is written after the loaded file's folder is renamed or deleted" with scenarios {
+  is_renamed = each(true, false)
+  scenarios.run(program.main, autostart: false, () => {
+    write_file("january/reasons.csv", example)
+    app = start("menu.json --load january/reasons.csv")
+    press(app, "b")
+    change_files(() => if is_renamed {
+      io.rename("january", "done")
+    } else {
+      io.remove_tree("january")
+    })
+
+    press(app, "vw")
+    expect shows(app, "Wrote 8 lines to script.txt.")
+    expect read_file("script.txt") == design_on_disk().script()
   })
 }

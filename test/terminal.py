@@ -15,11 +15,11 @@ def words(drawn):
 
 
 class Program:
-    def __init__(self, *arguments):
+    def __init__(self, *arguments, pass_fds=()):
         self.keyboard, terminal = pty.openpty()
         fcntl.ioctl(terminal, termios.TIOCSWINSZ, struct.pack("4H", 24, 80, 0, 0))
         command = [os.environ["PROGRAM"], *arguments]
-        self.process = subprocess.Popen(command, stdin=terminal, stdout=terminal)
+        self.process = subprocess.Popen(command, stdin=terminal, stdout=terminal, pass_fds=pass_fds)
         os.close(terminal)
 
     def read(self):
