@@ -1,4 +1,5 @@
 // These tests write scripts in whole copies of the program, and read its screen and its files.
+import file_details
 import io
 import server/scenarios { read_file, read_file_bytes, write_file }
 import ./main as program
@@ -103,5 +104,49 @@ test "the script is written after the loaded file's folder is renamed or deleted
     press(app, "vw")
     expect shows(app, "Wrote 8 lines to script.txt.")
     expect read_file("script.txt") == design_on_disk().script()
+  })
+}
+
+// What may become of the loaded file, or of a folder above it.
+type Fate = deleted | renamed | replaced_by_empty_file | moved_and_linked | linked_to_nothing
+
+fn meet_fate(path: Path, fate: Fate) {
+  if fate is :renamed | :moved_and_linked {
+    io.rename(path, "/here/done")
+  } else {
+    io.remove_tree(path)
+  }
+
+  match fate {
+    :deleted | :renamed => {}
+    :replaced_by_empty_file => io.save(path, "")
+    :moved_and_linked | :linked_to_nothing => file_details.make_symlink("/here/done", path)
+  }
+}
+
+test "nothing that becomes of the loaded file stops the script" with scenarios {
+  fate = each(Fate.all)
+  paths: List<Path> = ["months", "months/january", "months/january/reasons.csv"]
+  path = paths[each(0..3)]
+  scenarios.run(program.main, autostart: false, () => {
+    write_file("months/january/reasons.csv", example)
+    app = start("menu.json --load months/january/reasons.csv")
+    change_files(() => meet_fate(path, fate))
+    press(app, "bvw")
+    expect read_file("script.txt") == design_on_disk().script()
+  })
+}
+
+test "the script doesn't replace the loaded reasons under a new name either" with scenarios {
+  scenarios.run(program.main, autostart: false, () => {
+    write_file("january/reasons.csv", example)
+    app = start("menu.json --load january/reasons.csv")
+    change_files(() => {
+      io.rename("january/reasons.csv", "script.txt")
+      io.remove("january")
+    })
+
+    press(app, "bvw")
+    expect shows(app, "overwrite") and read_file("script.txt") == example
   })
 }
