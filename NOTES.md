@@ -53,5 +53,5 @@ None.
 - No key or file of reasons renames or removes a reason. One that a later file leaves out keeps its old count.
 - A recording is known by its words and digit, and is kept for good, so it serves in any menu and after a move back. A new length alone needs no recording.
 - Marking a script as recorded covers the lines of the last one written, even if the menu has changed since. Undo doesn't reverse it.
-- Writing the script is refused if its file is the design or the file of reasons being loaded, can't be read, or is neither empty nor a script. The message names the file, and what `r` marks stays as it was. It's also refused while the design can't be saved, since the design has to remember its lines.
+- Writing the script is refused if its file is the design, can't be read, or is neither empty nor a script. The message names the file, and what `r` marks stays as it was. It's also refused while the design can't be saved, since the design has to remember its lines. What has become of the loaded file makes no difference.
 - If the design can't be saved, or another program has changed its file, the screen says so and the save is tried again. If it still fails at the end, the design is printed and the exit code is 1.

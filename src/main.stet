@@ -149,9 +149,6 @@ fn save_script(edit file: DesignFile, design: Design, options: Options) {
     text == design.script()
       and holds_other_data(target) returned false
       and would_replace(target, options.design.path()) returned false
-      and (if options.load is some(reasons) {
-        would_replace(target, reasons.path()) returned false
-      })
   }
 
   // Whatever fails or stops next, the saved design can't be left awaiting a script that's gone.
@@ -160,12 +157,11 @@ fn save_script(edit file: DesignFile, design: Design, options: Options) {
   }
 
   path = options.script_path()
-  is_input = would_replace(path, options.design.path())
-    or (options.load is some(reasons) and would_replace(path, reasons.path()))
-  if is_input {
-    fail Failure { message: "that would overwrite the design or the reasons:\n{path.display()}" }
+  if would_replace(path, options.design.path()) {
+    fail Failure { message: "that would overwrite the design:\n{path.display()}" }
   }
 
+  // This covers the reasons too, wherever they are by now.
   if holds_other_data(path) {
     fail Failure { message: "that would overwrite a file that isn't a script:\n{path.display()}" }
   }

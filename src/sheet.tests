@@ -107,3 +107,7 @@ test "no column is ignored unless its heading is blank or begins with note" (
     expect readme_columns.all(known => message.contains(known))
   }
 }
+
+test "a file of reasons can't pass for a script, which w would replace" (rest: Text) {
+  expect parse("RECORDING SCRIPT{each("\n", "\r\n")}name,calls,seconds\na,1,2\n{rest}") fails _
+}
