@@ -150,3 +150,60 @@ test "the script doesn't replace the loaded reasons under a new name either" wit
     expect shows(app, "overwrite") and read_file("script.txt") == example
   })
 }
+
+const question = "Replace the last script?"
+const escape = "\x1b"
+
+fn file_has(path: Str, text: Str) -> Bool { read_file(path) is some(all) and all.contains(text) }
+
+test "w asks before it replaces a script that the artist still has" with scenarios {
+  with_example(() => {
+    app = start("menu.json")
+    for keys in ["bvw", "vw"] {
+      press(app, keys)
+      expect shows(app, "Wrote 8 lines") and not shows(app, question)
+    }
+
+    press(app, "bvw")
+    expect shows(app, question) and shows(app, "r would then cover only the new script")
+    press(app, "n")
+    expect file_has("script.txt", "For technical support, press 6.")
+
+    press(app, "vry")
+    expect shows(app, "· 5 lines to record")
+    press(app, "vw")
+    expect shows(app, "Wrote 5 lines")
+    expect file_has(
+      "script.txt",
+      "1. Main menu (aim for 3.0 s)\n   For technical support, press 2.",
+    )
+  })
+}
+
+test "it asks after reopening too, and wherever the script goes" with scenarios {
+  with_example(() => {
+    change_design("bvwb")
+    app = start("menu.json --script other.txt")
+    press(app, "vw")
+    expect shows(app, question)
+    press(app, escape)
+    expect read_file("other.txt") is none
+
+    press(app, "vwy")
+    expect file_has("other.txt", "8 lines to record.")
+    expect file_has("other.txt", "For technical support, press 2.")
+    press(app, "vry")
+    expect shows(app, "· 0 lines to record")
+  })
+}
+
+test "a refusal comes before the question" with scenarios {
+  with_example(() => {
+    change_design("bvwb")
+    before = design_on_disk()
+    app = start("menu.json --script {each("reasons.csv", "menu.json")}")
+    press(app, "vw")
+    expect shows(app, "Can't write the script") and not shows(app, question)
+    expect read_file("reasons.csv") == example and design_on_disk() == before
+  })
+}
