@@ -1,9 +1,11 @@
 // These tests write scripts in whole copies of the program, and read its screen and its files.
 import file_details
 import io
-import server/scenarios { read_file, read_file_bytes, write_file }
+import server/scenarios { HostProcess, read_file, read_file_bytes, wait, write_file }
 import ./main as program
-import ./running { change_design, design_on_disk, example, press, quit, shows, start, with_example }
+import ./running {
+  change_design, design_on_disk, example, home, press, quit, shows, start, with_example,
+}
 
 test "the script doesn't replace my reasons if I type --script for --load" with scenarios {
   with_example(() => {
@@ -205,5 +207,95 @@ test "a refusal comes before the question" with scenarios {
     press(app, "vw")
     expect shows(app, "Can't write the script") and not shows(app, question)
     expect read_file("reasons.csv") == example and design_on_disk() == before
+  })
+}
+
+// `other_key` is one that answers nothing, and is followed by Escape.
+type Reply = yes | no | escape | other_key | kill
+
+type Step = best | swap | undo | write(Reply) | record | reopen(is_elsewhere: Bool)
+
+fn lines_in(script: Str) -> Set<Text> {
+  Set.of(script.lines().filter_map(line => copy try line.strip_prefix("   ")))
+}
+
+test "a waiting script gives way to a different one only if I answer y" (steps: List<Step>)
+    with scenarios {
+  with_example(() => {
+    change_design("bvw")
+    var app = start("menu.json"), path = "script.txt", waiting = lines_in(read_file(path) else "")
+    for step in steps.first_items(10) {
+      match step {
+        :best => press(app, "b")
+        :swap => press(app, "{home}]")
+        :undo => press(app, "u")
+        :record => {
+          recorded = design_on_disk().recorded.union(waiting)
+          press(app, "vry{escape}")
+          expect design_on_disk().recorded == recorded
+          waiting = Set()
+        }
+        :reopen(is_elsewhere) => {
+          quit(app)
+          path = if is_elsewhere { "other.txt" } else { "script.txt" }
+          app = start("menu.json --script {path}")
+        }
+        :write(reply) => {
+          (had, script) = (read_file(path), design_on_disk().script())
+          asks = not waiting.is_empty() and lines_in(script) != waiting
+          press(app, "vw")
+          expect shows(app, question) == asks
+          if asks { app = answer(app, reply, path) }
+          is_written = not asks or reply is :yes
+          expect read_file(path) == if is_written { some(script) } else { had }
+          if is_written { waiting = lines_in(script) }
+        }
+      }
+
+      expect Set.of(design_on_disk().ordered) == waiting
+    }
+  })
+}
+
+// Returns the copy of the program that's running afterward.
+fn answer(app: HostProcess, reply: Reply, path: Str) -> HostProcess {
+  match reply {
+    :yes => press(app, "y")
+    :no => press(app, "n")
+    :escape => press(app, escape)
+    :other_key => press(app, "w\r r{escape}")
+    :kill => {
+      app.signal(:kill)
+      expect app.wait_for_exit(5s) is not none
+      return start("menu.json --script {path}")
+    }
+  }
+
+  app
+}
+
+test "no crash or bad disk makes the design forget a script that's written again" with scenarios {
+  with_example(() => {
+    change_design("bvw")
+    before = design_on_disk()
+    simulate(() => {
+      app = start("menu.json")
+      press(app, "vw")
+      app.type_text("q")
+      _ = app.wait_for_exit(1m)
+    })
+
+    expect design_on_disk() == before and read_file("script.txt") == before.script()
+  })
+}
+
+test "a script is waiting as soon as the screen says that it's written" with scenarios {
+  with_example(() => {
+    change_design("b")
+    app = start("menu.json")
+    app.type_text("vw")
+    while not shows(app, "Wrote") { wait(1ms) }
+    app.signal(:kill)
+    expect app.wait_for_exit(5s) is not none and design_on_disk().ordered.size == 8
   })
 }
