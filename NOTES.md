@@ -17,6 +17,7 @@ None.
 11. `o` saves exactly the time that it says, and never adds any.
 12. `o` changes nothing but the order of that one menu, and a second press changes nothing.
 13. Writing the script never destroys a file that isn't a script.
+14. A script that's waiting to be marked as recorded never gives way to a different one unless I answer `y`.
 
 ## Other rules
 - Every caller hears the greeting, and then each menu from its start to the end of their own prompt, where they press. Nobody dials ahead or picks wrongly, and pressing takes no time.
@@ -53,5 +54,7 @@ None.
 - No key or file of reasons renames or removes a reason. One that a later file leaves out keeps its old count.
 - A recording is known by its words and digit, and is kept for good, so it serves in any menu and after a move back. A new length alone needs no recording.
 - Marking a script as recorded covers the lines of the last one written, even if the menu has changed since. Undo doesn't reverse it.
+- Two scripts differ if one has a line that the other lacks. Order, headings and lengths don't count. Every refusal, even for a design that can't be saved, comes before the question, and is checked again after `y`. If the new script can't be written, the last one is still waiting.
+- A crash just as a new script is written may leave no script waiting, until `w` is pressed again. Writing the same lines again never does.
 - Writing the script is refused if its file is the design, can't be read, or is neither empty nor a script. The message names the file, and what `r` marks stays as it was. It's also refused while the design can't be saved, since the design has to remember its lines. What has become of the loaded file makes no difference.
 - If the design can't be saved, or another program has changed its file, the screen says so and the save is tried again. If it still fails at the end, the design is printed and the exit code is 1.

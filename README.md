@@ -24,6 +24,8 @@ Press `b` to make the best move, which saves 409,300 seconds a month. Then `v` a
 | `?` `q` | List the keys, or quit |
 
 ## The script
+`r` marks the lines of the last script that you wrote. So if that isn't marked as recorded yet, and the new one's lines differ, `w` asks first, even on another day or for another file. `y` writes the new script, and `r` then covers only that. `n` or Escape changes nothing.
+
 `w` replaces a file only if it's empty or a script, of any design. A file is a script if its first line is exactly `RECORDING SCRIPT`, apart from a byte order mark or a Windows line end. For any other, `w` is refused, and the message names the file.
 
 ## Lists and holds
@@ -99,11 +101,12 @@ Two gaps apply to all the rules below:
 **The script**
 - The lines to record are just those that a caller can hear and that aren't recorded, each once, with the digit that really selects it. Each is in the script's text. Its headings and layout, and that it has nothing more, are only tested.
 - Marking a script as recorded adds just the lines that the design remembers for the last one, and no change to the menu alters those. That `w` remembers them only once the script's file is written is only tested.
+- While a script is waiting, one with other lines is written only after a press of `y`, and the script isn't otherwise forgotten by `w`. That the question is on the screen then, and that it's asked only when it has to be, are only tested.
 - No other key, and no later file, alters what's recorded. Which of the first file's prompts count as recorded is only tested.
 
 **Files**
 - The text that's saved reads back as the same design, with every choice, prompt, count, list, hold, reserved digit and recording, and all that it remembers. It's never refused, unless the JSON library were to write a broken character. That it writes none is only tested. An edited file that's accepted loses none of its choices or holds.
-- The program writes files only to save the design or the script. Each time it writes the script, it first checks that this file isn't the design, and that it's missing, empty or a script. Telling those from other files, such as a file of reasons, is only tested. It also first saves the design without the old script's lines, so that they can't be marked as recorded after a crash.
+- The program writes files only to save the design or the script. Each time it writes the script, it first checks that this file isn't the design, and that it's missing, empty or a script. Telling those from other files, such as a file of reasons, is only tested. If the lines differ from the old script's, it also first saves the design without those, so that they can't be marked as recorded after a crash.
 
 ## What else is only tested
 The screen, its keys and its forms, which menu undo goes back to, the order of tied waits, and that the lists of moves are complete and have the best for each choice or menu. So is saving to the disk, which is tried with crashes, power cuts, a full disk and two copies running at once.

@@ -23,6 +23,7 @@ pub type Dialog =
   | form(Form)
   | checklist(Checklist)
   | script
+  | confirm_replace
   | confirm_recorded
   | help
 

@@ -115,6 +115,14 @@ pub spec fn says(lines: [Line], text: Text) -> Bool {
   any line in lines { line.text == text }
 }
 
+// Whether a script is waiting to be marked as recorded, and a new one would have other lines.
+pub fn Design.awaits_other_script(self) -> Bool {
+  claim result
+    == (not @ordered.is_empty() and not every text: Text { @ordered.has(text) == @lacks(text) })
+
+  not @ordered.is_empty() and Set.of(@ordered) != Set.of(@to_record().map(line => line.text))
+}
+
 pub fn Design.with_script_ordered(self) -> Design {
   claim result.menu == @menu and identical(result.recorded, @recorded)
   claim every text: Text { result.ordered.has(text) == @lacks(text) }

@@ -144,12 +144,15 @@ test "a copy that can't save doesn't replace the script that the design awaits" 
 test "a script that can't be written leaves the last one awaited" with scenarios {
   scenarios.run(program.main, autostart: false, () => {
     create_design()
-    for command in ["menu.json", "menu.json --script missing/script.txt"] {
+    for (command, keys) in [
+      ("menu.json", "vwq"),
+      ("menu.json --script missing/script.txt", "vwyq"),
+    ] {
       editor = start_command(command, has_terminal: true)
       wait(1s)
       editor.type_text("]")
       wait(1s)
-      editor.type_text("vwq")
+      editor.type_text(keys)
       expect editor.wait_for_exit(5s) == 0
       expect saved.decode(read_file("menu.json") else panic("it's gone")).ordered
         == ["For outages, press 1.", "For sales, press 2."]

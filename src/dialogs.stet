@@ -8,14 +8,15 @@ import ./form { Form }
 import ./menu { Menu, Move }
 import ./prompt { seconds }
 
-pub fn show(edit app: App, write_script: fn(edit App)) {
+pub fn show(edit app: App, write_script: fn(edit App, Bool)) {
   dialog = app.dialog else return
   match dialog {
     :moves(picker) => moves_dialog(edit app, picker)
     :form(form) => form_dialog(edit app, form)
     :checklist(checklist) => checklist_dialog(edit app, checklist)
     :script => script_dialog(edit app, write_script)
-    :confirm_recorded => confirm_dialog(edit app)
+    :confirm_replace => replace_dialog(edit app, write_script)
+    :confirm_recorded => recorded_dialog(edit app)
     :help => help_dialog(edit app)
   }
 }
@@ -129,7 +130,7 @@ fn checklist_dialog(edit app: App, checklist: Checklist) {
   })
 }
 
-fn script_dialog(edit app: App, write_script: fn(edit App)) {
+fn script_dialog(edit app: App, write_script: fn(edit App, Bool)) {
   report = copy app.report
   lines = report.to_record
   frame(edit app, "script", "Script for the voice artist", state => {
@@ -139,7 +140,7 @@ fn script_dialog(edit app: App, write_script: fn(edit App)) {
       ui.scroll_list("lines", lines.size, height: :at_most(12), at => ui.text(lines[at].text))
     }
 
-    if ui.is_pressed(:char('w'), help: "write the script") { write_script(edit state) }
+    if ui.is_pressed(:char('w'), help: "write the script") { write_script(edit state, false) }
     if not report.design.ordered.is_empty()
         and ui.is_pressed(:char('r'), help: "the last script is recorded") {
       state.open(:confirm_recorded)
@@ -147,7 +148,17 @@ fn script_dialog(edit app: App, write_script: fn(edit App)) {
   })
 }
 
-fn confirm_dialog(edit app: App) {
+fn replace_dialog(edit app: App, write_script: fn(edit App, Bool)) {
+  count = app.report.design.ordered.size.with_noun("line", "lines")
+  frame(edit app, "replace", "Replace the last script?", state => {
+    ui.text("The last script has {count} not yet marked as recorded, and this one differs.")
+    ui.text("If you write it, r would then cover only the new script.")
+    if ui.is_pressed(:char('y'), help: "write it") { write_script(edit state, true) }
+    if ui.is_pressed(:char('n'), help: "keep the last one") { state.close_dialog() }
+  })
+}
+
+fn recorded_dialog(edit app: App) {
   count = app.report.design.ordered.size.with_noun("line", "lines")
   frame(edit app, "confirm", "Mark as recorded?", state => {
     ui.text(

@@ -22,6 +22,14 @@ claim never uses files except [files.read, DesignFile.save, save_script]
 // A later file gets into the design only through those two, which ask first if they have to.
 claim never uses State.loaded except [with_sheet, State.ask_about]
 
+// Nothing else changes which script is waiting, but for marking it as recorded.
+claim never uses App.note_script_written except [write_script]
+
+// Only a y agrees to replace a script that's waiting.
+claim before save_script(_, _, _, has_consent) inside view.show {
+  not has_consent or ui.is_pressed(:char('y'), _, _) returned true
+}
+
 // Designs a spoken phone menu, which is kept in the file DESIGN.
 data Options {
   design: cli.File,
@@ -106,16 +114,20 @@ fn State.ask_about(edit self, update: Update) {
 
 fn State.has_unsaved_changes(self) -> Bool { @store.saved_revision != some(@app.revision) }
 
-fn State.save(edit self, path: Path) {
-  @store.file.save(path, @app.report.design)
-  @store.saved_revision = @app.revision
+fn Store.save(edit self, app: App, path: Path) {
+  @file.save(path, app.report.design)
+  @saved_revision = app.revision
 }
 
-// After a failure the work goes on, and the save is tried again.
+// After a failure the work goes on, and `autosave` tries again.
+fn Store.save_or_warn(edit self, edit app: App, path: Path) {
+  app.save_problem = none
+  @save(app, path) catch e { app.save_problem = e.message }
+}
+
 fn autosave(edit state: State, path: Path) {
   if state.has_unsaved_changes() and ui.every("save", save_delay) {
-    state.app.save_problem = none
-    state.save(path) catch e { state.app.save_problem = e.message }
+    state.store.save_or_warn(edit state.app, path)
   }
 }
 
@@ -143,7 +155,14 @@ fn holds_other_data(path: Path) -> Bool {
       != some(design.script_title)
 }
 
-fn save_script(edit file: DesignFile, design: Design, options: Options) {
+type Outcome = written | needs_consent
+
+fn save_script(
+  edit file: DesignFile,
+  design: Design,
+  options: Options,
+  has_consent: Bool,
+) -> Outcome {
   claim never uses files except [files.read, io.save, DesignFile.save]
   claim before io.save(target, text, _) {
     text == design.script()
@@ -153,8 +172,15 @@ fn save_script(edit file: DesignFile, design: Design, options: Options) {
 
   // Whatever fails or stops next, the saved design can't be left awaiting a script that's gone.
   claim before io.save(_, _, _) {
-    last DesignFile.save(_, _, kept) returned _ and kept.ordered.is_empty()
+    last DesignFile.save(_, _, kept) returned _
+      and (kept.ordered.is_empty()
+        or every text: Text { kept.ordered.has(text) == design.lacks(text) })
   }
+
+  // Without consent, a script that's waiting is neither replaced by another nor forgotten.
+  claim before io.save(_, _, _) { has_consent or not design.awaits_other_script() }
+  claim before DesignFile.save(_, _, kept) { has_consent or kept.ordered == design.ordered }
+  claim if succeeds { (result is :written) == (io.save returned _) }
 
   path = options.script_path()
   if would_replace(path, options.design.path()) {
@@ -166,17 +192,25 @@ fn save_script(edit file: DesignFile, design: Design, options: Options) {
     fail Failure { message: "that would overwrite a file that isn't a script:\n{path.display()}" }
   }
 
-  file.save(options.design.path(), Design { ..design, ordered: [] }) catch e {
+  // Every refusal comes before the question, so the design is saved even if that's still to ask.
+  is_replacing = design.awaits_other_script()
+  kept = if is_replacing and has_consent { Design { ..design, ordered: [] } } else { design }
+  file.save(options.design.path(), kept) catch e {
     fail Failure { message: "the design has to be saved first, but {e.message}" }
   }
 
+  if is_replacing and not has_consent { return :needs_consent }
   io.save(path, design.script())
+  :written
 }
 
-fn write_script(edit app: App, edit store: Store, options: Options) {
+fn write_script(edit app: App, edit store: Store, options: Options, has_consent: Bool) {
+  // What `r` marks changes only with a script that's written.
+  claim save_script returned :written or app.report.design.ordered == old app.report.design.ordered
+
   // However this ends, the file may await no script, so the design has to be saved again.
   store.saved_revision = none
-  save_script(edit store.file, app.report.design, options) catch e {
+  outcome = save_script(edit store.file, app.report.design, options, has_consent) catch e {
     app.close_dialog()
     app.notice = match e {
       Failure(failure) => "Can't write the script: {failure.message}"
@@ -186,7 +220,11 @@ fn write_script(edit app: App, edit store: Store, options: Options) {
     return
   }
 
+  if outcome is :needs_consent { return app.open(:confirm_replace) }
   app.note_script_written(options.script_path().display())
+
+  // The script may be sent off at once, and a design that didn't await it wouldn't ask.
+  store.save_or_warn(edit app, options.design.path())
 }
 
 fn run(options: Options) -> ui.Ending fails Failure {
@@ -198,7 +236,10 @@ fn run(options: Options) -> ui.Ending fails Failure {
     ui.run(edit state, (edit draft, edit provider) => with ui.View = edit provider {
       pending = copy draft.pending
       if pending is some(update) { return draft.ask_about(update) }
-      view.show(edit draft.app, current => write_script(edit current, edit draft.store, options))
+      view.show(edit draft.app, (current, has_consent) => {
+        write_script(edit current, edit draft.store, options, has_consent)
+      })
+
       autosave(edit draft, path)
     })
   }) catch e {
@@ -209,7 +250,7 @@ fn run(options: Options) -> ui.Ending fails Failure {
   if received is some(signal) { Signals.exit_with_signal(signal) }
 
   if state.has_unsaved_changes() {
-    state.save(path) catch e {
+    state.store.save(state.app, path) catch e {
       Console.print(saved.encode(state.app.report.design))
       fail Failure { message: "can't save the design, so it's printed above: {e.message}" }
     }

@@ -210,6 +210,28 @@ test "a refusal comes before the question" with scenarios {
   })
 }
 
+test "a file that appears during the question isn't replaced" with scenarios {
+  with_example(() => {
+    change_design("bvwb")
+    before = design_on_disk()
+    app = start("menu.json")
+    press(app, "vw")
+    write_file("script.txt", example)
+    press(app, "y")
+    expect read_file("script.txt") == example and design_on_disk() == before
+  })
+}
+
+test "of two copies that write different scripts at once, one is refused" with scenarios {
+  with_example(() => {
+    (one, other) = (start("menu.json"), start("menu.json"))
+    one.type_text("bvw")
+    press(other, "]vw")
+    expect shows(one, "Wrote") != shows(other, "Wrote")
+    expect Set.of(design_on_disk().ordered) == lines_in(read_file("script.txt") else "")
+  })
+}
+
 // `other_key` is one that answers nothing, and is followed by Escape.
 type Reply = yes | no | escape | other_key | kill
 

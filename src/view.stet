@@ -18,7 +18,8 @@ const wide_screen = 110
 const tallest_advice = 12
 
 // This runs again after every key or timer, so change the state only inside a handler.
-pub fn show(edit app: App, write_script: fn(edit App)) {
+// `write_script` is told whether the manager has agreed to replace a script that's waiting.
+pub fn show(edit app: App, write_script: fn(edit App, Bool)) {
   headline(app)
   progress_line(app)
   ui.with_size((columns, _) => if columns >= wide_screen {

@@ -17,7 +17,7 @@ fn carrier_app() -> App {
 
 fn render(edit session: ui.Session, edit app: App) -> tui.Frame {
   session.render((edit provider) => with ui.View = edit provider {
-    show(edit app, current => current.note_script_written("script.txt"))
+    show(edit app, (current, _) => current.note_script_written("script.txt"))
   })
 }
 
