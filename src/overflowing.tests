@@ -1,0 +1,48 @@
+// These tests load files that have a "more options" row into whole copies of the program.
+import server/scenarios
+import ./main as program
+import ./running { design_on_disk, load, quit, shows, shows_total }
+import ./samples { sketch }
+
+fn saved_sketch() -> Text { sketch(design_on_disk().menu.choices) }
+
+fn numbered(count: Size, row: fn(Int) -> Text) -> Text {
+  List.filled_by(count, i => row(i + 1)).join("")
+}
+
+fn full_menu() -> Text {
+  "kind,name,calls,seconds,menu,digit,words\nreserved,repeat,,3,,9,\nreserved,an agent,,2.5,,0,\n"
+    + numbered(8, number => "reason,r{number},100,3,,,\n")
+}
+
+const own_more_options = """
+  menu,more options,,4,,,For anything else
+  reason,careers,50,3,more options,,
+  reason,store hours,1000,3,more options,,
+
+  """
+
+const with_own_more_options = "r1 r2 r3 r4 r5 r6 r7 more options(careers store hours r8)"
+
+test "an overfull menu's own more options is its only one" with scenarios {
+  scenarios.run(program.main, autostart: false, () => {
+    app = load(full_menu() + own_more_options)
+    expect saved_sketch() == with_own_more_options and shows_total(app, "44,200.0")
+
+    lines = design_on_disk().to_record().map(line => line.text)
+    expect lines.size == 9 and lines.has("For anything else, press 8.")
+    expect not lines.any(line => line.contains("For more options"))
+  })
+}
+
+test "so is the one that a later file adds to a full menu" with scenarios {
+  scenarios.run(program.main, autostart: false, () => {
+    first = load(full_menu())
+    expect shows_total(first, "10,800.0")
+    quit(first)
+
+    later = load(full_menu() + own_more_options)
+    expect not shows(later, "Load this file?")
+    expect saved_sketch() == with_own_more_options and shows_total(later, "44,200.0")
+  })
+}
