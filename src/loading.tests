@@ -1,6 +1,6 @@
 import ./memory { Given }
 import ./menu { Move }
-import ./samples { Growth, Pick, Short, grown, sketch }
+import ./samples { Few, Growth, Pick, Short, grown, sketch }
 import ./advice
 
 const header = "kind,name,calls,seconds,menu,digit,recorded,words\n"
@@ -200,6 +200,53 @@ test "a later file's choices get their starting lists, and the others keep their
 test "a more options that has its own row keeps the file's order, and isn't held" {
   design = load("menu,More Options,,2,,,,\n,extra,1,2,More Options,,,\n" + reasons(1))
   expect sketch(design.menu.choices) == "More Options(extra) r0"
+}
+
+// Sketches the choices in a menu of three digits that has no "more options" of its own.
+fn chained(names: [Text]) -> Text {
+  if names.size <= 3 { return names.join(" ") }
+  "{names[0]} {names[1]} *more options({chained(names[2..])})"
+}
+
+type Room = Int where 0 <= it <= 3
+
+// The menu has `had` choices before the file, or none if it's the first. Each of the file's reasons
+// is either inside the "more options" or beside it.
+test "a file's more options stays in its menu, and takes the last of the others" (
+  had: Room,
+  held: Room,
+  before: Few,
+  are_inside: List<Bool>,
+  is_in_submenu: Bool,
+) {
+  (top, menu) = if is_in_submenu { ("menu,m,,2,,,,\n", "m") } else { ("", "") }
+  unheld = max(had - held, 0)
+  var others = List.filled_by(unheld, i => "r{i}"), inside = List<Text>(), rows = ""
+  for number, is_inside in List.filled(before % 5, false) + [true] + are_inside {
+    if is_inside and inside.is_empty() { rows.add("menu,MORE options,,2,{menu},,,\n") }
+    rows.add(",n{number},1,2,{if is_inside { "MORE options" } else { menu }},,,\n")
+    if is_inside { inside.push("n{number}") } else { others.push("n{number}") }
+  }
+
+  rows = seven_reserved() + top + rows
+  design = if had == 0 {
+    load(rows)
+  } else {
+    var first =
+      load(seven_reserved() + top + List.filled_by(had, i => ",r{i},1,2,{menu},,,\n").join(""))
+    for at in reverse unheld..had {
+      first.menu = first.menu.with_hold(if is_in_submenu { [0, at] } else { [at] }, true)
+    }
+
+    others.append(List.filled_by(had - unheld, i => "*r{unheld + i}"))
+    reload(first, rows).design
+  }
+
+  var expected = copy others.first_items(2)
+  own = "MORE options({chained(inside + others[expected.size..])})"
+  expected.insert(min(unheld + before % 5, 2), own)
+  expect sketch(tree.menu_at(design.menu.choices, if is_in_submenu { [0] } else { [] }))
+    == expected.join(" ")
 }
 
 test "a later file can't change what a digit is reserved for, or reserve another" {
