@@ -43,7 +43,8 @@ None.
 - A new submenu can't have the name of another, whatever its case. Only loading repeats one, "more options", and a later file's row for that applies to them all.
 - If a move's choice or menu shares its name, the description adds the keys that reach the choice before and after, as in "(0-0 → 1)". If it moves up to a submenu that has nothing else, that ends with "staying inside it".
 - Moving the last choice out of a submenu removes that submenu, and the saving includes its prompt. If the menu above then has nothing, it goes too, unless that's where the choice moves.
-- When loading overfills a menu, the rest go under its "more options". If it has none, its last choice, held or not, goes into a new one, which takes that digit and starts held. That prompt is taken to last 2.5 s until the manager corrects it. Nothing else starts held, so a "more options" that has its own `menu` row in a file keeps the file's order and starts unheld.
+- When loading overfills a menu, the rest go under its "more options". If it has none, its last choice, held or not, goes into a new one, which takes that digit and starts held. That prompt is taken to last 2.5 s until the manager corrects it. Nothing else starts held.
+- If a first or later file adds a "more options" to a menu, it stays there, wherever its row comes, and starts unheld. The menu's last other choices, as many as don't fit, go under it in their order, after those that the file puts there. In a later file, the last are the menu's held choices, which stay held, and before those its new ones.
 - The first file's prompts count as recorded, with the digits that their order gives. A menu's order gives none from its first row that's unrecorded, has an unexpected `digit`, or whose digit another row has. An overfull menu can't be today's, so its order gives none at all. Those prompts count only if they have a `digit`.
 - A later file matches reasons and menus by name. It always replaces their calls. A row that doesn't repeat also replaces the length, and any words that it gives. It adds new choices after their menus' unheld ones and ahead of the held ones, moves nothing else unless a menu overfills, alters no list or hold, and marks nothing as recorded. Loading can't be undone.
 - The design remembers the words and length that files last gave each reason and submenu. A later row *repeats* if its length, and its words if it gives any, are those remembered, and it then leaves the prompt alone. A prompt is *mine* if it differs from the remembered one, or if none is remembered, as in a design that was saved before it had this memory. After a load, the message counts my prompts that were kept because their rows repeat.

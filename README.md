@@ -49,6 +49,8 @@ It's a CSV file in UTF-8, whose rows are in the order that callers hear them tod
 | digit | A reserved row's digit. For a choice, the digit that today's recording says, if that doesn't follow from the order. Below a choice that's out of order or unrecorded, give it for the rest of that menu, or they'll be in the script |
 | recorded | `no` for a prompt that has no recording yet |
 
+If a menu has more choices than free digits, the last of them go under its "more options". A file can give it one with a `menu` row of that name, which stays in that menu wherever the row comes. The choices that don't fit then follow those that the file puts there.
+
 ## Loading a later file
 A later file always replaces the calls, even those that you've typed. The design remembers the words and length that files last gave each reason and submenu, and a row that only repeats those leaves your prompt alone. Any other row replaces the length, and any words that it gives.
 

@@ -97,11 +97,11 @@ fn choices_under(entries: [Entry], parent: Size?, room: Size) -> List<Choice> {
     }
   }
 
-  var choices = List<Choice>()
+  var offered = List<Choice>()
   for position, entry in entries {
     invariant every label: Label {
       if label.calls is not none {
-        tree.copies_in_menu(choices, label)
+        tree.copies_in_menu(offered, label)
           == found_under(entries, parent, position, label, entries.size)
       }
     }
@@ -125,9 +125,19 @@ fn choices_under(entries: [Entry], parent: Size?, room: Size) -> List<Choice> {
       :greeting | :reserved(_) => continue
     }
 
-    tree.append(edit choices, [], choice_for(entry, target), room)
+    offered.push(choice_for(entry, target))
   }
 
+  fitted(offered, room)
+}
+
+// Makes a menu of these choices, however many they are.
+fn fitted(offered: [Choice], room: Size) -> List<Choice> {
+  proved require room >= 2 and every choice in offered { tree.choice_fits(choice, room) }
+  claim result.is_empty() == offered.is_empty()
+
+  var choices = List<Choice>()
+  tree.add_all(edit choices, [], offered, room)
   choices
 }
 
@@ -297,7 +307,7 @@ pub spec fn spoils_nothing(design: Design, entries: [Entry], after: Menu) -> Boo
 
 // A later file changes counts and prompts, and adds reasons. It doesn't rearrange anything.
 pub fn update(design: Design, entries: [Entry]) -> Update fails Mistake {
-  proved require sheet.has_unique_names(entries)
+  proved require sheet.has_unique_names(entries) and sheet.has_parents_first(entries)
   claim if succeeds { loses_nothing(design.menu, result.design.menu) }
   claim if succeeds {
     identical(result.design, Design {
@@ -402,7 +412,6 @@ pub fn update(design: Design, entries: [Entry]) -> Update fails Mistake {
 
   revision = revise_all(menu, listed, design.memory)
   menu = copy revision.menu
-  spec revised_menu = menu
   prove every place: Place {
     if tree.label_at(design.menu.choices, place) is some(label) {
       tree.copies_in_menu(menu.choices, label_after(label, listed, design.memory)) > 0
@@ -413,36 +422,9 @@ pub fn update(design: Design, entries: [Entry]) -> Update fails Mistake {
     }
   }
 
-  var added = List<Text>()
-  for at, entry in entries {
-    invariant loses_nothing(design.menu, menu) and keeps_labels(revised_menu, menu)
-    invariant keeps_standings(design.menu, menu)
-    invariant every done in entries[..at] {
-      if done.kind is :reason(_) {
-        any label: Label {
-          tree.copies_in_menu(menu.choices, label) > 0
-            and unicode.name_key(label.name) == unicode.name_key(done.name)
-            and is_up_to_date(label, done, design.memory)
-        }
-      }
-    }
-
-    invariant every done in entries[..at] {
-      if done.kind is :reason(_) {
-        revision.known.has(unicode.name_key(done.name)) or added.has(done.name)
-      }
-    }
-
-    if entry.kind is :reason(calls) and not revision.known.has(unicode.name_key(entry.name)) {
-      choice = choice_for(entry, :reason(calls))
-      spec label = tree.label_of(choice)
-      menu = placed(menu, choice, entry.parent, entries)
-      prove tree.copies_in_menu(menu.choices, label) > 0
-        and is_up_to_date(label, entry, design.memory)
-      added.push(entry.name)
-    }
-  }
-
+  rows = new_rows(menu, entries, revision.known)
+  menu = with_new_choices(menu, entries, rows)
+  added = rows.filter(at => entries[at].is_reason()).map(at => entries[at].name)
   memory = memory_after(design, menu, entries)
   Update {
     design: Design { ..design, menu, memory },
@@ -589,25 +571,114 @@ fn revised(take menu: Menu, place: Place, prompt: Prompt, kind: sheet.Kind) -> M
   if kind is :reason(calls) { reworded.with_calls(place, calls) } else { reworded }
 }
 
-// Adds a choice to the submenu that the file puts it in, and makes that if the design has none.
-fn placed(take menu: Menu, take choice: Choice, parent: Size?, entries: [Entry]) -> Menu {
-  proved require tree.choice_fits(choice, menu.keypad.free.size)
-  proved require holds.choice_in_order(choice) and not choice.is_held
-  claim loses_nothing(menu, result) and result.greeting == menu.greeting
-  claim keeps_labels(menu, result) and keeps_standings(menu, result)
-  claim every label: Label {
-    if label.calls is not none {
-      tree.copies_in_menu(result.choices, label)
-        == tree.copies_in_menu(menu.choices, label) + tree.copies_in(choice, label)
+// Lists the positions of the rows that a later file adds: each reason that isn't `known`, and then
+// any submenus that the design lacks for it.
+fn new_rows(menu: Menu, entries: [Entry], known: Set<Text>) -> List<Size> {
+  proved require sheet.has_parents_first(entries)
+  claim every at in result { at < entries.size }
+  claim every at, entry in entries {
+    if entry.kind is :reason(_) and not known.has(unicode.name_key(entry.name)) { result.has(at) }
+  }
+
+  var rows = List<Size>()
+  for at, entry in entries {
+    if not entry.is_reason() or known.has(unicode.name_key(entry.name)) { continue }
+    rows.push(at)
+    var above = entry.parent
+    while above is some(row) and not rows.has(row) and find_menu(menu, entries, row) is none {
+      rows.push(row)
+      above = entries[row].parent
     }
   }
 
-  entry = entries[parent else return menu.with_added([], choice)]
-  if find_submenu(menu.choices, unicode.name_key(entry.name)) is some(place) {
-    return menu.with_added(place, choice)
+  rows
+}
+
+fn with_new_choices(take menu: Menu, entries: [Entry], rows: [Size]) -> Menu {
+  proved require sheet.has_parents_first(entries) and every at in rows { at < entries.size }
+  claim loses_nothing(menu, result) and result.greeting == menu.greeting
+  claim keeps_labels(menu, result) and keeps_standings(menu, result)
+  claim every at in rows { has_row(result.choices, entries[at]) }
+
+  spec before = menu
+  all = batches(entries, rows)
+  for done, batch in all {
+    invariant loses_nothing(before, menu) and menu.greeting == before.greeting
+    invariant keeps_labels(before, menu) and keeps_standings(before, menu)
+    invariant every each in all[..done] { has_rows(menu.choices, entries, rows, each) }
+
+    place = find_menu(menu, entries, entries[batch[0]].parent) else panic("a load removes no menu")
+    added = new_choices(entries, rows, batch, menu.keypad.free.size)
+    menu = menu.with_added(place, added)
   }
 
-  placed(menu, choice_for(entry, :submenu([choice])), entry.parent, entries)
+  prove every at in rows { has_row(menu.choices, entries[at]) } by {
+    some_row_joins(entries, rows, at, at)
+  }
+
+  menu
+}
+
+// Lists the new rows that join menus which the design has. They join one at a time, in order, but a
+// "more options" comes with all that's beside it, or those would make another.
+fn batches(entries: [Entry], rows: [Size]) -> List<List<Size>> {
+  proved require every at in rows { at < entries.size }
+  claim every at in rows {
+    if joins_old_menu(entries, rows, at) {
+      any batch in result { batch.has(at) }
+    }
+  }
+
+  joining = rows.filter(at => not rows.any(row => entries[at].parent == row))
+  own = joining.first_where(at => entries[at].is_more_options()) else return joining.map(at => [at])
+  together = joining.filter(at => entries[at].parent == entries[own].parent)
+  [together] + joining.filter(at => not together.has(at)).map(at => [at])
+}
+
+// Makes the choices for the rows in `batch`, with all the new `rows` that are under them.
+fn new_choices(entries: [Entry], rows: [Size], batch: [Size], room: Size) -> List<Choice> {
+  proved require room >= 2 and sheet.has_parents_first(entries)
+  claim every choice in result {
+    tree.choice_fits(choice, room) and holds.choice_in_order(choice)
+  }
+
+  claim has_rows(result, entries, rows, batch)
+
+  var choices = List<Choice>()
+  for done, top in batch {
+    invariant has_rows(choices, entries, rows, batch[..done])
+    invariant every choice in choices {
+      tree.choice_fits(choice, room) and holds.choice_in_order(choice)
+    }
+
+    choices.push(new_choice(entries, rows, top, room))
+  }
+
+  choices
+}
+
+fn new_choice(entries: [Entry], rows: [Size], top: Size, room: Size) -> Choice {
+  proved require room >= 2 and sheet.has_parents_first(entries)
+  claim tree.choice_fits(result, room) and holds.choice_in_order(result)
+  claim every at, entry in entries {
+    if comes_with(entries, rows, top, at) { has_row([result], entry) }
+  }
+
+  if entries[top].kind is :reason(calls) {
+    choice = choice_for(entries[top], :reason(calls))
+    prove is_reason_for(entries[top], tree.label_of(choice))
+    return choice
+  }
+
+  inner = new_choices(entries, rows, rows.filter(at => entries[at].parent == top), room)
+  if inner.is_empty() { panic("a submenu is made only for a new reason") }
+  choice_for(entries[top], :submenu(fitted(inner, room)))
+}
+
+// Finds the design's menu for this row of the file. No row stands for the main menu.
+fn find_menu(menu: Menu, entries: [Entry], row: Size?) -> Place? {
+  entry = entries[row else return some([])]
+  find_submenu(menu.choices, unicode.name_key(entry.name))
 }
 
 fn find_submenu(choices: [Choice], key: Str) -> Place? {

@@ -255,22 +255,24 @@ pub fn Menu.with_calls(take self, place: [Size], calls: Calls) -> Menu {
   @replaced(place, Choice { ..choice, target: :reason(calls) })
 }
 
-// Adds a choice to the menu at `place`, ahead of its held ones, or under "more options" if that's
-// full.
-pub fn Menu.with_added(take self, place: [Size], take choice: Choice) -> Menu {
-  proved require tree.choice_fits(choice, @keypad.free.size)
-  proved require holds.choice_in_order(choice) and not choice.is_held
+// Adds choices to the menu at `place`, ahead of its held ones. What doesn't fit goes under "more
+// options".
+pub fn Menu.with_added(take self, place: [Size], take added: List<Choice>) -> Menu {
+  proved require every choice in added {
+    tree.choice_fits(choice, @keypad.free.size) and holds.choice_in_order(choice)
+  }
+
   claim result.keypad == @keypad and result.greeting == @greeting
   claim keeps_standings(self, result)
   claim every name: Text {
     tree.times_in_menu(result.choices, name)
-      == tree.times_in_menu(@choices, name) + tree.times_in(choice, name)
+      == tree.times_in_menu(@choices, name) + tree.times_in_menu(added, name)
   }
 
   claim every label: Label {
     if label.calls is not none {
       tree.copies_in_menu(result.choices, label)
-        == tree.copies_in_menu(@choices, label) + tree.copies_in(choice, label)
+        == tree.copies_in_menu(@choices, label) + tree.copies_in_menu(added, label)
     }
   }
 
@@ -278,8 +280,8 @@ pub fn Menu.with_added(take self, place: [Size], take choice: Choice) -> Menu {
     tree.copies_in_menu(result.choices, label) >= tree.copies_in_menu(@choices, label)
   }
 
-  lists.complete(edit choice, lists.menus_above(@choices, place + [0]))
-  tree.append(edit @choices, place, choice, @keypad.free.size)
+  lists.complete_all(edit added, lists.menus_above(@choices, place + [0]))
+  tree.add_all(edit @choices, place, added, @keypad.free.size)
   self
 }
 

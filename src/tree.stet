@@ -489,57 +489,98 @@ pub fn is_overflow_name(name: Str) -> Bool {
   name == overflow_name or unicode.name_key(name) == overflow_name
 }
 
-// Adds a choice to the menu at `place`, just ahead of its held ones. If that's full, the choice
-// goes under its "more options", which takes the last digit if there's none yet.
-pub fn append(edit choices: List<Choice>, place: [Size], take choice: Choice, room: Size) {
-  proved require room >= 2 and choice_fits(choice, room)
-  proved require choices.is_empty() or menu_fits(choices, room)
-  claim menu_fits(choices, room)
-  claim every name: Text {
-    times_in_menu(choices, name) == times_in_menu(old choices, name) + times_in(choice, name)
-  }
-
-  // It may add a submenu, but every reason keeps its prompt and its calls.
-  claim every label: Label {
-    if label.calls is not none {
-      copies_in_menu(choices, label)
-        == copies_in_menu(old choices, label) + copies_in(choice, label)
+// Whether `after` has the choices of `before` and those added, each with its prompt, calls, list
+// and hold. It may also have new submenus, but no other reasons.
+pub spec fn has_gained(before: [Choice], added: [Choice], after: [Choice]) -> Bool {
+  (every name: Text {
+    times_in_menu(after, name) == times_in_menu(before, name) + times_in_menu(added, name)
+  })
+    and (every label: Label {
+      given = copies_in_menu(before, label) + copies_in_menu(added, label)
+      has = copies_in_menu(after, label)
+      if label.calls is none { has >= given } else { has == given }
+    })
+    and every standing: Standing {
+      holders_in_menu(after, standing)
+        >= holders_in_menu(before, standing) + holders_in_menu(added, standing)
     }
+}
+
+// Adds choices to the menu at `place`, just ahead of its held ones. What doesn't fit goes under its
+// "more options", which may be one of those added.
+pub fn add_all(edit choices: List<Choice>, place: [Size], added: [Choice], room: Size) {
+  proved require room >= 2 and every choice in added { choice_fits(choice, room) }
+  proved require choices.is_empty() or menu_fits(choices, room)
+  claim if (old choices).is_empty() and added.is_empty() {
+    choices.is_empty()
+  } else {
+    menu_fits(choices, room)
   }
 
-  // So does every submenu that was there.
-  claim every label: Label {
-    copies_in_menu(choices, label) >= copies_in_menu(old choices, label)
-  }
-
+  claim has_gained(old choices, added, choices)
   claim if holds.menu_in_order(old choices)
-      and holds.choice_in_order(choice)
-      and not choice.is_held {
+      and every choice in added { holds.choice_in_order(choice) } {
     holds.menu_in_order(choices)
   }
 
   claim every own: MenuName {
     if lists.menu_listed(old choices, own)
-        and lists.choice_listed(choice, lists.menu_for(old choices, place + [0], own)) {
+        and lists.menu_listed(added, lists.menu_for(old choices, place + [0], own)) {
       lists.menu_listed(choices, own)
     }
-  }
-
-  claim every standing: Standing {
-    holders_in_menu(choices, standing) >= holders_in_menu(old choices, standing)
   }
 
   if place is [position, ..] {
     :submenu(inner) =
       edit choices[position].target else panic("a place only passes through submenus")
-    return append(edit inner, place[1..], choice, room)
+    return add_all(edit inner, place[1..], added, room)
   }
 
-  if choices.size < room { return choices.insert(holds.boundary(choices), choice) }
+  var arriving = copy added
+  if added.find_where(choice => is_overflow(choice)) is some(position) {
+    // The whole menu is laid out again, with that early enough to get a digit.
+    at = holds.boundary(choices)
+    arriving = choices[..at] + added + choices[at..]
+    more_options = arriving.remove(at + position)
+    arriving.insert(min(at + position, room - 1), more_options)
+    choices.clear()
+  }
+
+  spec start = choices
+  for done, choice in arriving {
+    invariant has_gained(start, arriving[..done], choices)
+
+    append(edit choices, choice, room)
+  }
+}
+
+// Adds a choice to a menu, as late as holds allow. If that's full, the choice goes under its "more
+// options", which takes the last digit if there's none yet.
+fn append(edit choices: List<Choice>, take choice: Choice, room: Size) {
+  proved require room >= 2 and choice_fits(choice, room)
+  proved require choices.is_empty() or menu_fits(choices, room)
+  claim menu_fits(choices, room) and has_gained(old choices, [choice], choices)
+  claim if holds.menu_in_order(old choices) and holds.choice_in_order(choice) {
+    holds.menu_in_order(choices)
+  }
+
+  claim every own: MenuName {
+    if lists.menu_listed(old choices, own) and lists.choice_listed(choice, own) {
+      lists.menu_listed(choices, own)
+    }
+  }
+
+  if choices.size < room {
+    position = if choice.is_held { choices.size } else { holds.boundary(choices) }
+    return choices.insert(position, choice)
+  }
+
   if choices.find_last_where(each => is_overflow(each)) is some(position) {
-    return append(edit choices, [position], choice, room)
+    :submenu(inner) = edit choices[position].target else panic("a more options is a submenu")
+    return append(edit inner, choice, room)
   }
 
   edit last = choices[choices.size - 1]
-  last = overflow_menu(if last.is_held { [choice, last] } else { [last, choice] })
+  last =
+    overflow_menu(if last.is_held and not choice.is_held { [choice, last] } else { [last, choice] })
 }
