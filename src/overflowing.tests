@@ -2,7 +2,8 @@
 import server/scenarios
 import ./main as program
 import ./running { design_on_disk, load, quit, shows, shows_total }
-import ./samples { sketch }
+import ./samples { list_of, sketch }
+import ./timing { Row }
 
 fn saved_sketch() -> Text { sketch(design_on_disk().menu.choices) }
 
@@ -44,5 +45,49 @@ test "so is the one that a later file adds to a full menu" with scenarios {
     later = load(full_menu() + own_more_options)
     expect not shows(later, "Load this file?")
     expect saved_sketch() == with_own_more_options and shows_total(later, "44,200.0")
+  })
+}
+
+const header = "kind,name,calls,seconds,menu,words\n"
+
+fn row_of(name: Str) -> Row {
+  timing.outline(design_on_disk().menu).first_where(row => row.name == name)
+    else panic("there's no {name}")
+}
+
+test "a later file's more options is the one in the menu that its row names" with scenarios {
+  scenarios.run(program.main, autostart: false, () => {
+    sheet = header
+      + "menu,billing,,3,,\n"
+      + numbered(11, number => "reason,bill {number},100,3,billing,\n")
+      + "menu,more options,,4,,For anything else\nreason,careers,50,3,more options,\n"
+    first = load(sheet)
+    expect shows_total(first, "24,100.0")
+    quit(first)
+
+    later = load(sheet + "reason,store hours,1000,3,more options,\n")
+    expect row_of("store hours").digits == [2, 2] and row_of("store hours").wait == 130
+    expect list_of(design_on_disk().menu, "store hours") == "main"
+      and shows_total(later, "37,100.0")
+    expect saved_sketch()
+      .ends_with("*more options(bill 10 bill 11)) more options(careers store hours)")
+  })
+}
+
+test "if that menu has none, it gets one" with scenarios {
+  scenarios.run(program.main, autostart: false, () => {
+    sheet = header
+      + "menu,billing,,3,,\nreason,refunds,100,3,billing,\n"
+      + numbered(10, number => "reason,r{number},100,3,,\n")
+    first = load(sheet)
+    expect shows_total(first, "20,600.0")
+    quit(first)
+
+    later =
+      load(sheet + "menu,more options,,2.5,billing,\nreason,paper bills,1000,3,more options,\n")
+    expect saved_sketch()
+      == "billing(refunds more options(paper bills)) r1 r2 r3 r4 r5 r6 r7 r8 *more options(r9 r10)"
+    expect row_of("paper bills").digits == [1, 2, 1] and row_of("paper bills").wait == 115
+    expect shows_total(later, "32,100.0")
   })
 }
