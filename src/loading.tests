@@ -1,6 +1,6 @@
 import ./memory { Given }
 import ./menu { Move }
-import ./samples { Few, Growth, Pick, Short, grown, sketch }
+import ./samples { Few, Growth, Limit, Pick, Short, grown, sketch }
 import ./advice
 
 const header = "kind,name,calls,seconds,menu,digit,recorded,words\n"
@@ -322,5 +322,75 @@ test "no run of later files makes a menu say the same thing twice" (months: List
     count += month.added
     design = reload(design, reasons(count)).design
     expect not repeats_a_prompt(design.menu.choices)
+  }
+}
+
+// There are few names for menus, so later files often name those that the design has.
+const menu_names: List<Text> = ["m", "n", "o", "More Options"]
+
+// A row of a file. `menu` picks the main menu or one that an earlier row has named.
+data Drawn { is_menu: Bool, name: Pick, menu: Pick }
+
+// Each submenu gets a reason at the end, which is new only the first time.
+fn rows_drawn(drawn: [Drawn]) -> Text {
+  var rows = seven_reserved() + ",first,1,2,,,,\n", menus: List<Text> = [""], named = Set<Text>()
+  for each in drawn {
+    name = if each.is_menu { copy menu_names[each.name % 4] } else { "r{each.name}" }
+    if named.has(name) { continue }
+    named.add(name)
+    start = if each.is_menu { "menu,{name}," } else { ",{name},1" }
+    rows.add("{start},2,{menus[each.menu % menus.size]},,,\n")
+    if each.is_menu { menus.push(name) }
+  }
+
+  rows + menus[1..].map(name => ",in {name},1,2,{name},,,\n").join("")
+}
+
+fn name_at(menu: Menu, place: [Size]) -> Text {
+  tree.choice_at(menu.choices, place).name.lower_ascii()
+}
+
+// Whether the menu at `place` is the one that the file's row stands for, or the main one if none.
+fn is_given(menu: Menu, place: [Size], entries: [Entry], row: Size?) -> Bool {
+  entry = entries[row else return place.is_empty()]
+  if place.is_empty() or name_at(menu, place) != entry.name.lower_ascii() { return false }
+  entry.name != "More Options" or is_given(menu, place[..place.size - 1], entries, entry.parent)
+}
+
+// Whether it's that menu, or is only reached from it by the "more options" of full menus.
+fn is_given_or_overflow(menu: Menu, place: [Size], entries: [Entry], row: Size?) -> Bool {
+  if is_given(menu, place, entries, row) { return true }
+  if place.is_empty() or name_at(menu, place) != "more options" { return false }
+  above = place[..place.size - 1]
+  tree.menu_at(menu.choices, above).size == 3 and is_given_or_overflow(menu, above, entries, row)
+}
+
+fn check_new_choices(before: [timing.Row], after: Menu, entries: [Entry]) {
+  for entry in entries {
+    if not entry.is_choice() or entry.name == "More Options" { continue }
+    found = timing.outline(after).filter(row => row.name == entry.name)
+    expect found.size == 1 or (found.is_empty() and not entry.is_reason())
+    if found is [row] and not before.any(each => each.name == entry.name) {
+      expect is_given_or_overflow(after, row.above(), entries, entry.parent)
+    }
+  }
+}
+
+test "each new choice is in the menu that its file gives it, or that menu's own more options" (
+  first: List<Drawn>,
+  months: List<(List<Limit>, Pick, List<Drawn>)>,
+) {
+  var design = load(rows_drawn(first))
+  check_new_choices([], design.menu, sheet.parse(header + rows_drawn(first)))
+  for (changes, dissolved, drawn) in months.first_items(4) {
+    design.menu = samples.limited(design.menu, changes)
+    if timing.outline(design.menu).get(dissolved) is some(row) and not row.is_reason {
+      design.menu = design.menu.dissolved(row.place) catch _ { design.menu }
+    }
+
+    before = timing.outline(design.menu)
+    entries = sheet.parse(header + rows_drawn(drawn))
+    design = update(design, entries).design
+    check_new_choices(before, design.menu, entries)
   }
 }
