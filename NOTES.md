@@ -18,6 +18,7 @@ None.
 12. `o` changes nothing but the order of that one menu, and a second press changes nothing.
 13. Writing the script never destroys a file that isn't a script.
 14. A script that's waiting to be marked as recorded never gives way to a different one unless I answer `y`.
+15. Loading puts each new choice in the menu that the file gives it or, if that's full, under that menu's own "more options".
 
 ## Other rules
 - Every caller hears the greeting, and then each menu from its start to the end of their own prompt, where they press. Nobody dials ahead or picks wrongly, and pressing takes no time.
@@ -47,6 +48,7 @@ None.
 - If a first or later file adds a "more options" to a menu, it stays there, wherever its row comes, and starts unheld. The menu's last other choices, as many as don't fit, go under it in their order, after those that the file puts there. In a later file, the last are the menu's held choices, which stay held, and before those its new ones.
 - The first file's prompts count as recorded, with the digits that their order gives. A menu's order gives none from its first row that's unrecorded, has an unexpected `digit`, or whose digit another row has. An overfull menu can't be today's, so its order gives none at all. Those prompts count only if they have a `digit`.
 - A later file matches reasons and menus by name. It always replaces their calls. A row that doesn't repeat also replaces the length, and any words that it gives. It adds new choices after their menus' unheld ones and ahead of the held ones, moves nothing else unless a menu overfills, alters no list or hold, and marks nothing as recorded. Loading can't be undone.
+- In a later file, "more options" means the one in the menu that its row names. If that menu has none, it gets one only if there are new choices for it. If I've put two there, the file's choices go into the first, and those that overfill the menu into the last.
 - The design remembers the words and length that files last gave each reason and submenu. A later row *repeats* if its length, and its words if it gives any, are those remembered, and it then leaves the prompt alone. A prompt is *mine* if it differs from the remembered one, or if none is remembered, as in a design that was saved before it had this memory. After a load, the message counts my prompts that were kept because their rows repeat.
 - That memory goes by name, so it covers every "more options", and a submenu that's dissolved and made again. A row with no words leaves the remembered words as they were. If there are none, any words but "For" and the name are still mine.
 - The program asks before loading a later file that would change the words or length of a prompt that's mine. It lists each, with its keys, my version and what the file would make of it. It also asks if the file would both add a reason and leave one out, even one with 0 calls, and then lists each that's added, and each that's left out with its calls. `y` loads the whole file, and `n` or Escape loads none of it. Any other valid file loads with no question.

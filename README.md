@@ -54,6 +54,8 @@ If a menu has more choices than free digits, the last of them go under its "more
 ## Loading a later file
 A later file always replaces the calls, even those that you've typed. The design remembers the words and length that files last gave each reason and submenu, and a row that only repeats those leaves your prompt alone. Any other row replaces the length, and any words that it gives.
 
+"more options" means the one in the menu that its row names. New choices go there, and if that menu has none, it gets one for them. The row's prompt applies to every "more options" that the design has.
+
 The program asks first if the file would change a prompt of yours, or would both add a reason and leave one out, as a respelled name does. ↑ and ↓ scroll the list. `y` loads the whole file, which can't be undone, and `n` or Escape loads none of it. A prompt is yours if it differs from the remembered one, or if none is remembered. So in a design from an earlier version, each is yours until a file has listed it.
 
 A reason can't be renamed or removed, and one that a file leaves out keeps its calls. So keep a retired or split reason in the file, with 0 calls.
@@ -71,7 +73,7 @@ Two gaps apply to all the rules below:
 **Reasons**
 - The first menu has each of the file's reasons once, with its prompt and its calls, and no others.
 - After a later file, each of its reasons is in the menu with its new calls. Unless its row repeats, it also has the new length, and any words that the row gives. Those that it leaves out keep their prompts and calls, and the greeting keeps its words unless the file gives others. That it adds no reason twice is only tested.
-- For any file, which menu and position a row gets is only tested, and so is that a submenu or the greeting gets its row's words and length. REVIEWS.md has a case in which a new reason goes into the wrong "more options".
+- For any file, which menu and position a row gets is only tested, and so is that a submenu or the greeting gets its row's words and length.
 - No key, no undo and no later file loses a reason.
 - Moving, nesting and dissolving change no prompt and no reason's calls, though a submenu may be made or removed. That the other choices stay in their menus, and in order, is only tested.
 - Changing one choice's prompt or calls alters no other choice. Reading what's typed in the form is only tested.

@@ -678,7 +678,13 @@ fn new_choice(entries: [Entry], rows: [Size], top: Size, room: Size) -> Choice {
 // Finds the design's menu for this row of the file. No row stands for the main menu.
 fn find_menu(menu: Menu, entries: [Entry], row: Size?) -> Place? {
   entry = entries[row else return some([])]
-  find_submenu(menu.choices, unicode.name_key(entry.name))
+  if not entry.is_more_options() {
+    return find_submenu(menu.choices, unicode.name_key(entry.name))
+  }
+
+  // Any menu may have one of those, so its name doesn't tell which it is.
+  above = try find_menu(menu, entries, entry.parent)
+  above + [try tree.menu_at(menu.choices, above).find_where(choice => tree.is_overflow(choice))]
 }
 
 fn find_submenu(choices: [Choice], key: Str) -> Place? {
