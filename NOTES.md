@@ -41,7 +41,7 @@ None.
 - Reserved digits are announced at the end of each menu, so they add to nobody's wait, and their callers aren't counted.
 - A reason has up to 1,000,000,000 calls, and a prompt takes from 0.1 s to a day. A finer time, such as 3.47, is refused and not rounded.
 - A first or later file with an unknown heading is refused, and the message names the first such heading and the known ones. One that's blank, or begins with "note" in any case, is ignored. No heading may be there twice, even a note's, unless it's empty.
-- A new submenu can't have the name of another, whatever its case. Only loading repeats one, "more options", and a later file's row for that applies to them all.
+- A new submenu can't have the name of another, whatever its case. Only loading repeats one, "more options", and a later file's row for that applies to all that the design has. One that the same load makes for an overfull menu still gets 2.5 s and the usual words, and is mine if those differ from the row's.
 - If a move's choice or menu shares its name, the description adds the keys that reach the choice before and after, as in "(0-0 → 1)". If it moves up to a submenu that has nothing else, that ends with "staying inside it".
 - Moving the last choice out of a submenu removes that submenu, and the saving includes its prompt. If the menu above then has nothing, it goes too, unless that's where the choice moves.
 - When loading overfills a menu, the rest go under its "more options". If it has none, its last choice, held or not, goes into a new one, which takes that digit and starts held. That prompt is taken to last 2.5 s until the manager corrects it. Nothing else starts held.
@@ -60,4 +60,5 @@ None.
 - Two scripts differ if one has a line that the other lacks. Order, headings and lengths don't count. Every refusal, even for a design that can't be saved, comes before the question, and is checked again after `y`. If the new script can't be written, the last one is still waiting.
 - A crash just as a new script is written may leave no script waiting, until `w` is pressed again. Writing the same lines again never does.
 - Writing the script is refused if its file is the design, can't be read, or is neither empty nor a script. The message names the file, and what `r` marks stays as it was. It's also refused while the design can't be saved, since the design has to remember its lines. What has become of the loaded file makes no difference.
-- If the design can't be saved, or another program has changed its file, the screen says so and the save is tried again. If it still fails at the end, the design is printed and the exit code is 1.
+- Enter in the `e` form is a change even if nothing was typed, so it leaves something to undo and nothing to redo.
+- The design's file is looked at again only when it's saved, after a change or for `w`. If it's gone, that makes it again. If it can't be saved, or another program has changed it, the screen says so and the save is tried again. If it still fails at the end, the design is printed and the exit code is 1.

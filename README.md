@@ -7,6 +7,8 @@ A full-screen terminal program for designing a spoken telephone menu. It assigns
 
 Press `b` to make the best move, which saves 409,300 seconds a month. Then `v` and `w` write the eight lines to record to script.txt, and `q` quits. Changes are saved in menu.json as you go, so next time run `tmp/main menu.json`. Add `--script FILE` to write the script elsewhere, and `--load` again for a new month's counts.
 
+Careful: if another program changes the design's file, that goes unnoticed until the next save, and a deleted one stays deleted until then. Quitting saves only if you have a change that isn't saved yet.
+
 | Key | What it does |
 |-|-|
 | ↑ ↓ | Select a choice |
@@ -45,9 +47,9 @@ It's a CSV file in UTF-8, whose rows are in the order that callers hear them tod
 | seconds | The length of the whole prompt, with its "press 1", to a tenth of a second |
 | kind | `reason` (if blank), `menu`, `greeting`, or `reserved` for a digit that means the same in every menu |
 | menu | The name of an earlier `menu` row that offers this one, or blank for the main menu |
-| words | What's said before "press 1", or the whole greeting. If blank, it's "For" and the name, or a greeting's name |
+| words | What's said before "press 1", or the whole greeting. Give a choice's without its "press 2", since the program adds its own and would say both. If blank, it's "For" and the name, or a greeting's name |
 | digit | A reserved row's digit. For a choice, the digit that today's recording says, if that doesn't follow from the order. Below a choice that's out of order or unrecorded, give it for the rest of that menu, or they'll be in the script |
-| recorded | `no` for a prompt that has no recording yet |
+| recorded | `no` for a prompt that has no recording yet. It counts only in the first file |
 
 If a menu has more choices than free digits, the last of them go under its "more options". A file can give it one with a `menu` row of that name, which stays in that menu wherever the row comes. The choices that don't fit then follow those that the file puts there.
 
@@ -58,7 +60,12 @@ A later file always replaces the calls, even those that you've typed. The design
 
 The program asks first if the file would change a prompt of yours, or would both add a reason and leave one out, as a respelled name does. ↑ and ↓ scroll the list. `y` loads the whole file, which can't be undone, and `n` or Escape loads none of it. A prompt is yours if it differs from the remembered one, or if none is remembered. So in a design from an earlier version, each is yours until a file has listed it.
 
-A reason can't be renamed or removed, and one that a file leaves out keeps its calls. So keep a retired or split reason in the file, with 0 calls.
+A reason can't be renamed or removed, and one that a file leaves out keeps its calls. So keep a retired or split reason in the file, with 0 calls. A reason that's split into a submenu of the same name can't stay in the file, so set its calls to 0 with `e`, or they'll count twice.
+
+Careful: a later file does these with no question or message.
+- It ignores `recorded`, so it can't take back a recording.
+- It doesn't move an existing choice to its `menu`. Use `m` for that.
+- It takes a renamed submenu for a new one. The old one stays with its choices, and any new choices go into a second.
 
 ## What's proved
 Two gaps apply to all the rules below:
@@ -73,7 +80,7 @@ Two gaps apply to all the rules below:
 **Reasons**
 - The first menu has each of the file's reasons once, with its prompt and its calls, and no others.
 - After a later file, each of its reasons is in the menu with its new calls. Unless its row repeats, it also has the new length, and any words that the row gives. Those that it leaves out keep their prompts and calls, and the greeting keeps its words unless the file gives others. That it adds no reason twice is only tested.
-- For any file, which menu and position a row gets is only tested, and so is that a submenu or the greeting gets its row's words and length.
+- For any file, which menu and position a row gets is only tested, "more options" included, and so is that a submenu or the greeting gets its row's words and length.
 - No key, no undo and no later file loses a reason.
 - Moving, nesting and dissolving change no prompt and no reason's calls, though a submenu may be made or removed. That the other choices stay in their menus, and in order, is only tested.
 - Changing one choice's prompt or calls alters no other choice. Reading what's typed in the form is only tested.
@@ -104,8 +111,8 @@ Two gaps apply to all the rules below:
 
 **The script**
 - The lines to record are just those that a caller can hear and that aren't recorded, each once, with the digit that really selects it. Each is in the script's text. Its headings and layout, and that it has nothing more, are only tested.
-- Marking a script as recorded adds just the lines that the design remembers for the last one, and no change to the menu alters those. That `w` remembers them only once the script's file is written is only tested.
-- While a script is waiting, one with other lines is written only after a press of `y`, and the script isn't otherwise forgotten by `w`. That the question is on the screen then, and that it's asked only when it has to be, are only tested.
+- Marking a script as recorded adds just the lines that the design remembers for the last one, and no change to the menu alters those. `w` remembers them only once the script's file is written. That it then saves them at once is only tested.
+- While a script is waiting to be marked as recorded, `w` neither writes one with other lines nor forgets it, unless you press `y`. That the question is on the screen then, and that it's asked only when it has to be, are only tested.
 - No other key, and no later file, alters what's recorded. Which of the first file's prompts count as recorded is only tested.
 
 **Files**

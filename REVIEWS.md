@@ -1,4 +1,5 @@
 # Reviews
+The three bugs below have since been fixed, and so have questions 3 and 7. The owner settled the other questions the way that the program works, as README.md and NOTES.md say.
 
 ## 2027-01-07, of 35646c3
 One bug was found, in loading a later file. None was found in `o`.
