@@ -594,6 +594,7 @@ fn new_rows(menu: Menu, entries: [Entry], known: Set<Text>) -> List<Size> {
   rows
 }
 
+// Adds the choices for those rows, each to the menu that the file gives it.
 fn with_new_choices(take menu: Menu, entries: [Entry], rows: [Size]) -> Menu {
   proved require sheet.has_parents_first(entries) and every at in rows { at < entries.size }
   claim loses_nothing(menu, result) and result.greeting == menu.greeting
@@ -629,6 +630,7 @@ fn batches(entries: [Entry], rows: [Size]) -> List<List<Size>> {
     }
   }
 
+  // The others are in new submenus, and come with those.
   joining = rows.filter(at => not rows.any(row => entries[at].parent == row))
   own = joining.first_where(at => entries[at].is_more_options()) else return joining.map(at => [at])
   together = joining.filter(at => entries[at].parent == entries[own].parent)
@@ -644,17 +646,7 @@ fn new_choices(entries: [Entry], rows: [Size], batch: [Size], room: Size) -> Lis
 
   claim has_rows(result, entries, rows, batch)
 
-  var choices = List<Choice>()
-  for done, top in batch {
-    invariant has_rows(choices, entries, rows, batch[..done])
-    invariant every choice in choices {
-      tree.choice_fits(choice, room) and holds.choice_in_order(choice)
-    }
-
-    choices.push(new_choice(entries, rows, top, room))
-  }
-
-  choices
+  batch.map(top => new_choice(entries, rows, top, room))
 }
 
 fn new_choice(entries: [Entry], rows: [Size], top: Size, room: Size) -> Choice {

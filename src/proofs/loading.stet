@@ -118,6 +118,7 @@ spec fn joins_old_menu(entries: [Entry], rows: [Size], at: Size) -> Bool {
   not (entries.get(at)?.parent is some(parent) and rows.has(parent))
 }
 
+// Going up from any new row leads to one that joins a menu of the design's.
 proof fn some_row_joins(entries: [Entry], rows: [Size], top: Size, at: Size) {
   require sheet.has_parents_first(entries), top < entries.size, rows.has(top)
   require comes_with(entries, rows, top, at)
