@@ -117,7 +117,7 @@ Two gaps apply to all the rules below:
 
 **Files**
 - The text that's saved reads back as the same design, with every choice, prompt, count, list, hold, reserved digit and recording, and all that it remembers. It's never refused, unless the JSON library were to write a broken character. That it writes none is only tested. An edited file that's accepted loses none of its choices or holds.
-- The program writes files only to save the design or the script. Each time it writes the script, it first checks that this file isn't the design, and that it's missing, empty or a script. Telling those from other files, such as a file of reasons, is only tested. If the lines differ from the old script's, it also first saves the design without those, so that they can't be marked as recorded after a crash.
+- The program writes files only to save the design or the script. Each time it writes the script, it first checks that this file isn't the design, and that it's missing, empty, a script, or a pipe or device that keeps nothing. Telling those from other files, such as a file of reasons, is only tested. If the lines differ from the old script's, it also first saves the design without those, so that they can't be marked as recorded after a crash.
 
 ## What else is only tested
 The screen, its keys and its forms, which menu undo goes back to, the order of tied waits, and that the lists of moves are complete and have the best for each choice or menu. So is saving to the disk, which is tried with crashes, power cuts, a full disk and two copies running at once.
