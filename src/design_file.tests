@@ -2,6 +2,7 @@
 import sim
 import server/scenarios { read_file, start_command, wait, write_file }
 import ./main as program
+import ./running { change_files, press, quit, shows_total, start, with_example }
 import ./samples { sketch }
 
 fn menu_on_disk() -> Text {
@@ -115,6 +116,18 @@ test "a copy that changed nothing doesn't put its older design back" with scenar
 
     idle.type_text("q")
     expect idle.wait_for_exit(5s) == 0 and menu_on_disk() == "outages sales fees"
+  })
+}
+
+test "a design whose file is deleted is made again only by a change" with scenarios {
+  has_changed = each(false, true)
+  with_example(() => {
+    app = start("menu.json")
+    change_files(() => io.remove("menu.json"))
+    if has_changed { press(app, "b") }
+    quit(app)
+    expect (read_file("menu.json") is not none) == has_changed
+    if has_changed { expect shows_total(start("menu.json"), "1,440,275.0") }
   })
 }
 

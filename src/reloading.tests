@@ -5,8 +5,8 @@ import ./main as program
 import ./menu
 import ./prompt { Length, Prompt }
 import ./running {
-  change_design, design_on_disk, down, example, load, press, quit, screen, shows_total, start,
-  with_example,
+  change_design, design_on_disk, down, example, load, names_in, press, press_on, quit, screen,
+  shows, shows_total, start, with_example,
 }
 import ./samples { Few, Pick }
 import ./saved
@@ -143,6 +143,64 @@ test "it asks before a respelled reason is counted twice" with scenarios {
     accepted = load(respelled)
     press(accepted, "y")
     expect screen(accepted).contains("63,800 callers listen for 2,560,575.0 s")
+  })
+}
+
+test "a later file moves no choice, takes back no recording and keeps a reserved prompt's length"
+    with scenarios {
+  with_example(() => {
+    app = load("""
+      kind,name,calls,seconds,menu,digit,recorded,words
+      reserved,an agent,,9,,0,,To speak to an agent
+      reason,refunds,1000,2.5,,,no,
+      """)
+    expect not shows(app, "Load this file?") and names_in("billing").has("refunds")
+    expect shows_total(app, "1,853,575.0") and shows(app, "· 0 lines to record")
+
+    agent = design_on_disk().menu.keypad.reserved.first_where(each => each.digit == 0)
+    expect agent?.prompt == Prompt { words: "To speak to an agent", length: 25 }
+  })
+}
+
+test "a renamed submenu is a new one, which gets only the new choices" with scenarios {
+  with_example(() => {
+    app = load(example.replace(",travel,", ",abroad,") + "reason,esim,1000,2,abroad,,\n")
+    expect not shows(app, "Load this file?") and shows_total(app, "1,898,575.0")
+    expect names_in("technical support") == ["voicemail", "travel", "no signal", "abroad"]
+    expect names_in("travel") == ["roaming passes", "no signal abroad"]
+    expect names_in("abroad") == ["esim"]
+    expect lines_to_record() == ["If you're traveling abroad, press 4.", "For esim, press 1."]
+  })
+}
+
+test "a reason that's split into a submenu of its name counts twice, until I set it to 0"
+    with scenarios {
+  with_example(() => {
+    app = load(
+      example.replace("reason,lost phones,4800,", "menu,lost phones,,")
+        + "reason,stolen,3000,2,lost phones,,\nreason,mislaid,1800,2,lost phones,,\n"
+    )
+    for text in ["It would add 2 reasons:", "│ stolen", "│ mislaid", "│ lost phones: 4,800 calls"] {
+      expect shows(app, text)
+    }
+
+    press(app, "y")
+    expect samples.sketch(design_on_disk().menu.choices)
+      .ends_with(" lost phones lost phones(stolen mislaid)")
+    expect shows(app, "52,800 callers listen for 2,076,375.0 s")
+
+    press_on(app, "lost phones", "e\t\t{clear_field}0\r")
+    expect shows(app, "48,000 callers listen for 1,881,975.0 s")
+  })
+}
+
+test "a later file can't have a heading twice, even a note's, unless it's empty" with scenarios {
+  with_example(() => {
+    before = read_file("menu.json")
+    refused = load("name,calls,seconds,Notes,notes\nrefunds,1,2.5,a,b\n")
+    expect refused.exit_code() == 1 and read_file("menu.json") == before
+    expect shows(refused, "line 1: two columns have the same name")
+    expect shows_total(load("name,calls,seconds,,\nrefunds,1000,2.5,a,b\n"), "1,853,575.0")
   })
 }
 

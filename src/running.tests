@@ -1,4 +1,5 @@
 // Helpers for the tests that run whole copies of the program, and read its screen.
+import io
 import extra/tui
 import server/scenarios { HostProcess, read_file, start_command, wait, write_file }
 import ./design { Design }
@@ -71,4 +72,9 @@ pub fn with_example<E>(scene: fn() fails E) {
     quit(load(example))
     scene()
   })
+}
+
+// Does what another program might do to the machine's files.
+pub fn change_files(change: fn() fails io.Error) {
+  scenarios.main_host().run_function(() => change() catch e { panic("{e}") })
 }

@@ -4,7 +4,8 @@ import io
 import server/scenarios { HostProcess, read_file, read_file_bytes, wait, write_file }
 import ./main as program
 import ./running {
-  change_design, design_on_disk, example, home, press, quit, shows, start, with_example,
+  change_design, change_files, design_on_disk, example, home, press, press_on, quit, shows,
+  shows_total, start, with_example,
 }
 
 test "the script doesn't replace my reasons if I type --script for --load" with scenarios {
@@ -84,11 +85,6 @@ test "w replaces a file just if it's empty or a script, and otherwise changes no
     expect shows(app, "Can't write the script") != is_replaced and shows(app, "target")
     expect design_on_disk() == before
   })
-}
-
-// Does what another program might do to the machine's files.
-fn change_files(change: fn() fails io.Error) {
-  scenarios.main_host().run_function(() => change() catch e { panic("{e}") })
 }
 
 test "the script is written after the loaded file's folder is renamed or deleted" with scenarios {
@@ -196,6 +192,19 @@ test "it asks after reopening too, and wherever the script goes" with scenarios 
     expect file_has("other.txt", "For technical support, press 2.")
     press(app, "vry")
     expect shows(app, "· 0 lines to record")
+  })
+}
+
+test "it doesn't ask if only a length has changed" with scenarios {
+  with_example(() => {
+    app = start("menu.json")
+    press(app, "bvw")
+    press_on(app, "paying a bill", "e\t\x153\r")
+    expect shows_total(app, "1,464,275.0")
+
+    press(app, "vw")
+    expect shows(app, "Wrote 8 lines") and not shows(app, question)
+    expect file_has("script.txt", "1. Main menu (aim for 3.0 s)\n   To pay a bill, press 1.")
   })
 }
 

@@ -2,6 +2,7 @@
 import ./design { Design }
 import ./loading
 import ./menu { Menu }
+import ./running { example }
 import ./samples { Growth, Limit, Pick, carrier, grown, limited, menu_of, reason, sketch, submenu }
 import ./sheet
 import ./timing
@@ -432,6 +433,19 @@ test "a form that's accepted as it opened changes nothing" (steps: List<Growth>,
   var app = App.new(Design { menu, recorded: Set() })
   expect type_into(edit app, "{down.repeat(row)}e\r").contains("which saves no time")
   expect app.menu() == menu
+}
+
+test "Enter in the e form is a change to undo, even if nothing was typed" {
+  var app = App.new(loading.first_design(sheet.parse(example)))
+  _ = type_into(edit app, "bue\r")
+  for (key, notice) in [
+    ("r", "There's nothing to redo."),
+    ("u", "Undone."),
+    ("u", "There's nothing to undo."),
+  ] {
+    screen = type_into(edit app, key)
+    expect screen.contains(notice) and screen.contains("listen for 1,849,575.0 s")
+  }
 }
 
 // A # stands for the step's number, since each submenu needs its own name.
