@@ -1,193 +1,16 @@
-// Makes a design from the rows of a CSV file, or brings one up to date with them.
+// Brings a design up to date with a later file of reasons.
 part proofs/loading
 
 import unicode
 import ./design { Design }
 import ./holds
-import ./keypad { Keypad, Reserved }
-import ./memory { Memory }
+import ./keypad { Keypad }
+import ./memory { Memory, has_my_prompt, remembers, repeats }
 import ./menu { Menu, is_rearranged, is_relabeled, keeps_standings }
 import ./prompt { Prompt }
-import ./sheet { Entry, Mistake }
+import ./sheet { Entry, Mistake, is_reason_for }
 import ./timing { Row }
 import ./tree { Choice, Label, Place }
-
-// Whether the row is a reason with this name, prompt and number of calls.
-pub spec fn is_reason_for(entry: Entry, label: Label) -> Bool {
-  entry.kind is :reason(calls)
-    and label.calls == some(calls)
-    and label.name == entry.name
-    and label.prompt.length == entry.length
-    and if entry.words is some(words) {
-      label.prompt.words == words
-    } else {
-      label.prompt.words == "For {entry.name}"
-    }
-}
-
-// The first file describes the menu that callers hear today.
-pub fn first_design(entries: [Entry]) -> Design fails Mistake {
-  proved require sheet.has_parents_first(entries)
-
-  // The menu has each of the file's reasons once, with its prompt and its calls, and no others.
-  claim if succeeds {
-    every label: Label {
-      if label.calls is not none {
-        tree.copies_in_menu(result.menu.choices, label)
-          == entries.count(entry => is_reason_for(entry, label))
-      }
-    }
-  }
-
-  // It reserves just the digits that the file does, with the file's prompts.
-  claim if succeeds {
-    every each in result.menu.keypad.reserved {
-      any entry in entries {
-        entry.kind == :reserved(each.digit) and entry.prompt() == each.prompt
-      }
-    }
-  }
-
-  claim if succeeds {
-    every entry in entries {
-      if entry.kind is :reserved(digit) {
-        any each in result.menu.keypad.reserved {
-          each.digit == digit and each.prompt == entry.prompt()
-        }
-      }
-    }
-  }
-
-  // Loading it again would change no prompt.
-  claim if succeeds and sheet.has_unique_names(entries) { remembers(result.memory, entries) }
-
-  reserved = entries.filter_map(entry => {
-    :reserved(digit) = entry.kind else return none
-    Reserved { digit, prompt: entry.prompt() }
-  })
-
-  keys = Keypad.new(reserved) catch e { fail Mistake { line: none, message: "{e}" } }
-  greeting = entries.first_where(entry => entry.kind is :greeting).map(entry => entry.prompt())
-  menu = Menu.of(keys, greeting, choices_under(entries, none, keys.free.size))
-    else panic("a sheet has a reason")
-  prove every label: Label {
-    found_under(entries, none, entries.size, label, entries.size)
-      == entries.count(entry => is_reason_for(entry, label))
-  } by {
-    all_are_under_main(entries, label, entries.size)
-  }
-
-  var memory = Memory {}
-  for at, entry in entries {
-    invariant if sheet.has_unique_names(entries) { remembers(memory, entries[..at]) }
-
-    if entry.is_choice() { memory.remember(entry, is_new: true) }
-  }
-
-  Design { menu, recorded: todays_recordings(entries, keys), memory }
-}
-
-fn choices_under(entries: [Entry], parent: Size?, room: Size) -> List<Choice> {
-  proved require room >= 2 and sheet.has_parents_first(entries)
-  claim result.is_empty() or tree.menu_fits(result, room)
-  claim every label: Label {
-    if label.calls is not none {
-      tree.copies_in_menu(result, label)
-        == found_under(entries, parent, entries.size, label, entries.size)
-    }
-  }
-
-  var offered = List<Choice>()
-  for position, entry in entries {
-    invariant every label: Label {
-      if label.calls is not none {
-        tree.copies_in_menu(offered, label)
-          == found_under(entries, parent, position, label, entries.size)
-      }
-    }
-
-    prove every label: Label {
-      found_under(entries, parent, position + 1, label, entries.size)
-        == found_under(entries, parent, position, label, entries.size)
-          + brought_by(entries, parent, position, label, entries.size)
-    } by {
-      one_more_branch(entries, parent, position, label, entries.size)
-    }
-
-    if entry.parent != parent { continue }
-    target: tree.Target = match entry.kind {
-      :reason(calls) => :reason(calls)
-      :submenu => {
-        inner = choices_under(entries, position, room)
-        if inner.is_empty() { panic("a sheet has no empty menu") }
-        :submenu(inner)
-      }
-      :greeting | :reserved(_) => continue
-    }
-
-    offered.push(choice_for(entry, target))
-  }
-
-  fitted(offered, room)
-}
-
-// Makes a menu of these choices, however many they are.
-fn fitted(offered: [Choice], room: Size) -> List<Choice> {
-  proved require room >= 2 and every choice in offered { tree.choice_fits(choice, room) }
-  claim result.is_empty() == offered.is_empty()
-
-  var choices = List<Choice>()
-  tree.add_all(edit choices, [], offered, room)
-  choices
-}
-
-fn choice_for(entry: Entry, take target: tree.Target) -> Choice {
-  Choice { name: entry.name, prompt: entry.prompt(), target }
-}
-
-fn todays_recordings(entries: [Entry], keys: Keypad) -> Set<Text> {
-  var lines = Set<Text>(), menus = Map<Size?, List<Entry>>()
-  for entry in entries {
-    match entry.kind {
-      :greeting => if entry.is_recorded { lines.add(entry.prompt().words) }
-      :reserved(digit) => if entry.is_recorded { lines.add(entry.prompt().spoken_with(digit)) }
-      :reason(_) | :submenu => menus.get_or_insert(entry.parent, []).push(entry)
-    }
-  }
-
-  for _, offered in menus {
-    in_order = rows_in_order(offered, keys.free)
-    for position, entry in offered {
-      implied = if position < in_order { some(keys.free[position]) } else { none }
-      if entry.is_recorded and (entry.digit else implied) is some(digit) {
-        lines.add(entry.prompt().spoken_with(digit))
-      }
-    }
-  }
-
-  lines
-}
-
-// Counts the rows at the start of a menu whose order tells which digits they have today. A wrong
-// guess would leave a line out of the script, so it stops at the first doubt.
-fn rows_in_order(offered: [Entry], free: [keypad.Digit]) -> Size {
-  // If there are too many, this isn't a menu that anyone hears.
-  if offered.count(entry => entry.is_recorded) > free.size { return 0 }
-
-  for position, entry in offered {
-    // It may be new, or it may have a key today and be waiting for new words.
-    if not entry.is_recorded { return position }
-
-    usual = free[position]
-    if entry.digit is some(digit) {
-      if digit != usual { return position }
-    } else if offered.any(other => other.digit == usual) {
-      return position
-    }
-  }
-
-  offered.size
-}
 
 // A prompt of the manager's, and what the file would make of it.
 pub data Override { row: Row, replacement: Prompt }
@@ -213,32 +36,6 @@ pub spec fn loses_nothing(before: Menu, after: Menu) -> Bool {
   after.keypad == before.keypad and every name: Text {
     tree.times_in_menu(after.choices, name) >= tree.times_in_menu(before.choices, name)
   }
-}
-
-// Whether the row's length, and its words if it gives any, are those remembered.
-pub spec fn repeats(entry: Entry, memory: Memory) -> Bool {
-  remembered = if entry.kind is :reason(_) { memory.reasons } else { memory.submenus }
-  remembered.get(unicode.name_key(entry.name)) is some(given)
-    and given.length == entry.length
-    and if entry.words is some(words) { given.words == some(words) } else { true }
-}
-
-pub spec fn remembers(memory: Memory, entries: [Entry]) -> Bool {
-  every entry in entries {
-    if entry.is_choice() { repeats(entry, memory) }
-  }
-}
-
-// Whether the prompt differs from the remembered one, or none is remembered.
-pub spec fn is_mine(label: Label, memory: Memory) -> Bool {
-  remembered = if label.calls is none { memory.submenus } else { memory.reasons }
-  given = remembered.get(unicode.name_key(label.name)) else return true
-  label.prompt.length != given.length
-    or if given.words is some(words) {
-      label.prompt.words != words
-    } else {
-      label.prompt.words != "For {label.name}"
-    }
 }
 
 // Whether the label has the row's calls. Unless the row repeats, it also has its length, and any
@@ -287,7 +84,8 @@ pub spec fn offers(menu: Menu, label: Label, prompt: Prompt) -> Bool {
 // and leave one out.
 pub spec fn spoils_nothing(design: Design, entries: [Entry], after: Menu) -> Bool {
   keeps_mine = every place: Place {
-    if tree.label_at(design.menu.choices, place) is some(label) and is_mine(label, design.memory) {
+    if tree.label_at(design.menu.choices, place) is some(label)
+        and has_my_prompt(label, design.memory) {
       offers(after, label, label.prompt)
     }
   }
@@ -369,7 +167,7 @@ pub fn update(design: Design, entries: [Entry]) -> Update fails Mistake {
   claim if succeeds {
     every place: Place {
       if tree.label_at(design.menu.choices, place) is some(label)
-          and is_mine(label, design.memory) {
+          and has_my_prompt(label, design.memory) {
         offers(result.design.menu, label, label.prompt) or any each in result.overrides {
           each.row.place == place
             and each.row.prompt == label.prompt
@@ -657,14 +455,14 @@ fn new_choice(entries: [Entry], rows: [Size], top: Size, room: Size) -> Choice {
   }
 
   if entries[top].kind is :reason(calls) {
-    choice = choice_for(entries[top], :reason(calls))
+    choice = entries[top].choice(:reason(calls))
     prove is_reason_for(entries[top], tree.label_of(choice))
     return choice
   }
 
   inner = new_choices(entries, rows, rows.filter(at => entries[at].parent == top), room)
   if inner.is_empty() { panic("a submenu is made only for a new reason") }
-  choice_for(entries[top], :submenu(fitted(inner, room)))
+  entries[top].choice(:submenu(tree.fitted(inner, room)))
 }
 
 // Finds the design's menu for this row of the file. No row stands for the main menu.

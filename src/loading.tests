@@ -1,3 +1,4 @@
+import ./first_file
 import ./memory { Given }
 import ./menu { Move }
 import ./samples { Few, Growth, Limit, Pick, Short, grown, sketch }
@@ -16,7 +17,7 @@ const today = """
 
   """
 
-fn load(rows: Str) -> Design { first_design(sheet.parse(header + rows)) }
+fn load(rows: Str) -> Design { first_file.new_design(sheet.parse(header + rows)) }
 fn reload(design: Design, rows: Str) -> Update { update(design, sheet.parse(header + rows)) }
 fn lines_to_record(design: Design) -> List<Text> { design.to_record().map(line => line.text) }
 

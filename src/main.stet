@@ -10,6 +10,7 @@ import extra/term_ui as ui
 import ./app { App }
 import ./design { Design }
 import ./design_file { DesignFile }
+import ./first_file
 import ./loading { Update }
 import ./question
 import ./saved
@@ -73,7 +74,7 @@ fn with_sheet(take file: DesignFile, existing: Design?, text: Str) -> State {
   }
 
   entries = sheet.parse(text)
-  design = existing else return State.unsaved(file, App.new(loading.first_design(entries)))
+  design = existing else return State.unsaved(file, App.new(first_file.new_design(entries)))
   update = loading.update(design, entries)
   if not update.needs_consent() { return State.loaded(file, update) }
   State { ..State.as_saved(file, design), pending: Frozen.of(update) }

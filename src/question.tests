@@ -1,4 +1,5 @@
 import ./design { Design }
+import ./first_file
 import ./samples { Short }
 import ./sheet
 
@@ -32,7 +33,7 @@ fn long_text(start: Str, size: Short, gap: Str) -> Text {
 // Loads the second list of rows into a design of the first that remembers nothing.
 fn update_for(before: [Text], after: [Text]) -> Update {
   header = "name,calls,seconds,words\n"
-  menu = loading.first_design(sheet.parse(header + before.join("\n"))).menu
+  menu = first_file.new_design(sheet.parse(header + before.join("\n"))).menu
   loading.update(Design { menu, recorded: Set() }, sheet.parse(header + after.join("\n")))
 }
 
@@ -58,7 +59,7 @@ test "all of my prompts and the file's can be read, however long" {
 
 test "the keys say which more options a row would change" {
   reasons = List.filled_by(20, i => "r{i},1,2\n").join("")
-  design = loading.first_design(sheet.parse("name,calls,seconds\n" + reasons))
+  design = first_file.new_design(sheet.parse("name,calls,seconds\n" + reasons))
   later =
     sheet.parse("kind,name,calls,seconds,menu\nmenu,more options,,4,\n,r19,1,2,more options\n")
   text = read_through(loading.update(design, later))

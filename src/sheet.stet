@@ -3,19 +3,22 @@ import csv
 import unicode
 import ./keypad { Digit }
 import ./prompt { Length, Prompt }
-import ./tree { Calls }
+import ./tree { Calls, Choice, Label, Target }
 
 pub type Kind = reason(Calls) | submenu | greeting | reserved(Digit)
 
-// One row of the file.
+// Which of a file's entries, counting from 0.
+pub type EntryIndex = Size
+
+// One row of the file. Other modules call it an entry, and keep "row" for a menu's outline.
 pub data Entry {
   line: Size,
   kind: Kind,
   name: Text,
   words: Text?,
   length: Length,
-  // The position in the file of the submenu that offers it, or none for the main menu.
-  parent: Size?,
+  // The submenu that offers it, or none for the main menu.
+  parent: EntryIndex?,
   // The digit that today's recording says, if the file gives it.
   digit: Digit?,
   is_recorded: Bool,
@@ -30,7 +33,24 @@ pub fn Entry.prompt(self) -> Prompt {
   Prompt { words: @words else usual, length: @length }
 }
 
-// Whether each row that's in a submenu comes after that submenu's row.
+pub fn Entry.choice(self, take target: Target) -> Choice {
+  Choice { name: @name, prompt: @prompt(), target }
+}
+
+// Whether the entry is a reason with this name, prompt and number of calls.
+pub spec fn is_reason_for(entry: Entry, label: Label) -> Bool {
+  entry.kind is :reason(calls)
+    and label.calls == some(calls)
+    and label.name == entry.name
+    and label.prompt.length == entry.length
+    and if entry.words is some(words) {
+      label.prompt.words == words
+    } else {
+      label.prompt.words == "For {entry.name}"
+    }
+}
+
+// Whether each entry that's in a submenu comes after that submenu's entry.
 pub spec fn has_parents_first(entries: [Entry]) -> Bool {
   every at, entry in entries {
     if entry.parent is some(parent) { parent < at and entries[parent].kind is :submenu }
@@ -66,8 +86,8 @@ pub fn parse(text: Str) -> List<Entry> fails Mistake {
   }
 
   parents = Set.of(entries.filter_map(entry => entry.parent))
-  for position, entry in entries {
-    if entry.kind is :submenu and not parents.has(position) {
+  for index, entry in entries {
+    if entry.kind is :submenu and not parents.has(index) {
       fail Mistake { line: entry.line, message: "no row is in the menu \"{entry.name}\"" }
     }
   }
@@ -93,23 +113,23 @@ fn read_entries(text: Str) -> List<Entry> {
     if not reader.names.has(column) { fail mistake(reader, "there's no column \"{column}\"") }
   }
 
-  var entries = List<Entry>(), positions = Map<Text, Size>()
+  var entries = List<Entry>(), indexes = Map<Text, EntryIndex>()
   while reader.next() {
     invariant every at, each in entries {
-      if each.is_choice() { positions.get(unicode.name_key(each.name)) == some(at) }
+      if each.is_choice() { indexes.get(unicode.name_key(each.name)) == some(at) }
     }
 
     // A spreadsheet saves a blank row as a line of commas.
     if reader.row.all(each => each.is_blank()) { continue }
 
-    entry = read_entry(reader, parent_of(reader, entries, positions))
+    entry = read_entry(reader, parent_of(reader, entries, indexes))
     if entry.is_choice() {
       key = unicode.name_key(entry.name)
-      if positions.get(key) is some(earlier) {
+      if indexes.get(key) is some(earlier) {
         fail mistake(reader, "\"{entry.name}\" is already on line {entries[earlier].line}")
       }
 
-      positions[key] = entries.size
+      indexes[key] = entries.size
     }
 
     entries.push(entry)
@@ -132,16 +152,14 @@ fn check_heading(reader: csv.Reader, heading: Str) {
   )
 }
 
-fn parent_of(reader: csv.Reader, entries: [Entry], positions: Map<Text, Size>) -> Size? {
+fn parent_of(reader: csv.Reader, entries: [Entry], indexes: Map<Text, EntryIndex>) -> EntryIndex? {
   name = try cell(reader, "menu")
-  if positions.get(unicode.name_key(name)) is some(at) and entries[at].kind is :submenu {
-    return at
-  }
+  if indexes.get(unicode.name_key(name)) is some(at) and entries[at].kind is :submenu { return at }
 
   fail mistake(reader, "no menu called \"{name}\" comes before this row")
 }
 
-fn read_entry(reader: csv.Reader, parent: Size?) -> Entry {
+fn read_entry(reader: csv.Reader, parent: EntryIndex?) -> Entry {
   digit = read_digit(reader)
   entry = Entry {
     line: reader.line,

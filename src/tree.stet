@@ -584,3 +584,13 @@ fn append(edit choices: List<Choice>, take choice: Choice, room: Size) {
   last =
     overflow_menu(if last.is_held and not choice.is_held { [choice, last] } else { [last, choice] })
 }
+
+// Makes a menu of these choices, however many they are.
+pub fn fitted(offered: [Choice], room: Size) -> List<Choice> {
+  proved require room >= 2 and every choice in offered { choice_fits(choice, room) }
+  claim result.is_empty() == offered.is_empty()
+
+  var choices = List<Choice>()
+  add_all(edit choices, [], offered, room)
+  choices
+}

@@ -1,5 +1,6 @@
 // A Session runs the view with no terminal.
 import ./design { Design }
+import ./first_file
 import ./loading
 import ./menu { Menu }
 import ./running { example }
@@ -436,7 +437,7 @@ test "a form that's accepted as it opened changes nothing" (steps: List<Growth>,
 }
 
 test "Enter in the e form is a change to undo, even if nothing was typed" {
-  var app = App.new(loading.first_design(sheet.parse(example)))
+  var app = App.new(first_file.new_design(sheet.parse(example)))
   _ = type_into(edit app, "bue\r")
   for (key, notice) in [
     ("r", "There's nothing to redo."),

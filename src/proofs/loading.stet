@@ -1,84 +1,5 @@
-// Why every reason in a file reaches the menu, however its submenus nest.
+// Why every reason in a later file reaches the menu, however its submenus nest.
 part of loading
-
-// The row in the menu `parent` that leads to the row `at`, or is that row.
-spec fn branch_to(entries: [Entry], parent: Size?, at: Int) -> Int? {
-  decreases max(at, 0)
-  claim if result is some(branch) { 0 <= branch <= at }
-
-  entry = try entries.get(at)
-  if entry.parent == parent { return at }
-  above = try entry.parent
-  if above < at { branch_to(entries, parent, above) } else { none }
-}
-
-// How many of the first `rows` rows are this reason, and are reached from the menu `parent` by a
-// row before `end`.
-spec fn found_under(entries: [Entry], parent: Size?, end: Int, label: Label, rows: Int) -> Int {
-  decreases max(rows, 0)
-  claim if end <= 0 { result == 0 }
-
-  entry = entries.get(rows - 1) else return 0
-  is_found = is_reason_for(entry, label)
-    and branch_to(entries, parent, rows - 1) is some(branch)
-    and branch < end
-  found_under(entries, parent, end, label, rows - 1) + if is_found { 1 } else { 0 }
-}
-
-// How many of those the row `at` adds to the menu `parent`.
-spec fn brought_by(entries: [Entry], parent: Size?, at: Size, label: Label, rows: Int) -> Int {
-  entry = entries.get(at) else return 0
-  if entry.parent != parent { return 0 }
-  if entry.kind is :submenu { return found_under(entries, at, entries.size, label, rows) }
-  if at < rows and is_reason_for(entry, label) { 1 } else { 0 }
-}
-
-proof fn branch_leads_on(entries: [Entry], parent: Size?, branch: Size, at: Int) {
-  require sheet.has_parents_first(entries), branch < entries.size, 0 <= at < entries.size
-  decreases at
-  claim (branch_to(entries, parent, at) is some(found) and found == branch)
-    == (entries[branch].parent == parent
-      and (at == branch or branch_to(entries, branch, at) is not none))
-  claim if branch_to(entries, branch, at) is not none {
-    branch < at and entries[branch].kind is :submenu
-  }
-
-  claim if parent is some(menu) and branch_to(entries, parent, at) is not none { menu < at }
-
-  if entries[at].parent is some(above) { branch_leads_on(entries, parent, branch, above) }
-}
-
-proof fn one_more_branch(entries: [Entry], parent: Size?, at: Size, label: Label, rows: Int) {
-  require sheet.has_parents_first(entries), at < entries.size, 0 <= rows <= entries.size
-  decreases rows
-  claim found_under(entries, parent, at + 1, label, rows)
-    == found_under(entries, parent, at, label, rows) + brought_by(entries, parent, at, label, rows)
-
-  if rows > 0 {
-    branch_leads_on(entries, parent, at, rows - 1)
-    one_more_branch(entries, parent, at, label, rows - 1)
-  }
-}
-
-proof fn main_leads_to(entries: [Entry], at: Int) {
-  require sheet.has_parents_first(entries), 0 <= at < entries.size
-  decreases at
-  claim branch_to(entries, none, at) is not none
-
-  if entries[at].parent is some(above) { main_leads_to(entries, above) }
-}
-
-proof fn all_are_under_main(entries: [Entry], label: Label, rows: Int) {
-  require sheet.has_parents_first(entries), 0 <= rows <= entries.size
-  decreases rows
-  claim found_under(entries, none, entries.size, label, rows)
-    == entries[..rows].count(entry => is_reason_for(entry, label))
-
-  if rows > 0 {
-    main_leads_to(entries, rows - 1)
-    all_are_under_main(entries, label, rows - 1)
-  }
-}
 
 spec fn keeps_labels(before: Menu, after: Menu) -> Bool {
   every label: Label {
@@ -154,7 +75,7 @@ spec fn is_noted(
 ) -> Bool {
   key = unicode.name_key(label.name)
   replacement = label_after(label, listed, memory).prompt
-  (if is_mine(label, memory) and replacement != label.prompt {
+  (if has_my_prompt(label, memory) and replacement != label.prompt {
     any each in revision.overrides {
       each.row.place == place
         and each.row.prompt == label.prompt
