@@ -2,15 +2,15 @@
 part proofs/loading
 
 import unicode
+import ./additions { Additions }
 import ./design { Design }
-import ./holds
 import ./keypad { Keypad }
 import ./memory { Memory, has_my_prompt, remembers, repeats }
-import ./menu { Menu, is_rearranged, is_relabeled, keeps_standings }
+import ./menu { Menu, is_rearranged, is_relabeled, keeps_standings, loses_nothing }
 import ./prompt { Prompt }
-import ./sheet { Entry, Mistake, is_reason_for }
+import ./sheet { Entry, Mistake }
 import ./timing { Row }
-import ./tree { Choice, Label, Place }
+import ./tree { Label, Place }
 
 // A prompt of the manager's, and what the file would make of it.
 pub data Override { row: Row, replacement: Prompt }
@@ -31,12 +31,6 @@ pub data Update {
 pub fn Update.may_count_twice(self) -> Bool { not @added.is_empty() and not @unlisted.is_empty() }
 
 pub fn Update.needs_consent(self) -> Bool { not @overrides.is_empty() or @may_count_twice() }
-
-pub spec fn loses_nothing(before: Menu, after: Menu) -> Bool {
-  after.keypad == before.keypad and every name: Text {
-    tree.times_in_menu(after.choices, name) >= tree.times_in_menu(before.choices, name)
-  }
-}
 
 // Whether the label has the row's calls. Unless the row repeats, it also has its length, and any
 // words that it gives.
@@ -220,13 +214,12 @@ pub fn update(design: Design, entries: [Entry]) -> Update fails Mistake {
     }
   }
 
-  rows = new_rows(menu, entries, revision.known)
-  menu = with_new_choices(menu, entries, rows)
-  added = rows.filter(at => entries[at].is_reason()).map(at => entries[at].name)
+  additions = Additions.new(menu, entries, revision.known)
+  menu = additions.placed_in(menu)
   memory = memory_after(design, menu, entries)
   Update {
     design: Design { ..design, menu, memory },
-    added,
+    added: additions.reason_names(),
     unlisted: revision.unlisted,
     kept: revision.kept,
     overrides: revision.overrides,
@@ -367,122 +360,4 @@ fn revised(take menu: Menu, place: Place, prompt: Prompt, kind: sheet.Kind) -> M
 
   reworded = menu.with_prompt(place, prompt)
   if kind is :reason(calls) { reworded.with_calls(place, calls) } else { reworded }
-}
-
-// Lists the positions of the rows that a later file adds: each reason that isn't `known`, and then
-// any submenus that the design lacks for it.
-fn new_rows(menu: Menu, entries: [Entry], known: Set<Text>) -> List<Size> {
-  proved require sheet.has_parents_first(entries)
-  claim every at in result { at < entries.size }
-  claim every at, entry in entries {
-    if entry.kind is :reason(_) and not known.has(unicode.name_key(entry.name)) { result.has(at) }
-  }
-
-  var rows = List<Size>()
-  for at, entry in entries {
-    if not entry.is_reason() or known.has(unicode.name_key(entry.name)) { continue }
-    rows.push(at)
-    var above = entry.parent
-    while above is some(row) and not rows.has(row) and find_menu(menu, entries, row) is none {
-      rows.push(row)
-      above = entries[row].parent
-    }
-  }
-
-  rows
-}
-
-// Adds the choices for those rows, each to the menu that the file gives it.
-fn with_new_choices(take menu: Menu, entries: [Entry], rows: [Size]) -> Menu {
-  proved require sheet.has_parents_first(entries) and every at in rows { at < entries.size }
-  claim loses_nothing(menu, result) and result.greeting == menu.greeting
-  claim keeps_labels(menu, result) and keeps_standings(menu, result)
-  claim every at in rows { has_row(result.choices, entries[at]) }
-
-  spec before = menu
-  all = batches(entries, rows)
-  for done, batch in all {
-    invariant loses_nothing(before, menu) and menu.greeting == before.greeting
-    invariant keeps_labels(before, menu) and keeps_standings(before, menu)
-    invariant every each in all[..done] { has_rows(menu.choices, entries, rows, each) }
-
-    place = find_menu(menu, entries, entries[batch[0]].parent) else panic("a load removes no menu")
-    added = new_choices(entries, rows, batch, menu.keypad.free.size)
-    menu = menu.with_added(place, added)
-  }
-
-  prove every at in rows { has_row(menu.choices, entries[at]) } by {
-    some_row_joins(entries, rows, at, at)
-  }
-
-  menu
-}
-
-// Lists the new rows that join menus which the design has. They join one at a time, in order, but a
-// "more options" comes with all that's beside it, or those would make another.
-fn batches(entries: [Entry], rows: [Size]) -> List<List<Size>> {
-  proved require every at in rows { at < entries.size }
-  claim every at in rows {
-    if joins_old_menu(entries, rows, at) {
-      any batch in result { batch.has(at) }
-    }
-  }
-
-  // The others are in new submenus, and come with those.
-  joining = rows.filter(at => not rows.any(row => entries[at].parent == row))
-  own = joining.first_where(at => entries[at].is_more_options()) else return joining.map(at => [at])
-  together = joining.filter(at => entries[at].parent == entries[own].parent)
-  [together] + joining.filter(at => not together.has(at)).map(at => [at])
-}
-
-// Makes the choices for the rows in `batch`, with all the new `rows` that are under them.
-fn new_choices(entries: [Entry], rows: [Size], batch: [Size], room: Size) -> List<Choice> {
-  proved require room >= 2 and sheet.has_parents_first(entries)
-  claim every choice in result {
-    tree.choice_fits(choice, room) and holds.choice_in_order(choice)
-  }
-
-  claim has_rows(result, entries, rows, batch)
-
-  batch.map(top => new_choice(entries, rows, top, room))
-}
-
-fn new_choice(entries: [Entry], rows: [Size], top: Size, room: Size) -> Choice {
-  proved require room >= 2 and sheet.has_parents_first(entries)
-  claim tree.choice_fits(result, room) and holds.choice_in_order(result)
-  claim every at, entry in entries {
-    if comes_with(entries, rows, top, at) { has_row([result], entry) }
-  }
-
-  if entries[top].kind is :reason(calls) {
-    choice = entries[top].choice(:reason(calls))
-    prove is_reason_for(entries[top], tree.label_of(choice))
-    return choice
-  }
-
-  inner = new_choices(entries, rows, rows.filter(at => entries[at].parent == top), room)
-  if inner.is_empty() { panic("a submenu is made only for a new reason") }
-  entries[top].choice(:submenu(tree.fitted(inner, room)))
-}
-
-// Finds the design's menu for this row of the file. No row stands for the main menu.
-fn find_menu(menu: Menu, entries: [Entry], row: Size?) -> Place? {
-  entry = entries[row else return some([])]
-  if not entry.is_more_options() {
-    return find_submenu(menu.choices, unicode.name_key(entry.name))
-  }
-
-  // Any menu may have one of those, so its name doesn't tell which it is.
-  above = try find_menu(menu, entries, entry.parent)
-  above + [try tree.menu_at(menu.choices, above).find_where(choice => tree.is_overflow(choice))]
-}
-
-fn find_submenu(choices: [Choice], key: Str) -> Place? {
-  for position, choice in choices {
-    :submenu(inner) = choice.target else continue
-    if unicode.name_key(choice.name) == key { return [position] }
-    if find_submenu(inner, key) is some(below) { return [position] + below }
-  }
-
-  none
 }

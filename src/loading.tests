@@ -3,6 +3,7 @@ import ./memory { Given }
 import ./menu { Move }
 import ./samples { Few, Growth, Limit, Pick, Short, grown, sketch }
 import ./advice
+import ./tree { Choice }
 
 const header = "kind,name,calls,seconds,menu,digit,recorded,words\n"
 

@@ -36,6 +36,20 @@ pub spec fn has_same_reasons(before: Menu, after: Menu) -> Bool {
   }
 }
 
+// Whether the digits are reserved as they were, and at least the same reasons are offered.
+pub spec fn loses_nothing(before: Menu, after: Menu) -> Bool {
+  after.keypad == before.keypad and every name: Text {
+    tree.times_in_menu(after.choices, name) >= tree.times_in_menu(before.choices, name)
+  }
+}
+
+// Whether each choice in `before` is also in `after`, with the prompt and the calls that it had.
+pub spec fn keeps_labels(before: Menu, after: Menu) -> Bool {
+  every label: Label {
+    tree.copies_in_menu(after.choices, label) >= tree.copies_in_menu(before.choices, label)
+  }
+}
+
 // Whether each choice in `before` is also in `after`, with the list and the hold that it had.
 pub spec fn keeps_standings(before: Menu, after: Menu) -> Bool {
   every standing: Standing {
