@@ -5,7 +5,7 @@ import ./checklist { Checklist }
 import ./design { Design }
 import ./form { Form }
 import ./lists { MenuName }
-import ./loading
+import ./later_file
 import ./samples { Growth, Pick, grown }
 import ./saved
 import ./sheet
@@ -64,7 +64,7 @@ fn take_step(edit state: App, step: Step, number: Size) -> MenuName? {
       name = submenu_names[pick % submenu_names.size]
       rows = "menu,{name},,1,\n,in{number},5,1,{name}\n,top{number},9,1,\n"
       entries = sheet.parse("kind,name,calls,seconds,menu\n{rows}")
-      state = App.new(loading.update(state.report.design, entries).design)
+      state = App.new(later_file.update(state.report.design, entries).design)
     }
   }
 

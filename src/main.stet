@@ -11,7 +11,7 @@ import ./app { App }
 import ./design { Design }
 import ./design_file { DesignFile }
 import ./first_file
-import ./loading { Update }
+import ./later_file { Update }
 import ./question
 import ./saved
 import ./sheet
@@ -67,7 +67,7 @@ fn with_sheet(take file: DesignFile, existing: Design?, text: Str) -> State {
   // Before any question is answered, the design is as it was saved, or the file has done no harm.
   claim if succeeds and existing is some(design) and sheet.parse(text) returns entries {
     if result.pending is none {
-      loading.spoils_nothing(design, entries, result.app.report.design.menu)
+      later_file.spoils_nothing(design, entries, result.app.report.design.menu)
     } else {
       identical(result.app.report.design, design) and not result.has_unsaved_changes()
     }
@@ -75,7 +75,7 @@ fn with_sheet(take file: DesignFile, existing: Design?, text: Str) -> State {
 
   entries = sheet.parse(text)
   design = existing else return State.unsaved(file, App.new(first_file.new_design(entries)))
-  update = loading.update(design, entries)
+  update = later_file.update(design, entries)
   if not update.needs_consent() { return State.loaded(file, update) }
   State { ..State.as_saved(file, design), pending: Frozen.of(update) }
 }

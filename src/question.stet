@@ -1,8 +1,9 @@
 // The screen that asks before a later file is loaded, if that might spoil the design.
 import extra/term_ui as ui
 import extra/tui { Style }
-import ./loading { Override, Update }
+import ./later_file { Update }
 import ./prompt { Prompt, seconds }
+import ./revision { Override }
 
 pub type Answer = load | decline
 

@@ -34,7 +34,7 @@ fn long_text(start: Str, size: Short, gap: Str) -> Text {
 fn update_for(before: [Text], after: [Text]) -> Update {
   header = "name,calls,seconds,words\n"
   menu = first_file.new_design(sheet.parse(header + before.join("\n"))).menu
-  loading.update(Design { menu, recorded: Set() }, sheet.parse(header + after.join("\n")))
+  later_file.update(Design { menu, recorded: Set() }, sheet.parse(header + after.join("\n")))
 }
 
 test "all of my prompts and the file's can be read, however long" {
@@ -62,7 +62,7 @@ test "the keys say which more options a row would change" {
   design = first_file.new_design(sheet.parse("name,calls,seconds\n" + reasons))
   later =
     sheet.parse("kind,name,calls,seconds,menu\nmenu,more options,,4,\n,r19,1,2,more options\n")
-  text = read_through(loading.update(design, later))
+  text = read_through(later_file.update(design, later))
   expect text.contains("moreoptions(0)Yours") and text.contains("moreoptions(0-0)Yours")
 }
 

@@ -1,7 +1,7 @@
 // A Session runs the view with no terminal.
 import ./design { Design }
 import ./first_file
-import ./loading
+import ./later_file
 import ./menu { Menu }
 import ./running { example }
 import ./samples { Growth, Limit, Pick, carrier, grown, limited, menu_of, reason, sketch, submenu }
@@ -417,7 +417,7 @@ test "whatever the manager nests, a later file's row is about one submenu at mos
 
   for name in names {
     entries = sheet.parse("kind,name,calls,seconds,menu\nmenu,{name},,77,\n,fees,1,2,{name}\n")
-    next = loading.update(app.report.design, entries).design
+    next = later_file.update(app.report.design, entries).design
     expect timing.outline(next.menu).count(row => row.prompt.length == 770) == 1
   }
 }

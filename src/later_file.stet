@@ -1,19 +1,15 @@
 // Brings a design up to date with a later file of reasons.
-part proofs/loading
-
 import unicode
 import ./additions { Additions }
 import ./design { Design }
 import ./keypad { Keypad }
 import ./memory { Memory, has_my_prompt, remembers, repeats }
-import ./menu { Menu, is_rearranged, is_relabeled, keeps_standings, loses_nothing }
+import ./menu { Menu, keeps_standings, loses_nothing }
 import ./prompt { Prompt }
+import ./revision { Override, has_reason, label_after, revise_all }
 import ./sheet { Entry, Mistake }
 import ./timing { Row }
 import ./tree { Label, Place }
-
-// A prompt of the manager's, and what the file would make of it.
-pub data Override { row: Row, replacement: Prompt }
 
 // What loading a later file would do.
 pub data Update {
@@ -22,7 +18,7 @@ pub data Update {
   added: List<Text>,
   // The reasons that the file leaves out, which stay as they were.
   unlisted: List<Row>,
-  // How many of the manager's prompts stay because their rows repeat.
+  // How many of the manager's prompts stay because their entries repeat.
   kept: Size,
   overrides: List<Override>,
 }
@@ -32,8 +28,8 @@ pub fn Update.may_count_twice(self) -> Bool { not @added.is_empty() and not @unl
 
 pub fn Update.needs_consent(self) -> Bool { not @overrides.is_empty() or @may_count_twice() }
 
-// Whether the label has the row's calls. Unless the row repeats, it also has its length, and any
-// words that it gives.
+// Whether the label has the entry's calls. Unless the entry repeats, it also has its length, and
+// any words that it gives.
 pub spec fn is_up_to_date(label: Label, entry: Entry, memory: Memory) -> Bool {
   has_prompt = label.prompt.length == entry.length
     and (entry.words is none or entry.words == some(label.prompt.words))
@@ -47,15 +43,6 @@ pub spec fn keeps_greeting(before: Menu, after: Menu, entries: [Entry]) -> Bool 
   has = after.greeting else return false
   has.words == had.words
     or any entry in entries { entry.kind is :greeting and entry.words == some(has.words) }
-}
-
-// Whether the menu has a reason with this name key.
-pub spec fn has_reason(menu: Menu, key: Text) -> Bool {
-  any place: Place {
-    tree.label_at(menu.choices, place) is some(label)
-      and label.calls is not none
-      and unicode.name_key(label.name) == key
-  }
 }
 
 pub spec fn lists_reason(entries: [Entry], name: Text) -> Bool {
@@ -97,7 +84,8 @@ pub spec fn spoils_nothing(design: Design, entries: [Entry], after: Menu) -> Boo
   keeps_mine and (adds_none or lists_all)
 }
 
-// A later file changes counts and prompts, and adds reasons. It doesn't rearrange anything.
+// A later file changes counts and prompts, and adds choices. The design's own stay in their menus,
+// unless one overfills, which may push its last ones under a "more options".
 pub fn update(design: Design, entries: [Entry]) -> Update fails Mistake {
   proved require sheet.has_unique_names(entries) and sheet.has_parents_first(entries)
   claim if succeeds { loses_nothing(design.menu, result.design.menu) }
@@ -143,7 +131,7 @@ pub fn update(design: Design, entries: [Entry]) -> Update fails Mistake {
     }
   }
 
-  // A row that repeats leaves its reason's or its submenu's prompt alone.
+  // An entry that repeats leaves its reason's or its submenu's prompt alone.
   claim if succeeds {
     every place: Place {
       every entry in entries {
@@ -185,11 +173,11 @@ pub fn update(design: Design, entries: [Entry]) -> Update fails Mistake {
   claim if succeeds { keeps_greeting(design.menu, result.design.menu, entries) }
 
   var menu = design.menu, listed = Map<Text, Entry>()
-  for at, entry in entries {
+  for index, entry in entries {
     invariant menu.choices == design.menu.choices and menu.keypad == design.menu.keypad
     invariant keeps_greeting(design.menu, menu, entries)
     invariant every key, each in listed { entries.has(each) and key == unicode.name_key(each.name) }
-    invariant every i in 0..at {
+    invariant every i in 0..index {
       if entries[i].is_choice() {
         listed.get(unicode.name_key(entries[i].name)) == some(entries[i])
       }
@@ -226,15 +214,15 @@ pub fn update(design: Design, entries: [Entry]) -> Update fails Mistake {
   }
 }
 
-// Remembers the rows of a later file, which has turned the design's menu into `after`.
+// Remembers the entries of a later file, which has turned the design's menu into `after`.
 fn memory_after(design: Design, after: Menu, entries: [Entry]) -> Memory {
   proved require sheet.has_unique_names(entries)
   claim remembers(result, entries)
 
   made = choices_in(after).difference(choices_in(design.menu))
   var memory = design.memory
-  for at, entry in entries {
-    invariant remembers(memory, entries[..at])
+  for index, entry in entries {
+    invariant remembers(memory, entries[..index])
 
     is_new = made.has((entry.is_reason(), unicode.name_key(entry.name)))
     if entry.is_choice() { memory.remember(entry, is_new) }
@@ -248,88 +236,7 @@ fn choices_in(menu: Menu) -> Set<(Bool, Text)> {
   Set.of(timing.outline(menu).map(row => (row.is_reason, unicode.name_key(row.name))))
 }
 
-// `known` has the name key of each reason in the menu.
-data Revision {
-  menu: Menu,
-  known: Set<Text>,
-  unlisted: List<Row>,
-  kept: Size,
-  overrides: List<Override>,
-}
-
-// Revises each choice that has a row in `listed`, which goes by name key.
-fn revise_all(before: Menu, listed: Map<Text, Entry>, memory: Memory) -> Revision {
-  proved require every key, each in listed { key == unicode.name_key(each.name) }
-  claim is_rearranged(before, result.menu) and result.menu.greeting == before.greeting
-  claim keeps_standings(before, result.menu)
-  claim every place: Place {
-    if tree.label_at(before.choices, place) is some(label) {
-      tree.label_at(result.menu.choices, place) == some(label_after(label, listed, memory))
-    }
-  }
-
-  claim every key in result.known { has_reason(before, key) }
-  claim every place: Place {
-    if tree.label_at(before.choices, place) is some(label) {
-      is_noted(result, place, label, listed, memory)
-    }
-  }
-
-  var menu = before, known = Set<Text>(), kept: Size = 0
-  var unlisted = List<Row>(), overrides = List<Override>()
-  rows = timing.outline(before)
-  for at, row in rows {
-    invariant is_rearranged(before, menu) and menu.greeting == before.greeting
-    invariant keeps_standings(before, menu)
-    invariant every place: Place {
-      if tree.label_at(before.choices, place) is some(label) {
-        tree.label_at(menu.choices, place) == some(label)
-          or tree.label_at(menu.choices, place) == some(label_after(label, listed, memory))
-      }
-    }
-
-    invariant every done in rows[..at] {
-      tree.label_at(menu.choices, done.place)
-        == some(label_after(timing.item_of(done).label, listed, memory))
-    }
-
-    invariant every key in known { has_reason(before, key) }
-    invariant every done in rows[..at] {
-      is_noted(
-        Revision { menu: before, known, unlisted, kept: 0, overrides },
-        done.place,
-        timing.item_of(done).label,
-        listed,
-        memory,
-      )
-    }
-
-    prove tree.label_at(before.choices, row.place) == some(timing.item_of(row).label)
-
-    key = unicode.name_key(row.name)
-    if row.is_reason { known.add(key) }
-    if listed.get(key) is some(entry) and entry.is_reason() == row.is_reason {
-      is_repeated = memory.is_repeated(entry)
-      prompt = if is_repeated {
-        row.prompt
-      } else {
-        Prompt { words: entry.words else row.prompt.words, length: entry.length }
-      }
-
-      menu = revised(menu, row.place, prompt, entry.kind)
-      if memory.is_mine(row.name, row.is_reason, row.prompt) {
-        if is_repeated { kept += 1 }
-        if prompt != row.prompt { overrides.push(Override { row, replacement: prompt }) }
-      }
-    } else if row.is_reason {
-      unlisted.push(row)
-    }
-  }
-
-  Revision { menu, known, unlisted, kept, overrides }
-}
-
-// A row's name may be the greeting itself or only a label for it, so it can't replace other words.
+// The entry's name may be the greeting itself or only a label, so it can't replace other words.
 fn next_greeting(menu: Menu, entry: Entry) -> Prompt {
   greeting = entry.prompt()
   if entry.words is none and menu.greeting is some(had) and had.words != greeting.words {
@@ -347,17 +254,4 @@ fn check_unchanged(keys: Keypad, entry: Entry, digit: keypad.Digit) {
 
   message = "digit {digit} isn't reserved for that, and reserved digits never change"
   fail Mistake { line: entry.line, message }
-}
-
-fn revised(take menu: Menu, place: Place, prompt: Prompt, kind: sheet.Kind) -> Menu {
-  claim is_rearranged(menu, result) and keeps_standings(menu, result)
-  claim tree.label_at(menu.choices, place) is some(label)
-    and is_relabeled(menu, result, place, Label {
-      name: label.name,
-      prompt,
-      calls: if kind is :reason(calls) { some(Int(calls)) } else { label.calls },
-    })
-
-  reworded = menu.with_prompt(place, prompt)
-  if kind is :reason(calls) { reworded.with_calls(place, calls) } else { reworded }
 }
