@@ -4,6 +4,7 @@ part proofs/additions
 import unicode
 import ./holds
 import ./menu { Menu, keeps_labels, keeps_standings, loses_nothing }
+import ./more_options
 import ./sheet { Entry, EntryIndex, is_reason_for }
 import ./tree { Choice, Label, Place }
 
@@ -104,7 +105,7 @@ fn Additions.branch(self, top: EntryIndex, room: Size) -> Choice {
 
   inner = @added.filter(index => @entries[index].parent == top).map(index => @branch(index, room))
   if inner.is_empty() { panic("a submenu is made only for a new reason") }
-  @entries[top].choice(:submenu(tree.fitted(inner, room)))
+  @entries[top].choice(:submenu(more_options.fitted(inner, room)))
 }
 
 // Finds the design's menu for this entry of the file. No entry stands for the main menu.
@@ -116,7 +117,7 @@ fn find_menu(menu: Menu, entries: [Entry], index: EntryIndex?) -> Place? {
 
   // Any menu may have one of those, so its name doesn't tell which it is.
   above = try find_menu(menu, entries, entry.parent)
-  above + [try tree.menu_at(menu.choices, above).find_where(choice => tree.is_overflow(choice))]
+  above + [try tree.menu_at(menu.choices, above).find_where(choice => choice.is_more_options())]
 }
 
 fn find_submenu(choices: [Choice], key: Str) -> Place? {

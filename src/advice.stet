@@ -5,6 +5,7 @@ import ./holds
 import ./lifts
 import ./lists { MenuName }
 import ./menu { Menu, Move, keeps_standings }
+import ./more_options { names_more_options }
 import ./timing
 import ./tree { Choice, Place }
 
@@ -17,7 +18,7 @@ pub spec fn saved(before: Menu, after: Menu) -> Int {
 }
 
 pub spec fn can_be_suggested(choice: Choice) -> Bool {
-  not choice.is_held and not (choice.target is :submenu(_) and lists.is_more_options(choice.name))
+  not choice.is_held and not (choice.target is :submenu(_) and names_more_options(choice.name))
 }
 
 // Whether this move, which turns `before` into `after`, may be suggested.
@@ -98,7 +99,7 @@ fn best_move_of(menu: Menu, from: Place) -> Suggestion? {
   }
 
   split = tree.split_at(menu.choices, from)
-  if split.choice.is_held or tree.is_overflow(split.choice) { return none }
+  if split.choice.is_held or split.choice.is_more_options() { return none }
   insertion = best_insertion(menu, from, split)
   lift = best_lift(menu, from, split.choice) else return insertion
   if insertion is some(other) and other.saving >= lift.saving { other } else { lift }
@@ -319,7 +320,7 @@ pub fn destinations(menu: Menu, from: Place) -> List<Suggestion> {
 // Whether the move goes to a menu that isn't on its choice's list. A "more options" has no list.
 pub fn is_off_list(menu: Menu, move: Move) -> Bool {
   tree.Split { choice, rest } = menu.split_for(move)
-  not tree.is_overflow(choice) and not choice.belongs_in.has(lists.name_at(rest, move.to))
+  not choice.is_more_options() and not choice.belongs_in.has(lists.name_at(rest, move.to))
 }
 
 // Lists the place of this menu, and of each one under it.

@@ -291,7 +291,7 @@ pub fn App.dissolve(edit self) {
 
 pub fn App.start_listing(edit self) {
   row = @selected_row()
-  if row.is_overflow() {
+  if row.is_more_options() {
     @notice = "A \"more options\" has no list. It counts as the menu that offers it."
   } else {
     @dialog = :checklist(Checklist.new(@menu(), @report.rows, row))

@@ -22,7 +22,7 @@ pub fn Checklist.new(menu: Menu, rows: [Row], row: Row) -> Checklist {
   var offers: List<Offer> = [Offer { name: :main, title: timing.main_title }]
   for each in rows {
     is_inside = each.place.first_items(row.place.size) == row.place
-    if each.is_reason or each.is_overflow() or is_inside { continue }
+    if each.is_reason or each.is_more_options() or is_inside { continue }
 
     // A design that was edited by hand may have two submenus with one name.
     name: MenuName = :submenu(unicode.name_key(each.name))

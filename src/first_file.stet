@@ -5,6 +5,7 @@ import ./design { Design }
 import ./keypad { Keypad, Reserved }
 import ./memory { Memory, remembers }
 import ./menu { Menu }
+import ./more_options
 import ./sheet { Entry, EntryIndex, Mistake, is_reason_for }
 import ./todays_recordings
 import ./tree { Choice, Label }
@@ -111,5 +112,5 @@ fn choices_under(entries: [Entry], parent: EntryIndex?, room: Size) -> List<Choi
     offered.push(entry.choice(target))
   }
 
-  tree.fitted(offered, room)
+  more_options.fitted(offered, room)
 }

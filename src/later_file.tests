@@ -360,11 +360,12 @@ fn is_given(menu: Menu, place: [Size], entries: [Entry], row: Size?) -> Bool {
 }
 
 // Whether it's that menu, or is only reached from it by the "more options" of full menus.
-fn is_given_or_overflow(menu: Menu, place: [Size], entries: [Entry], row: Size?) -> Bool {
+fn is_given_or_more_options(menu: Menu, place: [Size], entries: [Entry], row: Size?) -> Bool {
   if is_given(menu, place, entries, row) { return true }
   if place.is_empty() or name_at(menu, place) != "more options" { return false }
   above = place[..place.size - 1]
-  tree.menu_at(menu.choices, above).size == 3 and is_given_or_overflow(menu, above, entries, row)
+  tree.menu_at(menu.choices, above).size == 3
+    and is_given_or_more_options(menu, above, entries, row)
 }
 
 fn check_new_choices(before: [timing.Row], after: Menu, entries: [Entry]) {
@@ -373,7 +374,7 @@ fn check_new_choices(before: [timing.Row], after: Menu, entries: [Entry]) {
     found = timing.outline(after).filter(row => row.name == entry.name)
     expect found.size == 1 or (found.is_empty() and not entry.is_reason())
     if found is [row] and not before.any(each => each.name == entry.name) {
-      expect is_given_or_overflow(after, row.above(), entries, entry.parent)
+      expect is_given_or_more_options(after, row.above(), entries, entry.parent)
     }
   }
 }

@@ -4,6 +4,7 @@ part proofs/lists
 
 import unicode
 import ./holds
+import ./more_options { names_more_options }
 import ./tree { Choice, Label }
 
 // A submenu goes by its name key, so a list still covers one that's removed and made again.
@@ -17,20 +18,16 @@ pub spec fn menu_listed(choices: [Choice], own: MenuName) -> Bool {
 
 pub spec fn choice_listed(choice: Choice, own: MenuName) -> Bool {
   :submenu(inner) = choice.target else return choice.belongs_in.has(own)
-  (if is_more_options(choice.name) {
+  (if names_more_options(choice.name) {
     choice.belongs_in.is_empty()
   } else {
     choice.belongs_in.has(own)
   }) and every each in inner { choice_listed(each, counts_as(choice.name, own)) }
 }
 
-pub spec fn is_more_options(name: Text) -> Bool {
-  name == "more options" or unicode.name_key(name) == "more options"
-}
-
 // The menu that a submenu counts as, if it's in `outer`.
 pub spec fn counts_as(submenu: Text, outer: MenuName) -> MenuName {
-  if is_more_options(submenu) { outer } else { :submenu(unicode.name_key(submenu)) }
+  if names_more_options(submenu) { outer } else { :submenu(unicode.name_key(submenu)) }
 }
 
 // The menu that a choice at `place` counts as being in, if `choices` are in `outer`.
@@ -58,7 +55,7 @@ pub spec fn are_alike(one: [Choice], other: [Choice]) -> Bool {
 pub fn name_inside(submenu: Text, outer: MenuName) -> MenuName {
   claim result == counts_as(submenu, outer)
 
-  if tree.is_overflow_name(submenu) { outer } else { :submenu(unicode.name_key(submenu)) }
+  if more_options.is_its_name(submenu) { outer } else { :submenu(unicode.name_key(submenu)) }
 }
 
 // Returns the menu that a choice at `place` counts as being in, if `choices` are in `outer`.
@@ -86,7 +83,7 @@ fn add_menus(edit above: List<MenuName>, choices: [Choice], place: [Size]) {
   if place.size <= 1 { return }
   submenu = choices[place[0]]
   :submenu(inner) = submenu.target else panic("a place only passes through submenus")
-  if not tree.is_overflow(submenu) { above.push(:submenu(unicode.name_key(submenu.name))) }
+  if not submenu.is_more_options() { above.push(:submenu(unicode.name_key(submenu.name))) }
   add_menus(edit above, inner, place[1..])
 }
 
@@ -100,8 +97,8 @@ pub fn complete(edit choice: Choice, above: [MenuName]) {
   }
 
   own = above[above.size - 1]
-  is_overflow = tree.is_overflow(choice)
-  if is_overflow {
+  is_more_options = choice.is_more_options()
+  if is_more_options {
     if not choice.belongs_in.is_empty() { choice.belongs_in = Frozen.of([]) }
   } else if choice.belongs_in.is_empty() {
     choice.belongs_in = Frozen.of(copy above)
@@ -110,7 +107,7 @@ pub fn complete(edit choice: Choice, above: [MenuName]) {
   }
 
   :submenu(inner) = edit choice.target else return
-  if is_overflow { return complete_all(edit inner, above) }
+  if is_more_options { return complete_all(edit inner, above) }
   complete_all(edit inner, above + [:submenu(unicode.name_key(choice.name))])
 }
 

@@ -4,6 +4,7 @@ import ./holds
 import ./keypad { Keypad }
 import ./lifts
 import ./lists { MenuName }
+import ./more_options
 import ./ordering
 import ./prompt { Prompt }
 import ./timing
@@ -245,7 +246,7 @@ pub fn Menu.with_list(take self, place: [Size], belongs_in: [MenuName]) -> Menu 
   claim is_rearranged(self, result) and has_same_reasons(self, result)
 
   choice = tree.choice_at(@choices, place)
-  if tree.is_overflow(choice) { panic("a more options has no list") }
+  if choice.is_more_options() { panic("a more options has no list") }
   if not belongs_in.has(lists.name_at(@choices, place)) { panic("a list has its choice's menu") }
   @replaced(place, Choice { ..choice, belongs_in: Frozen.of(copy belongs_in) })
 }
@@ -295,7 +296,7 @@ pub fn Menu.with_added(take self, place: [Size], take added: List<Choice>) -> Me
   }
 
   lists.complete_all(edit added, lists.menus_above(@choices, place + [0]))
-  tree.add_all(edit @choices, place, added, @keypad.free.size)
+  more_options.add_all(edit @choices, place, added, @keypad.free.size)
   self
 }
 

@@ -96,13 +96,13 @@ pub fn list_of(menu: Menu, name: Str) -> Text {
 }
 
 // What the manager may then do that limits the suggestions.
-pub type Limit = hold(Pick) | overflow(Pick, Short) | move(Pick, Pick) | tick(Pick, Pick)
+pub type Limit = hold(Pick) | more_options(Pick, Short) | move(Pick, Pick) | tick(Pick, Pick)
 
 pub fn limited(take menu: Menu, limits: [Limit]) -> Menu {
   for limit in limits.first_items(12) {
     menu = match limit {
       :hold(pick) => menu.with_hold(picked(menu, pick), true)
-      :overflow(pick, length) =>
+      :more_options(pick, length) =>
         menu.nested(picked(menu, pick), "More Options", prompt_for("more options", length))
       :move(pick, to) => {
         options = advice.destinations(menu, picked(menu, pick))
@@ -118,7 +118,7 @@ pub fn limited(take menu: Menu, limits: [Limit]) -> Menu {
 fn toggled(menu: Menu, pick: Pick, offer: Pick) -> Menu {
   rows = timing.outline(menu)
   row = rows[pick % rows.size]
-  if row.is_overflow() { return menu }
+  if row.is_more_options() { return menu }
   var checklist = Checklist.new(menu, rows, row)
   checklist.selected = offer % checklist.offers.size
   checklist.toggle()

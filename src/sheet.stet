@@ -2,6 +2,7 @@
 import csv
 import unicode
 import ./keypad { Digit }
+import ./more_options
 import ./prompt { Length, Prompt }
 import ./tree { Calls, Choice, Label, Target }
 
@@ -26,7 +27,7 @@ pub data Entry {
 
 pub fn Entry.is_reason(self) -> Bool { @kind is :reason(_) }
 pub fn Entry.is_choice(self) -> Bool { @kind is :reason(_) | :submenu }
-pub fn Entry.is_more_options(self) -> Bool { @kind is :submenu and tree.is_overflow_name(@name) }
+pub fn Entry.is_more_options(self) -> Bool { @kind is :submenu and more_options.is_its_name(@name) }
 
 pub fn Entry.prompt(self) -> Prompt {
   usual = if @kind is :greeting { copy @name } else { prompt.default_words(@name) }

@@ -2,6 +2,7 @@
 import ./keypad { Digit }
 import ./lists { MenuName }
 import ./menu { Menu }
+import ./more_options
 import ./prompt { Prompt }
 import ./tree { Choice, Place }
 
@@ -67,7 +68,7 @@ pub fn Row.digit(self) -> Digit { @digits[@digits.size - 1] }
 // Returns the place of the submenu that offers it, which is empty for the main menu.
 pub fn Row.above(self) -> Place { @place[..@place.size - 1] }
 
-pub fn Row.is_overflow(self) -> Bool { not @is_reason and tree.is_overflow_name(@name) }
+pub fn Row.is_more_options(self) -> Bool { not @is_reason and more_options.is_its_name(@name) }
 pub fn Row.spoken(self) -> Text { @prompt.spoken_with(@digit()) }
 
 pub const main_title = "Main menu"

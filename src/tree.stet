@@ -1,7 +1,7 @@
 // The choices of a menu, which nest.
-import unicode
 import ./holds
 import ./lists { MenuName }
+import ./more_options
 import ./prompt { Prompt }
 
 // How many people call in a month.
@@ -145,6 +145,10 @@ pub fn Choice.calls(self) -> Int {
     :reason(calls) => calls
     :submenu(inner) => inner.sum(choice => choice.calls())
   }
+}
+
+pub fn Choice.is_more_options(self) -> Bool {
+  @target is :submenu(_) and more_options.is_its_name(@name)
 }
 
 pub fn fits(choices: [Choice], room: Size) -> Bool {
@@ -465,132 +469,4 @@ pub fn replace_at(edit choices: List<Choice>, place: [Size], added: [Choice], ro
 
   :submenu(inner) = edit choices[position].target else panic("a place only passes through submenus")
   replace_at(edit inner, place[1..], added, room)
-}
-
-const overflow_name = "more options"
-
-// The length is a guess, for the manager to correct.
-fn overflow_menu(choices: [Choice]) -> Choice {
-  words = prompt.default_words(overflow_name)
-  Choice {
-    name: overflow_name,
-    prompt: Prompt { words, length: 25 },
-    target: :submenu(choices),
-    is_held: true,
-  }
-}
-
-pub fn is_overflow(choice: Choice) -> Bool {
-  choice.target is :submenu(_) and is_overflow_name(choice.name)
-}
-
-// The usual spelling is tried first, which is quicker, and doesn't need a proof to know its key.
-pub fn is_overflow_name(name: Str) -> Bool {
-  name == overflow_name or unicode.name_key(name) == overflow_name
-}
-
-// Whether `after` has the choices of `before` and those added, each with its prompt, calls, list
-// and hold. It may also have new submenus, but no other reasons.
-pub spec fn has_gained(before: [Choice], added: [Choice], after: [Choice]) -> Bool {
-  (every name: Text {
-    times_in_menu(after, name) == times_in_menu(before, name) + times_in_menu(added, name)
-  })
-    and (every label: Label {
-      given = copies_in_menu(before, label) + copies_in_menu(added, label)
-      has = copies_in_menu(after, label)
-      if label.calls is none { has >= given } else { has == given }
-    })
-    and every standing: Standing {
-      holders_in_menu(after, standing)
-        >= holders_in_menu(before, standing) + holders_in_menu(added, standing)
-    }
-}
-
-// Adds choices to the menu at `place`, just ahead of its held ones. What doesn't fit goes under its
-// "more options", which may be one of those added.
-pub fn add_all(edit choices: List<Choice>, place: [Size], added: [Choice], room: Size) {
-  proved require room >= 2 and every choice in added { choice_fits(choice, room) }
-  proved require choices.is_empty() or menu_fits(choices, room)
-  claim if (old choices).is_empty() and added.is_empty() {
-    choices.is_empty()
-  } else {
-    menu_fits(choices, room)
-  }
-
-  claim has_gained(old choices, added, choices)
-  claim if holds.menu_in_order(old choices)
-      and every choice in added { holds.choice_in_order(choice) } {
-    holds.menu_in_order(choices)
-  }
-
-  claim every own: MenuName {
-    if lists.menu_listed(old choices, own)
-        and lists.menu_listed(added, lists.menu_for(old choices, place + [0], own)) {
-      lists.menu_listed(choices, own)
-    }
-  }
-
-  if place is [position, ..] {
-    :submenu(inner) =
-      edit choices[position].target else panic("a place only passes through submenus")
-    return add_all(edit inner, place[1..], added, room)
-  }
-
-  var arriving = copy added
-  if added.find_where(choice => is_overflow(choice)) is some(position) {
-    // The whole menu is laid out again, with that early enough to get a digit.
-    at = holds.boundary(choices)
-    arriving = choices[..at] + added + choices[at..]
-    more_options = arriving.remove(at + position)
-    arriving.insert(min(at + position, room - 1), more_options)
-    choices.clear()
-  }
-
-  spec start = choices
-  for done, choice in arriving {
-    invariant has_gained(start, arriving[..done], choices)
-
-    append(edit choices, choice, room)
-  }
-}
-
-// Adds a choice to a menu, as late as holds allow. If that's full, the choice goes under its "more
-// options", which takes the last digit if there's none yet.
-fn append(edit choices: List<Choice>, take choice: Choice, room: Size) {
-  proved require room >= 2 and choice_fits(choice, room)
-  proved require choices.is_empty() or menu_fits(choices, room)
-  claim menu_fits(choices, room) and has_gained(old choices, [choice], choices)
-  claim if holds.menu_in_order(old choices) and holds.choice_in_order(choice) {
-    holds.menu_in_order(choices)
-  }
-
-  claim every own: MenuName {
-    if lists.menu_listed(old choices, own) and lists.choice_listed(choice, own) {
-      lists.menu_listed(choices, own)
-    }
-  }
-
-  if choices.size < room {
-    position = if choice.is_held { choices.size } else { holds.boundary(choices) }
-    return choices.insert(position, choice)
-  }
-
-  if choices.find_last_where(each => is_overflow(each)) is some(position) {
-    :submenu(inner) = edit choices[position].target else panic("a more options is a submenu")
-    return append(edit inner, choice, room)
-  }
-
-  edit last = choices[choices.size - 1]
-  last =
-    overflow_menu(if last.is_held and not choice.is_held { [choice, last] } else { [last, choice] })
-}
-
-// Makes a menu of these choices, however many they are.
-pub fn fitted(offered: [Choice], room: Size) -> List<Choice> {
-  proved require room >= 2 and every choice in offered { choice_fits(choice, room) }
-  claim result.is_empty() == offered.is_empty()
-
-  var choices = List<Choice>()
-  add_all(edit choices, [], offered, room)
-  choices
 }
