@@ -103,7 +103,9 @@ fn Additions.branch(self, top: EntryIndex, room: Size) -> Choice {
     return choice
   }
 
-  inner = @added.filter(index => @entries[index].parent == top).map(index => @branch(index, room))
+  below = @added.filter(index => @entries[index].parent == top)
+  inner = below.map(index => @branch(index, room))
+  prove has_batch(inner, self, below)
   if inner.is_empty() { panic("a submenu is made only for a new reason") }
   @entries[top].choice(:submenu(more_options.fitted(inner, room)))
 }

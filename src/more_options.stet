@@ -64,32 +64,47 @@ pub fn add_all(edit choices: List<Choice>, place: [Size], added: [Choice], room:
     return add_all(edit inner, place[1..], added, room)
   }
 
-  var arriving = copy added
-  if added.find_where(choice => choice.is_more_options()) is some(position) {
-    // The whole menu is laid out again, with that early enough to get a digit.
-    at = holds.boundary(choices)
-    arriving = choices[..at] + added + choices[at..]
-    more_options = arriving.remove(at + position)
-    arriving.insert(min(at + position, room - 1), more_options)
-    choices.clear()
+  if not added.any(choice => choice.is_more_options()) {
+    return append_all(edit choices, added, room)
   }
 
-  spec start = choices
-  for done, choice in arriving {
-    invariant has_gained(start, arriving[..done], choices)
+  // A new "more options" needs a digit even if the menu is full, so old choices may have to give
+  // way. The menu becomes what it would be if they had all been offered together.
+  unheld = holds.boundary(choices)
+  choices = fitted(choices[..unheld] + added + choices[unheld..], room)
+}
+
+// Makes a menu of these choices, however many they are. The first ones get its digits, and the rest
+// go under its "more options".
+pub fn fitted(take offered: List<Choice>, room: Size) -> List<Choice> {
+  proved require room >= 2 and every choice in offered { tree.choice_fits(choice, room) }
+  claim if offered.is_empty() { result.is_empty() } else { tree.menu_fits(result, room) }
+  claim has_gained([], offered, result)
+  claim if every choice in offered { holds.choice_in_order(choice) } { holds.menu_in_order(result) }
+  claim every own: MenuName {
+    if lists.menu_listed(offered, own) { lists.menu_listed(result, own) }
+  }
+
+  // If a "more options" is offered too late for a digit, it takes the last one.
+  if offered.find_where(choice => choice.is_more_options()) is some(position) and position >= room {
+    late = offered.remove(position)
+    offered.insert(room - 1, late)
+  }
+
+  var choices = List<Choice>()
+  append_all(edit choices, offered, room)
+  choices
+}
+
+fn append_all(edit choices: List<Choice>, added: [Choice], room: Size) {
+  proved require room >= 2 and every choice in added { tree.choice_fits(choice, room) }
+  proved require choices.is_empty() or tree.menu_fits(choices, room)
+
+  for done, choice in added {
+    invariant has_gained(old choices, added[..done], choices)
 
     append(edit choices, choice, room)
   }
-}
-
-// Makes a menu of these choices, however many they are.
-pub fn fitted(offered: [Choice], room: Size) -> List<Choice> {
-  proved require room >= 2 and every choice in offered { tree.choice_fits(choice, room) }
-  claim result.is_empty() == offered.is_empty()
-
-  var choices = List<Choice>()
-  add_all(edit choices, [], offered, room)
-  choices
 }
 
 // Adds a choice to a menu, as late as holds allow. If that's full, the choice goes under its "more
