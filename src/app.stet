@@ -60,7 +60,7 @@ pub type App {
   }
   // No change to the menu, and no undo, alters which lines the artist was sent.
   claim every pub method except [note_script_written, mark_recorded] {
-    @report.design.ordered == old @report.design.ordered
+    @report.design.waiting_lines == old @report.design.waiting_lines
   }
   // No key makes a prompt of mine look like a file's, or forgets what a file gave.
   claim every pub method { @report.design.memory == old @report.design.memory }
@@ -342,20 +342,20 @@ fn filled_in(menu: Menu, place: Place, form: Form) -> Menu {
 
 pub fn App.note_script_written(edit self, file_name: Str) {
   claim every text: Text {
-    @report.design.ordered.has(text) == (old @report).design.lacks(text)
+    @report.design.waiting_lines.has(text) == (old @report).design.lacks(text)
   }
 
-  @set_design(@report.design.with_script_ordered())
+  @set_design(@report.design.with_script_waiting())
   @notice = "Wrote {@report.to_record.size.with_noun("line", "lines")} to {file_name}."
 }
 
 pub fn App.mark_recorded(edit self) {
   claim every text: Text {
     @report.design.recorded.has(text)
-      == ((old @report).design.recorded.has(text) or (old @report).design.ordered.has(text))
+      == ((old @report).design.recorded.has(text) or (old @report).design.waiting_lines.has(text))
   }
 
-  @notice = "Marked {@report.design.ordered.size.with_noun("line", "lines")} as recorded."
+  @notice = "Marked {@report.design.waiting_lines.size.with_noun("line", "lines")} as recorded."
   @set_design(@report.design.with_script_recorded())
 }
 

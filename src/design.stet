@@ -7,11 +7,11 @@ import ./timing
 
 // A recording is known by what it says, digit included, so it can be used in any menu. Old ones are
 // kept, in case a choice moves back.
-// `ordered` has the lines of the last script that was written, until they're marked as recorded.
 pub data Design {
   menu: Menu,
   recorded: Set<Text>,
-  ordered: List<Text> = [],
+  // The last script that was written is *waiting* until it's marked as recorded.
+  waiting_lines: List<Text> = [],
   memory: Memory = Memory {},
 }
 
@@ -116,30 +116,32 @@ pub spec fn says(lines: [Line], text: Text) -> Bool {
 }
 
 // Whether a script is waiting to be marked as recorded, and a new one would have other lines.
-pub fn Design.awaits_other_script(self) -> Bool {
+pub fn Design.has_other_script_waiting(self) -> Bool {
   claim result
-    == (not @ordered.is_empty() and not every text: Text { @ordered.has(text) == @lacks(text) })
+    == (not @waiting_lines.is_empty()
+      and not every text: Text { @waiting_lines.has(text) == @lacks(text) })
 
-  not @ordered.is_empty() and Set.of(@ordered) != Set.of(@to_record().map(line => line.text))
+  not @waiting_lines.is_empty()
+    and Set.of(@waiting_lines) != Set.of(@to_record().map(line => line.text))
 }
 
-pub fn Design.with_script_ordered(self) -> Design {
+pub fn Design.with_script_waiting(self) -> Design {
   claim result.menu == @menu and identical(result.recorded, @recorded)
-  claim every text: Text { result.ordered.has(text) == @lacks(text) }
+  claim every text: Text { result.waiting_lines.has(text) == @lacks(text) }
 
-  Design { ..self, ordered: @to_record().map(line => line.text) }
+  Design { ..self, waiting_lines: @to_record().map(line => line.text) }
 }
 
 // The menu may have changed while the voice artist worked, so only the script's lines count.
 pub fn Design.with_script_recorded(self) -> Design {
-  claim result.menu == @menu and result.ordered.is_empty()
+  claim result.menu == @menu and result.waiting_lines.is_empty()
   claim every text: Text {
-    result.recorded.has(text) == (@recorded.has(text) or @ordered.has(text))
+    result.recorded.has(text) == (@recorded.has(text) or @waiting_lines.has(text))
   }
 
   var recorded = @recorded
-  recorded.extend(@ordered)
-  Design { ..self, recorded, ordered: [] }
+  recorded.extend(@waiting_lines)
+  Design { ..self, recorded, waiting_lines: [] }
 }
 
 // A script is known by this first line.

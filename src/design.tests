@@ -4,7 +4,7 @@ import ./samples { Growth, Pick, carrier, grown, menu_of, reason, submenu }
 import ./tree
 
 fn recorded_carrier() -> Design {
-  Design { menu: carrier(), recorded: Set() }.with_script_ordered().with_script_recorded()
+  Design { menu: carrier(), recorded: Set() }.with_script_waiting().with_script_recorded()
 }
 
 fn lines_for(menu: Menu) -> List<Text> {
@@ -42,7 +42,7 @@ test "a line that two menus share is recorded once" {
 test "moving back uses the old recordings" {
   swapped = Design { ..recorded_carrier(), menu: carrier().moved(Move { from: [1], to: [0] }) }
   expect Design {
-    ..swapped.with_script_ordered().with_script_recorded(),
+    ..swapped.with_script_waiting().with_script_recorded(),
     menu: carrier(),
   }.to_record().is_empty()
 }
@@ -50,7 +50,7 @@ test "moving back uses the old recordings" {
 test "a change after the script was written still needs recording" {
   swapped = Design { ..recorded_carrier(), menu: carrier().moved(Move { from: [1], to: [0] }) }
   later = swapped.menu.moved(Move { from: [1], to: [2] })
-  design = Design { ..swapped.with_script_ordered(), menu: later }.with_script_recorded()
+  design = Design { ..swapped.with_script_waiting(), menu: later }.with_script_recorded()
   expect design.to_record().map(line => line.text)
     == ["For outages, press 3.", "For sales, press 4."]
 }

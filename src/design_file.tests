@@ -132,13 +132,13 @@ test "a design whose file is deleted is made again only by a change" with scenar
 }
 
 // Whether the lines that `r` would mark as recorded are in the script.
-fn awaits_only_the_script() -> Bool {
+fn script_has_waiting_lines() -> Bool {
   script = read_file("script.txt") else ""
-  saved.decode(read_file("menu.json") else panic("it's gone")).ordered
+  saved.decode(read_file("menu.json") else panic("it's gone")).waiting_lines
     .all(line => script.contains(line))
 }
 
-test "a copy that can't save doesn't replace the script that the design awaits" with scenarios {
+test "a copy that can't save doesn't replace the script that's waiting" with scenarios {
   scenarios.run(program.main, autostart: false, () => {
     create_design()
     one = start_command("menu.json", has_terminal: true)
@@ -150,11 +150,11 @@ test "a copy that can't save doesn't replace the script that the design awaits" 
     other.type_text("]vw")
     wait(1s)
     other.type_text("q")
-    expect other.wait_for_exit(10s) == 1 and awaits_only_the_script()
+    expect other.wait_for_exit(10s) == 1 and script_has_waiting_lines()
   })
 }
 
-test "a script that can't be written leaves the last one awaited" with scenarios {
+test "a script that can't be written leaves the last one waiting" with scenarios {
   scenarios.run(program.main, autostart: false, () => {
     create_design()
     for (command, keys) in [
@@ -167,7 +167,7 @@ test "a script that can't be written leaves the last one awaited" with scenarios
       wait(1s)
       editor.type_text(keys)
       expect editor.wait_for_exit(5s) == 0
-      expect saved.decode(read_file("menu.json") else panic("it's gone")).ordered
+      expect saved.decode(read_file("menu.json") else panic("it's gone")).waiting_lines
         == ["For outages, press 1.", "For sales, press 2."]
     }
   })

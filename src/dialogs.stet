@@ -141,7 +141,7 @@ fn script_dialog(edit app: App, write_script: fn(edit App, Bool)) {
     }
 
     if ui.is_pressed(:char('w'), help: "write the script") { write_script(edit state, false) }
-    if not report.design.ordered.is_empty()
+    if not report.design.waiting_lines.is_empty()
         and ui.is_pressed(:char('r'), help: "the last script is recorded") {
       state.open(:confirm_recorded)
     }
@@ -149,7 +149,7 @@ fn script_dialog(edit app: App, write_script: fn(edit App, Bool)) {
 }
 
 fn replace_dialog(edit app: App, write_script: fn(edit App, Bool)) {
-  count = app.report.design.ordered.size.with_noun("line", "lines")
+  count = app.report.design.waiting_lines.size.with_noun("line", "lines")
   frame(edit app, "replace", "Replace the last script?", state => {
     ui.text("The last script has {count} not yet marked as recorded, and this one differs.")
     ui.text("If you write it, r would then cover only the new script.")
@@ -159,7 +159,7 @@ fn replace_dialog(edit app: App, write_script: fn(edit App, Bool)) {
 }
 
 fn recorded_dialog(edit app: App) {
-  count = app.report.design.ordered.size.with_noun("line", "lines")
+  count = app.report.design.waiting_lines.size.with_noun("line", "lines")
   frame(edit app, "confirm", "Mark as recorded?", state => {
     ui.text(
       "The last script that you wrote has {count}. Once marked as recorded, a line is left "

@@ -171,16 +171,19 @@ fn save_script(
       and would_replace(target, options.design.path()) returned false
   }
 
-  // Whatever fails or stops next, the saved design can't be left awaiting a script that's gone.
+  // Whatever fails or stops next, the saved design can't have a script waiting that's gone.
   claim before io.save(_, _, _) {
     last DesignFile.save(_, _, kept) returned _
-      and (kept.ordered.is_empty()
-        or every text: Text { kept.ordered.has(text) == design.lacks(text) })
+      and (kept.waiting_lines.is_empty()
+        or every text: Text { kept.waiting_lines.has(text) == design.lacks(text) })
   }
 
   // Without consent, a script that's waiting is neither replaced by another nor forgotten.
-  claim before io.save(_, _, _) { has_consent or not design.awaits_other_script() }
-  claim before DesignFile.save(_, _, kept) { has_consent or kept.ordered == design.ordered }
+  claim before io.save(_, _, _) { has_consent or not design.has_other_script_waiting() }
+  claim before DesignFile.save(_, _, kept) {
+    has_consent or kept.waiting_lines == design.waiting_lines
+  }
+
   claim if succeeds { (result is :written) == (io.save returned _) }
 
   path = options.script_path()
@@ -194,8 +197,8 @@ fn save_script(
   }
 
   // Every refusal comes before the question, so the design is saved even if that's still to ask.
-  is_replacing = design.awaits_other_script()
-  kept = if is_replacing and has_consent { Design { ..design, ordered: [] } } else { design }
+  is_replacing = design.has_other_script_waiting()
+  kept = if is_replacing and has_consent { Design { ..design, waiting_lines: [] } } else { design }
   file.save(options.design.path(), kept) catch e {
     fail Failure { message: "the design has to be saved first, but {e.message}" }
   }
@@ -207,9 +210,10 @@ fn save_script(
 
 fn write_script(edit app: App, edit store: Store, options: Options, has_consent: Bool) {
   // What `r` marks changes only with a script that's written.
-  claim save_script returned :written or app.report.design.ordered == old app.report.design.ordered
+  claim save_script returned :written
+    or app.report.design.waiting_lines == old app.report.design.waiting_lines
 
-  // However this ends, the file may await no script, so the design has to be saved again.
+  // However this ends, the file may have no script waiting, so the design has to be saved again.
   store.saved_revision = none
   outcome = save_script(edit store.file, app.report.design, options, has_consent) catch e {
     app.close_dialog()
@@ -224,7 +228,7 @@ fn write_script(edit app: App, edit store: Store, options: Options, has_consent:
   if outcome is :needs_consent { return app.open(:confirm_replace) }
   app.note_script_written(options.script_path().display())
 
-  // The script may be sent off at once, and a design that didn't await it wouldn't ask.
+  // The script may be sent off at once, and `w` asks only about one that's saved as waiting.
   store.save_or_warn(edit app, options.design.path())
 }
 

@@ -17,6 +17,7 @@ data SavedDesign {
   reserved: List<Reserved>,
   choices: List<SavedChoice>,
   recorded: List<Text>,
+  // The lines of the script that's waiting. Saved designs have this name for them.
   ordered: List<Text>,
   // The first designs were saved without this.
   memory: Memory = Memory {},
@@ -60,7 +61,7 @@ spec fn stands_for(saved: SavedDesign, design: Design) -> Bool {
     and saved.reserved == design.menu.keypad.reserved
     and saved.choices.map(each => item_of(each)) == tree.items_of(design.menu.choices, 1)
     and saved.recorded == design.recorded.keys()
-    and saved.ordered == design.ordered
+    and saved.ordered == design.waiting_lines
     and saved.memory == design.memory
 }
 
@@ -87,7 +88,7 @@ fn to_saved(design: Design) -> SavedDesign {
     reserved: design.menu.keypad.reserved,
     choices,
     recorded: design.recorded.keys(),
-    ordered: design.ordered,
+    ordered: design.waiting_lines,
     memory: design.memory,
   }
 }
@@ -129,7 +130,12 @@ fn from_saved(saved: SavedDesign) -> Design fails Damaged {
   menu = Menu.of(keys, saved.greeting, choices)
     else fail Damaged { reason: "a menu is empty, or has more choices than free digits" }
   proof lists.alike_outlines(written, menu.choices, 1)
-  Design { menu, recorded: Set.of(saved.recorded), ordered: saved.ordered, memory: saved.memory }
+  Design {
+    menu,
+    recorded: Set.of(saved.recorded),
+    waiting_lines: saved.ordered,
+    memory: saved.memory,
+  }
 }
 
 fn read_level(saved: [SavedChoice], edit next: Size, level: Size) -> List<Choice> {

@@ -6,13 +6,13 @@ test "a design reads back as it was" (
   steps: List<Growth>,
   limits: List<Limit>,
   recorded: List<Text>,
-  ordered: List<Text>,
+  waiting_lines: List<Text>,
   memory: Memory,
 ) {
   design = Design {
     menu: limited(grown(steps), limits),
     recorded: Set.of(recorded),
-    ordered,
+    waiting_lines,
     memory,
   }
 
@@ -27,7 +27,7 @@ test "any words read back, with any reserved digits" (
   text = each(copy words, `\ud83d`, "\u{feff}😀", `a\`, `"\{[,:`)
   keys = Keypad.new(reserved.first_items(1)) catch _ { panic("one digit can be reserved") }
   menu = Menu.of(keys, greeting, [samples.reason(text, 10, 1)]) else panic("one choice fits")
-  design = Design { menu, recorded: Set.of([text]), ordered: [text] }
+  design = Design { menu, recorded: Set.of([text]), waiting_lines: [text] }
   expect decode(encode(design)) == design
 }
 

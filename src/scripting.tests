@@ -14,7 +14,7 @@ test "the script doesn't replace my reasons if I type --script for --load" with 
     write_file("example.csv", example)
     app = start("menu.json --script example.csv")
     press(app, "vw")
-    expect read_file("example.csv") == example and design_on_disk().ordered.is_empty()
+    expect read_file("example.csv") == example and design_on_disk().waiting_lines.is_empty()
     expect shows(app, "Can't write the script") and shows(app, "example.csv")
   })
 }
@@ -237,7 +237,7 @@ test "of two copies that write different scripts at once, one is refused" with s
     one.type_text("bvw")
     press(other, "]vw")
     expect shows(one, "Wrote") != shows(other, "Wrote")
-    expect Set.of(design_on_disk().ordered) == lines_in(read_file("script.txt") else "")
+    expect Set.of(design_on_disk().waiting_lines) == lines_in(read_file("script.txt") else "")
   })
 }
 
@@ -283,7 +283,7 @@ test "a waiting script gives way to a different one only if I answer y" (steps: 
         }
       }
 
-      expect Set.of(design_on_disk().ordered) == waiting
+      expect Set.of(design_on_disk().waiting_lines) == waiting
     }
   })
 }
@@ -327,6 +327,6 @@ test "a script is waiting as soon as the screen says that it's written" with sce
     app.type_text("vw")
     while not shows(app, "Wrote") { wait(1ms) }
     app.signal(:kill)
-    expect app.wait_for_exit(5s) is not none and design_on_disk().ordered.size == 8
+    expect app.wait_for_exit(5s) is not none and design_on_disk().waiting_lines.size == 8
   })
 }

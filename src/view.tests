@@ -14,7 +14,7 @@ const down = "\x1b[B"
 const clear_field = "\x15"
 
 fn carrier_app() -> App {
-  App.new(Design { menu: carrier(), recorded: Set() }.with_script_ordered().with_script_recorded())
+  App.new(Design { menu: carrier(), recorded: Set() }.with_script_waiting().with_script_recorded())
 }
 
 fn render(edit session: ui.Session, edit app: App) -> tui.Frame {
