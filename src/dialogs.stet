@@ -7,8 +7,9 @@ import ./checklist { Checklist }
 import ./form { Form }
 import ./menu { Menu, Move }
 import ./prompt { seconds }
+import ./script_file { Consent }
 
-pub fn show(edit app: App, write_script: fn(edit App, Bool)) {
+pub fn show(edit app: App, write_script: fn(edit App, Consent)) {
   dialog = app.dialog else return
   match dialog {
     :moves(picker) => moves_dialog(edit app, picker)
@@ -130,7 +131,7 @@ fn checklist_dialog(edit app: App, checklist: Checklist) {
   })
 }
 
-fn script_dialog(edit app: App, write_script: fn(edit App, Bool)) {
+fn script_dialog(edit app: App, write_script: fn(edit App, Consent)) {
   report = copy app.report
   lines = report.to_record
   frame(edit app, "script", "Script for the voice artist", state => {
@@ -140,7 +141,7 @@ fn script_dialog(edit app: App, write_script: fn(edit App, Bool)) {
       ui.scroll_list("lines", lines.size, height: :at_most(12), at => ui.text(lines[at].text))
     }
 
-    if ui.is_pressed(:char('w'), help: "write the script") { write_script(edit state, false) }
+    if ui.is_pressed(:char('w'), help: "write the script") { write_script(edit state, :not_asked) }
     if not report.design.waiting_lines.is_empty()
         and ui.is_pressed(:char('r'), help: "the last script is recorded") {
       state.open(:confirm_recorded)
@@ -148,12 +149,12 @@ fn script_dialog(edit app: App, write_script: fn(edit App, Bool)) {
   })
 }
 
-fn replace_dialog(edit app: App, write_script: fn(edit App, Bool)) {
+fn replace_dialog(edit app: App, write_script: fn(edit App, Consent)) {
   count = app.report.design.waiting_lines.size.with_noun("line", "lines")
   frame(edit app, "replace", "Replace the last script?", state => {
     ui.text("The last script has {count} not yet marked as recorded, and this one differs.")
     ui.text("If you write it, r would then cover only the new script.")
-    if ui.is_pressed(:char('y'), help: "write it") { write_script(edit state, true) }
+    if ui.is_pressed(:char('y'), help: "write it") { write_script(edit state, :given) }
     if ui.is_pressed(:char('n'), help: "keep the last one") { state.close_dialog() }
   })
 }

@@ -6,6 +6,7 @@ import ./app { App, nothing_to_suggest }
 import ./dialogs
 import ./prompt { seconds }
 import ./report { Report }
+import ./script_file { Consent }
 import ./timing { Row }
 
 const faint = Style { dim: true }
@@ -18,8 +19,7 @@ const wide_screen = 110
 const tallest_advice = 12
 
 // This runs again after every key or timer, so change the state only inside a handler.
-// `write_script` is told whether the manager has agreed to replace a script that's waiting.
-pub fn show(edit app: App, write_script: fn(edit App, Bool)) {
+pub fn show(edit app: App, write_script: fn(edit App, Consent)) {
   headline(app)
   progress_line(app)
   ui.with_size((columns, _) => if columns >= wide_screen {
