@@ -2,6 +2,7 @@
 part proofs/advice
 
 import ./holds
+import ./keypad { keys_text }
 import ./lifts
 import ./lists { MenuName }
 import ./menu { Menu, Move, keeps_standings }
@@ -389,5 +390,5 @@ fn times_named(choices: [Choice], name: Str) -> Int {
 }
 
 fn keys_to(menu: Menu, place: Place) -> Text {
-  place.map(position => "{menu.keypad.free[position]}").join("-")
+  keys_text(place.map(position => menu.keypad.free[position]))
 }

@@ -202,7 +202,7 @@ pub type Direction = earlier | later
 // Swaps the selected choice with its neighbor.
 pub fn App.shift(edit self, direction: Direction) {
   row = @selected_row()
-  above = row.place[..row.place.size - 1]
+  above = row.above()
   position = row.place[above.size] + if direction is :earlier { -1 } else { 1 }
   offered = tree.menu_at(@menu().choices, above)
   if position < 0 or position >= offered.size {
@@ -267,7 +267,7 @@ pub fn App.put_in_best_order(edit self) {
 // Either way, the choice ends up between its menu's two groups.
 pub fn App.hold_or_release(edit self) {
   row = @selected_row()
-  above = row.place[..row.place.size - 1]
+  above = row.above()
   boundary = holds.boundary(tree.menu_at(@menu().choices, above))
   (position, action) = if row.is_held { (boundary, "Released") } else { (boundary - 1, "Held") }
   menu = @menu().with_hold(row.place, not row.is_held)

@@ -1,5 +1,4 @@
 // The menus that the manager ticks, to say where a choice belongs.
-import unicode
 import ./lists { MenuName }
 import ./menu { Menu }
 import ./timing { Row }
@@ -22,10 +21,10 @@ pub fn Checklist.new(menu: Menu, rows: [Row], row: Row) -> Checklist {
   var offers: List<Offer> = [Offer { name: :main, title: timing.main_title }]
   for each in rows {
     is_inside = each.place.first_items(row.place.size) == row.place
-    if each.is_reason or each.is_more_options() or is_inside { continue }
+    if each.is_reason or is_inside { continue }
+    name = lists.name_of(each.name) else continue
 
     // A design that was edited by hand may have two submenus with one name.
-    name: MenuName = :submenu(unicode.name_key(each.name))
     if not offers.any(offer => offer.name == name) { offers.push(Offer { name, title: each.name }) }
   }
 

@@ -3,6 +3,9 @@ import ./prompt { Prompt }
 
 pub type Digit = Int where 0 <= it <= 9
 
+// Writes the digits that a caller presses, as in "4-3".
+pub fn keys_text(digits: [Digit]) -> Text { digits.map(digit => "{digit}").join("-") }
+
 // A digit that does the same in every menu, such as 0 for an agent.
 pub data Reserved { digit: Digit, prompt: Prompt }
 

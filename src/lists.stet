@@ -51,11 +51,16 @@ pub spec fn are_alike(one: [Choice], other: [Choice]) -> Bool {
   one.size == other.size and every i in 0..one.size { is_alike(one[i], other[i]) }
 }
 
+// Returns the name that lists have for a submenu, or none for a "more options".
+pub fn name_of(submenu: Str) -> MenuName? {
+  if more_options.is_its_name(submenu) { none } else { :submenu(unicode.name_key(submenu)) }
+}
+
 // Returns the menu that a submenu's choices count as being in, if the submenu is in `outer`.
 pub fn name_inside(submenu: Text, outer: MenuName) -> MenuName {
   claim result == counts_as(submenu, outer)
 
-  if more_options.is_its_name(submenu) { outer } else { :submenu(unicode.name_key(submenu)) }
+  name_of(submenu) else outer
 }
 
 // Returns the menu that a choice at `place` counts as being in, if `choices` are in `outer`.
@@ -83,7 +88,7 @@ fn add_menus(edit above: List<MenuName>, choices: [Choice], place: [Size]) {
   if place.size <= 1 { return }
   submenu = choices[place[0]]
   :submenu(inner) = submenu.target else panic("a place only passes through submenus")
-  if not submenu.is_more_options() { above.push(:submenu(unicode.name_key(submenu.name))) }
+  if name_of(submenu.name) is some(name) { above.push(name) }
   add_menus(edit above, inner, place[1..])
 }
 
@@ -97,8 +102,7 @@ pub fn complete(edit choice: Choice, above: [MenuName]) {
   }
 
   own = above[above.size - 1]
-  is_more_options = choice.is_more_options()
-  if is_more_options {
+  if choice.is_more_options() {
     if not choice.belongs_in.is_empty() { choice.belongs_in = Frozen.of([]) }
   } else if choice.belongs_in.is_empty() {
     choice.belongs_in = Frozen.of(copy above)
@@ -107,8 +111,8 @@ pub fn complete(edit choice: Choice, above: [MenuName]) {
   }
 
   :submenu(inner) = edit choice.target else return
-  if is_more_options { return complete_all(edit inner, above) }
-  complete_all(edit inner, above + [:submenu(unicode.name_key(choice.name))])
+  inside = name_of(choice.name) else return complete_all(edit inner, above)
+  complete_all(edit inner, above + [inside])
 }
 
 pub fn complete_all(edit choices: List<Choice>, above: [MenuName]) {

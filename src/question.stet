@@ -1,6 +1,7 @@
 // The screen that asks before a later file is loaded, if that might spoil the design.
 import extra/term_ui as ui
 import extra/tui { Style }
+import ./keypad { keys_text }
 import ./later_file { Update }
 import ./prompt { Prompt, seconds }
 import ./revision { Override }
@@ -56,8 +57,7 @@ fn add_list(edit lines: List<Line>, heading: Str, items: [Text]) {
 // The keys tell apart two choices with one name.
 fn describe(override: Override) -> Text {
   row = override.row
-  keys = row.digits.map(digit => "{digit}").join("-")
-  "  {row.name} ({keys})\n"
+  "  {row.name} ({keys_text(row.digits)})\n"
     + "    Yours:  {quoted(row.prompt)}\n"
     + "    File's: {quoted(override.replacement)}"
 }

@@ -4,6 +4,7 @@ import extra/tui { Run, Style }
 import ./advice
 import ./app { App, nothing_to_suggest }
 import ./dialogs
+import ./keypad { keys_text }
 import ./prompt { seconds }
 import ./report { Report }
 import ./script_file { Consent }
@@ -177,7 +178,7 @@ fn waits_panel(report: Report) {
       ui.row(gap: 1, () => {
         ui.label("{seconds(row.wait)} s", style: strong)
         ui.label(row.name, width: :fill)
-        ui.label(row.digits.map(digit => "{digit}").join("-"), style: faint, width: :at_most(9))
+        ui.label(keys_text(row.digits), style: faint, width: :at_most(9))
       })
     }
   }))
