@@ -2,7 +2,6 @@
 // both, so a move up to the outer one is a *lift*: the choice takes the place of the inner one.
 part proofs/lifts
 
-import ./advice
 import ./holds
 import ./lists { MenuName }
 import ./timing
@@ -97,5 +96,5 @@ pub fn lift(edit choices: List<Choice>, from: [Size], to: [Size], take arrival: 
 
   :submenu(inner) = edit choices[to[0]].target else panic("a place only passes through submenus")
   lift(edit inner, from[1..], to[1..], arrival)
-  proof only_submenu_changes(old choices, choices, to[0])
+  proof timing.only_submenu_changes(old choices, choices, to[0])
 }

@@ -1,9 +1,7 @@
 // The order of one menu in which its callers listen least.
 part proofs/ordering
 
-import ./advice
 import ./holds
-import ./lifts
 import ./lists { MenuName }
 import ./timing
 import ./tree { Choice, Label }

@@ -1,4 +1,6 @@
 // How long callers listen, in tenths of a second.
+part proofs/timing
+
 import ./keypad { Digit }
 import ./lists { MenuName }
 import ./menu { Menu }

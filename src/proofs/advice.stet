@@ -83,27 +83,6 @@ proof fn opening_is_on_list(
   }
 }
 
-// A longer wait before a menu is heard once by each of its callers.
-pub proof fn delay_costs_each_caller(choices: [Choice], heard: Int, delay: Int) {
-  claim timing.listening(choices, heard + delay)
-    == timing.listening(choices, heard) + tree.calls_in_menu(choices) * delay
-
-  if not choices.is_empty() {
-    wait = heard + choices[0].prompt.length
-    if choices[0].target is :submenu(inner) { delay_costs_each_caller(inner, wait, delay) }
-    delay_costs_each_caller(choices[1..], wait, delay)
-  }
-}
-
-pub proof fn listening_splits(first: [Choice], second: [Choice], heard: Int) {
-  claim timing.listening(first + second, heard)
-    == timing.listening(first, heard) + timing.listening(second, heard + timing.length_of(first))
-
-  if not first.is_empty() {
-    listening_splits(first[1..], second, heard + first[0].prompt.length)
-  }
-}
-
 // Inserting a choice adds the opening's cost, and an amount that's the same for every opening.
 proof fn insertion_adds_cost(
   before: [Choice],
@@ -126,15 +105,15 @@ proof fn insertion_adds_cost(
   at = place[0]
   earlier = timing.length_of(before[..at])
   if place.size == 1 {
-    listening_splits(before[..at], before[at..], heard)
-    listening_splits(before[..at], [choice] + before[at..], heard)
-    listening_splits([choice], before[at..], heard + earlier)
-    delay_costs_each_caller(before[at..], heard + earlier, choice.prompt.length)
-    delay_costs_each_caller([choice], heard, earlier)
+    timing.listening_splits(before[..at], before[at..], heard)
+    timing.listening_splits(before[..at], [choice] + before[at..], heard)
+    timing.listening_splits([choice], before[at..], heard + earlier)
+    timing.delay_costs_each_caller(before[at..], heard + earlier, choice.prompt.length)
+    timing.delay_costs_each_caller([choice], heard, earlier)
   } else if before[at].target is :submenu(inner) and after[at].target is :submenu(grown) {
     through = earlier + before[at].prompt.length
-    listening_splits(before[..at], before[at..], heard)
-    listening_splits(before[..at], after[at..], heard)
+    timing.listening_splits(before[..at], before[at..], heard)
+    timing.listening_splits(before[..at], after[at..], heard)
     insertion_adds_cost(
       inner,
       place[1..],
@@ -145,7 +124,7 @@ proof fn insertion_adds_cost(
       grown,
       heard + through,
     )
-    delay_costs_each_caller([choice], heard, through)
+    timing.delay_costs_each_caller([choice], heard, through)
   }
 }
 
@@ -219,6 +198,6 @@ proof fn lift_saves(menu: Menu, move: Move, choice: Choice, after: Menu) {
   claim saved(menu, after)
     == tree.calls_for(choice) * lifts.skipped(menu.choices, move.from, move.to.size)
 
-  delay_costs_each_caller(menu.choices, 0, menu.greeting?.length else 0)
-  delay_costs_each_caller(after.choices, 0, menu.greeting?.length else 0)
+  timing.delay_costs_each_caller(menu.choices, 0, menu.greeting?.length else 0)
+  timing.delay_costs_each_caller(after.choices, 0, menu.greeting?.length else 0)
 }

@@ -33,25 +33,8 @@ proof fn wrappers_add_only_prompts(choices: [Choice], place: [Size], choice: Cho
 
   if place.size > 1 {
     wrappers_add_only_prompts(tree.under(choices[0]), place[1..], choice)
-    advice.delay_costs_each_caller(tree.under(choices[0]), 0, choices[0].prompt.length)
+    timing.delay_costs_each_caller(tree.under(choices[0]), 0, choices[0].prompt.length)
   }
-}
-
-// If a submenu keeps its prompt and its calls, its menu saves just what's saved inside it.
-pub proof fn only_submenu_changes(before: [Choice], after: [Choice], at: Size) {
-  require at < before.size, after.size == before.size
-  require after[..at] == before[..at], after[at + 1..] == before[at + 1..]
-  require after[at].prompt == before[at].prompt
-  require before[at].target is :submenu(_), after[at].target is :submenu(_)
-  require tree.calls_in_menu(tree.under(before[at])) == tree.calls_in_menu(tree.under(after[at]))
-  claim timing.listening(before, 0) - timing.listening(after, 0)
-    == timing.listening(tree.under(before[at]), 0) - timing.listening(tree.under(after[at]), 0)
-
-  spec wait = timing.length_of(before[..at]) + before[at].prompt.length
-  advice.listening_splits(before[..at], before[at..], 0)
-  advice.listening_splits(before[..at], after[at..], 0)
-  advice.delay_costs_each_caller(tree.under(before[at]), 0, wait)
-  advice.delay_costs_each_caller(tree.under(after[at]), 0, wait)
 }
 
 pub proof fn higher_skips_more(choices: [Choice], place: [Size], high: Int, low: Int) {

@@ -70,11 +70,11 @@ proof fn moving_to_front_saves(block: [Choice], choice: Choice, rest: [Choice], 
     == tree.calls_for(choice) * timing.length_of(block)
       - tree.calls_in_menu(block) * choice.prompt.length
 
-  advice.listening_splits(block + [choice], rest, heard)
-  advice.listening_splits(block, [choice], heard)
-  advice.listening_splits(block, rest, heard + choice.prompt.length)
-  advice.delay_costs_each_caller(block, heard, choice.prompt.length)
-  advice.delay_costs_each_caller([choice], heard, timing.length_of(block))
+  timing.listening_splits(block + [choice], rest, heard)
+  timing.listening_splits(block, [choice], heard)
+  timing.listening_splits(block, rest, heard + choice.prompt.length)
+  timing.delay_costs_each_caller(block, heard, choice.prompt.length)
+  timing.delay_costs_each_caller([choice], heard, timing.length_of(block))
 }
 
 // Any order becomes the sorted one by bringing each choice to the front in turn, at no cost.
@@ -109,7 +109,7 @@ proof fn sorted_is_best_at(before: [Choice], place: [Size], sorted: [Choice], ot
     )
     sorting_keeps_rules(tree.under(before[at]), place[1..], tree.under(sorted[at]))
     sorting_keeps_rules(tree.under(before[at]), place[1..], tree.under(other[at]))
-    lifts.only_submenu_changes(other, sorted, at)
+    timing.only_submenu_changes(other, sorted, at)
   } else {
     sorted_is_best(sorted, other, 0)
   }
@@ -124,8 +124,8 @@ pub proof fn sorting_saves_most(before: [Choice], place: [Size], after: [Choice]
   claim saving >= 0 and (saving == 0) == is_best(before, place)
 
   sorting_keeps_rules(before, place, after)
-  advice.delay_costs_each_caller(before, 0, heard)
-  advice.delay_costs_each_caller(after, 0, heard)
+  timing.delay_costs_each_caller(before, 0, heard)
+  timing.delay_costs_each_caller(after, 0, heard)
   sorted_is_best_at(before, place, after, before)
 
   // So if sorting saves nothing, no other order would have.
