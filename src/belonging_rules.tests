@@ -117,8 +117,8 @@ fn check_step(before: [Row], selected: Row, step: Step, ticked: MenuName?, state
   }
 
   for at, row in after {
-    above = row.above()
-    later = after[at..].filter(other => other.above() == above)
+    above = row.place[..row.place.size - 1]
+    later = after[at..].filter(other => other.place[..other.place.size - 1] == above)
     expect not row.is_held or later.all(other => other.is_held)
   }
 }

@@ -79,7 +79,7 @@ test "the best order is the one found by timing them all" (
 ) {
   menu = limited(grown(steps), limits)
   for row in timing.outline(menu) {
-    above = row.above()
+    above = row.place[..row.place.size - 1]
     position = row.place[above.size]
     (order, best) = model_best(menu, above)
     expect menu.in_best_order(above) == best and best.in_best_order(above) == best
