@@ -1,4 +1,4 @@
-import ./samples {
+import ./testing/samples {
   Growth, Limit, Pick, carrier, grown, held, limited, menu_of, reason, sketch, submenu,
 }
 

@@ -1,11 +1,11 @@
 // These tests tick, hold and take suggestions in whole copies of the program.
 import server/scenarios { HostProcess, read_file, write_file }
 import ./main as program
-import ./running {
+import ./testing/driver {
   design_on_disk, down, example, home, load, names_in, press, press_on, quit, screen, shows,
   shows_total, start, with_example,
 }
-import ./samples { sketch }
+import ./testing/samples { sketch }
 import ./timing { Row }
 
 // The program saved this from example.csv, before there were lists or holds.

@@ -6,7 +6,7 @@ import ./design { Design }
 import ./form { Form }
 import ./lists { MenuName }
 import ./later_file
-import ./samples { Growth, Pick, grown }
+import ./testing/samples { Growth, Pick, grown }
 import ./saved
 import ./sheet
 import ./timing { Row }

@@ -1,6 +1,6 @@
 import ./menu { Move }
 import ./prompt { Prompt }
-import ./samples { Growth, Pick, carrier, grown, menu_of, reason, submenu }
+import ./testing/samples { Growth, Pick, carrier, grown, menu_of, reason, submenu }
 import ./tree
 
 fn recorded_carrier() -> Design {

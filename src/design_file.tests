@@ -2,8 +2,8 @@
 import sim
 import server/scenarios { read_file, start_command, wait, write_file }
 import ./main as program
-import ./running { change_files, press, quit, shows_total, start, with_example }
-import ./samples { sketch }
+import ./testing/driver { change_files, press, quit, shows_total, start, with_example }
+import ./testing/samples { sketch }
 
 fn menu_on_disk() -> Text {
   sketch(saved.decode(read_file("menu.json") else panic("it's gone")).menu.choices)

@@ -1,5 +1,5 @@
 import ./menu { Menu, Move }
-import ./samples { four_free, held, menu_of, prompt_for, reason, sketch, submenu }
+import ./testing/samples { four_free, held, menu_of, prompt_for, reason, sketch, submenu }
 
 fn plain(name: Str) -> Choice { reason(name, 10, 1) }
 

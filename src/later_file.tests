@@ -1,7 +1,7 @@
 import ./first_file
 import ./memory { Given }
 import ./menu { Move }
-import ./samples { Few, Growth, Limit, Pick, Short, grown, sketch }
+import ./testing/samples { Few, Growth, Limit, Pick, Short, grown, sketch }
 import ./advice
 import ./tree { Choice }
 

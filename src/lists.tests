@@ -1,5 +1,5 @@
 import ./menu { Menu, Move }
-import ./samples { list_of, menu_of, prompt_for, reason, submenu }
+import ./testing/samples { list_of, menu_of, prompt_for, reason, submenu }
 
 fn plain(name: Str) -> Choice { reason(name, 10, 1) }
 

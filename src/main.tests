@@ -2,7 +2,7 @@
 import sockets { FakeSignals }
 import system { FakeDisk, FakeEnv, FakeLog, FakeStdin, FakeStdout }
 import unix { FakeTerminal }
-import ./samples { sketch }
+import ./testing/samples { sketch }
 
 const reasons = "name,calls,seconds\nsales,10,5\noutages,100,2\n"
 

@@ -1,4 +1,4 @@
-import ./samples {
+import ./testing/samples {
   Growth, Pick, carrier, four_free, grown, menu_of, prompt_for, reason, sketch, submenu,
   with_starting_lists,
 }

@@ -1,5 +1,5 @@
 import ./menu { Menu }
-import ./samples { Growth, Limit, grown, held, limited, menu_of, reason, sketch, submenu }
+import ./testing/samples { Growth, Limit, grown, held, limited, menu_of, reason, sketch, submenu }
 import ./timing
 
 fn best_order(choices: [Choice], place: [Size] = []) -> Text {

@@ -1,8 +1,8 @@
 // These tests load files that have a "more options" row into whole copies of the program.
 import server/scenarios
 import ./main as program
-import ./running { design_on_disk, load, quit, shows, shows_total }
-import ./samples { list_of, sketch }
+import ./testing/driver { design_on_disk, load, quit, shows, shows_total }
+import ./testing/samples { list_of, sketch }
 import ./timing { Row }
 
 fn saved_sketch() -> Text { sketch(design_on_disk().menu.choices) }

@@ -1,6 +1,6 @@
 import ./design { Design }
 import ./first_file
-import ./samples { Short }
+import ./testing/samples { Short }
 import ./sheet
 
 // Returns the list's rows on a screen of 80 by 24, without their borders and spaces.

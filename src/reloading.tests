@@ -4,11 +4,11 @@ import ./design { Design }
 import ./main as program
 import ./menu
 import ./prompt { Length, Prompt }
-import ./running {
+import ./testing/driver {
   change_design, design_on_disk, down, example, load, names_in, press, press_on, quit, screen,
   shows, shows_total, start, with_example,
 }
-import ./samples { Few, Pick }
+import ./testing/samples { Few, Pick }
 import ./saved
 import ./timing { Row }
 

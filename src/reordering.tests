@@ -1,7 +1,7 @@
 // These tests put menus in their best order in whole copies of the program.
 import server/scenarios { HostProcess, read_file }
 import ./main as program
-import ./running {
+import ./testing/driver {
   design_on_disk, down, load, names_in, press, press_on, quit, shows, shows_total, start,
   with_example,
 }

@@ -1,4 +1,4 @@
-import ./samples { Growth, Limit, carrier, grown, limited }
+import ./testing/samples { Growth, Limit, carrier, grown, limited }
 
 fn carrier_json() -> Text { encode(Design { menu: carrier(), recorded: Set() }) }
 

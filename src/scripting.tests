@@ -3,7 +3,7 @@ import file_details
 import io
 import server/scenarios { HostProcess, read_file, read_file_bytes, wait, write_file }
 import ./main as program
-import ./running {
+import ./testing/driver {
   change_design, change_files, design_on_disk, example, home, press, press_on, quit, shows,
   shows_total, start, with_example,
 }

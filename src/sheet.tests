@@ -1,4 +1,4 @@
-import ./samples { Pick }
+import ./testing/samples { Pick }
 
 const header = "kind,name,calls,seconds,menu,digit,recorded\n"
 

@@ -1,4 +1,4 @@
-import ./samples { carrier, menu_of, reason, submenu }
+import ./testing/samples { carrier, menu_of, reason, submenu }
 
 test "digits follow the spoken order, and skip the reserved ones" {
   expect outline(carrier()).map(row => "{row.name} {row.digits}")

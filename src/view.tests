@@ -3,8 +3,10 @@ import ./design { Design }
 import ./first_file
 import ./later_file
 import ./menu { Menu }
-import ./running { example }
-import ./samples { Growth, Limit, Pick, carrier, grown, limited, menu_of, reason, sketch, submenu }
+import ./testing/driver { example }
+import ./testing/samples {
+  Growth, Limit, Pick, carrier, grown, limited, menu_of, reason, sketch, submenu,
+}
 import ./sheet
 import ./timing
 import ./tree

@@ -2,13 +2,13 @@
 import io
 import extra/tui
 import server/scenarios { HostProcess, read_file, start_command, wait, write_file }
-import ./design { Design }
-import ./main as program
-import ./prompt
-import ./saved
-import ./timing
+import ../design { Design }
+import ../main as program
+import ../prompt
+import ../saved
+import ../timing
 
-pub const example: Str = embed "../example.csv"
+pub const example: Str = embed "../../example.csv"
 
 pub const down = "\x1b[B"
 pub const home = "\x1b[H"

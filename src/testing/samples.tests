@@ -1,11 +1,11 @@
 // Menus for the other tests.
-import ./advice
-import ./checklist { Checklist }
-import ./keypad { Digit, Keypad, Reserved }
-import ./menu { Menu }
-import ./prompt { Length, Prompt }
-import ./timing
-import ./tree { Calls, Choice }
+import ../advice
+import ../checklist { Checklist }
+import ../keypad { Digit, Keypad, Reserved }
+import ../menu { Menu }
+import ../prompt { Length, Prompt }
+import ../timing
+import ../tree { Calls, Choice }
 
 pub fn prompt_for(name: Str, length: Length) -> Prompt { Prompt { words: "For {name}", length } }
 
