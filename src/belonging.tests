@@ -1,27 +1,14 @@
 // These tests tick, hold and take suggestions in whole copies of the program.
-import server/scenarios { HostProcess, read_file, write_file }
-import ./main as program
+import server/scenarios { read_file, write_file }
 import ./testing/driver {
-  design_on_disk, down, example, home, load, names_in, press, press_on, quit, screen, shows,
-  shows_total, start, with_example,
+  best_saves, load, names_in, press, press_on, quit, saved_list, saved_row, saved_sketch, screen,
+  shows, shows_total, start, with_empty_disk, with_example,
 }
-import ./testing/samples { sketch }
-import ./timing { Row }
+import ./testing/keys { down, end_key, escape, home }
+import ./testing/samples { example }
 
 // The program saved this from example.csv, before there were lists or holds.
 const design_without_lists: Str = embed "../test/design_without_lists.json"
-
-const end = "\x1b[F"
-
-fn saved_row(name: Str) -> Row {
-  timing.outline(design_on_disk().menu).first_where(row => row.name == name)
-    else panic("there's no {name}")
-}
-
-fn list_of(name: Str) -> Text { samples.list_of(design_on_disk().menu, name) }
-fn saved_sketch() -> Text { sketch(design_on_disk().menu.choices) }
-
-fn best_saves(app: HostProcess, saving: Str) -> Bool { shows(app, "Saves {saving} s a month") }
 
 test "ten best moves keep billing and technical support, until I tick another menu" with scenarios {
   with_example(() => {
@@ -58,7 +45,7 @@ test "unticking a menu changes the best move, and is undone, redone and saved" w
 
     press(app, "{home} ")
     expect shows(app, "[ ] Main menu")
-    press(app, "\x1b")
+    press(app, escape)
     expect best_saves(app, "409,300.0")
 
     press(app, "p \r")
@@ -86,9 +73,9 @@ test "m marks the menus that are off the list, and the one that I pick joins it"
     billing = lines.find_where(line => line.contains("billing")) else panic("it's offered")
     press(app, "{down.repeat(billing)}\r")
     expect saved_row("store hours").digits == [4, 5] and shows_total(app, "1,839,525.0")
-    expect list_of("store hours") == "billing, main"
+    expect saved_list("store hours") == "billing, main"
     press(app, "u")
-    expect list_of("store hours") == "main"
+    expect saved_list("store hours") == "main"
   })
 }
 
@@ -100,9 +87,9 @@ test "a held choice stays last, until nesting passes its hold on" with scenarios
     expect best_saves(app, "290,800.0")
     press(app, "s")
     expect shows(app, "Moves that save time") and not shows(app, "new customers to key")
-    press(app, end)
+    press(app, end_key)
     expect not shows(app, "new customers to key")
-    press(app, "\x1b")
+    press(app, escape)
 
     for (name, key) in [("new customers", "["), ("lost phones", "]")] {
       press(app, "r")  // This only replaces the message.
@@ -112,7 +99,7 @@ test "a held choice stays last, until nesting passes its hold on" with scenarios
 
     press_on(app, "new customers", "nsales\t\t2\r")
     expect saved_sketch().ends_with(" *sales(new customers)") and shows_total(app, "1,559,925.0")
-    press(app, "s{end}")
+    press(app, "s{end_key}")
     expect shows(app, "new customers to key 7 of the main menu 4,200.0")
   })
 }
@@ -145,12 +132,12 @@ test "a later file's reasons go ahead of a held one, which goes into more option
     expect shows_total(app, "1,624,125.0")
     expect saved_sketch().ends_with(" esim *more options(ports *new customers)")
     expect saved_row("esim").digits == [7] and saved_row("new customers").digits == [8, 2]
-    expect list_of("ports") == "main"
+    expect saved_list("ports") == "main"
   })
 }
 
 test "with no menus, suggestions use more options but leave it last" with scenarios {
-  scenarios.run(program.main, autostart: false, () => {
+  with_empty_disk(() => {
     app = load("name,calls,seconds\n" + List.filled_by(12, i => "r{i + 1},{i + 1}00,2\n").join(""))
     expect shows_total(app, "138,250.0") and shows(app, "0 more options held")
     expect best_saves(app, "12,950.0")
@@ -162,7 +149,7 @@ test "with no menus, suggestions use more options but leave it last" with scenar
 }
 
 test "an older design opens with starting lists and no holds" with scenarios {
-  scenarios.run(program.main, autostart: false, () => {
+  with_empty_disk(() => {
     write_file("menu.json", design_without_lists)
     app = start("menu.json")
     press_on(app, "roaming passes", "p")

@@ -4,11 +4,11 @@ import ./app { App }
 import ./checklist { Checklist }
 import ./design { Design }
 import ./form { Form }
-import ./lists { MenuName }
 import ./later_file
-import ./testing/samples { Growth, Pick, grown }
+import ./lists { MenuName }
 import ./saved
 import ./sheet
+import ./testing/samples { Growth, Pick, grown }
 import ./timing { Row }
 
 // There are few names, so that submenus are often made again.
@@ -127,7 +127,7 @@ test "each change does to lists and holds just what the rules say" (
   growth: List<Growth>,
   steps: List<(Pick, Step)>,
 ) {
-  var state = App.new(Design { menu: grown(growth.first_items(8)), recorded: Set() })
+  var state = App.new(Design { menu: grown(growth.first_items(8)) })
   for number, (pick, step) in steps.first_items(25) {
     state.close_dialog()
     state.selected = pick % state.report.rows.size

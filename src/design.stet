@@ -9,7 +9,7 @@ import ./timing
 // kept, in case a choice moves back.
 pub data Design {
   menu: Menu,
-  recorded: Set<Text>,
+  recorded: Set<Text> = Set(),
   // The last script that was written is *waiting* until it's marked as recorded.
   waiting_lines: List<Text> = [],
   memory: Memory = Memory {},

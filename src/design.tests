@@ -1,19 +1,15 @@
 import ./menu { Move }
 import ./prompt { Prompt }
-import ./testing/samples { Growth, Pick, carrier, grown, menu_of, reason, submenu }
+import ./testing/samples {
+  Growth, Pick, carrier, grown, lines_to_record, menu_of, reason, recorded_carrier, submenu,
+}
 import ./tree
 
-fn recorded_carrier() -> Design {
-  Design { menu: carrier(), recorded: Set() }.with_script_waiting().with_script_recorded()
-}
-
-fn lines_for(menu: Menu) -> List<Text> {
-  Design { ..recorded_carrier(), menu }.to_record().map(line => line.text)
-}
+fn lines_for(menu: Menu) -> List<Text> { lines_to_record(Design { ..recorded_carrier(), menu }) }
 
 test "a new menu needs its greeting, its choices and its reserved digits" {
-  design = Design { menu: menu_of([reason("a", 10, 1)]), recorded: Set() }
-  expect design.to_record().map(line => line.text).first_items(3)
+  design = Design { menu: menu_of([reason("a", 10, 1)]) }
+  expect lines_to_record(design).first_items(3)
     == ["Welcome.", "For a, press 1.", "For desk 2, press 2."]
   expect design.to_record().size == 8
 }
@@ -51,8 +47,7 @@ test "a change after the script was written still needs recording" {
   swapped = Design { ..recorded_carrier(), menu: carrier().moved(Move { from: [1], to: [0] }) }
   later = swapped.menu.moved(Move { from: [1], to: [2] })
   design = Design { ..swapped.with_script_waiting(), menu: later }.with_script_recorded()
-  expect design.to_record().map(line => line.text)
-    == ["For outages, press 3.", "For sales, press 4."]
+  expect lines_to_record(design) == ["For outages, press 3.", "For sales, press 4."]
 }
 
 test "the script says where each line is heard, and how long it should take" {

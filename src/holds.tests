@@ -1,7 +1,5 @@
 import ./menu { Menu, Move }
-import ./testing/samples { four_free, held, menu_of, prompt_for, reason, sketch, submenu }
-
-fn plain(name: Str) -> Choice { reason(name, 10, 1) }
+import ./testing/samples { four_free, held, menu_of, plain, prompt_for, sketch, submenu }
 
 fn two_held() -> Menu {
   menu_of([plain("a"), plain("b"), held(plain("c")), held(plain("d"))])

@@ -1,8 +1,10 @@
+import ./advice
 import ./first_file
 import ./memory { Given }
 import ./menu { Move }
-import ./testing/samples { Few, Growth, Limit, Pick, Short, grown, sketch }
-import ./advice
+import ./testing/samples {
+  Few, Growth, Limit, Pick, Short, grown, limited, lines_to_record, list_of, reason, sketch,
+}
 import ./tree { Choice }
 
 const header = "kind,name,calls,seconds,menu,digit,recorded,words\n"
@@ -20,7 +22,6 @@ const today = """
 
 fn load(rows: Str) -> Design { first_file.new_design(sheet.parse(header + rows)) }
 fn reload(design: Design, rows: Str) -> Update { update(design, sheet.parse(header + rows)) }
-fn lines_to_record(design: Design) -> List<Text> { design.to_record().map(line => line.text) }
 
 // This leaves 1, 2 and 3 free.
 fn seven_reserved() -> Text {
@@ -116,7 +117,7 @@ test "next month's counts go to the reasons wherever they've been moved" {
   next = reload(moved, today.replace("payments,300,2.5", "Payments,500,3"))
   expect sketch(next.design.menu.choices) == "payments sales billing(refunds) outages"
   belongs_in = moved.menu.choices[0].belongs_in
-  expect next.design.menu.choices[0] == Choice { ..samples.reason("payments", 30, 500), belongs_in }
+  expect next.design.menu.choices[0] == Choice { ..reason("payments", 30, 500), belongs_in }
   expect next.added.is_empty() and next.unlisted.is_empty()
 }
 
@@ -195,7 +196,7 @@ test "a later file's choices get their starting lists, and the others keep their
   design = Design { ..first, menu: first.menu.moved(Move { from: [0], to: [0, 0] }).dissolved([0]) }
   rows = "menu,Billing,,3,,,,\nmenu,cards,,2,Billing,,,\n,visa,1,2,cards,,,\n,sales,1,5,,,,\n"
   menu = reload(design, rows).design.menu
-  expect ["Billing", "cards", "visa", "sales", "outages"].map(name => samples.list_of(menu, name))
+  expect ["Billing", "cards", "visa", "sales", "outages"].map(name => list_of(menu, name))
     == ["main", "billing, main", "billing, cards, main", "billing, main", "main"]
 }
 
@@ -386,7 +387,7 @@ test "each new choice is in the menu that its file gives it, or that menu's own 
   var design = load(rows_drawn(first))
   check_new_choices([], design.menu, sheet.parse(header + rows_drawn(first)))
   for (changes, dissolved, drawn) in months.first_items(4) {
-    design.menu = samples.limited(design.menu, changes)
+    design.menu = limited(design.menu, changes)
     if timing.outline(design.menu).get(dissolved) is some(row) and not row.is_reason {
       design.menu = design.menu.dissolved(row.place) catch _ { design.menu }
     }

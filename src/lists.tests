@@ -1,7 +1,5 @@
 import ./menu { Menu, Move }
-import ./testing/samples { list_of, menu_of, prompt_for, reason, submenu }
-
-fn plain(name: Str) -> Choice { reason(name, 10, 1) }
+import ./testing/samples { list_of, menu_of, plain, prompt_for, submenu }
 
 fn sample() -> Menu {
   menu_of([

@@ -2,7 +2,7 @@
 import sockets { FakeSignals }
 import system { FakeDisk, FakeEnv, FakeLog, FakeStdin, FakeStdout }
 import unix { FakeTerminal }
-import ./testing/samples { sketch }
+import ./testing/samples { lines_to_record, sketch }
 
 const reasons = "name,calls,seconds\nsales,10,5\noutages,100,2\n"
 
@@ -86,8 +86,7 @@ test "a column of notes, or one with no heading, is ignored" {
   ])
   Stdin.after(1s, "q")
   expect main() == 0 and Stdout.out.contains("550.0 s")
-  expect saved.decode(io.read("menu.json")).to_record().map(line => line.text)
-    == ["For refunds, press 2."]
+  expect lines_to_record(saved.decode(io.read("menu.json"))) == ["For refunds, press 2."]
 }
 
 test "a new design needs reasons" {

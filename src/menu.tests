@@ -1,9 +1,9 @@
+import ./advice
 import ./testing/samples {
-  Growth, Pick, carrier, four_free, grown, menu_of, prompt_for, reason, sketch, submenu,
+  Growth, Pick, carrier, four_free, grown, menu_of, picked_row, prompt_for, reason, sketch, submenu,
   with_starting_lists,
 }
 import ./timing
-import ./advice
 
 test "a menu has from one choice to as many as there are free digits" {
   size = each(0..=5)
@@ -57,11 +57,6 @@ test "a reason's prompt and calls change in place" {
 }
 
 fn spoken_names(menu: Menu) -> List<Text> { timing.outline(menu).map(row => row.name) }
-
-fn picked_row(menu: Menu, pick: Pick) -> timing.Row {
-  rows = timing.outline(menu)
-  rows[pick % rows.size]
-}
 
 test "nesting and dissolving leave the other choices in order" (steps: List<Growth>, pick: Pick) {
   menu = grown(steps)

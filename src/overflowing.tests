@@ -1,11 +1,10 @@
 // These tests load files that have a "more options" row into whole copies of the program.
 import server/scenarios
-import ./main as program
-import ./testing/driver { design_on_disk, load, quit, shows, shows_total }
-import ./testing/samples { list_of, sketch }
-import ./timing { Row }
-
-fn saved_sketch() -> Text { sketch(design_on_disk().menu.choices) }
+import ./testing/driver {
+  load, quit, saved_design, saved_list, saved_row, saved_sketch, shows, shows_total,
+  with_empty_disk,
+}
+import ./testing/samples { lines_to_record }
 
 fn numbered(count: Size, row: fn(Int) -> Text) -> Text {
   List.filled_by(count, i => row(i + 1)).join("")
@@ -26,18 +25,18 @@ const own_more_options = """
 const with_own_more_options = "r1 r2 r3 r4 r5 r6 r7 more options(careers store hours r8)"
 
 test "an overfull menu's own more options is its only one" with scenarios {
-  scenarios.run(program.main, autostart: false, () => {
+  with_empty_disk(() => {
     app = load(full_menu() + own_more_options)
     expect saved_sketch() == with_own_more_options and shows_total(app, "44,200.0")
 
-    lines = design_on_disk().to_record().map(line => line.text)
+    lines = lines_to_record(saved_design())
     expect lines.size == 9 and lines.has("For anything else, press 8.")
     expect not lines.any(line => line.contains("For more options"))
   })
 }
 
 test "so is the one that a later file adds to a full menu" with scenarios {
-  scenarios.run(program.main, autostart: false, () => {
+  with_empty_disk(() => {
     first = load(full_menu())
     expect shows_total(first, "10,800.0")
     quit(first)
@@ -50,13 +49,8 @@ test "so is the one that a later file adds to a full menu" with scenarios {
 
 const header = "kind,name,calls,seconds,menu,words\n"
 
-fn row_of(name: Str) -> Row {
-  timing.outline(design_on_disk().menu).first_where(row => row.name == name)
-    else panic("there's no {name}")
-}
-
 test "a later file's more options is the one in the menu that its row names" with scenarios {
-  scenarios.run(program.main, autostart: false, () => {
+  with_empty_disk(() => {
     sheet = header
       + "menu,billing,,3,,\n"
       + numbered(11, number => "reason,bill {number},100,3,billing,\n")
@@ -66,16 +60,15 @@ test "a later file's more options is the one in the menu that its row names" wit
     quit(first)
 
     later = load(sheet + "reason,store hours,1000,3,more options,\n")
-    expect row_of("store hours").digits == [2, 2] and row_of("store hours").wait == 130
-    expect list_of(design_on_disk().menu, "store hours") == "main"
-      and shows_total(later, "37,100.0")
+    expect saved_row("store hours").digits == [2, 2] and saved_row("store hours").wait == 130
+    expect saved_list("store hours") == "main" and shows_total(later, "37,100.0")
     expect saved_sketch()
       .ends_with("*more options(bill 10 bill 11)) more options(careers store hours)")
   })
 }
 
 test "if that menu has none, it gets one" with scenarios {
-  scenarios.run(program.main, autostart: false, () => {
+  with_empty_disk(() => {
     sheet = header
       + "menu,billing,,3,,\nreason,refunds,100,3,billing,\n"
       + numbered(10, number => "reason,r{number},100,3,,\n")
@@ -87,7 +80,7 @@ test "if that menu has none, it gets one" with scenarios {
       load(sheet + "menu,more options,,2.5,billing,\nreason,paper bills,1000,3,more options,\n")
     expect saved_sketch()
       == "billing(refunds more options(paper bills)) r1 r2 r3 r4 r5 r6 r7 r8 *more options(r9 r10)"
-    expect row_of("paper bills").digits == [1, 2, 1] and row_of("paper bills").wait == 115
+    expect saved_row("paper bills").digits == [1, 2, 1] and saved_row("paper bills").wait == 115
     expect shows_total(later, "32,100.0")
   })
 }

@@ -1,7 +1,7 @@
 import ./design { Design }
 import ./first_file
-import ./testing/samples { Short }
 import ./sheet
+import ./testing/samples { Short }
 
 // Returns the list's rows on a screen of 80 by 24, without their borders and spaces.
 fn visible_rows(edit session: ui.Session, update: Update) -> List<Text> {
@@ -34,7 +34,7 @@ fn long_text(start: Str, size: Short, gap: Str) -> Text {
 fn update_for(before: [Text], after: [Text]) -> Update {
   header = "name,calls,seconds,words\n"
   menu = first_file.new_design(sheet.parse(header + before.join("\n"))).menu
-  later_file.update(Design { menu, recorded: Set() }, sheet.parse(header + after.join("\n")))
+  later_file.update(Design { menu }, sheet.parse(header + after.join("\n")))
 }
 
 test "all of my prompts and the file's can be read, however long" {

@@ -1,21 +1,19 @@
 // These tests load later files into whole copies of the program, and read its screen.
 import server/scenarios { HostProcess, read_file, write_file }
 import ./design { Design }
-import ./main as program
 import ./menu
 import ./prompt { Length, Prompt }
-import ./testing/driver {
-  change_design, design_on_disk, down, example, load, names_in, press, press_on, quit, screen,
-  shows, shows_total, start, with_example,
-}
-import ./testing/samples { Few, Pick }
 import ./saved
+import ./testing/driver {
+  change_design, load, names_in, press, press_on, quit, saved_design, saved_rows, saved_sketch,
+  shows, shows_total, start, with_empty_disk, with_example,
+}
+import ./testing/keys { clear_field, down }
+import ./testing/samples { Few, Pick, example, lines_to_record }
 import ./timing { Row }
 
 // The program saved this before it remembered prompts, from example.csv and then my edit.
 const design_without_memory: Str = embed "../test/design_without_memory.json"
-
-const clear_field = "\x15"
 
 fn edit_keys(row: Size, words: Str, seconds: Str) -> Text {
   "{down.repeat(row)}e{clear_field}{words}\t{clear_field}{seconds}\r"
@@ -23,15 +21,13 @@ fn edit_keys(row: Size, words: Str, seconds: Str) -> Text {
 
 fn make_my_edit() { change_design(edit_keys(0, "To join us", "2")) }
 
-fn lines_to_record() -> List<Text> { design_on_disk().to_record().map(line => line.text) }
-
 test "my prompt stays when the same sheet is loaded again" with scenarios {
   with_example(() => {
     make_my_edit()
     app = load(example)
     expect shows_total(app, "1,585,575.0")
-    expect screen(app).contains("Your prompts kept because their rows repeat: 1.")
-    expect lines_to_record() == ["To join us, press 1."]
+    expect shows(app, "Your prompts kept because their rows repeat: 1.")
+    expect lines_to_record(saved_design()) == ["To join us, press 1."]
   })
 }
 
@@ -39,7 +35,7 @@ test "a row with no words that repeats its length changes only the calls" with s
   with_example(() => {
     make_my_edit()
     expect shows_total(load("name,calls,seconds\nnew customers,3100,7.5\n"), "1,596,575.0")
-    expect lines_to_record() == ["To join us, press 1."]
+    expect lines_to_record(saved_design()) == ["To join us, press 1."]
   })
 }
 
@@ -60,7 +56,7 @@ test "my prompt for a submenu stays too" with scenarios {
 test "a prompt that isn't mine takes a new length with no question" with scenarios {
   with_example(() => {
     expect shows_total(load("name,calls,seconds\nupgrades,3400,4\n"), "1,803,675.0")
-    expect lines_to_record().is_empty()
+    expect lines_to_record(saved_design()).is_empty()
   })
 }
 
@@ -70,17 +66,17 @@ test "it asks before a file changes my prompt, until I agree" with scenarios {
   with_example(() => {
     make_my_edit()
     declined = load(reworded)
-    expect screen(declined).contains(`Yours: 2.0 s, "To join us"`)
-    expect screen(declined).contains(`File's: 6.0 s, "To become a customer"`)
+    expect shows(declined, `Yours: 2.0 s, "To join us"`)
+    expect shows(declined, `File's: 6.0 s, "To become a customer"`)
     press(declined, "n")
     expect shows_total(declined, "1,585,575.0")
     quit(declined)
 
     accepted = load(reworded)
-    expect screen(accepted).contains("Load this file?")
+    expect shows(accepted, "Load this file?")
     press(accepted, "y")
     expect shows_total(accepted, "1,777,575.0")
-    expect lines_to_record() == ["To become a customer, press 1."]
+    expect lines_to_record(saved_design()) == ["To become a customer, press 1."]
     quit(accepted)
 
     make_my_edit()
@@ -92,8 +88,8 @@ test "an older design's prompts are all mine, and it asks about those that diffe
   with_example(() => {
     write_file("menu.json", design_without_memory)
     app = load(example)
-    expect screen(app).contains("It would change 1 prompt of yours:")
-    expect screen(app).contains("new customers (1)")
+    expect shows(app, "It would change 1 prompt of yours:")
+    expect shows(app, "new customers (1)")
     press(app, "n")
     expect shows_total(app, "1,585,575.0")
     quit(app)
@@ -105,12 +101,12 @@ test "no other key answers, and what I do after declining is saved without the f
     with scenarios {
   with_example(() => {
     make_my_edit()
-    expected = design_on_disk()
+    expected = saved_design()
     app = load(reworded)
     press(app, "\r b]Yq")
     press(app, "n]q")
     expect app.exit_code() == 0
-    expect design_on_disk()
+    expect saved_design()
       == Design { ..expected, menu: expected.menu.moved(menu.Move { from: [0], to: [1] }) }
   })
 }
@@ -130,19 +126,19 @@ test "it asks before a respelled reason is counted twice" with scenarios {
   with_example(() => {
     respelled = example.replace("paying a bill", "pay a bill")
     stopped = load(respelled)
-    expect screen(stopped).contains("It would add 1 reason:")
-    expect screen(stopped).contains("│ pay a bill")
-    expect screen(stopped).contains("│ paying a bill: 15,800 calls")
+    expect shows(stopped, "It would add 1 reason:")
+    expect shows(stopped, "│ pay a bill")
+    expect shows(stopped, "│ paying a bill: 15,800 calls")
     stopped.type_text("\x03")
     expect stopped.wait_for_exit(5s) == 130
 
     opened = start("menu.json")
-    expect screen(opened).contains("48,000 callers listen for 1,849,575.0 s")
+    expect shows(opened, "48,000 callers listen for 1,849,575.0 s")
     quit(opened)
 
     accepted = load(respelled)
     press(accepted, "y")
-    expect screen(accepted).contains("63,800 callers listen for 2,560,575.0 s")
+    expect shows(accepted, "63,800 callers listen for 2,560,575.0 s")
   })
 }
 
@@ -157,7 +153,7 @@ test "a later file moves no choice, takes back no recording and keeps a reserved
     expect not shows(app, "Load this file?") and names_in("billing").has("refunds")
     expect shows_total(app, "1,853,575.0") and shows(app, "· 0 lines to record")
 
-    agent = design_on_disk().menu.keypad.reserved.first_where(each => each.digit == 0)
+    agent = saved_design().menu.keypad.reserved.first_where(each => each.digit == 0)
     expect agent?.prompt == Prompt { words: "To speak to an agent", length: 25 }
   })
 }
@@ -169,7 +165,8 @@ test "a renamed submenu is a new one, which gets only the new choices" with scen
     expect names_in("technical support") == ["voicemail", "travel", "no signal", "abroad"]
     expect names_in("travel") == ["roaming passes", "no signal abroad"]
     expect names_in("abroad") == ["esim"]
-    expect lines_to_record() == ["If you're traveling abroad, press 4.", "For esim, press 1."]
+    expect lines_to_record(saved_design())
+      == ["If you're traveling abroad, press 4.", "For esim, press 1."]
   })
 }
 
@@ -185,8 +182,7 @@ test "a reason that's split into a submenu of its name counts twice, until I set
     }
 
     press(app, "y")
-    expect samples.sketch(design_on_disk().menu.choices)
-      .ends_with(" lost phones lost phones(stolen mislaid)")
+    expect saved_sketch().ends_with(" lost phones lost phones(stolen mislaid)")
     expect shows(app, "52,800 callers listen for 2,076,375.0 s")
 
     press_on(app, "lost phones", "e\t\t{clear_field}0\r")
@@ -281,7 +277,7 @@ fn Model.prompt_after(self, row: Row, file: File) -> Prompt {
 }
 
 fn Model.remember(edit self, file: File, before: [Row]) {
-  after = rows_on_disk()
+  after = saved_rows()
   for id, line in file.rows() {
     @lengths[id] = line.length()
     is_new = after.any(row => id_of(row) == id) and not before.any(row => id_of(row) == id)
@@ -289,8 +285,6 @@ fn Model.remember(edit self, file: File, before: [Row]) {
     if line.words() is some(words) { @words[id] = words }
   }
 }
-
-fn rows_on_disk() -> List<Row> { timing.outline(design_on_disk().menu) }
 
 type Reply = yes | no | escape | interrupt | terminate | kill
 
@@ -310,7 +304,7 @@ fn decline(app: HostProcess, reply: Reply) {
 }
 
 fn check_load(edit model: Model, file: File, reply: Reply) {
-  before = rows_on_disk()
+  before = saved_rows()
   listed = file.rows()
   adds = listed.any((id, _) => id.0 and not before.any(row => id_of(row) == id))
   leaves_out = before.any(row => row.is_reason and not listed.has(id_of(row)))
@@ -318,7 +312,7 @@ fn check_load(edit model: Model, file: File, reply: Reply) {
   asks = (adds and leaves_out) or mine.any(row => model.prompt_after(row, file) != row.prompt)
   saved_before = read_file("menu.json")
   app = load(file.text())
-  expect screen(app).contains("Load this file?") == asks
+  expect shows(app, "Load this file?") == asks
   if asks and reply is not :yes {
     decline(app, reply)
     expect read_file("menu.json") == saved_before
@@ -327,10 +321,10 @@ fn check_load(edit model: Model, file: File, reply: Reply) {
 
   if asks { press(app, "y") }
   kept = mine.count(row => listed.get(id_of(row)) is some(line) and model.repeats(id_of(row), line))
-  expect screen(app).contains("rows repeat: {kept}.")
+  expect shows(app, "rows repeat: {kept}.")
   quit(app)
 
-  after = Map.of(rows_on_disk(), row => (id_of(row), row))
+  after = Map.of(saved_rows(), row => (id_of(row), row))
   for row in before {
     expect after.get(id_of(row))?.prompt == model.prompt_after(row, file)
   }
@@ -354,13 +348,13 @@ type Step =
 
 test "a later file asks and changes just what the model says" (first: File, steps: List<Step>)
     with scenarios {
-  scenarios.run(program.main, autostart: false, () => {
+  with_empty_disk(() => {
     var model = Model {}, latest = first
     quit(load(first.text()))
     model.remember(first, [])
     for step in steps.first_items(8) {
-      design = design_on_disk()
-      count = rows_on_disk().size
+      design = saved_design()
+      count = saved_rows().size
       match step {
         :revise(line) =>
           change_design(edit_keys(line.pick % count, line.words() else "", "{line.length() / 10}"))
@@ -371,7 +365,7 @@ test "a later file asks and changes just what the model says" (first: File, step
         :dissolve(pick) => change_design("{down.repeat(pick % count)}x")
         :record => change_design("vwvry\x1b")
         :age => {
-          write_file("menu.json", saved.encode(Design { menu: design.menu, recorded: Set() }))
+          write_file("menu.json", saved.encode(Design { menu: design.menu }))
           model = Model {}
         }
         :load(file, reply) => {

@@ -1,10 +1,10 @@
 // These tests put menus in their best order in whole copies of the program.
 import server/scenarios { HostProcess, read_file }
-import ./main as program
 import ./testing/driver {
-  design_on_disk, down, load, names_in, press, press_on, quit, shows, shows_total, start,
+  load, names_in, press, press_on, quit, saved_design, shows, shows_total, start, with_empty_disk,
   with_example,
 }
+import ./testing/keys { down }
 
 fn order_of(title: Str) -> Text { names_in(title).join(", ") }
 fn saves(app: HostProcess, saving: Str) -> Bool { shows(app, "order saves {saving} s a month") }
@@ -51,11 +51,11 @@ test "three menus in their best order are the same when the design is opened aga
       and order_of("technical support") == "no signal, travel, voicemail"
     expect shows_total(app, "953,525.0") and has_to_record(app, 10)
 
-    design = design_on_disk()
+    design = saved_design()
     quit(app)
     reopened = start("menu.json")
     expect shows_total(reopened, "953,525.0") and has_to_record(reopened, 10)
-    expect design_on_disk() == design
+    expect saved_design() == design
   })
 }
 
@@ -81,7 +81,7 @@ test "what could be redone still can, after an o that changes nothing" with scen
 }
 
 test "choices that tie, or have no calls, keep their order" with scenarios {
-  scenarios.run(program.main, autostart: false, () => {
+  with_empty_disk(() => {
     app = load("name,calls,seconds\na,0,1\nb,300,6\nc,0,5\nd,200,2\ne,100,2\nf,50,1\n")
     expect shows_total(app, "7,350.0")
     press(app, "o")
@@ -90,7 +90,7 @@ test "choices that tie, or have no calls, keep their order" with scenarios {
 }
 
 test "o changes nothing if every order ties, or the choice is alone" with scenarios {
-  scenarios.run(program.main, autostart: false, () => {
+  with_empty_disk(() => {
     app = load("name,calls,seconds\na,100,2\nb,300,6\nc,50,1\n")
     loaded = read_file("menu.json")
     press(app, "o")

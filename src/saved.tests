@@ -1,6 +1,8 @@
-import ./testing/samples { Growth, Limit, carrier, grown, limited }
+import ./testing/samples {
+  Growth, Limit, carrier, grown, limited, lines_to_record, list_of, prompt_for, reason, sketch,
+}
 
-fn carrier_json() -> Text { encode(Design { menu: carrier(), recorded: Set() }) }
+fn carrier_json() -> Text { encode(Design { menu: carrier() }) }
 
 test "a design reads back as it was" (
   steps: List<Growth>,
@@ -26,7 +28,7 @@ test "any words read back, with any reserved digits" (
 ) {
   text = each(copy words, `\ud83d`, "\u{feff}😀", `a\`, `"\{[,:`)
   keys = Keypad.new(reserved.first_items(1)) catch _ { panic("one digit can be reserved") }
-  menu = Menu.of(keys, greeting, [samples.reason(text, 10, 1)]) else panic("one choice fits")
+  menu = Menu.of(keys, greeting, [reason(text, 10, 1)]) else panic("one choice fits")
   design = Design { menu, recorded: Set.of([text]), waiting_lines: [text] }
   expect decode(encode(design)) == design
 }
@@ -45,10 +47,10 @@ test "a design that was saved earlier still means the same" {
       "ordered": []
     }
     """)
-  expect samples.sketch(design.menu.choices) == "billing(fees) sales"
+  expect sketch(design.menu.choices) == "billing(fees) sales"
   expect timing.total(design.menu) == 7 * 75 and design.memory == Memory {}
-  expect samples.list_of(design.menu, "fees") == "billing, main"
-  expect design.to_record().map(line => line.text) == ["For sales, press 3."]
+  expect list_of(design.menu, "fees") == "billing, main"
+  expect lines_to_record(design) == ["For sales, press 3."]
 }
 
 test "lists and holds that were saved earlier still mean the same" {
@@ -63,21 +65,20 @@ test "lists and holds that were saved earlier still mean the same" {
       ]
     }
     """)
-  expect samples.sketch(design.menu.choices) == "Billing(*fees)"
-  expect ["Billing", "fees"].map(name => samples.list_of(design.menu, name))
-    == ["gone, main", "billing"]
+  expect sketch(design.menu.choices) == "Billing(*fees)"
+  expect ["Billing", "fees"].map(name => list_of(design.menu, name)) == ["gone, main", "billing"]
 }
 
 test "in a file that was edited by hand, a choice's menu joins its list" {
-  var saved = to_saved(Design { menu: carrier(), recorded: Set() })
+  var saved = to_saved(Design { menu: carrier() })
   saved.choices[4].level = 2
-  expect samples.list_of(from_saved(saved).menu, "outages") == "billing, main"
+  expect list_of(from_saved(saved).menu, "outages") == "billing, main"
 }
 
 test "a menu that's nested very deep reads back" {
   var menu = carrier()
-  for _ in 0..300 { menu = menu.nested([0], "m", samples.prompt_for("m", 10)) }
-  design = Design { menu, recorded: Set() }
+  for _ in 0..300 { menu = menu.nested([0], "m", prompt_for("m", 10)) }
+  design = Design { menu }
   expect decode(encode(design)) == design
 }
 
@@ -91,7 +92,7 @@ test "a file that was edited to break a rule is refused" {
 }
 
 test "a file that was edited to hold a choice too early is refused" {
-  var saved = to_saved(Design { menu: carrier(), recorded: Set() })
+  var saved = to_saved(Design { menu: carrier() })
   saved.choices[each(0, 2)].is_held = true
   expect from_saved(saved) fails Damaged {
     reason: "a held choice comes before one that isn't held",

@@ -2,11 +2,12 @@
 import file_details
 import io
 import server/scenarios { HostProcess, read_file, read_file_bytes, wait, write_file }
-import ./main as program
 import ./testing/driver {
-  change_design, change_files, design_on_disk, example, home, press, press_on, quit, shows,
-  shows_total, start, with_example,
+  change_design, change_files, press, press_on, quit, saved_design, shows, shows_total, start,
+  with_empty_disk, with_example,
 }
+import ./testing/keys { clear_field, escape, home }
+import ./testing/samples { example }
 
 test "the script doesn't replace my reasons if I type --script for --load" with scenarios {
   with_example(() => {
@@ -14,7 +15,7 @@ test "the script doesn't replace my reasons if I type --script for --load" with 
     write_file("example.csv", example)
     app = start("menu.json --script example.csv")
     press(app, "vw")
-    expect read_file("example.csv") == example and design_on_disk().waiting_lines.is_empty()
+    expect read_file("example.csv") == example and saved_design().waiting_lines.is_empty()
     expect shows(app, "Can't write the script") and shows(app, "example.csv")
   })
 }
@@ -26,7 +27,7 @@ test "the script replaces an empty file, or another design's script" with scenar
     app = start("menu.json --script old.txt")
     press(app, "vw")
     expect shows(app, "Wrote 8 lines to old.txt.")
-    expect read_file("old.txt") == design_on_disk().script()
+    expect read_file("old.txt") == saved_design().script()
   })
 }
 
@@ -75,7 +76,7 @@ test "w replaces a file just if it's empty or a script, and otherwise changes no
   contents = pieces.flat_map(piece => piece.bytes())
   with_example(() => {
     change_design("bvw")
-    before = design_on_disk()
+    before = saved_design()
     app = start("menu.json --script target")
     write_file("target", contents)
     press(app, "vw")
@@ -83,13 +84,13 @@ test "w replaces a file just if it's empty or a script, and otherwise changes no
     expect read_file_bytes("target")
       == if is_replaced { concat([before.script()]) } else { contents }
     expect shows(app, "Can't write the script") != is_replaced and shows(app, "target")
-    expect design_on_disk() == before
+    expect saved_design() == before
   })
 }
 
 test "the script is written after the loaded file's folder is renamed or deleted" with scenarios {
   is_renamed = each(true, false)
-  scenarios.run(program.main, autostart: false, () => {
+  with_empty_disk(() => {
     write_file("january/reasons.csv", example)
     app = start("menu.json --load january/reasons.csv")
     press(app, "b")
@@ -101,7 +102,7 @@ test "the script is written after the loaded file's folder is renamed or deleted
 
     press(app, "vw")
     expect shows(app, "Wrote 8 lines to script.txt.")
-    expect read_file("script.txt") == design_on_disk().script()
+    expect read_file("script.txt") == saved_design().script()
   })
 }
 
@@ -126,17 +127,17 @@ test "nothing that becomes of the loaded file stops the script" with scenarios {
   fate = each(Fate.all)
   paths: List<Path> = ["months", "months/january", "months/january/reasons.csv"]
   path = paths[each(0..3)]
-  scenarios.run(program.main, autostart: false, () => {
+  with_empty_disk(() => {
     write_file("months/january/reasons.csv", example)
     app = start("menu.json --load months/january/reasons.csv")
     change_files(() => meet_fate(path, fate))
     press(app, "bvw")
-    expect read_file("script.txt") == design_on_disk().script()
+    expect read_file("script.txt") == saved_design().script()
   })
 }
 
 test "the script doesn't replace the loaded reasons under a new name either" with scenarios {
-  scenarios.run(program.main, autostart: false, () => {
+  with_empty_disk(() => {
     write_file("january/reasons.csv", example)
     app = start("menu.json --load january/reasons.csv")
     change_files(() => {
@@ -150,7 +151,6 @@ test "the script doesn't replace the loaded reasons under a new name either" wit
 }
 
 const question = "Replace the last script?"
-const escape = "\x1b"
 
 fn file_has(path: Str, text: Str) -> Bool { read_file(path) is some(all) and all.contains(text) }
 
@@ -199,7 +199,7 @@ test "it doesn't ask if only a length has changed" with scenarios {
   with_example(() => {
     app = start("menu.json")
     press(app, "bvw")
-    press_on(app, "paying a bill", "e\t\x153\r")
+    press_on(app, "paying a bill", "e\t{clear_field}3\r")
     expect shows_total(app, "1,464,275.0")
 
     press(app, "vw")
@@ -211,23 +211,23 @@ test "it doesn't ask if only a length has changed" with scenarios {
 test "a refusal comes before the question" with scenarios {
   with_example(() => {
     change_design("bvwb")
-    before = design_on_disk()
+    before = saved_design()
     app = start("menu.json --script {each("reasons.csv", "menu.json")}")
     press(app, "vw")
     expect shows(app, "Can't write the script") and not shows(app, question)
-    expect read_file("reasons.csv") == example and design_on_disk() == before
+    expect read_file("reasons.csv") == example and saved_design() == before
   })
 }
 
 test "a file that appears during the question isn't replaced" with scenarios {
   with_example(() => {
     change_design("bvwb")
-    before = design_on_disk()
+    before = saved_design()
     app = start("menu.json")
     press(app, "vw")
     write_file("script.txt", example)
     press(app, "y")
-    expect read_file("script.txt") == example and design_on_disk() == before
+    expect read_file("script.txt") == example and saved_design() == before
   })
 }
 
@@ -237,7 +237,7 @@ test "of two copies that write different scripts at once, one is refused" with s
     one.type_text("bvw")
     press(other, "]vw")
     expect shows(one, "Wrote") != shows(other, "Wrote")
-    expect Set.of(design_on_disk().waiting_lines) == lines_in(read_file("script.txt") else "")
+    expect Set.of(saved_design().waiting_lines) == lines_in(read_file("script.txt") else "")
   })
 }
 
@@ -261,9 +261,9 @@ test "a waiting script gives way to a different one only if I answer y" (steps: 
         :swap => press(app, "{home}]")
         :undo => press(app, "u")
         :record => {
-          recorded = design_on_disk().recorded.union(waiting)
+          recorded = saved_design().recorded.union(waiting)
           press(app, "vry{escape}")
-          expect design_on_disk().recorded == recorded
+          expect saved_design().recorded == recorded
           waiting = Set()
         }
         :reopen(is_elsewhere) => {
@@ -272,7 +272,7 @@ test "a waiting script gives way to a different one only if I answer y" (steps: 
           app = start("menu.json --script {path}")
         }
         :write(reply) => {
-          (had, script) = (read_file(path), design_on_disk().script())
+          (had, script) = (read_file(path), saved_design().script())
           asks = not waiting.is_empty() and lines_in(script) != waiting
           press(app, "vw")
           expect shows(app, question) == asks
@@ -283,7 +283,7 @@ test "a waiting script gives way to a different one only if I answer y" (steps: 
         }
       }
 
-      expect Set.of(design_on_disk().waiting_lines) == waiting
+      expect Set.of(saved_design().waiting_lines) == waiting
     }
   })
 }
@@ -308,7 +308,7 @@ fn answer(app: HostProcess, reply: Reply, path: Str) -> HostProcess {
 test "no crash or bad disk makes the design forget a script that's written again" with scenarios {
   with_example(() => {
     change_design("bvw")
-    before = design_on_disk()
+    before = saved_design()
     simulate(() => {
       app = start("menu.json")
       press(app, "vw")
@@ -316,7 +316,7 @@ test "no crash or bad disk makes the design forget a script that's written again
       _ = app.wait_for_exit(1m)
     })
 
-    expect design_on_disk() == before and read_file("script.txt") == before.script()
+    expect saved_design() == before and read_file("script.txt") == before.script()
   })
 }
 
@@ -327,6 +327,6 @@ test "a script is waiting as soon as the screen says that it's written" with sce
     app.type_text("vw")
     while not shows(app, "Wrote") { wait(1ms) }
     app.signal(:kill)
-    expect app.wait_for_exit(5s) is not none and design_on_disk().waiting_lines.size == 8
+    expect app.wait_for_exit(5s) is not none and saved_design().waiting_lines.size == 8
   })
 }

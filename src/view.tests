@@ -3,21 +3,16 @@ import ./design { Design }
 import ./first_file
 import ./later_file
 import ./menu { Menu }
-import ./testing/driver { example }
-import ./testing/samples {
-  Growth, Limit, Pick, carrier, grown, limited, menu_of, reason, sketch, submenu,
-}
 import ./sheet
+import ./testing/keys { clear_field, down, up }
+import ./testing/samples {
+  Growth, Limit, Pick, carrier, example, four_free, grown, limited, list_of, menu_of, prompt_for,
+  reason, recorded_carrier, sketch, submenu,
+}
 import ./timing
 import ./tree
 
-const up = "\x1b[A"
-const down = "\x1b[B"
-const clear_field = "\x15"
-
-fn carrier_app() -> App {
-  App.new(Design { menu: carrier(), recorded: Set() }.with_script_waiting().with_script_recorded())
-}
+fn carrier_app() -> App { App.new(recorded_carrier()) }
 
 fn render(edit session: ui.Session, edit app: App) -> tui.Frame {
   session.render((edit provider) => with ui.View = edit provider {
@@ -46,7 +41,7 @@ test "the screen shows the total, each choice's digit and wait, and who waits lo
 }
 
 test "a month with no calls has no average" {
-  var app = App.new(Design { menu: menu_of([reason("a", 10, 0)]), recorded: Set() })
+  var app = App.new(Design { menu: menu_of([reason("a", 10, 0)]) })
   expect type_into(edit app, "").contains("0 callers listen for 0.0 s a month\n")
 }
 
@@ -87,7 +82,7 @@ test "l holds a choice last or releases it, and the selection follows it" {
 
 test "a long name doesn't hide the mark of a hold" {
   menu = menu_of([reason("long ".repeat(30), 10, 1)]).with_hold([0], true)
-  var app = App.new(Design { menu, recorded: Set() })
+  var app = App.new(Design { menu })
   expect type_into(edit app, "").contains("… held")
 }
 
@@ -101,7 +96,7 @@ test "the brackets swap two held choices, but not a held one with another" {
 fn list_after(keys: Str, name: Str) -> Text {
   var app = carrier_app()
   _ = type_into(edit app, keys)
-  samples.list_of(app.menu(), name)
+  list_of(app.menu(), name)
 }
 
 test "Space ticks or unticks a menu, Enter keeps that, and Escape drops it" {
@@ -139,12 +134,10 @@ test "a submenu that's made again is still ticked, even if the list changed mean
 }
 
 test "the last of many menus can be ticked, and a long name is shown in full" {
-  var menu = carrier().nested([2], "{"long ".repeat(20)}name", samples.prompt_for("long", 10))
-  for number in 0..60 {
-    menu = menu.nested([1], "m{number}", samples.prompt_for("m", 10))
-  }
+  var menu = carrier().nested([2], "{"long ".repeat(20)}name", prompt_for("long", 10))
+  for number in 0..60 { menu = menu.nested([1], "m{number}", prompt_for("m", 10)) }
 
-  var app = App.new(Design { menu, recorded: Set() })
+  var app = App.new(Design { menu })
   screen = type_into(edit app, "p{down.repeat(70)} ")
   expect screen.contains("[x] long long") and screen.contains("long name")
   expect screen.contains("keep the changes")
@@ -221,7 +214,7 @@ fn where_is(name: Str, choices: [tree.Choice], title: Str) -> Text? {
 
 // `offer` is as the screen gave it, such as "r2 to key 3 of m1".
 fn keeps_promise(menu: Menu, keys: Str, offer: Str, saving: Str) -> Bool {
-  var app = App.new(Design { menu, recorded: Set() })
+  var app = App.new(Design { menu })
   before = between(type_into(edit app, ""), " for ", " s a month")
   after = between(type_into(edit app, keys), " for ", " s a month")
   (name, destination) = offer.cut_text(" to ")
@@ -231,7 +224,7 @@ fn keeps_promise(menu: Menu, keys: Str, offer: Str, saving: Str) -> Bool {
 
 test "b does what the screen says, on any menu" (steps: List<Growth>) {
   menu = grown(steps)
-  var app = App.new(Design { menu, recorded: Set() })
+  var app = App.new(Design { menu })
   screen = type_into(edit app, "")
   if screen.contains(nothing_to_suggest) { return }
   expect keeps_promise(menu, "b", between(screen, "Move ", "."), between(screen, "Saves ", " s"))
@@ -244,7 +237,7 @@ test "Enter does what the picked line says, on any menu" (
 ) {
   menu = grown(steps)
   opening = down.repeat(row) + each("s", "m")
-  var app = App.new(Design { menu, recorded: Set() })
+  var app = App.new(Design { menu })
   screen = type_into(edit app, opening)
   if app.dialog is none { return }
 
@@ -271,7 +264,7 @@ test "o orders the menu that offers the selected choice, and names it" {
 test "a long name doesn't hide what o saves" {
   inner: List<tree.Choice> = [reason("idle", 864_000, 0), reason("busy", 1, 1_000_000_000)]
   menu = menu_of([submenu("long ".repeat(30), 10, inner)])
-  var app = App.new(Design { menu, recorded: Set() })
+  var app = App.new(Design { menu })
   expect type_into(edit app, "{down}o").contains("saves 86,400,000,000,000.0 s a month in long")
   expect type_into(edit app, "o").contains("can't be bettered in long")
 }
@@ -279,7 +272,7 @@ test "a long name doesn't hide what o saves" {
 test "after o the same choice is selected, even if an edited design has two alike" {
   twin = reason("twin", 10, 1)
   menu = menu_of([twin, twin, reason("busy", 10, 9)])
-  var app = App.new(Design { menu, recorded: Set() })
+  var app = App.new(Design { menu })
   _ = type_into(edit app, "{down}o")
   expect app.selected == 2
 }
@@ -289,7 +282,7 @@ test "o saves what it says and is one change, or else is none, on any menu" (
   limits: List<Limit>,
   row: Pick,
 ) {
-  var app = App.new(Design { menu: limited(grown(steps), limits), recorded: Set() })
+  var app = App.new(Design { menu: limited(grown(steps), limits) })
   app.selected = row % app.report.rows.size
   _ = type_into(edit app, "lu")  // This leaves something to redo.
   before = copy app
@@ -316,13 +309,13 @@ test "o saves what it says and is one change, or else is none, on any menu" (
 
 test "a saving is listed in full, however large it is" {
   menu = menu_of([reason("long", 864_000, 0), reason("busy", 1, 1_000_000_000)])
-  var app = App.new(Design { menu, recorded: Set() })
+  var app = App.new(Design { menu })
   expect type_into(edit app, "s").contains("busy to key 1 of the main menu 86,400,000,000,000.0")
 }
 
 // Types the keys, and returns all that's in these columns without its spaces, so however it wraps.
 fn text_in_columns(menu: Menu, keys: Str, left: Size, right: Size) -> Text {
-  var app = App.new(Design { menu, recorded: Set() }), session = ui.Session.new((80, 24))
+  var app = App.new(Design { menu }), session = ui.Session.new((80, 24))
   session.send_keys(keys, uses_alt: false)
   var text = ""
   for line in render(edit session, edit app).text().lines() {
@@ -433,7 +426,7 @@ test "e changes a reason's words, length and calls" {
 
 test "a form that's accepted as it opened changes nothing" (steps: List<Growth>, row: Pick) {
   menu = grown(steps)
-  var app = App.new(Design { menu, recorded: Set() })
+  var app = App.new(Design { menu })
   expect type_into(edit app, "{down.repeat(row)}e\r").contains("which saves no time")
   expect app.menu() == menu
 }
@@ -502,7 +495,7 @@ test "no keys lose a reason, overfill a menu or touch a reserved digit" (choices
       == ["outages", "payments", "refunds", "sales"]
     expect rows.all(row => row.digits.all(digit => digit is 1 | 3 | 4 | 5))
     expect Set.of(rows.map(row => row.digits)).size == rows.size
-    expect app.menu().keypad == samples.four_free()
+    expect app.menu().keypad == four_free()
   }
 }
 

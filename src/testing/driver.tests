@@ -6,12 +6,9 @@ import ../design { Design }
 import ../main as program
 import ../prompt
 import ../saved
-import ../timing
-
-pub const example: Str = embed "../../example.csv"
-
-pub const down = "\x1b[B"
-pub const home = "\x1b[H"
+import ../timing { Row }
+import ./keys { down, home }
+import ./samples { example, list_of, row_named, sketch }
 
 // Each run of spaces is given as one.
 pub fn screen(app: HostProcess) -> Text {
@@ -47,16 +44,20 @@ pub fn change_design(keys: Str) {
   quit(app)
 }
 
-pub fn design_on_disk() -> Design { saved.decode(read_file("menu.json") else panic("it's gone")) }
+pub fn saved_design() -> Design { saved.decode(read_file("menu.json") else panic("it's gone")) }
+
+pub fn saved_rows() -> List<Row> { timing.outline(saved_design().menu) }
+pub fn saved_row(name: Str) -> Row { row_named(saved_design().menu, name) }
+pub fn saved_sketch() -> Text { sketch(saved_design().menu.choices) }
+pub fn saved_list(name: Str) -> Text { list_of(saved_design().menu, name) }
 
 pub fn names_in(title: Str) -> List<Text> {
-  timing.outline(design_on_disk().menu).filter(row => row.menu_title == title).map(row => row.name)
+  saved_rows().filter(row => row.menu_title == title).map(row => row.name)
 }
 
 // Selects the choice with this name, and then presses the keys.
 pub fn press_on(app: HostProcess, name: Str, keys: Str) {
-  rows = timing.outline(design_on_disk().menu)
-  at = rows.find_where(row => row.name == name) else panic("there's no {name}")
+  at = saved_rows().find_where(row => row.name == name) else panic("there's no {name}")
   press(app, "{home}{down.repeat(at)}{keys}")
 }
 
@@ -66,15 +67,24 @@ pub fn shows_total(app: HostProcess, total: Str) -> Bool {
   screen(app).contains("listen for {total} s a month")
 }
 
-// Runs the scene on a new design that's loaded from example.csv.
-pub fn with_example<E>(scene: fn() fails E) {
-  scenarios.run(program.main, autostart: false, () => {
-    quit(load(example))
-    scene()
-  })
-}
-
 // Does what another program might do to the machine's files.
 pub fn change_files(change: fn() fails io.Error) {
   scenarios.main_host().run_function(() => change() catch e { panic("{e}") })
 }
+
+pub fn best_saves(app: HostProcess, saving: Str) -> Bool { shows(app, "Saves {saving} s a month") }
+
+// Runs the scene on a simulated machine that has no files yet.
+pub fn with_empty_disk<E>(scene: fn() fails E) {
+  scenarios.run(program.main, autostart: false, () => scene())
+}
+
+// Runs the scene on a new design that's loaded from this file of reasons.
+pub fn with_design<E>(sheet: Str, scene: fn() fails E) {
+  with_empty_disk(() => {
+    quit(load(sheet))
+    scene()
+  })
+}
+
+pub fn with_example<E>(scene: fn() fails E) { with_design(example, scene) }

@@ -1,17 +1,27 @@
-// Menus for the other tests.
+// Menus for the tests, and ways to read them back.
 import ../advice
 import ../checklist { Checklist }
+import ../design { Design }
 import ../keypad { Digit, Keypad, Reserved }
 import ../menu { Menu }
 import ../prompt { Length, Prompt }
-import ../timing
+import ../timing { Row }
 import ../tree { Calls, Choice }
+
+pub const example: Str = embed "../../example.csv"
+
+pub const three_reasons = "name,calls,seconds\nsales,10,5\noutages,100,2\nfees,1,2\n"
 
 pub fn prompt_for(name: Str, length: Length) -> Prompt { Prompt { words: "For {name}", length } }
 
 pub fn reason(name: Str, length: Length, calls: Calls) -> Choice {
   Choice { name, prompt: prompt_for(name, length), target: :reason(calls) }
 }
+
+// A reason whose length and calls don't matter.
+pub fn plain(name: Str) -> Choice { reason(name, 10, 1) }
+
+pub fn held(choice: Choice) -> Choice { Choice { ..choice, is_held: true } }
 
 pub fn submenu(name: Str, length: Length, choices: [Choice]) -> Choice {
   Choice { name, prompt: prompt_for(name, length), target: :submenu(choices) }
@@ -40,6 +50,10 @@ pub fn carrier() -> Menu {
     submenu("billing", 30, [reason("refunds", 40, 20), reason("payments", 25, 300)]),
     reason("outages", 20, 100),
   ])
+}
+
+pub fn recorded_carrier() -> Design {
+  Design { menu: carrier() }.with_script_waiting().with_script_recorded()
 }
 
 // Writes a menu as in "a b(c d) *e", where e is held.
@@ -89,9 +103,22 @@ fn without_lists(choices: [Choice]) -> List<Choice> {
   })
 }
 
+pub fn row_named(menu: Menu, name: Str) -> Row {
+  timing.outline(menu).first_where(row => row.name == name) else panic("there's no {name}")
+}
+
+pub fn picked_row(menu: Menu, pick: Pick) -> Row {
+  rows = timing.outline(menu)
+  rows[pick % rows.size]
+}
+
+fn picked(menu: Menu, pick: Pick) -> tree.Place { picked_row(menu, pick).place }
+
+pub fn lines_to_record(design: Design) -> List<Text> { design.to_record().map(line => line.text) }
+
 // Writes the list of the choice with this name in alphabetical order, as in "billing, main".
 pub fn list_of(menu: Menu, name: Str) -> Text {
-  row = timing.outline(menu).first_where(each => each.name == name) else panic("there's no {name}")
+  row = row_named(menu, name)
   row.belongs_in.map(each => if each is :submenu(key) { key } else { "main" }).sorted().join(", ")
 }
 
@@ -125,15 +152,8 @@ fn toggled(menu: Menu, pick: Pick, offer: Pick) -> Menu {
   menu.with_list(row.place, checklist.ticked)
 }
 
-fn picked(menu: Menu, pick: Pick) -> tree.Place {
-  rows = timing.outline(menu)
-  rows[pick % rows.size].place
-}
-
 fn with_added(menu: Menu, pick: Pick, choice: Choice) -> Menu {
   var choices = menu.choices
   tree.put_in(edit choices, picked(menu, pick), choice, 4) catch _ { return menu }
   menu_of(choices)
 }
-
-pub fn held(choice: Choice) -> Choice { Choice { ..choice, is_held: true } }
