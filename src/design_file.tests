@@ -1,8 +1,7 @@
-// These tests run whole copies of the program on a simulated machine.
+// These tests save designs in whole copies of the program, on a simulated machine.
 import server/scenarios { read_file, wait }
 import ./testing/driver {
-  change_files, press, quit, saved_design, saved_sketch, shows_total, start, with_design,
-  with_example,
+  change_files, press, quit, saved_sketch, shows_total, start, with_design, with_example,
 }
 import ./testing/samples { three_reasons }
 
@@ -98,39 +97,5 @@ test "a design whose file is deleted is made again only by a change" with scenar
     quit(app)
     expect (read_file("menu.json") is not none) == has_changed
     if has_changed { expect shows_total(start("menu.json"), "1,440,275.0") }
-  })
-}
-
-// Whether the lines that `r` would mark as recorded are in the script.
-fn script_has_waiting_lines() -> Bool {
-  script = read_file("script.txt") else ""
-  saved_design().waiting_lines.all(line => script.contains(line))
-}
-
-test "a copy that can't save doesn't replace the script that's waiting" with scenarios {
-  with_design(three_reasons, () => {
-    one = start("menu.json")
-    other = start("menu.json")
-    one.type_text("]]vwq")
-    expect one.wait_for_exit(5s) == 0
-
-    press(other, "]vw")
-    other.type_text("q")
-    expect other.wait_for_exit(10s) == 1 and script_has_waiting_lines()
-  })
-}
-
-test "a script that can't be written leaves the last one waiting" with scenarios {
-  with_design(three_reasons, () => {
-    for (command, keys) in [
-      ("menu.json", "vwq"),
-      ("menu.json --script missing/script.txt", "vwyq"),
-    ] {
-      editor = start(command)
-      press(editor, "]")
-      editor.type_text(keys)
-      expect editor.wait_for_exit(5s) == 0
-      expect saved_design().waiting_lines == ["For outages, press 1.", "For sales, press 2."]
-    }
   })
 }

@@ -123,43 +123,3 @@ test "a design that can't be saved is printed at the end" {
   expect main() == 1 and has_logged("can't save the design")
   expect Stdout.out.contains("Not saved") and Stdout.out.contains(`"name": "outages"`)
 }
-
-test "the script is written, and can be marked as recorded on another day" {
-  run_as_written()
-  Stdin.after(1s, "bvwq")
-  expect main() == 0 and io.read_text("script.txt").contains("For outages, press 1.")
-
-  Env.arguments = ["menu.json", "--script", "second.txt"]
-  Stdin.after(1s, "vryvwq")
-  expect main() == 0 and io.read_text("second.txt").contains("Nothing needs recording.")
-}
-
-test "the script never overwrites the design or the reasons" {
-  run_as_written()
-  Env.arguments = [
-    "menu.json",
-    "--load",
-    "reasons.csv",
-    "--script",
-    each("menu.json", "reasons.csv"),
-  ]
-  Stdin.after(1s, "vw")
-  Stdin.after(2s, "q")
-  expect main() == 0 and Stdout.out.contains("overwrite")
-  expect saved_menu() == "sales outages" and Fs.files["reasons.csv"] == reasons
-}
-
-test "the script doesn't take the place of a design that isn't saved yet" {
-  run_as_written()
-  Env.arguments = [
-    "menu.json",
-    "--load",
-    "reasons.csv",
-    "--script",
-    each("menu.json", "./menu.json"),
-  ]
-  Stdin.after(10ms, "vw")
-  Stdin.after(2s, "q")
-  expect main() == 0 and Stdout.out.contains("overwrite")
-  expect saved_menu() == "sales outages"
-}

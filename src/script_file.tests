@@ -1,13 +1,62 @@
 // These tests write scripts in whole copies of the program, and read its screen and its files.
 import file_details
 import io
-import server/scenarios { HostProcess, read_file, read_file_bytes, wait, write_file }
+import server/scenarios { HostProcess, read_file, read_file_bytes, start_command, wait, write_file }
 import ./testing/driver {
-  change_design, change_files, press, press_on, quit, saved_design, shows, shows_total, start,
-  with_empty_disk, with_example,
+  change_design, change_files, load, press, press_on, quit, saved_design, saved_sketch, shows,
+  shows_total, start, with_design, with_empty_disk, with_example,
 }
 import ./testing/keys { clear_field, escape, home }
-import ./testing/samples { example }
+import ./testing/samples { example, three_reasons }
+
+const question = "Replace the last script?"
+
+fn file_has(path: Str, text: Str) -> Bool { read_file(path) is some(all) and all.contains(text) }
+
+fn lines_in(script: Str) -> Set<Text> {
+  Set.of(script.lines().filter_map(line => copy try line.strip_prefix("   ")))
+}
+
+test "the script is written, and can be marked as recorded on another day" with scenarios {
+  with_empty_disk(() => {
+    app = load(three_reasons)
+    app.type_text("bvwq")
+    expect app.wait_for_exit(5s) == 0 and file_has("script.txt", "For outages, press 1.")
+
+    later = start("menu.json --script second.txt")
+    later.type_text("vryvwq")
+    expect later.wait_for_exit(5s) == 0 and file_has("second.txt", "Nothing needs recording.")
+  })
+}
+
+// Which files the script may replace.
+
+test "the script never overwrites the design or the reasons" with scenarios {
+  with_empty_disk(() => {
+    write_file("reasons.csv", three_reasons)
+    app = start("menu.json --load reasons.csv --script {each("menu.json", "reasons.csv")}")
+    press(app, "vw")
+    expect shows(app, "overwrite")
+    quit(app)
+    expect saved_sketch() == "sales outages fees" and read_file("reasons.csv") == three_reasons
+  })
+}
+
+test "the script doesn't take the place of a design that isn't saved yet" with scenarios {
+  command = "menu.json --load reasons.csv --script {each("menu.json", "./menu.json")}"
+  with_empty_disk(() => {
+    write_file("reasons.csv", three_reasons)
+
+    // `start` would wait until the design is saved.
+    app = start_command(command, has_terminal: true)
+    wait(10ms)
+    expect read_file("menu.json") is none
+    press(app, "vw")
+    expect shows(app, "overwrite")
+    quit(app)
+    expect saved_sketch() == "sales outages fees"
+  })
+}
 
 test "the script doesn't replace my reasons if I type --script for --load" with scenarios {
   with_example(() => {
@@ -150,9 +199,7 @@ test "the script doesn't replace the loaded reasons under a new name either" wit
   })
 }
 
-const question = "Replace the last script?"
-
-fn file_has(path: Str, text: Str) -> Bool { read_file(path) is some(all) and all.contains(text) }
+// When it asks first.
 
 test "w asks before it replaces a script that the artist still has" with scenarios {
   with_example(() => {
@@ -231,24 +278,10 @@ test "a file that appears during the question isn't replaced" with scenarios {
   })
 }
 
-test "of two copies that write different scripts at once, one is refused" with scenarios {
-  with_example(() => {
-    (one, other) = (start("menu.json"), start("menu.json"))
-    one.type_text("bvw")
-    press(other, "]vw")
-    expect shows(one, "Wrote") != shows(other, "Wrote")
-    expect Set.of(saved_design().waiting_lines) == lines_in(read_file("script.txt") else "")
-  })
-}
-
 // `other_key` is one that answers nothing, and is followed by Escape.
 type Reply = yes | no | escape | other_key | kill
 
 type Step = best | swap | undo | write(Reply) | record | reopen(is_elsewhere: Bool)
-
-fn lines_in(script: Str) -> Set<Text> {
-  Set.of(script.lines().filter_map(line => copy try line.strip_prefix("   ")))
-}
 
 test "a waiting script gives way to a different one only if I answer y" (steps: List<Step>)
     with scenarios {
@@ -303,6 +336,52 @@ fn answer(app: HostProcess, reply: Reply, path: Str) -> HostProcess {
   }
 
   app
+}
+
+// What's waiting after a failure, a crash or a race.
+
+test "of two copies that write different scripts at once, one is refused" with scenarios {
+  with_example(() => {
+    (one, other) = (start("menu.json"), start("menu.json"))
+    one.type_text("bvw")
+    press(other, "]vw")
+    expect shows(one, "Wrote") != shows(other, "Wrote")
+    expect Set.of(saved_design().waiting_lines) == lines_in(read_file("script.txt") else "")
+  })
+}
+
+// Whether the lines that `r` would mark as recorded are in the script.
+fn script_has_waiting_lines() -> Bool {
+  script = read_file("script.txt") else ""
+  saved_design().waiting_lines.all(line => script.contains(line))
+}
+
+test "a copy that can't save doesn't replace the script that's waiting" with scenarios {
+  with_design(three_reasons, () => {
+    one = start("menu.json")
+    other = start("menu.json")
+    one.type_text("]]vwq")
+    expect one.wait_for_exit(5s) == 0
+
+    press(other, "]vw")
+    other.type_text("q")
+    expect other.wait_for_exit(10s) == 1 and script_has_waiting_lines()
+  })
+}
+
+test "a script that can't be written leaves the last one waiting" with scenarios {
+  with_design(three_reasons, () => {
+    for (command, keys) in [
+      ("menu.json", "vwq"),
+      ("menu.json --script missing/script.txt", "vwyq"),
+    ] {
+      editor = start(command)
+      press(editor, "]")
+      editor.type_text(keys)
+      expect editor.wait_for_exit(5s) == 0
+      expect saved_design().waiting_lines == ["For outages, press 1.", "For sales, press 2."]
+    }
+  })
 }
 
 test "no crash or bad disk makes the design forget a script that's written again" with scenarios {
