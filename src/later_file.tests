@@ -1,120 +1,30 @@
 import ./advice
-import ./first_file
-import ./memory { Given }
 import ./menu { Move }
 import ./testing/samples {
   Few, Growth, Limit, Pick, Short, grown, limited, lines_to_record, list_of, reason, sketch,
 }
+import ./testing/sheets {
+  design_from, entries_in, reasons, seven_reserved, sheet_for, today, update_from,
+}
 import ./tree { Choice }
 
-const header = "kind,name,calls,seconds,menu,digit,recorded,words\n"
-
-const today = """
-  greeting,Hello.,,8,,,,
-  reserved,an agent,,2,,0,,
-  ,sales,10,5,,,,
-  menu,billing,,3,,,,
-  ,outages,100,2,,,,To report an outage
-  ,refunds,20,4,billing,,,
-  ,payments,300,2.5,billing,,,
-
-  """
-
-fn load(rows: Str) -> Design { first_file.new_design(sheet.parse(header + rows)) }
-fn reload(design: Design, rows: Str) -> Update { update(design, sheet.parse(header + rows)) }
-
-// This leaves 1, 2 and 3 free.
-fn seven_reserved() -> Text {
-  [4, 5, 6, 7, 8, 9, 0].map(digit => "reserved,desk {digit},,2,,{digit},,\n").join("")
-}
-
-fn reasons(count: Size) -> Text { List.filled_by(count, i => ",r{i},1,2,,,,\n").join("") }
-
-test "the first file is today's menu, so it needs no recording" {
-  design = load(today)
-  expect sketch(design.menu.choices) == "sales billing(refunds payments) outages"
-  expect timing.total(design.menu) == 10 * 130 + 20 * 200 + 300 * 225 + 100 * 180
-  expect lines_to_record(design).is_empty()
-}
-
-test "a file can say which digit today's recording has, or that there's none" {
-  expect lines_to_record(load(",a,1,2,,1,,\n,b,1,2,,4,,\n")) == ["For b, press 2."]
-  expect lines_to_record(load(",a,1,2,,,no,\n,b,1,2,,,,\n"))
-    == ["For a, press 1.", "For b, press 2."]
-}
-
-test "a row isn't taken to be recorded with a digit that the row before it has today" {
-  // Today's menu starts at 2, so b can't be saying "press 2".
-  expect lines_to_record(load(",a,1,2,,2,,\n,b,1,2,,,,\n"))
-    == ["For a, press 1.", "For b, press 2."]
-
-  // Here a has key 1 today, and only its new words lack a recording.
-  design = load(",a,1,2,,{each("1", "")},no,To buy\n,b,100,2,,,,\n")
-  swapped = Design { ..design, menu: design.menu.moved(Move { from: [1], to: [0] }) }
-  expect lines_to_record(swapped) == ["For b, press 1.", "To buy, press 2."]
-}
-
-// A choice that callers hear today may be getting new words, and a new one isn't heard at all.
-type Status = recorded | reworded | new
-
-// `pick` chooses today's digit among those that are left, so 0 keeps to the order.
-data TodaysChoice { status: Status, pick: Pick, gives_digit: Bool }
-
-test "the first file counts a line as recorded only if callers hear it today" (
-  choices: List<TodaysChoice>,
-) {
-  order = [1, 2, 3, 4, 5, 6, 7, 8, 9, 0]
-  var left: List<Int> = copy order[..], rows = "", heard = Set<Text>(), certain = Set<Text>()
-  var previous = 0, is_plain = true
-  for position, choice in choices.first_items(9) {
-    if choice.status is :new {
-      rows.add(",r{position},1,2,,,no,\n")
-      is_plain = false
-      continue
-    }
-
-    // A digit can be said to follow from the row's position, or from the digit before it.
-    digit = left.remove(choice.pick % 4 % left.size)
-    is_given = choice.gives_digit or (digit != order[position] and digit != previous + 1)
-    is_recorded = choice.status is :recorded
-    cells = "{if is_given { "{digit}" } else { "" }},{if is_recorded { "" } else { "no" }}"
-    rows.add(",r{position},1,2,,{cells},\n")
-
-    previous = digit
-    is_plain = is_plain and is_recorded and digit == order[position]
-    line = "For r{position}, press {digit}."
-    if is_recorded { heard.add(line) }
-    if is_recorded and (is_given or is_plain) { certain.add(line) }
-  }
-
-  recorded = load(rows + ",last,1,2,,,no,\n").recorded
-  expect heard.has_all(recorded) and recorded.has_all(certain)
-}
-
 test "reasons that don't fit go under more options, and need recording" {
-  design = load(seven_reserved() + reasons(6))
+  design = design_from(seven_reserved() + reasons(6))
   expect sketch(design.menu.choices) == "r0 r1 *more options(r2 r3 *more options(r4 r5))"
   expect lines_to_record(design).size == 7
 }
 
 test "however many reasons there are, all are kept, in order" {
   count = each(1..30)
-  rows = timing.outline(load(seven_reserved() + reasons(count)).menu)
+  rows = timing.outline(design_from(seven_reserved() + reasons(count)).menu)
   expect rows.filter(row => row.is_reason).map(row => row.name)
     == List.filled_by(count, i => "r{i}")
 }
 
-test "a digit that's reserved twice is refused" {
-  expect load(today + "reserved,x,,2,,0,,\n") fails Mistake {
-    message: "digit 0 is reserved twice",
-    ..,
-  }
-}
-
 test "next month's counts go to the reasons wherever they've been moved" {
-  first = load(today)
+  first = design_from(today)
   moved = Design { ..first, menu: first.menu.moved(Move { from: [1, 1], to: [0] }) }
-  next = reload(moved, today.replace("payments,300,2.5", "Payments,500,3"))
+  next = update_from(moved, today.replace("payments,300,2.5", "Payments,500,3"))
   expect sketch(next.design.menu.choices) == "payments sales billing(refunds) outages"
   belongs_in = moved.menu.choices[0].belongs_in
   expect next.design.menu.choices[0] == Choice { ..reason("payments", 30, 500), belongs_in }
@@ -122,46 +32,23 @@ test "next month's counts go to the reasons wherever they've been moved" {
 }
 
 test "a later file keeps the reasons and the words that it leaves out" {
-  next = reload(load(today), ",outages,7,2,,,,\n")
+  next = update_from(design_from(today), ",outages,7,2,,,,\n")
   expect sketch(next.design.menu.choices) == "sales billing(refunds payments) outages"
   expect next.unlisted.map(row => row.name) == ["sales", "refunds", "payments"]
   expect lines_to_record(next.design).is_empty()
 }
 
-test "the design remembers the words and the length that files last gave" {
-  first = load(today)
-  expect first.memory.get("Billing", is_reason: false) == Given { words: "For billing", length: 30 }
-  expect first.memory.get("billing", is_reason: true) is none
-
-  // The words that I typed aren't taken for the file's.
-  edited = Design {
-    ..first,
-    menu: first.menu.with_prompt([2], Prompt { words: "Mine", length: 5 }),
-  }
-
-  memory = reload(edited, ",outages,1,7,,,,\n,sales,1,6,,,,To buy\n").design.memory
-  expect memory.get("outages", is_reason: true)
-    == Given { words: "To report an outage", length: 70 }
-  expect memory.get("sales", is_reason: true) == Given { words: "To buy", length: 60 }
-  expect memory.submenus == first.memory.submenus
-}
-
-test "a submenu that a later file makes again is remembered as it's made" {
-  first = load("menu,billing,,3,,,,For bills\n,refunds,20,4,billing,,,\n")
-  dissolved = Design { ..first, menu: first.menu.dissolved([0]) }
-  next = reload(dissolved, "menu,billing,,3,,,,\n,fees,1,2,billing,,,\n").design
-  expect next.menu.choices[1].prompt == Prompt { words: "For billing", length: 30 }
-  expect next.memory.get("billing", is_reason: false) == Given { words: "For billing", length: 30 }
-}
-
 test "a later file with no words for the greeting doesn't put the row's name in their place" {
-  design = load("greeting,Greeting,,8,,,,Thank you for calling.\n,sales,10,5,,,,\n")
-  expect reload(design, "greeting,Greeting,,8,,,,\n,sales,20,5,,,,\n") fails Mistake { line: 2, .. }
+  design = design_from("greeting,Greeting,,8,,,,Thank you for calling.\n,sales,10,5,,,,\n")
+  expect update_from(design, "greeting,Greeting,,8,,,,\n,sales,20,5,,,,\n") fails Mistake {
+    line: 2,
+    ..,
+  }
 }
 
 test "new reasons go at the end of their menus, and need recording" {
-  next = reload(
-    load(today),
+  next = update_from(
+    design_from(today),
     today + ",fees,1,2,billing,,,\nmenu,travel,,2,,,,\n,sims,1,2,travel,,,\n,rates,1,2,travel,,,\n",
   )
   expect sketch(next.design.menu.choices)
@@ -170,17 +57,18 @@ test "new reasons go at the end of their menus, and need recording" {
 }
 
 test "a full menu's new reason joins its more options, wherever that's been moved" {
-  first = load(seven_reserved() + reasons(4))
+  first = design_from(seven_reserved() + reasons(4))
   moved = Design {
     ..first,
     menu: first.menu.with_hold([2], false).moved(Move { from: [2], to: [0] }),
   }
 
-  expect sketch(reload(moved, reasons(5)).design.menu.choices) == "more options(r2 r3 r4) r0 r1"
+  expect sketch(update_from(moved, reasons(5)).design.menu.choices)
+    == "more options(r2 r3 r4) r0 r1"
 }
 
 test "a later file's choices go ahead of the held ones, even in a new more options" {
-  first = load(seven_reserved() + reasons(2))
+  first = design_from(seven_reserved() + reasons(2))
   design = Design { ..first, menu: first.menu.with_hold([0], true) }
   (count, expected) = each(
     (3, "r1 r2 *r0"),
@@ -188,20 +76,20 @@ test "a later file's choices go ahead of the held ones, even in a new more optio
     (5, "r1 r2 *more options(r3 r4 *r0)"),
     (6, "r1 r2 *more options(r3 r4 *more options(r5 *r0))"),
   )
-  expect sketch(reload(design, reasons(count)).design.menu.choices) == expected
+  expect sketch(update_from(design, reasons(count)).design.menu.choices) == expected
 }
 
 test "a later file's choices get their starting lists, and the others keep theirs" {
-  first = load(today)
+  first = design_from(today)
   design = Design { ..first, menu: first.menu.moved(Move { from: [0], to: [0, 0] }).dissolved([0]) }
   rows = "menu,Billing,,3,,,,\nmenu,cards,,2,Billing,,,\n,visa,1,2,cards,,,\n,sales,1,5,,,,\n"
-  menu = reload(design, rows).design.menu
+  menu = update_from(design, rows).design.menu
   expect ["Billing", "cards", "visa", "sales", "outages"].map(name => list_of(menu, name))
     == ["main", "billing, main", "billing, cards, main", "billing, main", "main"]
 }
 
 test "a more options that has its own row keeps the file's order, and isn't held" {
-  design = load("menu,More Options,,2,,,,\n,extra,1,2,More Options,,,\n" + reasons(1))
+  design = design_from("menu,More Options,,2,,,,\n,extra,1,2,More Options,,,\n" + reasons(1))
   expect sketch(design.menu.choices) == "More Options(extra) r0"
 }
 
@@ -233,16 +121,17 @@ test "a file's more options stays in its menu, and takes the last of the others"
 
   rows = seven_reserved() + top + rows
   design = if had == 0 {
-    load(rows)
+    design_from(rows)
   } else {
-    var first =
-      load(seven_reserved() + top + List.filled_by(had, i => ",r{i},1,2,{menu},,,\n").join(""))
+    var first = design_from(
+      seven_reserved() + top + List.filled_by(had, i => ",r{i},1,2,{menu},,,\n").join("")
+    )
     for at in reverse unheld..had {
       first.menu = first.menu.with_hold(if is_in_submenu { [0, at] } else { [at] }, true)
     }
 
     others.append(List.filled_by(had - unheld, i => "*r{unheld + i}"))
-    reload(first, rows).design
+    update_from(first, rows).design
   }
 
   var expected = copy others.first_items(2)
@@ -254,51 +143,21 @@ test "a file's more options stays in its menu, and takes the last of the others"
 
 test "a later file can't change what a digit is reserved for, or reserve another" {
   row = each("reserved,Spanish,,2,,0,,\n", "reserved,an agent,,2,,9,,\n")
-  expect reload(load(today), row + ",sales,1,2,,,,\n") fails Mistake { line: 2, .. }
-}
-
-fn rows_for(choices: [Choice], menu_name: Str) -> Text {
-  var rows = ""
-  for choice in choices {
-    seconds = "{choice.prompt.length / 10}.{choice.prompt.length % 10}"
-    rows.add(match choice.target {
-      :reason(calls) => ",{choice.name},{calls},{seconds},{menu_name},,,\n"
-      :submenu(inner) =>
-        "menu,{choice.name},,{seconds},{menu_name},,,\n{rows_for(inner, choice.name)}"
-    })
-  }
-
-  rows
-}
-
-// Writes out one of the sample menus, with its greeting and its reserved digits.
-fn sheet_for(menu: Menu) -> Text {
-  reserved = [2, 6, 7, 8, 9, 0].map(digit => "reserved,desk {digit},,2,,{digit},,\n")
-  "greeting,Welcome.,,10,,,,\n{reserved.join("")}{rows_for(menu.choices, "")}"
-}
-
-test "any menu that's written as a file loads as it was, with nothing to record" (
-  steps: List<Growth>,
-) {
-  menu = grown(steps)
-  design = load(sheet_for(menu))
-  expect design.menu == menu
-  expect lines_to_record(design).is_empty()
-  expect design.recorded.size == timing.outline(menu).size + 7
+  expect update_from(design_from(today), row + ",sales,1,2,,,,\n") fails Mistake { line: 2, .. }
 }
 
 test "loading the same file again doesn't undo a move" (steps: List<Growth>) {
   rows = sheet_for(grown(steps))
-  first = load(rows)
+  first = design_from(rows)
   best = advice.suggestions(first.menu).first() else return
   moved = Design { ..first, menu: first.menu.moved(best.move) }
-  expect reload(moved, rows)
+  expect update_from(moved, rows)
     == Update { design: moved, added: [], unlisted: [], kept: 0, overrides: [] }
 }
 
 test "a later file's greeting row changes its length, and any words that it gives" {
   (row, words) = each(("Hello.,,6,,,,", "Hello."), ("Greeting,,6,,,,Welcome.", "Welcome."))
-  next = reload(load(today), "greeting,{row}\n,sales,10,5,,,,\n")
+  next = update_from(design_from(today), "greeting,{row}\n,sales,10,5,,,,\n")
   expect next.design.menu.greeting == Prompt { words, length: 60 }
 }
 
@@ -312,7 +171,7 @@ data Month { pick: Pick, added: Short }
 
 test "no run of later files makes a menu say the same thing twice" (months: List<Month>) {
   own = each("", "menu,More Options,,2,,,,\n,extra,1,2,More Options,,,\n")
-  var design = load(seven_reserved() + own + reasons(1)), count = 1
+  var design = design_from(seven_reserved() + own + reasons(1)), count = 1
   for month in months.first_items(5) {
     rows = timing.outline(design.menu)
     from = rows[month.pick % rows.size].place
@@ -323,7 +182,7 @@ test "no run of later files makes a menu say the same thing twice" (months: List
     }
 
     count += month.added
-    design = reload(design, reasons(count)).design
+    design = update_from(design, reasons(count)).design
     expect not repeats_a_prompt(design.menu.choices)
   }
 }
@@ -384,8 +243,8 @@ test "each new choice is in the menu that its file gives it, or that menu's own 
   first: List<Drawn>,
   months: List<(List<Limit>, Pick, List<Drawn>)>,
 ) {
-  var design = load(rows_drawn(first))
-  check_new_choices([], design.menu, sheet.parse(header + rows_drawn(first)))
+  var design = design_from(rows_drawn(first))
+  check_new_choices([], design.menu, entries_in(rows_drawn(first)))
   for (changes, dissolved, drawn) in months.first_items(4) {
     design.menu = limited(design.menu, changes)
     if timing.outline(design.menu).get(dissolved) is some(row) and not row.is_reason {
@@ -393,7 +252,7 @@ test "each new choice is in the menu that its file gives it, or that menu's own 
     }
 
     before = timing.outline(design.menu)
-    entries = sheet.parse(header + rows_drawn(drawn))
+    entries = entries_in(rows_drawn(drawn))
     design = update(design, entries).design
     check_new_choices(before, design.menu, entries)
   }
