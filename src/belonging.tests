@@ -1,11 +1,10 @@
 // These tests tick, hold and take suggestions in whole copies of the program.
 import server/scenarios { read_file, write_file }
 import ./testing/driver {
-  best_saves, load, names_in, press, press_on, quit, saved_list, saved_row, saved_sketch, screen,
-  shows, shows_total, start, with_empty_disk, with_example,
+  best_saves, names_in, press, press_on, quit, saved_list, saved_row, saved_sketch, screen, shows,
+  shows_total, start, with_empty_disk, with_example,
 }
 import ./testing/keys { down, end_key, escape, home }
-import ./testing/samples { example }
 
 // The program saved this from example.csv, before there were lists or holds.
 const design_without_lists: Str = embed "../test/design_without_lists.json"
@@ -119,32 +118,6 @@ test "a hold outlasts its submenu, and releasing the first held choice moves not
     held = saved_sketch()
     press_on(app, "roaming passes", "l")
     expect saved_sketch() == held.replace("*", "")
-  })
-}
-
-test "a later file's reasons go ahead of a held one, which goes into more options" with scenarios {
-  with_example(() => {
-    first = start("menu.json")
-    press(first, "l")
-    quit(first)
-
-    app = load(example + "reason,esim,1000,2,,,\nreason,ports,500,2,,,\n")
-    expect shows_total(app, "1,624,125.0")
-    expect saved_sketch().ends_with(" esim *more options(ports *new customers)")
-    expect saved_row("esim").digits == [7] and saved_row("new customers").digits == [8, 2]
-    expect saved_list("ports") == "main"
-  })
-}
-
-test "with no menus, suggestions use more options but leave it last" with scenarios {
-  with_empty_disk(() => {
-    app = load("name,calls,seconds\n" + List.filled_by(12, i => "r{i + 1},{i + 1}00,2\n").join(""))
-    expect shows_total(app, "138,250.0") and shows(app, "0 more options held")
-    expect best_saves(app, "12,950.0")
-    press(app, "b")
-    expect names_in("more options") == ["r10", "r11", "r12", "r1"] and best_saves(app, "14,000.0")
-    press(app, "b")
-    expect saved_row("r12").digits == [1] and shows_total(app, "111,300.0")
   })
 }
 

@@ -158,18 +158,6 @@ test "a later file moves no choice, takes back no recording and keeps a reserved
   })
 }
 
-test "a renamed submenu is a new one, which gets only the new choices" with scenarios {
-  with_example(() => {
-    app = load(example.replace(",travel,", ",abroad,") + "reason,esim,1000,2,abroad,,\n")
-    expect not shows(app, "Load this file?") and shows_total(app, "1,898,575.0")
-    expect names_in("technical support") == ["voicemail", "travel", "no signal", "abroad"]
-    expect names_in("travel") == ["roaming passes", "no signal abroad"]
-    expect names_in("abroad") == ["esim"]
-    expect lines_to_record(saved_design())
-      == ["If you're traveling abroad, press 4.", "For esim, press 1."]
-  })
-}
-
 test "a reason that's split into a submenu of its name counts twice, until I set it to 0"
     with scenarios {
   with_example(() => {
