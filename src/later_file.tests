@@ -1,25 +1,8 @@
+import server/scenarios
 import ./advice
-import ./menu { Move }
-import ./testing/samples { Growth, grown, lines_to_record, reason, sketch }
+import ./testing/driver { load, names_in, saved_design, shows, shows_total, with_example }
+import ./testing/samples { Growth, grown }
 import ./testing/sheets { design_from, sheet_for, today, update_from }
-import ./tree { Choice }
-
-test "next month's counts go to the reasons wherever they've been moved" {
-  first = design_from(today)
-  moved = Design { ..first, menu: first.menu.moved(Move { from: [1, 1], to: [0] }) }
-  next = update_from(moved, today.replace("payments,300,2.5", "Payments,500,3"))
-  expect sketch(next.design.menu.choices) == "payments sales billing(refunds) outages"
-  belongs_in = moved.menu.choices[0].belongs_in
-  expect next.design.menu.choices[0] == Choice { ..reason("payments", 30, 500), belongs_in }
-  expect next.added.is_empty() and next.unlisted.is_empty()
-}
-
-test "a later file keeps the reasons and the words that it leaves out" {
-  next = update_from(design_from(today), ",outages,7,2,,,,\n")
-  expect sketch(next.design.menu.choices) == "sales billing(refunds payments) outages"
-  expect next.unlisted.map(row => row.name) == ["sales", "refunds", "payments"]
-  expect lines_to_record(next.design).is_empty()
-}
 
 test "a later file with no words for the greeting doesn't put the row's name in their place" {
   design = design_from("greeting,Greeting,,8,,,,Thank you for calling.\n,sales,10,5,,,,\n")
@@ -47,4 +30,20 @@ test "a later file's greeting row changes its length, and any words that it give
   (row, words) = each(("Hello.,,6,,,,", "Hello."), ("Greeting,,6,,,,Welcome.", "Welcome."))
   next = update_from(design_from(today), "greeting,{row}\n,sales,10,5,,,,\n")
   expect next.design.menu.greeting == Prompt { words, length: 60 }
+}
+
+test "a later file moves no choice, takes back no recording and keeps a reserved prompt's length"
+    with scenarios {
+  with_example(() => {
+    app = load("""
+      kind,name,calls,seconds,menu,digit,recorded,words
+      reserved,an agent,,9,,0,,To speak to an agent
+      reason,refunds,1000,2.5,,,no,
+      """)
+    expect not shows(app, "Load this file?") and names_in("billing").has("refunds")
+    expect shows_total(app, "1,853,575.0") and shows(app, "· 0 lines to record")
+
+    agent = saved_design().menu.keypad.reserved.first_where(each => each.digit == 0)
+    expect agent?.prompt == Prompt { words: "To speak to an agent", length: 25 }
+  })
 }

@@ -1,7 +1,14 @@
+import server/scenarios { read_file, write_file }
 import ./design { Design }
 import ./first_file
+import ./menu
 import ./sheet
-import ./testing/samples { Short }
+import ./testing/driver {
+  change_design, load, make_my_edit, press, press_on, quit, saved_design, saved_sketch, shows,
+  shows_total, start, with_example,
+}
+import ./testing/keys { clear_field }
+import ./testing/samples { Short, example, lines_to_record }
 
 // Returns the list's rows on a screen of 80 by 24, without their borders and spaces.
 fn visible_rows(edit session: ui.Session, update: Update) -> List<Text> {
@@ -92,4 +99,111 @@ test "a file that only adds reasons, or only leaves some out, is asked only abou
       " ",
       "",
     )
+}
+
+// The rest run whole copies of the program.
+
+// The program saved this before it remembered prompts, from example.csv and then my edit.
+const design_without_memory: Str = embed "../test/design_without_memory.json"
+
+const reworded = "name,calls,seconds,words\nnew customers,2100,6,To become a customer\n"
+
+test "it asks before a file changes my prompt, until I agree" with scenarios {
+  with_example(() => {
+    make_my_edit()
+    declined = load(reworded)
+    expect shows(declined, `Yours: 2.0 s, "To join us"`)
+    expect shows(declined, `File's: 6.0 s, "To become a customer"`)
+    press(declined, "n")
+    expect shows_total(declined, "1,585,575.0")
+    quit(declined)
+
+    accepted = load(reworded)
+    expect shows(accepted, "Load this file?")
+    press(accepted, "y")
+    expect shows_total(accepted, "1,777,575.0")
+    expect lines_to_record(saved_design()) == ["To become a customer, press 1."]
+    quit(accepted)
+
+    make_my_edit()
+    expect shows_total(load(reworded), "1,585,575.0")
+  })
+}
+
+test "an older design's prompts are all mine, and it asks about those that differ" with scenarios {
+  with_example(() => {
+    write_file("menu.json", design_without_memory)
+    app = load(example)
+    expect shows(app, "It would change 1 prompt of yours:")
+    expect shows(app, "new customers (1)")
+    press(app, "n")
+    expect shows_total(app, "1,585,575.0")
+    quit(app)
+    expect read_file("menu.json") == design_without_memory
+  })
+}
+
+test "no other key answers, and what I do after declining is saved without the file"
+    with scenarios {
+  with_example(() => {
+    make_my_edit()
+    expected = saved_design()
+    app = load(reworded)
+    press(app, "\r b]Yq")
+    press(app, "n]q")
+    expect app.exit_code() == 0
+    expect saved_design()
+      == Design { ..expected, menu: expected.menu.moved(menu.Move { from: [0], to: [1] }) }
+  })
+}
+
+test "a yes doesn't overwrite what another copy saved during the question" with scenarios {
+  with_example(() => {
+    make_my_edit()
+    asking = load(reworded)
+    change_design("b")
+    expected = read_file("menu.json")
+    asking.type_text("yq")
+    expect asking.wait_for_exit(10s) == 1 and read_file("menu.json") == expected
+  })
+}
+
+test "it asks before a respelled reason is counted twice" with scenarios {
+  with_example(() => {
+    respelled = example.replace("paying a bill", "pay a bill")
+    stopped = load(respelled)
+    expect shows(stopped, "It would add 1 reason:")
+    expect shows(stopped, "│ pay a bill")
+    expect shows(stopped, "│ paying a bill: 15,800 calls")
+    stopped.type_text("\x03")
+    expect stopped.wait_for_exit(5s) == 130
+
+    opened = start("menu.json")
+    expect shows(opened, "48,000 callers listen for 1,849,575.0 s")
+    quit(opened)
+
+    accepted = load(respelled)
+    press(accepted, "y")
+    expect shows(accepted, "63,800 callers listen for 2,560,575.0 s")
+  })
+}
+
+test "a reason that's split into a submenu of its name counts twice, until I set it to 0"
+    with scenarios {
+  with_example(() => {
+    app = load(
+      example.replace("reason,lost phones,4800,", "menu,lost phones,,")
+        + "reason,stolen,3000,2,lost phones,,\nreason,mislaid,1800,2,lost phones,,\n"
+    )
+    for text in ["It would add 2 reasons:", "│ stolen", "│ mislaid", "│ lost phones: 4,800 calls"] {
+      expect shows(app, text)
+    }
+
+    press(app, "y")
+    expect saved_sketch().ends_with(" lost phones lost phones(stolen mislaid)")
+    expect shows(app, "52,800 callers listen for 2,076,375.0 s")
+
+    press_on(app, "lost phones", "e\t\t{clear_field}0\r")
+    expect shows(app, "48,000 callers listen for 1,881,975.0 s")
+  })
 }

@@ -1,3 +1,5 @@
+import server/scenarios { read_file }
+import ./testing/driver { load, shows, shows_total, with_example }
 import ./testing/samples { Pick }
 
 const header = "kind,name,calls,seconds,menu,digit,recorded\n"
@@ -110,4 +112,14 @@ test "no column is ignored unless its heading is blank or begins with note" (
 
 test "a file of reasons can't pass for a script, which w would replace" (rest: Text) {
   expect parse("RECORDING SCRIPT{each("\n", "\r\n")}name,calls,seconds\na,1,2\n{rest}") fails _
+}
+
+test "a later file can't have a heading twice, even a note's, unless it's empty" with scenarios {
+  with_example(() => {
+    before = read_file("menu.json")
+    refused = load("name,calls,seconds,Notes,notes\nrefunds,1,2.5,a,b\n")
+    expect refused.exit_code() == 1 and read_file("menu.json") == before
+    expect shows(refused, "line 1: two columns have the same name")
+    expect shows_total(load("name,calls,seconds,,\nrefunds,1000,2.5,a,b\n"), "1,853,575.0")
+  })
 }

@@ -7,7 +7,7 @@ import ../main as program
 import ../prompt
 import ../saved
 import ../timing { Row }
-import ./keys { down, home }
+import ./keys { down, edit_keys, home }
 import ./samples { example, list_of, row_named, sketch }
 
 // Each run of spaces is given as one.
@@ -43,6 +43,9 @@ pub fn change_design(keys: Str) {
   press(app, keys)
   quit(app)
 }
+
+// Makes the first choice's prompt mine.
+pub fn make_my_edit() { change_design(edit_keys(0, "To join us", "2")) }
 
 pub fn saved_design() -> Design { saved.decode(read_file("menu.json") else panic("it's gone")) }
 
