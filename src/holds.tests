@@ -1,4 +1,10 @@
+import server/scenarios
 import ./menu { Menu, Move }
+import ./testing/driver {
+  best_saves, names_in, press, press_on, saved_row, saved_sketch, shows, shows_total, start,
+  with_example,
+}
+import ./testing/keys { end_key, escape }
 import ./testing/samples { four_free, held, menu_of, plain, prompt_for, sketch, submenu }
 
 fn two_held() -> Menu {
@@ -40,4 +46,49 @@ test "a dissolved submenu's choices join their own groups, in order" {
     == "x a *y *b"
   expect sketch(menu_of([plain("a"), held(plain("b")), held(inner)]).dissolved([2]).choices)
     == "a x *b *y"
+}
+
+// The rest run whole copies of the program.
+
+test "a held choice stays last, until nesting passes its hold on" with scenarios {
+  with_example(() => {
+    app = start("menu.json")
+    press(app, "l")
+    expect shows(app, "7 new customers held") and shows_total(app, "1,555,725.0")
+    expect best_saves(app, "290,800.0")
+    press(app, "s")
+    expect shows(app, "Moves that save time") and not shows(app, "new customers to key")
+    press(app, end_key)
+    expect not shows(app, "new customers to key")
+    press(app, escape)
+
+    for (name, key) in [("new customers", "["), ("lost phones", "]")] {
+      press(app, "r")  // This only replaces the message.
+      press_on(app, name, key)
+      expect shows(app, "new customers is held last") and shows_total(app, "1,555,725.0")
+    }
+
+    press_on(app, "new customers", "nsales\t\t2\r")
+    expect saved_sketch().ends_with(" *sales(new customers)") and shows_total(app, "1,559,925.0")
+    press(app, "s{end_key}")
+    expect shows(app, "new customers to key 7 of the main menu 4,200.0")
+  })
+}
+
+test "a hold outlasts its submenu, and releasing the first held choice moves nothing"
+    with scenarios {
+  with_example(() => {
+    app = start("menu.json")
+    press_on(app, "roaming passes", "l")
+    expect saved_row("roaming passes").digits == [5, 2, 2] and shows_total(app, "1,853,200.0")
+
+    press_on(app, "travel", "x")
+    order: List<Text> = ["voicemail", "no signal abroad", "no signal", "roaming passes"]
+    expect names_in("technical support") == order and saved_row("roaming passes").is_held
+    expect shows_total(app, "1,850,750.0")
+
+    before = saved_sketch()
+    press_on(app, "roaming passes", "l")
+    expect saved_sketch() == before.replace("*", "")
+  })
 }
