@@ -1,10 +1,11 @@
 import server/scenarios
+import ./design { Design }
 import ./later_file { update }
+import ./menu { Move }
 import ./testing/driver { load, names_in, saved_design, shows, shows_total, with_example }
 import ./testing/samples { Limit, Pick, example, limited, lines_to_record, list_of, sketch }
 import ./testing/sheets { design_from, entries_in, seven_reserved, today, update_from }
 import ./timing
-import ./design
 
 test "new reasons go at the end of their menus, and need recording" {
   next = update_from(
@@ -18,10 +19,7 @@ test "new reasons go at the end of their menus, and need recording" {
 
 test "a later file's choices get their starting lists, and the others keep theirs" {
   first = design_from(today)
-  design = design.Design {
-    ..first,
-    menu: first.menu.moved(menu.Move { from: [0], to: [0, 0] }).dissolved([0]),
-  }
+  design = Design { ..first, menu: first.menu.moved(Move { from: [0], to: [0, 0] }).dissolved([0]) }
 
   rows = "menu,Billing,,3,,,,\nmenu,cards,,2,Billing,,,\n,visa,1,2,cards,,,\n,sales,1,5,,,,\n"
   menu = update_from(design, rows).design.menu

@@ -6,10 +6,8 @@ import ./testing/sheets { design_from, sheet_for, today, update_from }
 
 test "a later file with no words for the greeting doesn't put the row's name in their place" {
   design = design_from("greeting,Greeting,,8,,,,Thank you for calling.\n,sales,10,5,,,,\n")
-  expect update_from(design, "greeting,Greeting,,8,,,,\n,sales,20,5,,,,\n") fails Mistake {
-    line: 2,
-    ..,
-  }
+  rows = "greeting,Greeting,,8,,,,\n,sales,20,5,,,,\n"
+  expect update_from(design, rows) fails Mistake { line: 2, .. }
 }
 
 test "a later file can't change what a digit is reserved for, or reserve another" {

@@ -7,7 +7,7 @@ import ./saved
 import ./testing/driver {
   change_design, load, press, quit, saved_design, saved_rows, shows, with_empty_disk,
 }
-import ./testing/keys { down, edit_keys }
+import ./testing/keys { down, edit_keys, escape }
 import ./testing/samples { Few, Pick }
 import ./timing { Row }
 
@@ -101,7 +101,7 @@ type Reply = yes | no | escape | interrupt | terminate | kill
 fn decline(app: HostProcess, reply: Reply) {
   match reply {
     :no | :escape => {
-      press(app, if reply is :no { "n" } else { "\x1b" })
+      press(app, if reply is :no { "n" } else { escape })
       quit(app)
     }
     :interrupt => app.type_text("\x03")
@@ -169,10 +169,10 @@ test "a later file asks and changes just what the model says" (first: File, step
           change_design(edit_keys(line.pick % count, line.words() else "", "{line.length() / 10}"))
         :nest(pick, line) => {
           form = "{line.name()}\t{line.words() else ""}\t{line.length() / 10}"
-          change_design("{down.repeat(pick % count)}n{form}\r\x1b")
+          change_design("{down.repeat(pick % count)}n{form}\r{escape}")
         }
         :dissolve(pick) => change_design("{down.repeat(pick % count)}x")
-        :record => change_design("vwvry\x1b")
+        :record => change_design("vwvry{escape}")
         :age => {
           write_file("menu.json", saved.encode(Design { menu: design.menu }))
           model = Model {}
