@@ -134,6 +134,7 @@ pub proof fn sorting_saves_most(before: [Choice], place: [Size], after: [Choice]
       timing.listening(after, 0) <= timing.listening(other, 0)
     }
   } by {
+    // Both are orders of the menu as it was.
     sorted_is_best_at(before, place, after, other)
   }
 
@@ -143,6 +144,7 @@ pub proof fn sorting_saves_most(before: [Choice], place: [Size], after: [Choice]
       timing.listening(after, 0) <= timing.listening(other, 0)
     }
   } by {
+    // The sorted menu is one of its own orders.
     sorted_is_best_at(after, place, after, other)
   }
 }
