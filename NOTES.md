@@ -22,7 +22,7 @@ None.
 ### Digits and changes
 - A menu's choices get the free digits in spoken order: 1 to 9, then 0. All that the first file doesn't reserve are free, and at least two have to be.
 - A single move takes one choice, with all that's under it, to a menu that has a free digit. Making or dissolving a submenu isn't a move. If no allowed move saves time, the screen says so.
-- When a move empties a submenu, the saving includes that submenu's prompt. If the menu above then has nothing, it goes too, unless that's where the choice moves.
+- A submenu that a move empties is removed, and the saving includes its prompt. If the menu above then has nothing, it goes too, unless that's where the choice moves.
 - If a move's choice or menu shares its name, the description adds the keys that reach the choice before and after, as in "(0-0 → 1)". If it moves up to a submenu that has nothing else, that ends with "staying inside it".
 - `m` offers every menu that has room, and marks those that aren't on the choice's list as "off list".
 - For `o`, a submenu counts with all the calls under it, held choices take their own best order, and ties keep their order. The same choice stays selected, the message gives the saving and names the menu, and it's one change to undo. If the order can't be bettered, the message says so, and there's nothing new to save or undo, and no less to redo.

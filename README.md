@@ -87,14 +87,14 @@ The program asks first if the file would change a prompt of yours, or would both
 
 - **Digits.** No menu is empty or offers more choices than it has free digits. No choice gets a reserved digit, or the digit of another in its menu. The reserved digits are the first file's, and never change.
 - **Reasons.** The first menu has each of the file's reasons once, with its prompt and calls. No change, undo or later file loses one. The digits that are worked out for a choice reach it after exactly the wait that's worked out.
-- **Changes.** Moving, nesting and dissolving alter no reason's prompt or calls. Editing one choice alters no other.
+- **Changes.** Moving, nesting and dissolving alter no reason's prompt or calls. Editing one choice alters no other's prompt or calls.
 - **Time.** The total is the sum of what every caller hears. The longest waits rank every reason that has calls.
 - **Suggestions.** A suggested move is allowed, and saves exactly the time that it claims. Of the allowed moves that the program can make, none saves more than the best one.
 - **The best order.** After `o`, no order of that menu that keeps held choices last has callers listen less. It saves exactly what it says, and changes nothing in the menus but that order.
 - **Lists and holds.** Every choice but a "more options" is in a menu on its list, and held choices always come last. Neither a suggested move nor a later file alters a list or a hold, though a move removes a submenu that it empties.
-- **Later files.** Each of the file's reasons gets its new calls, and those that it leaves out keep their prompts and calls. A row that repeats leaves its prompt alone. Without a `y`, no file changes a prompt of yours, or both adds a reason and leaves one out.
+- **Later files.** Each of the file's reasons gets its new calls, and those that it leaves out keep their prompts and calls. A reason or submenu whose row repeats keeps its prompt. Without a `y`, no file changes a prompt of yours, or both adds a reason and leaves one out.
 - **The script.** The lines to record are just those that a caller can hear and that aren't recorded, and each is in the script with the digit that really selects it. Marking a script as recorded adds only the waiting lines. Without a `y`, `w` neither replaces a waiting script with a different one nor forgets it.
-- **Files.** The text that's saved reads back as the same design, provided that the JSON library writes no broken character. The program writes no files but the design and the script, and it checks the script's file before every write.
+- **Files.** The text that's saved reads back as the same design, provided that the JSON library writes no broken character. The program writes files only to save the design or the script, and it checks the script's file before every write.
 
 ## What's only tested
 `stet test --scripts` tries the rest on examples and on generated input.
